@@ -1,0 +1,91 @@
+// Points and straight lines on the yard's grid. It's all whole numbers, so every answer is exact.
+
+// The distance between two neighboring points of the grid.
+pub const feet_per_step = 4
+pub const max_coordinate = 1000
+
+pub type Coordinate = Int where 0 <= it <= max_coordinate
+
+// x grows to the east, and y to the south.
+pub data Point { x: Coordinate, y: Coordinate }
+pub data Line { from: Point, to: Point }
+
+// Along any one line, this order runs from one end to the other.
+pub Point is Ordered
+
+// People see a point as its feet east and south of the field's corner.
+pub Point is Shown {
+  fn text(self) -> Text { "{@x * feet_per_step},{@y * feet_per_step}" }
+}
+
+pub fn Point.new(x: Coordinate, y: Coordinate) -> Point { Point { x, y } }
+
+// Returns the point so many steps away, stopping at the edge of the field.
+pub fn Point.moved(self, east: Int, south: Int) -> Point {
+  Point((@x + east).clamp(0, max_coordinate), (@y + south).clamp(0, max_coordinate))
+}
+
+pub fn Line.new(from: Point, to: Point) -> Line { Line { from, to } }
+
+pub fn Line.east(self) -> Int { @to.x - @from.x }
+pub fn Line.south(self) -> Int { @to.y - @from.y }
+
+pub fn Line.first(self) -> Point {
+  if @from < @to { @from } else { @to }
+}
+
+pub fn Line.last(self) -> Point {
+  if @from < @to { @to } else { @from }
+}
+
+pub fn Line.is_slanted(self) -> Bool { @east() != 0 and @south() != 0 }
+
+pub fn Line.feet_squared(self) -> Int {
+  (@east() * @east() + @south() * @south()) * feet_per_step * feet_per_step
+}
+
+// The length, rounded up to a whole foot.
+pub fn Line.feet(self) -> Int {
+  root = @feet_squared().isqrt()
+  if root * root == @feet_squared() { root } else { root + 1 }
+}
+
+// Positive for a point to the right of someone who walks the line, negative for one to the left,
+// and 0 for one straight ahead or behind. It's in proportion to the point's distance from the line.
+pub fn Line.side(self, point: Point) -> Int {
+  @east() * (point.y - @from.y) - @south() * (point.x - @from.x)
+}
+
+// Whether the point is on the line, counting its ends.
+pub fn Line.has(self, point: Point) -> Bool { @side(point) == 0 and @first() <= point <= @last() }
+
+// Whether the point is on the line, between its ends.
+pub fn Line.passes(self, point: Point) -> Bool { @side(point) == 0 and @first() < point < @last() }
+
+// Whether the two lines share a stretch, and not just a point.
+pub fn Line.overlaps(self, other: Line) -> Bool {
+  @side(other.from) == 0
+    and @side(other.to) == 0
+    and max(@first(), other.first()) < min(@last(), other.last())
+}
+
+// Returns what's left of this line once the stretch that it shares with `gap` is taken out.
+pub fn Line.without(self, gap: Line) -> List<Line> {
+  if not @overlaps(gap) { return [self] }
+  var pieces = List<Line>()
+  if @first() < gap.first() { pieces.push(Line(@first(), gap.first())) }
+  if gap.last() < @last() { pieces.push(Line(gap.last(), @last())) }
+  pieces
+}
+
+// Returns the dots nearest to the line, in order, on a grid that's `scale` times as fine.
+pub fn Line.dots(self, scale: Int = 1) -> List<(Int, Int)> {
+  count = max(max(@east().abs(), @south().abs()) * scale, 1)
+  List.filled_by(
+    count + 1,
+    at => (
+      @from.x * scale + (2 * @east() * scale * at + count).floor_div(2 * count),
+      @from.y * scale + (2 * @south() * scale * at + count).floor_div(2 * count),
+    ),
+  )
+}

@@ -1,0 +1,22 @@
+import ./helpers { NearLine, NearPoint, line }
+
+test "a length is rounded up to a whole foot" {
+  expect line(0, 0, 3, 4).feet() == 20
+  expect line(0, 0, 3, 1).feet() == 13
+  expect line(2, 2, 2, 2).feet() == 0
+}
+
+test "a gap is only taken out of a line that it runs along" {
+  fence = line(6, 3, 0, 0)
+  expect fence.without(line(2, 1, 4, 2)) == [line(0, 0, 2, 1), line(4, 2, 6, 3)]
+  expect fence.without(line(0, 0, 8, 4)).is_empty()
+  expect fence.without(each(line(2, 0, 2, 5), line(6, 3, 8, 4), line(2, 1, 2, 1))) == [fence]
+}
+
+test "a cut changes nothing outside the gap" (fence: NearLine, gap: NearLine, spot: NearPoint) {
+  point = spot.point()
+  if gap.line().has(point) { return }
+  expect fence.line().without(gap.line()).any(piece => piece.has(point)) == fence.line().has(point)
+}
+
+expect line(4, 0, 0, 1).dots() == [(4, 0), (3, 0), (2, 1), (1, 1), (0, 1)]

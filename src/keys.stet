@@ -1,0 +1,53 @@
+// What each key does.
+import extra/tui { Key }
+import ./app { App, Mode }
+
+// How many steps the cursor goes with Shift.
+const stride = 5
+
+// The keys that work in a mode, each with what it does.
+pub fn help(mode: Mode) -> List<(Str, Str)> {
+  match mode {
+    :browsing => [
+      ("←↑↓→", "cursor"),
+      ("f", "fence"),
+      ("x", "cut"),
+      ("p", "post"),
+      ("d", "delete"),
+      ("u", "undo"),
+      ("q", "quit"),
+    ]
+    :fencing(_) => [("←↑↓→", "stretch"), ("Enter", "build to here"), ("Esc", "stop")]
+    :cutting(_) => [("←↑↓→", "follow the fence"), ("Enter", "cut"), ("Esc", "cancel")]
+  }
+}
+
+pub fn press(edit app: App, key: Key, is_shifted: Bool) {
+  app.notice.clear()
+  if direction(key) is some((east, south)) {
+    steps = if is_shifted or key is :char('A'..='Z') { stride } else { 1 }
+    return app.move_cursor(east * steps, south * steps)
+  }
+
+  match (app.mode, key) {
+    (_, :enter | :char(' ')) => app.confirm()
+    (_, :escape) => app.cancel()
+    (:browsing, :char('f')) => app.start_fence()
+    (:browsing, :char('x')) => app.start_cut()
+    (:browsing, :char('p')) => app.add_post()
+    (:browsing, :char('d') | :delete) => app.remove()
+    (:browsing, :char('u')) => app.undo()
+    else => {}
+  }
+}
+
+// Steps to the east and to the south.
+fn direction(key: Key) -> (Int, Int)? {
+  match key {
+    :left | :char('h' | 'H') => (-1, 0)
+    :down | :char('j' | 'J') => (0, 1)
+    :up | :char('k' | 'K') => (0, -1)
+    :right | :char('l' | 'L') => (1, 0)
+    else => none
+  }
+}
