@@ -69,6 +69,13 @@ pub fn Line.overlaps(self, other: Line) -> Bool {
     and max(@first(), other.first()) < min(@last(), other.last())
 }
 
+// Whether the two lines cross or share a stretch. One that just ends on the other doesn't collide.
+pub fn Line.collides(self, other: Line) -> Bool {
+  (@divides(other) and other.divides(self)) or @overlaps(other)
+}
+
+fn Line.divides(self, other: Line) -> Bool { @side(other.from) * @side(other.to) < 0 }
+
 // Returns what's left of this line once the stretch that it shares with `gap` is taken out.
 pub fn Line.without(self, gap: Line) -> List<Line> {
   if not @overlaps(gap) { return [self] }
