@@ -1,13 +1,35 @@
 // The state of the editor, and what each command does to it. It knows nothing of keys or the
 // screen.
+import ./gate { Gate, Length }
 import ./geometry { Line, Point }
 import ./layout { Layout }
+import ./yard { Yard }
+
+// A new gate has this length, in feet, if there's no post for it to reach.
+const usual_gate_length = 12
 
 // What the manager is in the middle of.
-pub type Mode = browsing | fencing(start: Point) | cutting(start: Point)
+pub type Mode =
+  | browsing
+  | fencing(start: Point)
+  | cutting(start: Point)
+  // The hinge is at the cursor, and `choice` counts through the posts in reach.
+  | hanging(length: Length, choice: Size)
+
+// A command that doesn't apply.
+pub table Mistake  | message: Str {
+  nothing_to_undo  | "There's nothing to undo."
+  no_gate_here     | "Put the cursor on a gate first."
+  no_post_in_reach | "No post is in reach. Change the length, or set a post first."
+}
+
+pub Mistake is Shown {
+  fn text(self) -> Text { @message }
+}
 
 pub type App {
-  pub readonly layout: Layout,
+  // The whole App is copied for each key, so what's large is shared.
+  pub readonly yard: Frozen<Yard>,
   pub readonly mode: Mode = :browsing,
   pub readonly cursor: Point = Point(2, 2),
   // Why the last command was refused, or what it did.
@@ -17,13 +39,40 @@ pub type App {
   history: List<Frozen<Layout>> = [],
 }
 
-pub fn App.new(take layout: Layout) -> App { App { layout } }
+pub fn App.new(take yard: Yard) -> App { App { yard: Frozen.of(yard) } }
 
 pub fn App.move_cursor(edit self, east: Int, south: Int) { @cursor = @cursor.moved(east, south) }
 
 pub fn App.cancel(edit self) { @mode = :browsing }
 pub fn App.start_fence(edit self) { @mode = :fencing(@cursor) }
 pub fn App.start_cut(edit self) { @mode = :cutting(@cursor) }
+
+pub fn App.start_gate(edit self) {
+  @mode = :hanging(@yard.fencing.shortest_gate(@cursor) else usual_gate_length, 0)
+}
+
+pub fn App.lengthen_gate(edit self, feet: Int) {
+  if @mode is :hanging(length, _) and Length.of(length + feet) is some(longer) {
+    @mode = :hanging(longer, 0)
+  }
+}
+
+pub fn App.choose_next_post(edit self) {
+  if @mode is :hanging(length, choice) { @mode = :hanging(length, choice + 1) }
+}
+
+// The gate that's being hung, if it reaches a post.
+pub fn App.draft_gate(self) -> Gate? {
+  :hanging(length, choice) = @mode else return none
+  posts = @yard.fencing.posts_in_reach(@cursor, length)
+  if posts.is_empty() { return none }
+  Gate(@yard.layout.next_gate_number(), @cursor, length, posts[choice % posts.size])
+}
+
+pub fn App.swing_gate(edit self) {
+  gate = @yard.layout.gate_at(@cursor) else fail Mistake.no_gate_here
+  @record(@yard.swung(gate))
+}
 
 pub fn App.add_post(edit self) {
   post = @cursor
@@ -48,20 +97,27 @@ pub fn App.confirm(edit self) {
       @change((edit layout) => layout.cut(Line(start, cursor)))
       @mode = :browsing
     }
+    :hanging(_, _) => {
+      gate = @draft_gate() else fail Mistake.no_post_in_reach
+      @change((edit layout) => layout.gates.push(gate))
+      @mode = :browsing
+    }
   }
 }
 
 pub fn App.undo(edit self) {
-  earlier = @history.pop() else {
-    @notice = "There's nothing to undo."
-    return
-  }
-
-  @layout = earlier.value
+  earlier = @history.pop() else fail Mistake.nothing_to_undo
+  @yard = Frozen.of(Yard(earlier.value))
 }
 
+// Fails, and changes nothing, if the new layout couldn't stand.
 fn App.change(edit self, apply: fn(edit Layout)) {
-  var layout = copy @layout
+  var layout = copy @yard.layout
   apply(edit layout)
-  if layout != @layout { @history.push(Frozen.of(replace(edit @layout, layout))) }
+  if layout != @yard.layout { @record(Yard(layout)) }
+}
+
+fn App.record(edit self, take yard: Yard) {
+  @history.push(Frozen.of(@yard.layout))
+  @yard = Frozen.of(yard)
 }

@@ -50,6 +50,28 @@ pub fn Line.feet(self) -> Int {
   if root * root == @feet_squared() { root } else { root + 1 }
 }
 
+// The nearest of the eight points of the compass.
+pub fn Line.compass(self) -> Text {
+  // The tangent of half the angle between two of them is about 5/12.
+  north_south = if 12 * @south().abs() < 5 * @east().abs() {
+    ""
+  } else if @south() < 0 {
+    "north"
+  } else {
+    "south"
+  }
+
+  east_west = if 12 * @east().abs() < 5 * @south().abs() {
+    ""
+  } else if @east() < 0 {
+    "west"
+  } else {
+    "east"
+  }
+
+  "{north_south}{east_west}"
+}
+
 // Positive for a point to the right of someone who walks the line, negative for one to the left,
 // and 0 for one straight ahead or behind. It's in proportion to the point's distance from the line.
 pub fn Line.side(self, point: Point) -> Int {

@@ -13,20 +13,27 @@ pub fn help(mode: Mode) -> List<(Str, Str)> {
       ("f", "fence"),
       ("x", "cut"),
       ("p", "post"),
+      ("g", "gate"),
+      ("s", "swing"),
       ("d", "delete"),
       ("u", "undo"),
       ("q", "quit"),
     ]
     :fencing(_) => [("←↑↓→", "stretch"), ("Enter", "build to here"), ("Esc", "stop")]
     :cutting(_) => [("←↑↓→", "follow the fence"), ("Enter", "cut"), ("Esc", "cancel")]
+    :hanging(_, _) => [("←→", "length"), ("Tab", "next post"), ("Enter", "hang"), ("Esc", "cancel")]
   }
 }
 
 pub fn press(edit app: App, key: Key, is_shifted: Bool) {
   app.notice.clear()
+  run_command(edit app, key, is_shifted) catch refusal { app.notice = "{refusal}" }
+}
+
+fn run_command(edit app: App, key: Key, is_shifted: Bool) {
   if direction(key) is some((east, south)) {
     steps = if is_shifted or key is :char('A'..='Z') { stride } else { 1 }
-    return app.move_cursor(east * steps, south * steps)
+    return steer(edit app, east * steps, south * steps)
   }
 
   match (app.mode, key) {
@@ -35,9 +42,19 @@ pub fn press(edit app: App, key: Key, is_shifted: Bool) {
     (:browsing, :char('f')) => app.start_fence()
     (:browsing, :char('x')) => app.start_cut()
     (:browsing, :char('p')) => app.add_post()
+    (:browsing, :char('g')) => app.start_gate()
+    (:browsing, :char('s')) => app.swing_gate()
     (:browsing, :char('d') | :delete) => app.remove()
     (:browsing, :char('u')) => app.undo()
+    (:hanging(_, _), :tab) => app.choose_next_post()
     else => {}
+  }
+}
+
+fn steer(edit app: App, east: Int, south: Int) {
+  match app.mode {
+    :hanging(_, _) => app.lengthen_gate(east - south)
+    else => app.move_cursor(east, south)
   }
 }
 

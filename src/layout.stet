@@ -1,15 +1,18 @@
 // What the manager has drawn.
+import ./gate { Gate }
 import ./geometry { Line, Point }
 
 pub data Layout {
   fences: List<Line> = [],
-  // The posts that were set by hand. Each end of a fence has one too.
+  // The posts that were set by hand. Each end of a fence and each hinge has one too.
   extra_posts: List<Point> = [],
+  gates: List<Gate> = [],
 }
 
 pub fn Layout.posts(self) -> List<Point> {
   var posts = Set.of(@extra_posts)
   for fence in @fences { posts.extend([fence.from, fence.to]) }
+  for gate in @gates { posts.add(gate.hinge) }
   posts.keys()
 }
 
@@ -28,9 +31,27 @@ pub fn Layout.cut(edit self, gap: Line) {
   @extra_posts.retain(post => not gap.passes(post))
 }
 
+pub fn Layout.next_gate_number(self) -> Size { lowest_unused(@gates.map(gate => gate.number)) }
+
+fn lowest_unused(numbers: [Size]) -> Size {
+  used = Set.of(numbers)
+  var number: Size = 1
+  while used.has(number) { number += 1 }
+  number
+}
+
+// Finds the gate that's drawn at this point, or else one that's hinged there.
+pub fn Layout.gate_at(self, point: Point) -> Size? {
+  @gates.find_last_where(gate => {
+    point != gate.hinge and point != gate.post and gate.line().dots().has((point.x, point.y))
+  }) else @gates.find_last_where(gate => gate.hinge == point)
+}
+
 // Removes the topmost thing at this point, if there is one.
 pub fn Layout.remove_at(edit self, point: Point) {
-  if @extra_posts.find(point) is some(post) {
+  if @gate_at(point) is some(gate) {
+    _ = @gates.remove(gate)
+  } else if @extra_posts.find(point) is some(post) {
     _ = @extra_posts.remove(post)
   } else if @fences.find_last_where(fence => fence.has(point)) is some(fence) {
     _ = @fences.remove(fence)

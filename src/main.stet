@@ -9,6 +9,7 @@ import extra/term_ui as ui
 import ./app { App }
 import ./layout { Layout }
 import ./view
+import ./yard { Yard }
 
 // Plans how to set the gates of a feedlot, so that one group moves without meeting another.
 data Options is cli.Cli {}
@@ -34,7 +35,7 @@ fn run_on_screen(edit app: App) -> ui.Ending {
 
 fn main() -> u8 {
   _ = cli.read<Options>("cattle-gates") catch e { return cli.report(e) }
-  var app = App(Layout {})
+  var app = App(Yard(Layout {}))
   ending = run_on_screen(edit app) catch e {
     return io.report(1, "cattle-gates: can't use the terminal: {e}")
   }

@@ -1,18 +1,23 @@
 // Draws the yard from above.
 import extra/tui { Frame, Style }
 import ./app { App }
-import ./geometry { Line }
+import ./gate { Gate }
+import ./geometry { Line, Point }
 import ./sheet { Sheet, Stroke }
 
 const fence_stroke = Stroke { across: '─', down: '│' }
 const new_fence_stroke = Stroke { ..fence_stroke, style: Style { color: :cyan, bold: true } }
+const gate_stroke = Stroke { across: '═', down: '║', style: Style { color: :yellow } }
+const open_gate_stroke = Stroke { ..gate_stroke, across: '┄', down: '┆', dot_spacing: 3 }
 const cut_stroke = Stroke { across: '×', down: '×', style: Style { color: :red, bold: true } }
 
 pub fn draw(edit frame: Frame, app: App) {
   var sheet = Sheet { frame: Frame.new((frame.columns, frame.rows)), corner: app.corner }
   draw_ground(edit sheet)
-  for fence in app.layout.fences { sheet.draw_line(fence, fence_stroke) }
-  for post in app.layout.posts() { sheet.put(post, "o", Style {}) }
+  for fence in app.yard.layout.fences { sheet.draw_line(fence, fence_stroke) }
+  draw_gates(edit sheet, app.yard.layout.gates)
+  for post in app.yard.fencing.posts { sheet.put(post, "o", Style {}) }
+  for gate in app.yard.layout.gates { draw_hinge(edit sheet, gate) }
   draw_draft(edit sheet, app)
 
   frame.put_frame(0, 0, sheet.frame)
@@ -25,11 +30,39 @@ fn draw_ground(edit sheet: Sheet) {
   }
 }
 
-// Draws what Enter would do.
+// Latched gates go last, since one may lie across another's open gateway.
+fn draw_gates(edit sheet: Sheet, gates: [Gate]) {
+  for gate in gates.sorted_by(each => not each.is_open) {
+    sheet.draw_line(gate.line(), if gate.is_open { open_gate_stroke } else { gate_stroke })
+  }
+}
+
+// The gate's number goes on the gate, next to its hinge, or on the hinge of a very short one.
+fn draw_hinge(edit sheet: Sheet, gate: Gate) {
+  sheet.put(gate.hinge, "●", gate_stroke.style)
+  dots = gate.line().dots()
+  (x, y) = dots[if dots.size > 2 { 1 } else { 0 }]
+  number = "{gate.number}"
+  (column, row) = sheet.cell(Point(x, y))
+  start = if x < gate.hinge.x { column + 1 - number.size } else { column }
+  sheet.frame.put(start, row, number, Style { ..gate_stroke.style, bold: true })
+}
+
+fn draw_latch_posts(edit sheet: Sheet, posts: [Point]) {
+  for post in posts { sheet.put(post, "◆", Style { color: :cyan, bold: true }) }
+}
+
+// Draws what the next command would work on.
 fn draw_draft(edit sheet: Sheet, app: App) {
   match app.mode {
-    :browsing => {}
+    :browsing => if app.yard.layout.gate_at(app.cursor) is some(gate) {
+      draw_latch_posts(edit sheet, app.yard.latch_posts[gate])
+    }
     :fencing(start) => sheet.draw_line(Line(start, app.cursor), new_fence_stroke)
     :cutting(start) => sheet.draw_line(Line(start, app.cursor), cut_stroke)
+    :hanging(_, _) => if app.draft_gate() is some(gate) {
+      sheet.draw_line(gate.line(), Stroke { ..gate_stroke, style: new_fence_stroke.style })
+      draw_latch_posts(edit sheet, app.yard.fencing.latch_posts(gate))
+    }
   }
 }

@@ -1,4 +1,4 @@
-// The screen: a title, the map, a notice and the keys that work now.
+// The screen: a title, the map and its sidebar, a notice and the keys that work now.
 import extra/term_ui as ui
 import extra/tui { Run, Style }
 import ./app { App }
@@ -6,6 +6,7 @@ import ./geometry { Line }
 import ./keys
 import ./map
 import ./sheet
+import ./sidebar
 
 pub fn show(edit app: App) {
   ui.row(gap: 2, padding: (1, 0), style: Style { reverse: true }, () => {
@@ -13,10 +14,14 @@ pub fn show(edit app: App) {
     ui.label(position(app))
   })
 
-  ui.with_size((columns, rows) => {
-    // This is safe outside a handler, since scrolling a second time changes nothing.
-    app.corner = sheet.scrolled(app.corner, app.cursor, columns, rows)
-    ui.canvas((edit frame) => map.draw(edit frame, app))
+  ui.row(height: :fill, () => {
+    ui.with_size((columns, rows) => {
+      // This is safe outside a handler, since scrolling a second time changes nothing.
+      app.corner = sheet.scrolled(app.corner, app.cursor, columns, rows)
+      ui.canvas((edit frame) => map.draw(edit frame, app))
+    })
+
+    sidebar.show(app)
   })
 
   ui.text(app.notice, style: Style { color: :yellow, bold: true })

@@ -1,5 +1,6 @@
 // A Session runs the view with no terminal. The cursor starts two steps from the field's corner.
 import ./layout { Layout }
+import ./yard { Yard }
 
 const escape = "\x1b"
 
@@ -10,7 +11,7 @@ fn type_keys(edit app: App, typed: Str, size: (Int, Int) = (80, 24)) -> Text {
   session.render((edit provider) => with ui.View = edit provider { show(edit app) }).text()
 }
 
-fn empty_app() -> App { App(Layout {}) }
+fn empty_app() -> App { App(Yard(Layout {})) }
 
 fn screen_after(typed: Str) -> Text {
   var app = empty_app()
@@ -45,4 +46,31 @@ test "the cursor stops at the edge of the field, and the map follows it" {
 test "a screen of any size can be drawn" (columns: u8, rows: u8) {
   var app = empty_app()
   _ = type_keys(edit app, "fLj\r", (Int(columns), Int(rows)))
+}
+
+// Sets posts 12 ft east and south of the cursor.
+const two_posts = "lllphhhjjjpkkk"
+
+test "hanging a gate shows the posts that its length reaches" {
+  screen = screen_after("{two_posts}g")
+  expect screen.contains("12 ft long") and screen.contains("east, at 20,8")
+  expect screen.contains("south, at 8,20")
+  expect screen_after("{two_posts}gh\r").contains("No post is in reach")
+  expect screen_after("{two_posts}g\r").contains("●═1═══◆")
+  expect screen_after("{two_posts}g\t\r").contains("latched south")
+}
+
+test "a gate swings to each of its posts in turn, and then stands open" {
+  expect screen_after("{two_posts}g\rs").contains("latched south")
+  expect screen_after("{two_posts}g\rss").contains("standing open")
+  expect screen_after("{two_posts}g\rsss").contains("latched east")
+}
+
+test "a gate's post can't be taken away or fenced off" {
+  expect screen_after("{two_posts}g\r{each("llld", "llkfjj\r")}")
+    .contains("Gate 1 would be cut off")
+}
+
+test "two gates can't be latched across each other" {
+  expect screen_after("{two_posts}g\rllkpjjgll\r").contains("Gate 2 would run into gate 1")
 }
