@@ -2,6 +2,7 @@
 // saved file comes in through `Yard.new`.
 import ./gate { Fencing, Gate }
 import ./geometry { Point }
+import ./ground { Ground }
 import ./layout { Layout }
 
 // Why a layout couldn't stand. A gate is named by its number.
@@ -25,6 +26,7 @@ pub type Yard {
   pub readonly fencing: Fencing,
   // For each gate, the posts that it can latch to.
   pub readonly latch_posts: List<List<Point>>,
+  pub readonly ground: Ground,
 }
 
 pub fn Yard.new(take layout: Layout) -> Yard {
@@ -33,7 +35,8 @@ pub fn Yard.new(take layout: Layout) -> Yard {
   fencing = Fencing { fences: layout.fences, posts: layout.posts() }
   latch_posts = layout.gates.map(gate => fencing.latch_posts(gate))
   check_gates(layout.gates, latch_posts)
-  Yard { layout, fencing, latch_posts }
+  ground = Ground(layout.fences, layout.gates, latch_posts)
+  Yard { layout, fencing, latch_posts, ground }
 }
 
 fn check_gates(gates: [Gate], latch_posts: [List<Point>]) {

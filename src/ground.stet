@@ -1,0 +1,66 @@
+// The yard as areas and the passages between them. An *area* is bounded by fences and by every line
+// that a gate could latch along, so areas stay the same however the gates are set.
+import graph
+import ./gate { Gate }
+import ./geometry { Line, Point }
+import ./grid { Grid }
+import ./spaces { Latch, Passage }
+
+// The area around the yard. Areas are numbered in the order of their first patches.
+pub const outside = 0
+
+pub type Ground {
+  pub readonly grid: Grid,
+  // The area of each patch.
+  pub readonly areas: List<Size>,
+  // How many patches each area has.
+  pub readonly area_sizes: List<Size>,
+  // The steps between patches that a gate could stop.
+  pub readonly gateways: List<Passage>,
+  // The same between areas, each listed once.
+  pub readonly passages: List<Passage>,
+}
+
+pub fn Ground.new(fences: [Line], gates: [Gate], latch_posts: [List<Point>]) -> Ground {
+  var latches = List<Latch>()
+  for gate, posts in latch_posts { latches.append(posts.map(post => Latch { gate, post })) }
+  grid = Grid(latches.map(latch => latch.line(gates)) + fences)
+  (areas, area_sizes) = find_areas(grid)
+
+  gateways = grid.crossings.filter_map(crossing => {
+    crosses_fence = crossing.lines.any(line => line >= latches.size)
+    if crosses_fence { return none }
+    Passage {
+      from: crossing.from,
+      to: crossing.to,
+      closers: crossing.lines.map(line => latches[line]),
+    }
+  })
+
+  between_areas =
+    gateways.map(step => Passage { ..step, from: areas[step.from], to: areas[step.to] })
+  Ground { grid, areas, area_sizes, gateways, passages: Set.of(between_areas).keys() }
+}
+
+fn find_areas(grid: Grid) -> (List<Size>, List<Size>) {
+  var joined = graph.UnionFind.new()
+  for (from, to) in grid.free_steps { _ = joined.union(from, to) }
+
+  var areas = List<Size>(), sizes = List<Size>()
+  for patch, first in joined.labels(grid.patch_count()) {
+    if first == patch { sizes.push(0) }
+    area = if first == patch { sizes.size - 1 } else { areas[first] }
+    areas.push(area)
+    sizes[area] += 1
+  }
+
+  (areas, sizes)
+}
+
+pub fn Ground.area_count(self) -> Size { @area_sizes.size }
+pub fn Ground.area_at(self, point: Point) -> Size { @areas[@grid.patch_at(point)] }
+
+// Numbers each area by the space that it's in, when the gates are set like this.
+pub fn Ground.spaces(self, gates: [Gate]) -> List<Size> {
+  spaces.label(@area_count(), @passages, gates)
+}
