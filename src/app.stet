@@ -2,6 +2,7 @@
 // screen.
 import ./gate { Gate, Length }
 import ./geometry { Line, Point }
+import ./group { Head }
 import ./layout { Layout }
 import ./yard { Yard }
 
@@ -15,12 +16,16 @@ pub type Mode =
   | cutting(start: Point)
   // The hinge is at the cursor, and `choice` counts through the posts in reach.
   | hanging(length: Length, choice: Size)
+  // A head count is being typed, for the space at the cursor.
+  | counting(head: Head?)
 
 // A command that doesn't apply.
 pub table Mistake  | message: Str {
   nothing_to_undo  | "There's nothing to undo."
   no_gate_here     | "Put the cursor on a gate first."
   no_post_in_reach | "No post is in reach. Change the length, or set a post first."
+  no_head_count    | "Type how many head there are."
+  no_groups        | "There are no cattle yet."
 }
 
 pub Mistake is Shown {
@@ -42,6 +47,18 @@ pub type App {
 pub fn App.new(take yard: Yard) -> App { App { yard: Frozen.of(yard) } }
 
 pub fn App.move_cursor(edit self, east: Int, south: Int) { @cursor = @cursor.moved(east, south) }
+
+pub fn App.go_to_next_group(edit self) {
+  groups = @yard.layout.groups
+  if groups.is_empty() { fail Mistake.no_groups }
+  next = if groups.find_where(group => group.spot == @cursor) is some(at) {
+    at + 1
+  } else {
+    @yard.group_at(@cursor) else 0
+  }
+
+  @cursor = groups[next % groups.size].spot
+}
 
 pub fn App.cancel(edit self) { @mode = :browsing }
 pub fn App.start_fence(edit self) { @mode = :fencing(@cursor) }
@@ -74,6 +91,18 @@ pub fn App.swing_gate(edit self) {
   @record(@yard.swung(gate))
 }
 
+pub fn App.start_count(edit self) { @mode = :counting(none) }
+
+pub fn App.type_digit(edit self, digit: Int) {
+  if @mode is :counting(head) and Head.of(10 * (head else 0) + digit) is some(longer) {
+    @mode = :counting(longer)
+  }
+}
+
+pub fn App.erase_digit(edit self) {
+  if @mode is :counting(some(head)) { @mode = :counting(Head.of(head / 10)) }
+}
+
 pub fn App.add_post(edit self) {
   post = @cursor
   @change((edit layout) => layout.add_post(post))
@@ -95,6 +124,15 @@ pub fn App.confirm(edit self) {
     }
     :cutting(start) => {
       @change((edit layout) => layout.cut(Line(start, cursor)))
+      @mode = :browsing
+    }
+    :counting(typed) => {
+      head = typed else fail Mistake.no_head_count
+      match @yard.group_at(cursor) {
+        some(group) => @change((edit layout) => layout.groups[group].head = head)
+        none => @change((edit layout) => layout.add_group(cursor, head))
+      }
+
       @mode = :browsing
     }
     :hanging(_, _) => {

@@ -47,6 +47,10 @@ pub fn Gate.latched_to(self, post: Point) -> Gate {
   Gate { ..self, post, is_open: false }
 }
 
+pub fn latched_lines(gates: [Gate]) -> List<Line> {
+  gates.filter(gate => not gate.is_open).map(gate => gate.line())
+}
+
 // Everything in the yard that stands still.
 pub data Fencing { fences: List<Line>, posts: List<Point> }
 

@@ -64,3 +64,10 @@ pub fn Ground.area_at(self, point: Point) -> Size { @areas[@grid.patch_at(point)
 pub fn Ground.spaces(self, gates: [Gate]) -> List<Size> {
   spaces.label(@area_count(), @passages, gates)
 }
+
+// Returns the indexes of two of these areas that share a space, when the gates are set like this.
+pub fn Ground.find_meeting(self, gates: [Gate], areas: [Size]) -> (Size, Size)? {
+  claim if result is none { spaces.are_apart(@passages, gates, areas) }
+
+  spaces.find_meeting(@area_count(), @passages, gates, areas)
+}

@@ -10,17 +10,20 @@ pub fn help(mode: Mode) -> List<(Str, Str)> {
   match mode {
     :browsing => [
       ("←↑↓→", "cursor"),
+      ("Tab", "next group"),
       ("f", "fence"),
       ("x", "cut"),
       ("p", "post"),
       ("g", "gate"),
       ("s", "swing"),
+      ("c", "cattle"),
       ("d", "delete"),
       ("u", "undo"),
       ("q", "quit"),
     ]
     :fencing(_) => [("←↑↓→", "stretch"), ("Enter", "build to here"), ("Esc", "stop")]
     :cutting(_) => [("←↑↓→", "follow the fence"), ("Enter", "cut"), ("Esc", "cancel")]
+    :counting(_) => [("0-9", "head count"), ("Enter", "put them here"), ("Esc", "cancel")]
     :hanging(_, _) => [("←→", "length"), ("Tab", "next post"), ("Enter", "hang"), ("Esc", "cancel")]
   }
 }
@@ -44,9 +47,13 @@ fn run_command(edit app: App, key: Key, is_shifted: Bool) {
     (:browsing, :char('p')) => app.add_post()
     (:browsing, :char('g')) => app.start_gate()
     (:browsing, :char('s')) => app.swing_gate()
+    (:browsing, :char('c')) => app.start_count()
+    (:browsing, :tab) => app.go_to_next_group()
     (:browsing, :char('d') | :delete) => app.remove()
     (:browsing, :char('u')) => app.undo()
     (:hanging(_, _), :tab) => app.choose_next_post()
+    (:counting(_), :char(char)) if char.to_digit(10) is some(digit) => app.type_digit(digit)
+    (:counting(_), :backspace) => app.erase_digit()
     else => {}
   }
 }

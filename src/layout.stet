@@ -1,12 +1,14 @@
 // What the manager has drawn.
 import ./gate { Gate }
 import ./geometry { Line, Point }
+import ./group { Group, Head }
 
 pub data Layout {
   fences: List<Line> = [],
   // The posts that were set by hand. Each end of a fence and each hinge has one too.
   extra_posts: List<Point> = [],
   gates: List<Gate> = [],
+  groups: List<Group> = [],
 }
 
 pub fn Layout.posts(self) -> List<Point> {
@@ -31,6 +33,14 @@ pub fn Layout.cut(edit self, gap: Line) {
   @extra_posts.retain(post => not gap.passes(post))
 }
 
+pub fn Layout.add_group(edit self, spot: Point, head: Head) {
+  @groups.push(Group {
+    number: lowest_unused(@groups.map(group => Size(group.number))),
+    head,
+    spot,
+  })
+}
+
 pub fn Layout.next_gate_number(self) -> Size { lowest_unused(@gates.map(gate => gate.number)) }
 
 fn lowest_unused(numbers: [Size]) -> Size {
@@ -49,7 +59,9 @@ pub fn Layout.gate_at(self, point: Point) -> Size? {
 
 // Removes the topmost thing at this point, if there is one.
 pub fn Layout.remove_at(edit self, point: Point) {
-  if @gate_at(point) is some(gate) {
+  if @groups.find_where(group => group.spot == point) is some(group) {
+    _ = @groups.remove(group)
+  } else if @gate_at(point) is some(gate) {
     _ = @gates.remove(gate)
   } else if @extra_posts.find(point) is some(post) {
     _ = @extra_posts.remove(post)

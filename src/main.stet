@@ -7,7 +7,7 @@ import screen_io { ScreenIo }
 import terminal
 import extra/term_ui as ui
 import ./app { App }
-import ./layout { Layout }
+import ./sample
 import ./view
 import ./yard { Yard }
 
@@ -35,7 +35,7 @@ fn run_on_screen(edit app: App) -> ui.Ending {
 
 fn main() -> u8 {
   _ = cli.read<Options>("cattle-gates") catch e { return cli.report(e) }
-  var app = App(Yard(Layout {}))
+  var app = App(Yard(sample.layout()))
   ending = run_on_screen(edit app) catch e {
     return io.report(1, "cattle-gates: can't use the terminal: {e}")
   }

@@ -1,9 +1,13 @@
 // Draws the yard from above.
-import extra/tui { Frame, Style }
+import extra/tui { Color, Frame, Style }
 import ./app { App }
 import ./gate { Gate }
 import ./geometry { Line, Point }
+import ./group { Group }
 import ./sheet { Sheet, Stroke }
+import ./yard { Yard }
+
+const group_colors: [Color; 4] = [:green, :magenta, :numbered(12), :numbered(173)]
 
 const fence_stroke = Stroke { across: '─', down: '│' }
 const new_fence_stroke = Stroke { ..fence_stroke, style: Style { color: :cyan, bold: true } }
@@ -13,7 +17,16 @@ const cut_stroke = Stroke { across: '×', down: '×', style: Style { color: :red
 
 pub fn draw(edit frame: Frame, app: App) {
   var sheet = Sheet { frame: Frame.new((frame.columns, frame.rows)), corner: app.corner }
-  draw_ground(edit sheet)
+  draw_ground(edit sheet, app.yard)
+
+  // A label goes under the fences, so that it never hides one.
+  for group in app.yard.layout.groups {
+    sheet.put(group.spot, "{group.name()} {group.head}", Style {
+      ..group_style(group),
+      reverse: true,
+    })
+  }
+
   for fence in app.yard.layout.fences { sheet.draw_line(fence, fence_stroke) }
   draw_gates(edit sheet, app.yard.layout.gates)
   for post in app.yard.fencing.posts { sheet.put(post, "o", Style {}) }
@@ -24,10 +37,20 @@ pub fn draw(edit frame: Frame, app: App) {
   frame.cursor = sheet.cell(app.cursor)
 }
 
-fn draw_ground(edit sheet: Sheet) {
+// Each group's space is dotted in its color.
+fn draw_ground(edit sheet: Sheet, yard: Yard) {
+  occupants = yard.occupants()
   for point in sheet.visible_points() {
-    if point.x % 2 == 0 and point.y % 2 == 0 { sheet.put(point, "·", Style { dim: true }) }
+    if occupants[yard.ground.area_at(point)] is some(group) {
+      sheet.put(point, "·", group_style(yard.layout.groups[group]))
+    } else if point.x % 2 == 0 and point.y % 2 == 0 {
+      sheet.put(point, "·", Style { dim: true })
+    }
   }
+}
+
+pub fn group_style(group: Group) -> Style {
+  Style { color: group_colors[(group.number - 1) % group_colors.size] }
 }
 
 // Latched gates go last, since one may lie across another's open gateway.
@@ -58,6 +81,7 @@ fn draw_draft(edit sheet: Sheet, app: App) {
     :browsing => if app.yard.layout.gate_at(app.cursor) is some(gate) {
       draw_latch_posts(edit sheet, app.yard.latch_posts[gate])
     }
+    :counting(_) => {}
     :fencing(start) => sheet.draw_line(Line(start, app.cursor), new_fence_stroke)
     :cutting(start) => sheet.draw_line(Line(start, app.cursor), cut_stroke)
     :hanging(_, _) => if app.draft_gate() is some(gate) {

@@ -1,6 +1,7 @@
 // A small yard to practice on: five pens along an alley, and a side alley to the south.
 import ./gate { Gate }
 import ./geometry { Coordinate, Line, Point }
+import ./group { Group }
 import ./layout { Layout }
 
 // Each run of fence goes through these points in turn.
@@ -36,6 +37,11 @@ pub fn layout() -> Layout {
       Gate(4, Point(3, 9), 12, Point(6, 9)),
       Gate(5, Point(20, 9), 12, Point(17, 9)),
       Gate(6, Point(10, 13), 12, Point(10, 16)),
+    ],
+    groups: [
+      Group { number: 1, head: 42, spot: Point(4, 3) },
+      Group { number: 2, head: 60, spot: Point(5, 13) },
+      Group { number: 3, head: 35, spot: Point(18, 3) },
     ],
   }
 }

@@ -4,6 +4,7 @@ import extra/tui { Style }
 import ./app { App }
 import ./gate { Gate }
 import ./geometry { Line, Point }
+import ./map
 
 const width = 32
 const heading = Style { bold: true }
@@ -16,6 +17,10 @@ pub fn show(app: App) {
     })
     :cutting(_) => panel("Cut a gap", () => {
       ui.text("Move along a fence. The gap gets a post at each end, ready for a gate.")
+    })
+    :counting(head) => panel("Cattle", () => {
+      ui.text("How many head are in this space?")
+      ui.label(if head is some(count) { "{count}_" } else { "_" }, style: heading)
     })
     :hanging(length, _) => panel("New gate", () => {
       ui.label("{length} ft long", style: heading)
@@ -40,7 +45,24 @@ fn show_yard(app: App) {
       if gate.is_open { "It's standing open." } else { "It's latched {gate.line().compass()}." }
     )
     show_latch_posts(gate, app.yard.latch_posts[at])
+    ui.separator()
   }
+
+  groups = app.yard.layout.groups
+  if groups.is_empty() {
+    return ui.text(
+      "Fence a pen (f), cut a gap in it (x) and hang a gate at one end of the gap (g). Set a post (p) across the alley for the gate to block it. Then add cattle (c)."
+    )
+  }
+
+  ui.label(
+    "{groups.sum(group => group.head)} head in {groups.size.with_noun("group", "groups")}",
+    style: heading,
+  )
+  ui.scroll_list("groups", groups.size, takes_focus: false, at => {
+    group = groups[at]
+    ui.label("{group.name()}: {group.head} head at {group.spot}", style: map.group_style(group))
+  })
 }
 
 fn show_latch_posts(gate: Gate, posts: [Point]) {

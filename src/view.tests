@@ -1,5 +1,6 @@
 // A Session runs the view with no terminal. The cursor starts two steps from the field's corner.
 import ./layout { Layout }
+import ./sample
 import ./yard { Yard }
 
 const escape = "\x1b"
@@ -73,4 +74,23 @@ test "a gate's post can't be taken away or fenced off" {
 
 test "two gates can't be latched across each other" {
   expect screen_after("{two_posts}g\rllkpjjgll\r").contains("Gate 2 would run into gate 1")
+}
+
+fn sample_after(typed: Str) -> Text {
+  var app = App(Yard(sample.layout()))
+  type_keys(edit app, typed)
+}
+
+test "a typed head count makes a group, or corrects the one that's there" {
+  expect sample_after("").contains("137 head in 3 groups")
+  expect sample_after("LLc0129\x7f\r").contains("D: 12 head at 48,8")
+  expect sample_after("c41\r").contains("136 head in 3 groups")
+  expect sample_after("c0\r").contains("Type how many")
+  expect screen_after("c5\r").contains("Group A wouldn't be fenced in.")
+}
+
+test "Tab goes round the groups" {
+  expect sample_after("\t\td").contains("77 head in 2 groups")
+  expect sample_after("\t\t\t\t").contains("at 16,12 ft")
+  expect screen_after("\t").contains("no cattle yet")
 }

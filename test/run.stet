@@ -30,8 +30,8 @@ fn main() {
   terminal = Exec.stream(child, :input) else panic("it has no terminal")
   var screen = tui.Pane.new(80, 24, 0)
   wait_for(terminal, edit screen, "Cattle Alley Gates")
-  terminal.add("flll\r\r".bytes)
-  wait_for(terminal, edit screen, "o─────o")
+  terminal.add("c41\r".bytes)
+  wait_for(terminal, edit screen, "136 head")
   terminal.add("q".bytes)
 
   // Read to the end, since it can't end while the terminal's buffer is full.
