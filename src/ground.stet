@@ -71,3 +71,8 @@ pub fn Ground.find_meeting(self, gates: [Gate], areas: [Size]) -> (Size, Size)? 
 
   spaces.find_meeting(@area_count(), @passages, gates, areas)
 }
+
+// The steps between patches through these gateways, in order, and then those that nothing can stop.
+pub fn Ground.steps_through(self, gateways: [Passage]) -> List<(Int, Int)> {
+  gateways.map(gateway => (Int(gateway.from), Int(gateway.to))) + @grid.free_steps
+}

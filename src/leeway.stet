@@ -1,0 +1,48 @@
+// What a move may do with the gates, given where the cattle are.
+import ./geometry { Line }
+import ./spaces { Latch }
+import ./yard { Yard }
+
+pub data Leeway {
+  // For each gate, whether it's latched beside a group that isn't moving, and so stays as it is.
+  is_held: List<Bool>,
+  // The positions that leave the other groups' spaces as they are.
+  allowed: Set<Latch>,
+  // The positions that lie across the moving group's space, and could cut some of it off.
+  splitting: Set<Latch>,
+}
+
+pub fn Leeway.new(yard: Yard, mover: Size) -> Leeway {
+  gates = yard.layout.gates
+  occupants = yard.occupants()
+  var is_held = List.filled(gates.size, false), intruding = Set<Latch>(), splitting = Set<Latch>()
+  for passage in yard.ground.passages {
+    beside = [occupants[passage.from], occupants[passage.to]]
+    is_by_others = beside.any(occupant => occupant is some(group) and group != mover)
+    match passage.closers.filter(latch => latch.is_set(gates)) {
+      [] if is_by_others => intruding.extend(passage.closers)
+      [] if beside.has(mover) => splitting.extend(passage.closers)
+      // Where several gates close a passage, the nearest has one that it closes alone.
+      [only] if is_by_others => is_held[only.gate] = true
+      else => {}
+    }
+  }
+
+  var held_lines = List<Line>()
+  for at, gate in gates {
+    if is_held[at] { held_lines.push(gate.line()) }
+  }
+
+  var allowed = Set<Latch>()
+  for gate, posts in yard.latch_posts {
+    for post in posts {
+      latch = Latch { gate, post }
+      is_free = not is_held[gate]
+        and not intruding.has(latch)
+        and not held_lines.any(held => held.collides(latch.line(gates)))
+      if is_free or latch.is_set(gates) { allowed.add(latch) }
+    }
+  }
+
+  Leeway { is_held, allowed, splitting }
+}

@@ -1,0 +1,67 @@
+// Finds the way that a group will walk.
+import graph { Network }
+import ./geometry { Point }
+import ./ground { outside }
+import ./spaces { Latch }
+import ./yard { Yard }
+
+// A route is the one that costs least. The costs keep it to the middle of an alley, clear of the
+// lines that gates might be needed on, and out of empty pens unless they save a long walk.
+const step_cost: u32 = 2
+const fence_side_cost: u32 = 3
+const gateway_cost: u32 = 4
+const unlatching_cost: u32 = 60
+
+pub data Route {
+  patches: List<Size>,
+  // Each gate position that would bar the way, with the first step at which it would.
+  barring: Map<Latch, Size>,
+}
+
+// Returns a route that stays in the yard and passes no gate that `is_held`, if there is one.
+pub fn find(yard: Yard, is_held: [Bool], start: Point, goal: Point) -> Route? {
+  ground = yard.ground
+  gates = yard.layout.gates
+  gateways = ground.gateways.filter(gateway => {
+    ground.areas[gateway.from] != outside
+      and ground.areas[gateway.to] != outside
+      and not gateway.closers.any(latch => is_held[latch.gate] and latch.is_set(gates))
+  })
+
+  steps = ground.steps_through(gateways)
+
+  is_by_fence = squares_by_fences(yard)
+  var costs = steps.map(((from, to)) => {
+    is_tight = is_by_fence[ground.grid.square_of(from)] or is_by_fence[ground.grid.square_of(to)]
+    if is_tight { step_cost + fence_side_cost } else { step_cost }
+  })
+
+  for at, gateway in gateways {
+    costs[at] += if gateway.is_open(gates) { gateway_cost } else { unlatching_cost }
+  }
+
+  network = Network.undirected(ground.grid.patch_count(), steps) else panic("steps join patches")
+  path = try network.shortest_path(ground.grid.patch_at(start), ground.grid.patch_at(goal), costs)
+
+  var barring = Map<Latch, Size>()
+  for step, edge in path.edges {
+    gateway = gateways.get(edge) else continue
+    for latch in gateway.closers { _ = barring.get_or_insert(latch, step) }
+  }
+
+  Route { patches: path.nodes.map(node => Size(node)), barring }
+}
+
+fn squares_by_fences(yard: Yard) -> List<Bool> {
+  grid = yard.ground.grid
+  var is_by_fence = List.filled(grid.square_count(), false)
+  for fence in yard.layout.fences {
+    for (x, y) in fence.dots() {
+      for (west, north) in [(0, 0), (0, 1), (1, 0), (1, 1)] {
+        is_by_fence[grid.square_at(x - west, y - north)] = true
+      }
+    }
+  }
+
+  is_by_fence
+}
