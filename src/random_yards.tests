@@ -1,0 +1,85 @@
+// Small, crowded yards for tests, and every way to set their gates.
+import random
+import ./gate { Gate, Length }
+import ./geometry { Line, Point }
+import ./layout { Layout }
+import ./yard { Yard }
+
+// A yard is a block of square cells, whose sides are fences, gateways or nothing.
+const cell_width = 3
+const cells = 3
+
+pub fn spot(edit rng: random.Rng) -> Point {
+  Point(
+    rng.below(cells) * cell_width + 1 + rng.below(2),
+    rng.below(cells) * cell_width + 1 + rng.below(2),
+  )
+}
+
+fn is_sound(layout: Layout) -> Bool {
+  _ = Yard(layout) catch _ { return false }
+  true
+}
+
+fn try_to(edit layout: Layout, change: fn(edit Layout)) {
+  var changed = copy layout
+  change(edit changed)
+  if is_sound(changed) { layout = changed }
+}
+
+fn hang(edit layout: Layout, edit rng: random.Rng, gap: Line) {
+  length = Length.of(gap.feet()) else return
+  (hinge, post) = if rng.below(2) == 0 { (gap.from, gap.to) } else { (gap.to, gap.from) }
+  gate = Gate(layout.next_gate_number(), hinge, length, post)
+  is_open = rng.below(5) == 0
+  try_to(edit layout, (edit draft) => {
+    draft.add_post(post)
+    draft.gates.push(if is_open { gate.opened() } else { gate })
+  })
+}
+
+pub fn yard(edit rng: random.Rng, gate_count: Size) -> Yard {
+  var layout = Layout {}, gaps = List<Line>()
+  for across in 0..=cells {
+    for along in 0..cells {
+      (a, b, c) = (across * cell_width, along * cell_width, (along + 1) * cell_width)
+      for side in [Line(Point(a, b), Point(a, c)), Line(Point(b, a), Point(c, a))] {
+        percent_fenced = if across == 0 or across == cells { 94 } else { 35 }
+        if rng.below(100) < percent_fenced { layout.add_fence(side) } else { gaps.push(side) }
+      }
+    }
+  }
+
+  // Stray posts and slanted gates make positions that cross each other.
+  for _ in 0..rng.below(4) { layout.add_post(spot(edit rng)) }
+  if rng.below(2) == 0 { gaps.push(Line(Point(3, 3), Point(6, 6))) }
+  if rng.below(4) == 0 { layout.add_fence(Line(spot(edit rng), spot(edit rng))) }
+  rng.shuffle(edit gaps)
+  for gap in gaps.first_items(gate_count) { hang(edit layout, edit rng, gap) }
+
+  for _ in 0..3 {
+    place = spot(edit rng)
+    head = 1 + rng.below(99)
+    try_to(edit layout, (edit draft) => draft.add_group(place, head))
+  }
+
+  Yard(layout)
+}
+
+// Every way to set the gates in which no two collide.
+pub fn all_settings(of: Yard) -> List<List<Gate>> {
+  var settings: List<List<Gate>> = [[]]
+  for at, gate in of.layout.gates {
+    positions = of.latch_posts[at].map(post => gate.latched_to(post)) + [gate.opened()]
+    settings = settings.flat_map(earlier => {
+      fitting = positions.filter(next => {
+        next.is_open
+          or earlier.all(other => other.is_open or not other.line().collides(next.line()))
+      })
+
+      fitting.map(next => earlier + [next])
+    })
+  }
+
+  settings
+}
