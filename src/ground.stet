@@ -76,3 +76,9 @@ pub fn Ground.find_meeting(self, gates: [Gate], areas: [Size]) -> (Size, Size)? 
 pub fn Ground.steps_through(self, gateways: [Passage]) -> List<(Int, Int)> {
   gateways.map(gateway => (Int(gateway.from), Int(gateway.to))) + @grid.free_steps
 }
+
+// For each area, whether it's in the same space as this one.
+pub fn Ground.space_around(self, area: Size, gates: [Gate]) -> List<Bool> {
+  space_of = @spaces(gates)
+  space_of.map(space => space == space_of[area])
+}

@@ -113,3 +113,23 @@ proof fn walk_keeps_label(
 
   if at > 0 { walk_keeps_label(passages, gates, labels, walk, at - 1) }
 }
+
+// Places that are apart stay so when open gates are latched, wherever that's to.
+pub proof fn latching_keeps_apart(
+  passages: [Passage],
+  loose: [Gate],
+  tight: [Gate],
+  places: [Size],
+) {
+  require are_apart(passages, loose, places), loose.size == tight.size
+  require every at in 0..loose.size { loose[at].is_open or tight[at] == loose[at] }
+  claim are_apart(passages, tight, places)
+
+  prove every passage in passages {
+    if passage.is_open(tight) { passage.is_open(loose) }
+  }
+
+  prove every walk: List<Size> {
+    if is_walk(passages, tight, walk) { is_walk(passages, loose, walk) }
+  }
+}

@@ -1,0 +1,116 @@
+import random
+import ./helpers { line }
+import ./layout { Layout }
+import ./random_yards
+import ./rings { are_divided }
+import ./sample
+
+const southeast_pen = Point(17, 13)
+
+fn positions(gates: [Gate]) -> Text {
+  gates.map(gate => if gate.is_open { "open" } else { gate.line().compass() }).join(" ")
+}
+
+test "each pen's own gate blocks the alley, and then one closes behind the group" {
+  yard = Yard(sample.layout())
+  plan = Plan(yard, 0, southeast_pen)
+  expect positions(yard.layout.gates) == "east west west east west south"
+  expect positions(plan.during) == "south west west east north south"
+  expect positions(plan.after) == "south west west east west south"
+  expect plan.carried_out(yard).group_at(Point(21, 16)) == 0
+}
+
+test "a move that can't be made says why" {
+  var layout = sample.layout()
+  expect Plan(Yard(layout), 0, each(Point(8, 3), Point(13, 7))) fails :on_fence
+  expect Plan(Yard(layout), 0, Point(40, 3)) fails :outside_yard
+  expect Plan(Yard(layout), 0, Point(2, 12)) fails :occupied(Group { number: 2, .. })
+  expect Plan(Yard(layout), 0, each(Point(2, 2), Point(4, 3))) fails :already_there
+
+  layout.add_group(Point(8, 7), 5)
+  expect Plan(Yard(layout), 0, southeast_pen) fails :blocked_by(Group { number: 4, .. })
+
+  layout.add_fence(line(15, 6, 15, 9))
+  expect Plan(Yard(layout), 0, southeast_pen) fails :no_way
+}
+
+test "a pen whose one gate would have to close two gaps is no destination" {
+  var layout = sample.layout()
+  layout.cut(line(22, 10, 22, 16))
+  layout.gates.push(Gate(7, Point(22, 13), 12, Point(22, 10)))
+  expect Plan(Yard(layout), 0, southeast_pen) fails :cannot_shut_in
+}
+
+test "a group that has the run of the alley can be shut back in its pen" {
+  var layout = sample.layout()
+  layout.gates[0] = layout.gates[0].opened()
+  expect Plan(Yard(layout), 0, Point(4, 3)).after == sample.layout().gates
+}
+
+test "the last check refuses a plan that swings another group's gate" {
+  yard = Yard(sample.layout())
+  plan = Plan(yard, 0, southeast_pen)
+  var careless = copy plan.after
+  careless[3] = careless[3].latched_to(Point(3, 6))
+  expect not is_safe(yard, plan.during, careless)
+}
+
+fn walls(yard: Yard, gates: [Gate]) -> List<Line> {
+  yard.layout.fences + gates.filter_map(gate => Line(gate.hinge, try gate.latch()))
+}
+
+test "an offered move frees its own way, and leaves every other group's ground as it was" (
+  seed: u64,
+) {
+  var rng = random.new(seed)
+  var yard = random_yards.yard(edit rng, 10)
+  for _ in 0..4 {
+    groups = yard.layout.groups
+    if groups.is_empty() { return }
+    (mover, destination) = (rng.below(groups.size), random_yards.spot(edit rng))
+    plan = Plan(yard, mover, destination) catch _ { continue }
+
+    // This fails if two gates collide, or one is at a post that it can't latch to.
+    _ = Yard(Layout { ..yard.layout, gates: plan.during })
+    (before, during, after) =
+      (walls(yard, yard.layout.gates), walls(yard, plan.during), walls(yard, plan.after))
+    expect are_divided(after, destination, Point(50, 50))
+    for probe in groups.map(group => group.spot)
+        + List.filled_by(4, _ => random_yards.spot(edit rng)) {
+      for at, group in groups {
+        was_divided = are_divided(before, group.spot, probe)
+        if at == mover {
+          expect was_divided or not are_divided(during, probe, destination)
+        } else {
+          expect are_divided(during, group.spot, probe) == was_divided
+          expect are_divided(after, group.spot, probe) == was_divided
+        }
+      }
+    }
+
+    moved = plan.carried_out(yard)
+    expect moved.latch_posts == yard.latch_posts
+    yard = moved
+  }
+}
+
+fn areas_of(yard: Yard, group: Size, gates: [Gate]) -> List<Bool> {
+  yard.ground.space_around(yard.homes[group], gates)
+}
+
+test "a way is only refused if no setting of the gates gives one" (seed: u64) {
+  var rng = random.new(seed)
+  yard = random_yards.yard(edit rng, 6)
+  if yard.homes.is_empty() { return }
+  destination = random_yards.spot(edit rng)
+  _ = Plan(yard, 0, destination) catch refusal {
+    if refusal is not (:no_way | :blocked_by(_)) { return }
+    for gates in random_yards.all_settings(yard) {
+      reached = areas_of(yard, 0, gates)
+      if reached[outside] or not reached[yard.ground.area_at(destination)] { continue }
+      expect any other in 1..yard.homes.size {
+        areas_of(yard, other, gates) != areas_of(yard, other, yard.layout.gates)
+      }
+    }
+  }
+}
