@@ -82,3 +82,8 @@ pub fn Ground.space_around(self, area: Size, gates: [Gate]) -> List<Bool> {
   space_of = @spaces(gates)
   space_of.map(space => space == space_of[area])
 }
+
+// The patches as a graph, whose edges are numbered like these steps.
+pub fn Ground.network(self, steps: [(Int, Int)]) -> graph.Network {
+  graph.Network.undirected(@grid.patch_count(), steps) else panic("steps join patches")
+}

@@ -65,6 +65,16 @@ pub fn Plan.new(yard: Yard, mover: Size, destination: Point) -> Plan {
   Plan { mover, destination, route, during, after }
 }
 
+// For each area, whether it's in the group's space before the move.
+pub fn Plan.origin(self, yard: Yard) -> List<Bool> {
+  yard.ground.space_around(yard.homes[@mover], yard.layout.gates)
+}
+
+// The same, after the move.
+pub fn Plan.target(self, yard: Yard) -> List<Bool> {
+  yard.ground.space_around(yard.ground.area_at(@destination), @after)
+}
+
 // Returns the yard as it is after the move. `yard` is the one that the plan was made for.
 pub fn Plan.carried_out(self, yard: Yard) -> Yard {
   // Every group keeps its name and its head count, and only the chosen one goes anywhere.

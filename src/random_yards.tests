@@ -7,9 +7,8 @@ import ./yard { Yard }
 
 // A yard is a block of square cells, whose sides are fences, gateways or nothing.
 const cell_width = 3
-const cells = 3
 
-pub fn spot(edit rng: random.Rng) -> Point {
+pub fn spot(edit rng: random.Rng, cells: Size = 3) -> Point {
   Point(
     rng.below(cells) * cell_width + 1 + rng.below(2),
     rng.below(cells) * cell_width + 1 + rng.below(2),
@@ -38,17 +37,41 @@ fn hang(edit layout: Layout, edit rng: random.Rng, gap: Line) {
   })
 }
 
-pub fn yard(edit rng: random.Rng, gate_count: Size) -> Yard {
+// Returns the fences, and the sides that were left open.
+fn fenced_cells(edit rng: random.Rng, cells: Size) -> (Layout, List<Line>) {
   var layout = Layout {}, gaps = List<Line>()
+  outer_percent = if rng.below(2) == 0 { 100 } else { 75 }
   for across in 0..=cells {
     for along in 0..cells {
       (a, b, c) = (across * cell_width, along * cell_width, (along + 1) * cell_width)
       for side in [Line(Point(a, b), Point(a, c)), Line(Point(b, a), Point(c, a))] {
-        percent_fenced = if across == 0 or across == cells { 94 } else { 35 }
+        percent_fenced = if across == 0 or across == cells { outer_percent } else { 35 }
         if rng.below(100) < percent_fenced { layout.add_fence(side) } else { gaps.push(side) }
       }
     }
   }
+
+  (layout, gaps)
+}
+
+// One group in the first cell, an empty pen in the last, and alleys with few gates between them.
+pub fn maze(edit rng: random.Rng, cells: Size) -> Yard {
+  var (layout, gaps) = fenced_cells(edit rng, cells)
+  far = cells * cell_width
+  for gap in gaps {
+    is_outer = gap.to.x == 0 or gap.to.y == 0 or gap.from.x == far or gap.from.y == far
+    is_by_pen =
+      max(gap.to.x, gap.to.y) == cell_width or min(gap.from.x, gap.from.y) == far - cell_width
+    if is_outer or is_by_pen or rng.below(3) == 0 { hang(edit layout, edit rng, gap) }
+  }
+
+  layout.gates = layout.gates.map(gate => gate.latched_to(gate.post))
+  layout.add_group(Point(1, 1), 10)
+  Yard(layout)
+}
+
+pub fn yard(edit rng: random.Rng, gate_count: Size) -> Yard {
+  var (layout, gaps) = fenced_cells(edit rng, 3)
 
   // Stray posts and slanted gates make positions that cross each other.
   for _ in 0..rng.below(4) { layout.add_post(spot(edit rng)) }

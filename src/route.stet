@@ -1,5 +1,4 @@
 // Finds the way that a group will walk.
-import graph { Network }
 import ./geometry { Point }
 import ./ground { outside }
 import ./spaces { Latch }
@@ -40,7 +39,7 @@ pub fn find(yard: Yard, is_held: [Bool], start: Point, goal: Point) -> Route? {
     costs[at] += if gateway.is_open(gates) { gateway_cost } else { unlatching_cost }
   }
 
-  network = Network.undirected(ground.grid.patch_count(), steps) else panic("steps join patches")
+  network = ground.network(steps)
   path = try network.shortest_path(ground.grid.patch_at(start), ground.grid.patch_at(goal), costs)
 
   var barring = Map<Latch, Size>()
