@@ -109,7 +109,7 @@ fn as_side_alley(yard: Yard, route_areas: Set<Size>, pocket: [Stray]) -> SideAll
   entrance = pocket.filter(stray => stray.detour.distance == nearest)
   middle = entrance[entrance.size / 2]
   SideAlley {
-    step: middle.detour.step,
+    step: try pocket.map(stray => stray.detour.step).min(),
     mouth: yard.ground.grid.corner_of(middle.patch),
     feet: farthest * feet_per_step,
     leads_outside: areas.has(outside),

@@ -1,0 +1,118 @@
+// A plan as the manager reads it: what to do and what to watch for, in walking order.
+import ./gate { Gate }
+import ./plan { Plan }
+import ./roaming { Roaming, SideAlley }
+import ./yard { Yard }
+
+// Each holds an index, of a gate or of a side alley.
+pub type Item =
+  // Before the drive, put this gate where `Plan.during` has it.
+  | set(gate: Size)
+  | watch(side_alley: Size)
+  // Once the group is in, put this gate where `Plan.after` has it.
+  | shut(gate: Size)
+
+pub type Directions {
+  pub readonly plan: Plan,
+  pub readonly side_alleys: List<SideAlley>,
+  pub readonly items: List<Item>,
+}
+
+pub fn Directions.new(yard: Yard, plan: Plan) -> Directions {
+  require plan.during.size == plan.after.size == yard.layout.gates.size
+  claim result.plan == plan
+
+  // No gate is given two settings for the drive, and none that has to swing is left out.
+  claim every gate in 0..yard.layout.gates.size {
+    result.items.count(item => item == :set(gate)) <= 1
+      and (result.items.has(:set(gate)) or plan.during[gate] == yard.layout.gates[gate])
+  }
+
+  // The same goes for shutting the group in.
+  claim every gate in 0..yard.layout.gates.size {
+    result.items.count(item => item == :shut(gate)) <= 1
+      and (result.items.has(:shut(gate)) or plan.after[gate] == plan.during[gate])
+  }
+
+  roaming = Roaming(yard, plan)
+  side_alleys = roaming.side_alleys.sorted_by(alley => alley.step)
+  places = gate_places(yard, plan, roaming)
+
+  var items = List.filled_by(side_alleys.size, alley => Item.watch(alley))
+  for gate, before in yard.layout.gates {
+    invariant every other in 0..yard.layout.gates.size {
+      items.count(item => item == :set(other))
+        == if other < gate
+            and (places.has(other) or plan.during[other] != yard.layout.gates[other]) {
+              1
+            } else {
+              0
+            }
+    }
+
+    invariant every other in 0..yard.layout.gates.size {
+      items.count(item => item == :shut(other))
+        == if other < gate and plan.after[other] != plan.during[other] { 1 } else { 0 }
+    }
+
+    if places.has(gate) or plan.during[gate] != before { items.push(:set(gate)) }
+    if plan.after[gate] != plan.during[gate] { items.push(:shut(gate)) }
+  }
+
+  // A gate that the group can't get near only swings to make room for another, so it goes first.
+  items.sort_by(item => match item {
+    :set(gate) => (false, places.get(gate) else (0, 0))
+    :watch(alley) => (false, (side_alleys[alley].step, 1))
+    :shut(gate) => (true, places.get(gate) else (0, 0))
+  })
+
+  Directions { plan, side_alleys, items }
+}
+
+// For each gate that the group can get to, the step of the route at which it's passed, and how far
+// off the route it is there.
+fn gate_places(yard: Yard, plan: Plan, roaming: Roaming) -> Map<Size, (Size, Size)> {
+  var places = Map<Size, (Size, Size)>()
+  for gateway in yard.ground.gateways {
+    for patch in [gateway.from, gateway.to] {
+      detour = roaming.detours[patch] else continue
+      for latch in gateway.closers {
+        edit place = places.get_or_insert(latch.gate, (detour.step, detour.distance))
+        if (detour.distance, detour.step) < (place.1, place.0) {
+          place = (detour.step, detour.distance)
+        }
+      }
+    }
+  }
+
+  // A gate that the route goes through is placed where it first does.
+  for entry in reverse plan.route.barring.entry_list() { places[entry.key.gate] = (entry.value, 0) }
+  places
+}
+
+// The words for one of `items`.
+pub fn Directions.describe(self, yard: Yard, item: Item) -> Text {
+  match item {
+    :set(gate) => setting(yard.layout.gates[gate], @plan.during[gate])
+    :shut(gate) => setting(@plan.during[gate], @plan.after[gate])
+    :watch(at) => {
+      alley = @side_alleys[at]
+      if alley.leads_outside {
+        "WAY OUT OF THE YARD at {alley.mouth}"
+      } else {
+        "Side alley at {alley.mouth}, {alley.feet} ft"
+      }
+    }
+  }
+}
+
+fn setting(was: Gate, gate: Gate) -> Text {
+  action = match (gate.is_open, gate == was) {
+    (true, true) => "leave open"
+    (true, false) => "swing open"
+    (false, true) => "keep {gate.line().compass()}"
+    (false, false) => "latch {gate.line().compass()} at {gate.post}"
+  }
+
+  "Gate {gate.number}: {action}"
+}
