@@ -1,9 +1,11 @@
 // The state of the editor, and what each command does to it. It knows nothing of keys or the
 // screen.
+import ./directions { Directions }
 import ./gate { Gate, Length }
 import ./geometry { Line, Point }
 import ./group { Head }
 import ./layout { Layout }
+import ./plan { Plan }
 import ./yard { Yard }
 
 // A new gate has this length, in feet, if there's no post for it to reach.
@@ -18,6 +20,9 @@ pub type Mode =
   | hanging(length: Length, choice: Size)
   // A head count is being typed, for the space at the cursor.
   | counting(head: Head?)
+  // The cursor is picking a destination for the group that has this index.
+  | choosing(mover: Size)
+  | reviewing(directions: Frozen<Directions>, selected: Size)
 
 // A command that doesn't apply.
 pub table Mistake  | message: Str {
@@ -26,6 +31,7 @@ pub table Mistake  | message: Str {
   no_post_in_reach | "No post is in reach. Change the length, or set a post first."
   no_head_count    | "Type how many head there are."
   no_groups        | "There are no cattle yet."
+  no_group_here    | "Put the cursor among some cattle first. Tab finds them."
 }
 
 pub Mistake is Shown {
@@ -60,7 +66,32 @@ pub fn App.go_to_next_group(edit self) {
   @cursor = groups[next % groups.size].spot
 }
 
-pub fn App.cancel(edit self) { @mode = :browsing }
+pub fn App.cancel(edit self) {
+  if @mode is :reviewing(directions, _) {
+    @cursor = directions.plan.destination
+    @mode = :choosing(directions.plan.mover)
+  } else {
+    @mode = :browsing
+  }
+}
+
+pub fn App.start_move(edit self) {
+  mover = @yard.group_at(@cursor) else fail Mistake.no_group_here
+  @mode = :choosing(mover)
+}
+
+// Goes so many items down the plan, and puts the cursor on that one.
+pub fn App.step_through_plan(edit self, count: Int) {
+  :reviewing(directions, selected) = @mode else return
+  next = (selected + count).clamp(0, directions.items.size - 1)
+  @cursor = match directions.items[next] {
+    :set(gate) | :shut(gate) => @yard.layout.gates[gate].hinge
+    :watch(alley) => directions.side_alleys[alley].mouth
+  }
+
+  @mode = :reviewing(directions, next)
+}
+
 pub fn App.start_fence(edit self) { @mode = :fencing(@cursor) }
 pub fn App.start_cut(edit self) { @mode = :cutting(@cursor) }
 
@@ -116,7 +147,8 @@ pub fn App.remove(edit self) {
 // Finishes what the manager is in the middle of.
 pub fn App.confirm(edit self) {
   cursor = @cursor
-  match @mode {
+  mode = copy @mode
+  match mode {
     :browsing => {}
     :fencing(start) => {
       @change((edit layout) => layout.add_fence(Line(start, cursor)))
@@ -126,6 +158,11 @@ pub fn App.confirm(edit self) {
       @change((edit layout) => layout.cut(Line(start, cursor)))
       @mode = :browsing
     }
+    :choosing(mover) => {
+      @mode = :reviewing(Frozen.of(Directions(@yard, Plan(@yard, mover, cursor))), 0)
+      @step_through_plan(0)
+    }
+    :reviewing(directions, _) => @carry_out(directions.plan)
     :counting(typed) => {
       head = typed else fail Mistake.no_head_count
       match @yard.group_at(cursor) {
@@ -141,6 +178,14 @@ pub fn App.confirm(edit self) {
       @mode = :browsing
     }
   }
+}
+
+fn App.carry_out(edit self, plan: Plan) {
+  @record(plan.carried_out(@yard))
+  group = @yard.layout.groups[plan.mover]
+  @notice = "Moved group {group.name()}, all {group.head} head."
+  @cursor = plan.destination
+  @mode = :browsing
 }
 
 pub fn App.undo(edit self) {

@@ -11,6 +11,7 @@ pub fn help(mode: Mode) -> List<(Str, Str)> {
     :browsing => [
       ("←↑↓→", "cursor"),
       ("Tab", "next group"),
+      ("m", "move group"),
       ("f", "fence"),
       ("x", "cut"),
       ("p", "post"),
@@ -23,6 +24,8 @@ pub fn help(mode: Mode) -> List<(Str, Str)> {
     ]
     :fencing(_) => [("←↑↓→", "stretch"), ("Enter", "build to here"), ("Esc", "stop")]
     :cutting(_) => [("←↑↓→", "follow the fence"), ("Enter", "cut"), ("Esc", "cancel")]
+    :choosing(_) => [("←↑↓→", "destination"), ("Enter", "plan the move"), ("Esc", "cancel")]
+    :reviewing(_, _) => [("↑↓", "walk through it"), ("Enter", "make the move"), ("Esc", "back")]
     :counting(_) => [("0-9", "head count"), ("Enter", "put them here"), ("Esc", "cancel")]
     :hanging(_, _) => [("←→", "length"), ("Tab", "next post"), ("Enter", "hang"), ("Esc", "cancel")]
   }
@@ -42,6 +45,7 @@ fn run_command(edit app: App, key: Key, is_shifted: Bool) {
   match (app.mode, key) {
     (_, :enter | :char(' ')) => app.confirm()
     (_, :escape) => app.cancel()
+    (:browsing, :char('m')) => app.start_move()
     (:browsing, :char('f')) => app.start_fence()
     (:browsing, :char('x')) => app.start_cut()
     (:browsing, :char('p')) => app.add_post()
@@ -61,6 +65,7 @@ fn run_command(edit app: App, key: Key, is_shifted: Bool) {
 fn steer(edit app: App, east: Int, south: Int) {
   match app.mode {
     :hanging(_, _) => app.lengthen_gate(east - south)
+    :reviewing(_, _) => app.step_through_plan(east + south)
     else => app.move_cursor(east, south)
   }
 }

@@ -1,13 +1,16 @@
 // Draws the yard from above.
 import extra/tui { Color, Frame, Style }
 import ./app { App }
-import ./gate { Gate }
+import ./directions { Directions }
+import ./gate { Gate, latched_lines }
 import ./geometry { Line, Point }
 import ./group { Group }
 import ./sheet { Sheet, Stroke }
 import ./yard { Yard }
 
 const group_colors: [Color; 4] = [:green, :magenta, :numbered(12), :numbered(173)]
+
+pub const side_alley_style = Style { color: :red }
 
 const fence_stroke = Stroke { across: '─', down: '│' }
 const new_fence_stroke = Stroke { ..fence_stroke, style: Style { color: :cyan, bold: true } }
@@ -16,25 +19,73 @@ const open_gate_stroke = Stroke { ..gate_stroke, across: '┄', down: '┆', dot
 const cut_stroke = Stroke { across: '×', down: '×', style: Style { color: :red, bold: true } }
 
 pub fn draw(edit frame: Frame, app: App) {
+  yard = app.yard
+  gates = shown_gates(app)
   var sheet = Sheet { frame: Frame.new((frame.columns, frame.rows)), corner: app.corner }
-  draw_ground(edit sheet, app.yard)
-
-  // A label goes under the fences, so that it never hides one.
-  for group in app.yard.layout.groups {
-    sheet.put(group.spot, "{group.name()} {group.head}", Style {
-      ..group_style(group),
-      reverse: true,
-    })
+  draw_ground(edit sheet, yard)
+  for gate in gates {
+    if gate.is_open { sheet.draw_line(gate.line(), open_gate_stroke) }
   }
 
-  for fence in app.yard.layout.fences { sheet.draw_line(fence, fence_stroke) }
-  draw_gates(edit sheet, app.yard.layout.gates)
-  for post in app.yard.fencing.posts { sheet.put(post, "o", Style {}) }
-  for gate in app.yard.layout.gates { draw_hinge(edit sheet, gate) }
+  if app.mode is :reviewing(directions, _) { draw_move(edit sheet, yard, directions) }
+  for group in yard.layout.groups { draw_label(edit sheet, group) }
+
+  // These come late, so that nothing hides what would stop an animal.
+  for fence in yard.layout.fences { sheet.draw_line(fence, fence_stroke) }
+  for line in latched_lines(gates) { sheet.draw_line(line, gate_stroke) }
+  for post in yard.fencing.posts { sheet.put(post, "o", Style {}) }
+  for gate in gates { draw_hinge(edit sheet, gate) }
   draw_draft(edit sheet, app)
 
   frame.put_frame(0, 0, sheet.frame)
   frame.cursor = sheet.cell(app.cursor)
+}
+
+// With a plan, the gates are shown as they'll be at the item that's selected.
+fn shown_gates(app: App) -> List<Gate> {
+  :reviewing(directions, selected) = app.mode else return app.yard.layout.gates
+  if directions.items[selected] is :shut(_) {
+    directions.plan.after
+  } else {
+    directions.plan.during
+  }
+}
+
+fn draw_move(edit sheet: Sheet, yard: Yard, directions: Directions) {
+  grid = yard.ground.grid
+  plan = directions.plan
+  style = group_style(yard.layout.groups[plan.mover])
+  target = plan.target(yard)
+  for point in sheet.visible_points() {
+    if target[yard.ground.area_at(point)] { sheet.put(point, "+", style) }
+  }
+
+  for alley in directions.side_alleys {
+    for patch in alley.patches { sheet.put(grid.corner_of(patch), "░░", side_alley_style) }
+  }
+
+  var points = plan.route.patches.map(patch => grid.corner_of(patch))
+  points.dedup()
+  for at in 1..points.size {
+    step = Line(points[at - 1], points[at])
+    sheet.put(step.from, arrow(step.east(), step.south()), Style { ..style, bold: true })
+  }
+
+  sheet.put(plan.destination, "◎", Style { ..style, bold: true })
+}
+
+table arrow(east: Int, south: Int) -> Str {
+  1  | _ => "→"
+  -1 | _ => "←"
+  _  | 1 => "↓"
+  _  | _ => "↑"
+}
+
+fn draw_label(edit sheet: Sheet, group: Group) {
+  sheet.put(group.spot, "{group.name()} {group.head}", Style {
+    ..group_style(group),
+    reverse: true,
+  })
 }
 
 // Each group's space is dotted in its color.
@@ -51,13 +102,6 @@ fn draw_ground(edit sheet: Sheet, yard: Yard) {
 
 pub fn group_style(group: Group) -> Style {
   Style { color: group_colors[(group.number - 1) % group_colors.size] }
-}
-
-// Latched gates go last, since one may lie across another's open gateway.
-fn draw_gates(edit sheet: Sheet, gates: [Gate]) {
-  for gate in gates.sorted_by(each => not each.is_open) {
-    sheet.draw_line(gate.line(), if gate.is_open { open_gate_stroke } else { gate_stroke })
-  }
 }
 
 // The gate's number goes on the gate, next to its hinge, or on the hinge of a very short one.
@@ -81,7 +125,7 @@ fn draw_draft(edit sheet: Sheet, app: App) {
     :browsing => if app.yard.layout.gate_at(app.cursor) is some(gate) {
       draw_latch_posts(edit sheet, app.yard.latch_posts[gate])
     }
-    :counting(_) => {}
+    :counting(_) | :choosing(_) | :reviewing(_, _) => {}
     :fencing(start) => sheet.draw_line(Line(start, app.cursor), new_fence_stroke)
     :cutting(start) => sheet.draw_line(Line(start, app.cursor), cut_stroke)
     :hanging(_, _) => if app.draft_gate() is some(gate) {

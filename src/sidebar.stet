@@ -2,9 +2,11 @@
 import extra/term_ui as ui
 import extra/tui { Style }
 import ./app { App }
+import ./directions { Directions, Item }
 import ./gate { Gate }
 import ./geometry { Line, Point }
 import ./map
+import ./yard { Yard }
 
 const width = 32
 const heading = Style { bold: true }
@@ -16,7 +18,13 @@ pub fn show(app: App) {
       ui.text("Stretch it at any angle. Enter builds it, and starts the next one from there.")
     })
     :cutting(_) => panel("Cut a gap", () => {
-      ui.text("Move along a fence. The gap gets a post at each end, ready for a gate.")
+      ui.text("Move along a fence. Each cut end gets a post, ready for a gate.")
+    })
+    :choosing(mover) => panel(move_title(app.yard, mover), () => {
+      ui.text("Put the cursor in the pen or the stretch of alley where they should end up.")
+    })
+    :reviewing(directions, selected) => panel(move_title(app.yard, directions.plan.mover), () => {
+      show_directions(app.yard, directions, selected)
     })
     :counting(head) => panel("Cattle", () => {
       ui.text("How many head are in this space?")
@@ -69,5 +77,53 @@ fn show_latch_posts(gate: Gate, posts: [Point]) {
   ui.label("It can latch:")
   for post in posts {
     ui.label("◆ {Line(gate.hinge, post).compass()}, at {post}", style: Style { color: :cyan })
+  }
+}
+
+fn move_title(yard: Yard, mover: Size) -> Text {
+  group = yard.layout.groups[mover]
+  "Move {group.name()}, {group.head} head"
+}
+
+fn show_directions(yard: Yard, directions: Directions, selected: Size) {
+  show_risk(directions)
+
+  // The keys keep the selection, so the list's own idea of it isn't needed.
+  items = directions.items
+  _ = ui.list("directions", items.size, selected, at => {
+    is_shutting = items[at] is :shut(_)
+    if at == 0 or is_shutting != (items[at - 1] is :shut(_)) {
+      ui.label(
+        if is_shutting { "Once they're all in:" } else { "Hold them back, and set:" },
+        style: heading,
+      )
+    }
+
+    ui.text(directions.describe(yard, items[at]), style: item_style(yard, directions, items[at]))
+  })
+}
+
+// This stays in sight, however far down the list the side alleys are.
+fn show_risk(directions: Directions) {
+  alleys = directions.side_alleys
+  if alleys.any(alley => alley.leads_outside) {
+    ui.label("THEY COULD LEAVE THE YARD", style: Style { ..map.side_alley_style, bold: true })
+  } else if alleys.is_empty() {
+    ui.label("No side alley is left open.", style: Style { color: :green })
+  } else {
+    ui.label(
+      "Watch {alleys.size.with_noun("side alley", "side alleys")}.",
+      style: map.side_alley_style,
+    )
+  }
+
+  ui.separator()
+}
+
+fn item_style(yard: Yard, directions: Directions, item: Item) -> Style {
+  match item {
+    :set(gate) if directions.plan.during[gate] == yard.layout.gates[gate] => Style { dim: true }
+    :set(_) | :shut(_) => Style { color: :yellow }
+    :watch(_) => map.side_alley_style
   }
 }

@@ -28,9 +28,10 @@ pub fn show(edit app: App) {
   show_keys(app)
 
   if ui.is_pressed(:char('q')) { ui.quit() }
-  ui.on_event(event => {
+  ui.intercept_keys(event => {
     :key(key, mods) = event else return false
-    if mods is not (:plain | :shift) { return false }
+    is_for_widgets = mods is not (:plain | :shift) or key is :char('q') | :page_up | :page_down
+    if is_for_widgets { return false }
     keys.press(edit app, key, mods is :shift)
     true
   })
@@ -48,7 +49,9 @@ fn show_keys(app: App) {
   var runs = List<Run>()
   for (key, action) in keys.help(app.mode) {
     runs.push(Run { text: key, style: Style { color: :cyan, bold: true } })
-    runs.push(Run { text: " {action}  " })
+
+    // No-break spaces keep a key on the same row as its action.
+    runs.push(Run { text: " {action}".replace(" ", "\u{a0}") + "  " })
   }
 
   ui.column(height: :fixed(2), () => ui.styled_text(runs))

@@ -45,8 +45,8 @@ test "the cursor stops at the edge of the field, and the map follows it" {
 }
 
 test "a screen of any size can be drawn" (columns: u8, rows: u8) {
-  var app = empty_app()
-  _ = type_keys(edit app, "fLj\r", (Int(columns), Int(rows)))
+  var app = App(Yard(sample.layout()))
+  _ = type_keys(edit app, each("fLj\r", plan_move), (Int(columns), Int(rows)))
 }
 
 // Sets posts 12 ft east and south of the cursor.
@@ -93,4 +93,67 @@ test "Tab goes round the groups" {
   expect sample_after("\t\td").contains("77 head in 2 groups")
   expect sample_after("\t\t\t\t").contains("at 16,12 ft")
   expect screen_after("\t").contains("no cattle yet")
+}
+
+// Plans to move group A to the southeast pen.
+const plan_move = "mLLLJJ\r"
+
+test "a plan shows the gates, the way and the side alley, and changes nothing yet" {
+  var app = App(Yard(sample.layout()))
+  screen = type_keys(edit app, plan_move)
+  expect screen.contains("Gate 1: latch south") and screen.contains("Once they're all in:")
+  expect screen.contains("→ → →")
+    and screen.contains("░░")
+    and screen.contains("Watch 1 side alley.")
+  expect app.yard.layout == sample.layout()
+}
+
+test "the cursor follows the plan's items, and Esc goes back to the destination" {
+  expect sample_after("{plan_move}j").contains("at 12,36 ft")
+  expect sample_after("{plan_move}JJJ").contains("at 80,36 ft")
+  expect sample_after("{plan_move}{escape}").contains("at 68,48 ft")
+}
+
+test "a move keeps the head counts, and can be undone" {
+  screen = sample_after("{plan_move}\r")
+  expect screen.contains("A: 42 head at 68,48") and screen.contains("137 head in 3 groups")
+  expect sample_after("{plan_move}\ru").contains("A: 42 head at 16,12")
+}
+
+test "a move that isn't offered says why" {
+  expect sample_after("mJJ\r").contains("Group B is there.")
+  expect sample_after("Jm").contains("among some cattle")
+}
+
+const commands = [
+  "h",
+  "j",
+  "k",
+  "l",
+  "lll",
+  "jjj",
+  "H",
+  "K",
+  "\t",
+  "\r",
+  "\r",
+  "f",
+  "x",
+  "p",
+  "g",
+  "g\r",
+  "s",
+  "d",
+  "u",
+  "c7\r",
+  "\tm",
+  plan_move,
+  escape,
+]
+
+test "no keys cause a panic, and undo gets back from wherever they lead" (choices: List<u8>) {
+  var app = App(Yard(sample.layout()))
+  typed = choices.first_items(30).map(choice => commands[choice % commands.size]).join("")
+  _ = type_keys(edit app, "{typed}{escape}{"u".repeat(30)}", (50, 8))
+  expect app.yard.layout == sample.layout()
 }
