@@ -47,6 +47,8 @@ pub type App {
   pub notice: Text = "",
   // The point at the top left of the map.
   pub corner: Point = Point(0, 0),
+  // Goes up whenever the yard changes.
+  pub readonly revision: Int = 0,
   history: List<Frozen<Layout>> = [],
 }
 
@@ -191,6 +193,7 @@ fn App.carry_out(edit self, plan: Plan) {
 pub fn App.undo(edit self) {
   earlier = @history.pop() else fail Mistake.nothing_to_undo
   @yard = Frozen.of(Yard(earlier.value))
+  @revision += 1
 }
 
 // Fails, and changes nothing, if the new layout couldn't stand.
@@ -203,4 +206,5 @@ fn App.change(edit self, apply: fn(edit Layout)) {
 fn App.record(edit self, take yard: Yard) {
   @history.push(Frozen.of(@yard.layout))
   @yard = Frozen.of(yard)
+  @revision += 1
 }

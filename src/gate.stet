@@ -1,4 +1,5 @@
 // Swinging gates, and which posts each can latch to.
+import json { Json }
 import ./geometry { Line, Point, feet_per_step, max_coordinate }
 
 // A gate's length includes its latch, which slides back by this many feet.
@@ -17,6 +18,8 @@ pub type Gate {
   pub readonly is_open: Bool = false,
 }
   claim reaches(@hinge, @length, @post), "the gate's length doesn't reach its post"
+
+pub Gate is Json
 
 pub fn reaches(hinge: Point, length: Length, post: Point) -> Bool {
   // The post is no farther off than the gate is long, and at most a foot nearer.

@@ -1,4 +1,5 @@
 // Points and straight lines on the yard's grid. It's all whole numbers, so every answer is exact.
+import json { Json }
 
 // The distance between two neighboring points of the grid.
 pub const feet_per_step = 4
@@ -9,6 +10,8 @@ pub type Coordinate = Int where 0 <= it <= max_coordinate
 // x grows to the east, and y to the south.
 pub data Point { x: Coordinate, y: Coordinate }
 pub data Line { from: Point, to: Point }
+
+pub Point is Json
 
 // Along any one line, this order runs from one end to the other.
 pub Point is Ordered

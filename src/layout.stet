@@ -1,4 +1,5 @@
 // What the manager has drawn.
+import json { Json }
 import ./gate { Gate }
 import ./geometry { Line, Point }
 import ./group { Group, Head }
@@ -10,6 +11,8 @@ pub data Layout {
   gates: List<Gate> = [],
   groups: List<Group> = [],
 }
+
+pub Layout is Json { is_saved = true }
 
 pub fn Layout.posts(self) -> List<Point> {
   var posts = Set.of(@extra_posts)

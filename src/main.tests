@@ -1,9 +1,10 @@
 // These tests run the real main on a fake terminal. Time is simulated, so waiting takes no time.
 import sockets { FakeSignals }
-import system { FakeEnv, FakeLog, FakeStdin, FakeStdout }
+import system { FakeDisk, FakeEnv, FakeLog, FakeStdin, FakeStdout }
 import unix { FakeTerminal }
 
-with Env = FakeEnv.new(),
+with Env = FakeEnv { vars: Map(), arguments: ["yard.json"] },
+  Fs, Disk, FileInfo, FileControl = FakeDisk.new(),
   Log = FakeLog.new(),
   Signals = FakeSignals.new(),
   Stdin = FakeStdin { input: [], stays_open: true },
@@ -35,4 +36,44 @@ test "the terminal is put back after SIGTERM" {
 test "it says so if there's no terminal" {
   Terminal.attached = false
   expect main() == 1 and Log.lines.any(line => line.contains("can't use the terminal"))
+}
+
+fn stored() -> Yard { yard_file.open("yard.json").1 }
+
+test "a move is saved, even if a signal comes straight after it" {
+  run_as_written()
+  Fs.files["yard.json"] = json.encode(sample.layout()).into_bytes()
+  Stdin.after(1s, "mLLLJJ\r\r")
+  Signals.after(1100ms, :term)
+  _ = main()
+  expect "{stored().layout.groups[0].spot}" == "68,48"
+}
+
+test "an undo is saved too" {
+  run_as_written()
+  Stdin.after(1s, "plp")
+  Stdin.after(2s, "uq")
+  expect main() == 0 and stored().fencing.posts.size == 1
+}
+
+test "a yard that can't be saved says so, and is printed at the end" {
+  run_as_written()
+  Fs.free_bytes = 0
+  Stdin.after(1s, "p")
+  Stdin.after(2s, "q")
+  expect main() == 1
+  expect Stdout.out.contains("Not saved") and Stdout.out.contains(`"extra_posts":[{"x":2,"y":2}]`)
+}
+
+test "a file that breaks a rule is refused, and left alone" {
+  (good, bad, reason) = each(
+    (`"length":12`, `"length":11`, "doesn't reach its post"),
+    (`"spot":{"x":18,`, `"spot":{"x":2,`, "Groups A and C would meet."),
+    (`"head":42`, `"head":-1`, "head"),
+    ("fences", "recipes", "isn't known"),
+  )
+  text = json.encode(sample.layout()).replace(good, bad)
+  Fs.files["yard.json"] = copy text.bytes
+  expect main() == 1 and Fs.files["yard.json"] == text.bytes
+  expect Log.lines.any(line => line.contains(reason))
 }

@@ -8,9 +8,12 @@ import ./map
 import ./sheet
 import ./sidebar
 
-pub fn show(edit app: App) {
+pub type SaveStatus = practice | saving | saved | failing(why: Text)
+
+pub fn show(edit app: App, status: SaveStatus) {
   ui.row(gap: 2, padding: (1, 0), style: Style { reverse: true }, () => {
-    ui.label("Cattle Alley Gates", style: Style { bold: true }, width: :fill)
+    ui.label("Cattle Alley Gates", style: Style { bold: true })
+    ui.label(status_title(status), width: :fill)
     ui.label(position(app))
   })
 
@@ -24,6 +27,10 @@ pub fn show(edit app: App) {
     sidebar.show(app)
   })
 
+  if status is :failing(why) {
+    ui.text("Not saved: {why}", style: Style { color: :red, bold: true })
+  }
+
   ui.text(app.notice, style: Style { color: :yellow, bold: true })
   show_keys(app)
 
@@ -35,6 +42,13 @@ pub fn show(edit app: App) {
     keys.press(edit app, key, mods is :shift)
     true
   })
+}
+
+table status_title(status: SaveStatus) -> Str {
+  :practice   => "practice yard, never saved"
+  :saving     => "saving"
+  :saved      => "saved"
+  :failing(_) => "NOT SAVED"
 }
 
 fn position(app: App) -> Text {

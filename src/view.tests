@@ -9,7 +9,9 @@ const escape = "\x1b"
 fn type_keys(edit app: App, typed: Str, size: (Int, Int) = (80, 24)) -> Text {
   var session = ui.Session.new(size)
   session.send_keys(typed, uses_alt: false)
-  session.render((edit provider) => with ui.View = edit provider { show(edit app) }).text()
+  session
+    .render((edit provider) => with ui.View = edit provider { show(edit app, :practice) })
+    .text()
 }
 
 fn empty_app() -> App { App(Yard(Layout {})) }

@@ -1,0 +1,32 @@
+// The file that a yard is kept in, as JSON.
+import file_changes
+import io
+import json
+import ./layout { Layout }
+import ./yard { Yard }
+
+pub type YardFile {
+  path: Path,
+  // What the file was last seen to hold, or none if it was missing.
+  seen: List<u8>?,
+  // What we last tried to write. A save that failed may still have got that far.
+  written: List<u8>?,
+}
+
+// A missing file is an empty yard.
+pub fn open(path: Path) -> (YardFile, Yard) {
+  seen = file_changes.snapshot(path).bytes
+  layout = if seen is some(bytes) { json.decode_saved<Layout>(bytes) } else { Layout {} }
+  (YardFile { path, seen, written: seen }, Yard(layout))
+}
+
+// Fails, and leaves the file alone, if someone else has changed it.
+pub fn YardFile.save(edit self, layout: Layout) {
+  current = file_changes.snapshot(@path)
+  if current.bytes != @seen and current.bytes != @written { fail io.error(@path, :changed) }
+
+  bytes = "{json.pretty(json.encode(layout))}\n".into_bytes()
+  (@seen, @written) = (current.bytes, bytes)
+  current.replace_if_unchanged(@path, bytes)
+  @seen = bytes
+}

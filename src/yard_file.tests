@@ -1,0 +1,51 @@
+import random
+import sim
+import system { FakeDisk }
+import ./geometry { Point }
+import ./random_yards
+import ./sample
+
+with Fs, Disk, FileInfo, FileControl = FakeDisk.new()
+
+fn stored() -> Layout { open("yard.json").1.layout }
+
+test "a yard reads back as it was saved" {
+  var rng = random.new(u64(each(0..20)))
+  layout = random_yards.yard(edit rng, 8).layout
+  var (file, _) = open("yard.json")
+  file.save(layout)
+  expect stored() == layout
+}
+
+test "of two programs with one yard open, the second doesn't overwrite the first" {
+  var (first, _) = open("yard.json")
+  var (second, _) = open("yard.json")
+  first.save(sample.layout())
+  expect second.save(Layout {}) fails io.Error { reason: :changed, .. }
+  expect stored() == sample.layout()
+}
+
+test "after crashes, disk faults and a power cut, the file has the old yard or the new" {
+  var (original, _) = open("yard.json")
+  original.save(sample.layout())
+  var changed = sample.layout()
+  changed.add_post(Point(30, 30))
+
+  simulate(() => sim.with_crashes(() => {
+    var (file, _) = open("yard.json") catch _ { return }
+    file.save(changed) catch _ {}
+  }))
+
+  Disk.restart(Sim.below(9))
+  expect stored() == sample.layout() or stored() == changed
+}
+
+test "a save that failed can be tried again" {
+  var (file, _) = open("yard.json")
+  simulate(() => {
+    file.save(sample.layout()) catch _ {}
+  })
+
+  file.save(sample.layout())
+  expect stored() == sample.layout()
+}
