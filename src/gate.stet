@@ -81,13 +81,24 @@ pub fn Fencing.shortest_gate(self, hinge: Point) -> Length? {
 pub fn Fencing.latch_posts(self, gate: Gate) -> List<Point> {
   claim every post in result { @posts.has(post) and reaches(gate.hinge, gate.length, post) }
 
-  stops = @stops(gate)
+  nearby = @around(gate)
+  stops = nearby.stops(gate)
   here = heading(gate.line())
-  @posts_in_reach(gate.hinge, gate.length).filter(post => {
+  nearby.posts_in_reach(gate.hinge, gate.length).filter(post => {
     there = heading(Line(gate.hinge, post))
     not stops.any(stop => comes_first(here, stop, there))
       or not stops.any(stop => comes_first(there, stop, here))
   })
+}
+
+// The part of the fencing that's close enough to matter to this gate.
+fn Fencing.around(self, gate: Gate) -> Fencing {
+  steps = gate.length.ceil_div(feet_per_step)
+  bounds = Line(gate.hinge.moved(-steps, -steps), gate.hinge.moved(steps, steps))
+  Fencing {
+    fences: @fences.filter(fence => bounds.is_near(fence)),
+    posts: @posts.filter(post => bounds.is_near(Line(post, post))),
+  }
 }
 
 // The headings from the hinge at which something stops the gate, even with its latch drawn back.

@@ -96,7 +96,16 @@ pub fn Line.overlaps(self, other: Line) -> Bool {
 
 // Whether the two lines cross or share a stretch. One that just ends on the other doesn't collide.
 pub fn Line.collides(self, other: Line) -> Bool {
-  (@divides(other) and other.divides(self)) or @overlaps(other)
+  @is_near(other) and ((@divides(other) and other.divides(self)) or @overlaps(other))
+}
+
+// Whether the rectangles that have these lines as diagonals touch. It's a quick way to rule out
+// most of a large yard.
+pub fn Line.is_near(self, other: Line) -> Bool {
+  min(@from.y, @to.y) <= max(other.from.y, other.to.y)
+    and min(other.from.y, other.to.y) <= max(@from.y, @to.y)
+    and min(@from.x, @to.x) <= max(other.from.x, other.to.x)
+    and min(other.from.x, other.to.x) <= max(@from.x, @to.x)
 }
 
 fn Line.divides(self, other: Line) -> Bool { @side(other.from) * @side(other.to) < 0 }

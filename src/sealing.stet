@@ -11,6 +11,9 @@ import ./spaces { Latch }
 // second, it stops going back on its choices, and may leave more ground open than it had to.
 const usual_patience = 20_000_000
 
+// Listing an opening takes about as long as this many comparisons.
+const listing_cost = 10
+
 // A way out of an area, and the positions that may be used to close it.
 data Opening { to: Size, closers: List<Latch> }
 
@@ -66,6 +69,15 @@ pub fn seal(
 fn Search.grow(edit self, size: Int) {
   if @best is some(best) and (size >= best.size or @patience <= 0) { return }
   openings = @openings()
+  @patience -= listing_cost * openings.size
+
+  // There's no choice about an area behind an opening that nothing may close.
+  forced = Set.of(openings.filter(opening => opening.closers.is_empty()).map(opening => opening.to))
+  if not forced.is_empty() {
+    if forced.all(area => @may_add(area)) { @grow_with(forced.keys(), size) }
+    return
+  }
+
   var picks = List<Pick>()
   conflict = @close_from(openings, 0, edit picks) else {
     @best = Solution { size, space: @space, latches: picks.map(pick => pick.latch) }
@@ -74,17 +86,23 @@ fn Search.grow(edit self, size: Int) {
 
   candidates = Set.of(conflict.map(at => openings[at].to))
     .keys()
-    .filter(area => area != outside and not @tried.has(area))
+    .filter(area => @may_add(area))
     .sorted_by(area => @area_sizes[area])
   for area in candidates {
-    @space.add(area)
-    @grow(size + @area_sizes[area])
-    _ = @space.swap_remove(area)
+    @grow_with([area], size)
     @tried.add(area)
     if @patience <= 0 { break }
   }
 
   @tried.retain(area => not candidates.has(area))
+}
+
+fn Search.may_add(self, area: Size) -> Bool { area != outside and not @tried.has(area) }
+
+fn Search.grow_with(edit self, areas: [Size], size: Int) {
+  @space.extend(areas)
+  @grow(size + areas.sum(area => @area_sizes[area]))
+  for area in reverse areas { _ = @space.swap_remove(area) }
 }
 
 // The newest area's openings come first, so that a bad choice shows before the next one is made.
