@@ -3,6 +3,7 @@ import ./helpers { line }
 import ./layout { Layout }
 import ./random_yards
 import ./rings { are_divided }
+import ./roaming { Roaming }
 import ./sample
 
 const southeast_pen = Point(17, 13)
@@ -62,6 +63,14 @@ fn walls(yard: Yard, gates: [Gate]) -> List<Line> {
 test "an offered move frees its own way, and leaves every other group's ground as it was" (
   seed: u64,
 ) {
+  check_random_moves(seed)
+}
+
+test "a move that can't be kept inside the yard comes with a warning" {
+  check_random_moves(132402226)
+}
+
+fn check_random_moves(seed: u64) {
   var rng = random.new(seed)
   var yard = random_yards.yard(edit rng, 10)
   for _ in 0..4 {
@@ -70,8 +79,14 @@ test "an offered move frees its own way, and leaves every other group's ground a
     (mover, destination) = (rng.below(groups.size), random_yards.spot(edit rng))
     plan = Plan(yard, mover, destination) catch _ { continue }
 
-    // This fails if two gates collide, or one is at a post that it can't latch to.
-    _ = Yard(Layout { ..yard.layout, gates: plan.during })
+    // A Yard is also refused if two gates collide, or one is at a post that it can't latch to.
+    drive = Layout { ..yard.layout, gates: plan.during }
+    if Roaming(yard, plan).side_alleys.any(alley => alley.leads_outside) {
+      expect Yard(drive) fails :not_fenced_in(_)
+    } else {
+      _ = Yard(drive)
+    }
+
     (before, during, after) =
       (walls(yard, yard.layout.gates), walls(yard, plan.during), walls(yard, plan.after))
     expect are_divided(after, destination, Point(50, 50))

@@ -156,6 +156,6 @@ const commands = [
 test "no keys cause a panic, and undo gets back from wherever they lead" (choices: List<u8>) {
   var app = App(Yard(sample.layout()))
   typed = choices.first_items(30).map(choice => commands[choice % commands.size]).join("")
-  _ = type_keys(edit app, "{typed}{escape}{"u".repeat(30)}", (50, 8))
+  _ = type_keys(edit app, "{typed}{escape}{escape}{"u".repeat(30)}", (50, 8))
   expect app.yard.layout == sample.layout()
 }
