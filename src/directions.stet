@@ -100,7 +100,7 @@ pub fn Directions.describe(self, yard: Yard, item: Item) -> Text {
       if alley.leads_outside {
         "WAY OUT OF THE YARD at {alley.mouth}"
       } else {
-        "Side alley at {alley.mouth}, {alley.feet} ft"
+        "{alley.feet} ft side alley at {alley.mouth}"
       }
     }
   }

@@ -12,7 +12,7 @@ test "gates and side alleys come in walking order, and then the gate that shuts 
   expect directions_for(sample.layout(), 0, Point(17, 13)) == [
     "Gate 1: latch south at 12,36",
     "Gate 4: keep east",
-    "Side alley at 44,40, 36 ft",
+    "36 ft side alley at 44,40",
     "Gate 6: keep south",
     "Gate 2: keep west",
     "Gate 3: keep west",

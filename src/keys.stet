@@ -9,7 +9,7 @@ const stride = 5
 pub fn help(mode: Mode) -> List<(Str, Str)> {
   match mode {
     :browsing => [
-      ("←↑↓→", "cursor"),
+      ("←↑↓→", "cursor (Shift: faster)"),
       ("Tab", "next group"),
       ("m", "move group"),
       ("f", "fence"),

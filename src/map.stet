@@ -61,7 +61,11 @@ fn draw_move(edit sheet: Sheet, yard: Yard, directions: Directions) {
   }
 
   for alley in directions.side_alleys {
-    for patch in alley.patches { sheet.put(grid.corner_of(patch), "░░", side_alley_style) }
+    for patch in alley.patches {
+      // The corner of a square that a slanted fence cuts may be on the other side of it.
+      corner = grid.corner_of(patch)
+      if grid.patch_at(corner) == patch { sheet.put(corner, "░░", side_alley_style) }
+    }
   }
 
   var points = plan.route.patches.map(patch => grid.corner_of(patch))
