@@ -8,6 +8,9 @@
   the length. A 13 ft gate latches to posts from 12 to 13 ft away, and never to a farther one.
 - **May a gate stand unlatched?** We chose yes, or a gate with one post could never open. An open
   gate is taken to be folded out of the way, and stops nothing.
+- **Should a move be offered if the animals could leave the yard on the way?** We treat that as the
+  worst kind of side alley. It's offered only if no setting is found that avoids it on that route,
+  and with a warning in capitals.
 
 ## Rules that must always hold
 1. A gate latches only where its length really reaches.
@@ -17,3 +20,22 @@
 5. A plan's way is open from wherever the animals stand to the destination, and the plan tells me
    of the side alleys that they could wander into.
 6. My saved yard is never lost or overwritten by mistake.
+
+## Other rules
+- A gate latches only to a post, and only if it can swing there without hitting a fence or a post.
+- Two latched gates can't cross or share a gap. Gates are taken not to hinder each other's swing.
+- A gate that reaches no post can't be hung, and no edit may cut a gate off from its last post.
+- Every group is fenced in, in a space of its own. An edit or a swing by hand that would change that
+  is refused. If one divides a group's space, the group is on the side that has its letter.
+- To delete a group, put the cursor on its letter. A group has 1 to 999,999 head.
+- A plan never latches a gate across the moving group's space before the drive.
+- The route is the shortest inside the yard, where unlatching a gate counts as about 110 ft. Gates
+  are then chosen for that route, so a longer one with fewer side alleys isn't looked for.
+- The destination is the smallest space that the gates can close around the chosen spot. Nothing
+  checks that it has room for the head count.
+- A side alley is ground that the group can reach, apart from its old space, its new one and the
+  full width of its route. A nook that's shallower than it's wide may not be listed, nor one that's
+  less than about a third as deep as the alley is wide. Its length is measured from the route.
+- After a move, the gates stay where the plan left them.
+- If something else changes the file, it isn't overwritten. A yard that can't be saved says so on
+  the screen, and is printed at exit.
