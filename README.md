@@ -57,7 +57,7 @@ yard's passages. Working out those passages from the drawing is only tested.
 - That a plan's way is open, that its gates don't collide, and that no way is overlooked.
 - That the gates leave the least ground open, against every setting of small yards. Where very many
   gates compete, the search stops early and may leave more. The plan still shows what's open.
-- The walking order, the side alleys, the screen, and saving through crashes and disk faults.
+- A plan's order, wording and side alleys, the screen, and saving through crashes and disk faults.
 
 With 858 pens filling the field, an edit or a plan takes under half a second. With 11,000, an edit
 takes up to 4 seconds and a plan up to 20.

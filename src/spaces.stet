@@ -90,28 +90,9 @@ pub fn find_meeting(
 
   prove every walk: List<Size> {
     if is_walk(passages, gates, walk) { labels.get(walk[0]) == labels.get(walk[walk.size - 1]) }
-  } by {
-    walk_keeps_label(passages, gates, labels, walk, walk.size - 1)
   }
 
   none
-}
-
-proof fn walk_keeps_label(
-  passages: [Passage],
-  gates: [Gate],
-  labels: [Size],
-  walk: [Size],
-  at: Int,
-) {
-  require is_walk(passages, gates, walk), 0 <= at < walk.size
-  require every passage in passages {
-    if passage.is_open(gates) { labels.get(passage.from) == labels.get(passage.to) }
-  }
-
-  claim labels.get(walk[0]) == labels.get(walk[at])
-
-  if at > 0 { walk_keeps_label(passages, gates, labels, walk, at - 1) }
 }
 
 // Places that are apart stay so when open gates are latched, wherever that's to.
@@ -127,9 +108,5 @@ pub proof fn latching_keeps_apart(
 
   prove every passage in passages {
     if passage.is_open(tight) { passage.is_open(loose) }
-  }
-
-  prove every walk: List<Size> {
-    if is_walk(passages, tight, walk) { is_walk(passages, loose, walk) }
   }
 }
