@@ -36,6 +36,8 @@
 - A side alley is ground that the group can reach, apart from its old space, its new one and the
   full width of its route. A nook that's shallower than it's wide may not be listed, nor one that's
   less than about a third as deep as the alley is wide. Its length is measured from the route.
+- The route's full width is every clear square of ground that has some of the route in it. Off a
+  very narrow alley the route may swerve into a nook, and that then counts too, as far as it's wide.
 - After a move, the gates stay where the plan left them.
 - If something else changes the file, it isn't overwritten. A yard that can't be saved says so on
   the screen, and is printed at exit.

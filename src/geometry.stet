@@ -81,6 +81,22 @@ pub fn Line.side(self, point: Point) -> Int {
   @east() * (point.y - @from.y) - @south() * (point.x - @from.x)
 }
 
+// In the same proportion, how far ahead the point is of someone who's about to walk the line.
+pub fn Line.along(self, point: Point) -> Int {
+  @east() * (point.x - @from.x) + @south() * (point.y - @from.y)
+}
+
+// The place on the line that's nearest to this point, rounded to the grid.
+pub fn Line.nearest_to(self, point: Point) -> Point {
+  whole = @along(@to)
+  if whole == 0 { return @from }
+  part = @along(point).clamp(0, whole)
+  @from.moved(
+    (2 * @east() * part + whole).floor_div(2 * whole),
+    (2 * @south() * part + whole).floor_div(2 * whole),
+  )
+}
+
 // Whether the point is on the line, counting its ends.
 pub fn Line.has(self, point: Point) -> Bool { @side(point) == 0 and @first() <= point <= @last() }
 

@@ -19,6 +19,13 @@ test "a cut changes nothing outside the gap" (fence: NearLine, gap: NearLine, sp
   expect fence.line().without(gap.line()).any(piece => piece.has(point)) == fence.line().has(point)
 }
 
+test "the nearest place on a line is beside the point, or else at an end" {
+  expect line(0, 0, 8, 4).nearest_to(Point(3, 4)) == Point(4, 2)
+  expect line(2, 2, 8, 2).nearest_to(Point(0, 7)) == Point(2, 2)
+  expect line(2, 2, 8, 2).nearest_to(Point(9, 0)) == Point(8, 2)
+  expect line(2, 2, 2, 2).nearest_to(Point(9, 0)) == Point(2, 2)
+}
+
 expect line(4, 0, 0, 1).dots() == [(4, 0), (3, 0), (2, 1), (1, 1), (0, 1)]
 
 expect line(4, 4, 7, 5).compass() == "east"

@@ -57,6 +57,11 @@ pub fn Grid.patch_at(self, point: Point) -> Size {
 // The square whose top left corner is here.
 pub fn Grid.square_at(self, x: Int, y: Int) -> Size { (y - @top) * @columns + x - @left }
 
+// The four squares that have a corner here.
+pub fn Grid.squares_around(self, x: Int, y: Int) -> [Size; 4] {
+  [@square_at(x, y), @square_at(x, y - 1), @square_at(x - 1, y), @square_at(x - 1, y - 1)]
+}
+
 pub fn Grid.square_of(self, patch: Size) -> Size {
   if patch < @square_count() { patch } else { @piece_squares[patch - @square_count()] }
 }

@@ -1,8 +1,9 @@
 // Where the moving group can get to during a move, and the side alleys among that ground.
 import graph { UnionFind }
 import ./gate { latched_lines }
-import ./geometry { Point, feet_per_step }
+import ./geometry { Line, Point, feet_per_step }
 import ./ground { outside }
+import ./nook { Wayside }
 import ./plan { Plan }
 import ./yard { Yard }
 
@@ -91,20 +92,47 @@ fn find_side_alleys(
   }
 
   route_areas = Set.of(plan.route.patches.map(patch => ground.areas[patch]))
-  pockets.filter_map((_, pocket) => as_side_alley(yard, route_areas, pocket))
+  wayside = find_wayside(yard, plan, detours)
+  pockets.filter_map((_, pocket) => as_side_alley(yard, route_areas, wayside, pocket))
+}
+
+fn find_wayside(yard: Yard, plan: Plan, detours: [Detour?]) -> Wayside {
+  grid = yard.ground.grid
+  var is_reached = List.filled(grid.square_count(), false)
+  for patch, detour in detours {
+    if detour is not none { is_reached[grid.square_of(patch)] = true }
+  }
+
+  walls = (yard.layout.fences + latched_lines(plan.during)).filter(wall => {
+    wall.dots().any(((x, y)) => grid.squares_around(x, y).any(square => is_reached[square]))
+  })
+
+  Wayside { route: plan.route.patches.map(patch => grid.corner_of(patch)), walls }
 }
 
 // A patch that's off the way. It's on the fringe if one step leads back.
 data Stray { patch: Size, detour: Detour, is_fringe: Bool }
 
 // Returns none for a sliver at the edge of the lane, such as a slanted fence leaves. The wider the
-// lane is, the deeper those are.
-fn as_side_alley(yard: Yard, route_areas: Set<Size>, pocket: [Stray]) -> SideAlley? {
+// lane is, the deeper those are. The lane also spreads into a dead end as far as that's wide, and
+// what it leaves of one can be just as shallow, so only the walls can tell the two apart.
+fn as_side_alley(
+  yard: Yard,
+  route_areas: Set<Size>,
+  wayside: Wayside,
+  pocket: [Stray],
+) -> SideAlley? {
   nearest = try pocket.map(stray => stray.detour.distance).min()
   farthest = try pocket.map(stray => stray.detour.distance).max()
   areas = Set.of(pocket.map(stray => yard.ground.areas[stray.patch]))
   is_shallow = 3 * (farthest - nearest) < nearest or pocket.all(stray => stray.is_fringe)
-  if is_shallow and route_areas.has_all(areas) { return none }
+  if is_shallow and route_areas.has_all(areas) {
+    trips = pocket.map(stray => {
+      Line(wayside.route[stray.detour.step], yard.ground.grid.corner_of(stray.patch))
+    })
+
+    if not wayside.has_deep_nook(trips) { return none }
+  }
 
   entrance = pocket.filter(stray => stray.detour.distance == nearest)
   middle = entrance[entrance.size / 2]

@@ -1,6 +1,7 @@
 import random
+import ./alleys { Bearing, DeadEnd, bearings }
 import ./gate { Gate }
-import ./geometry { Coordinate, Line }
+import ./geometry { Coordinate }
 import ./helpers { line }
 import ./layout { Layout }
 import ./random_yards
@@ -66,6 +67,78 @@ fn plain_alley(width: Coordinate, drop: Coordinate) -> Layout {
 test "a plain alley has no side alleys, however wide or slanted it is" {
   drop = each(0, 2, 7, 15, 22, 30, 45)
   expect side_alleys(plain_alley(each(2, 3, 5, 8, 12), drop), Point(38, drop + 1)).is_empty()
+}
+
+test "nor has one that's fenced with short panels" {
+  (bearing, width) = (each(bearings), each(2, 3, 6))
+  var layout = Layout {
+    fences: bearing.ring(
+      List.filled_by(31, at => (at, 0)) + List.filled_by(31, at => (30 - at, width))
+    ),
+    gates: [bearing.gate(1, (3, 0), (3, width)), bearing.gate(2, (27, 0), (27, width))],
+  }
+
+  layout.add_group(bearing.point(1, 1), 10)
+  expect side_alleys(layout, bearing.point(29, 1)).is_empty()
+}
+
+test "a wide dead end off a 12 ft alley is listed, though it's only a little deeper than wide" {
+  // These are 40 by 44 ft and 80 by 84 ft, and the route passes 4 ft from the mouth.
+  (width, depth, feet) = each((10, 11, 48), (20, 21, 88))
+  (layout, destination) = DeadEnd { alley: 3, width, depth }.beside()
+  expect side_alleys(layout, destination).map(alley => alley.feet) == [feet]
+}
+
+// Whether the plan lists some ground that's to the right of this line.
+fn lists_ground_past(layout: Layout, destination: Point, mouth: Line) -> Bool {
+  yard = Yard(layout)
+  Roaming(yard, Plan(yard, 0, destination)).side_alleys.any(alley => alley.patches.any(patch => {
+    corner = yard.ground.grid.corner_of(patch)
+    mouth.side(corner) + mouth.side(corner.moved(1, 1)) > 0
+  }))
+}
+
+const notch_on_route = DeadEnd {
+  bearing: Bearing { east: -1, south: 1 },
+  alley: 2,
+  width: 1,
+  depth: 1,
+}
+
+test "a notch that the route itself goes through is a part of the route's width" {
+  (layout, destination) = notch_on_route.beside()
+  yard = Yard(layout)
+  grid = yard.ground.grid
+
+  // The notch is a diamond, made of half of each of these squares.
+  notch = grid.squares_around(289, 306)
+  expect Plan(yard, 0, destination).route.patches.any(patch => notch.has(grid.square_of(patch)))
+  expect side_alleys(layout, destination).is_empty()
+}
+
+test "a dead end that's as deep as it's wide is listed, at any size and angle" {
+  set_time_limit(120s)
+  for bearing in bearings {
+    for alley in [2, 3, 7] {
+      for width in [1, 2, 3, 5, 8, 13] {
+        for depth in [width, width + 1] {
+          dead_end = DeadEnd { bearing, alley, width, depth }
+          (side_yard, side_pen) = dead_end.beside()
+          is_listed = lists_ground_past(side_yard, side_pen, bearing.line((0, alley), (1, alley)))
+          expect is_listed == (dead_end != notch_on_route)
+
+          (end_yard, end_pen) = dead_end.ahead()
+          mouth = 2 * alley + 6
+          expect lists_ground_past(end_yard, end_pen, bearing.line((mouth, 1), (mouth, 0)))
+        }
+      }
+    }
+  }
+}
+
+test "a place where the alley only widens isn't listed" {
+  (layout, destination) = DeadEnd { alley: 3, width: each(10, 20), depth: each(1, 3, 5) }.beside()
+  expect side_alleys(layout, destination).is_empty()
 }
 
 test "both ends of a way round an island are listed" {

@@ -56,9 +56,7 @@ fn squares_by_fences(yard: Yard) -> List<Bool> {
   var is_by_fence = List.filled(grid.square_count(), false)
   for fence in yard.layout.fences {
     for (x, y) in fence.dots() {
-      for (west, north) in [(0, 0), (0, 1), (1, 0), (1, 1)] {
-        is_by_fence[grid.square_at(x - west, y - north)] = true
-      }
+      for square in grid.squares_around(x, y) { is_by_fence[square] = true }
     }
   }
 

@@ -1,0 +1,94 @@
+// Straight alleys at any angle, for tests that know from the drawing what a plan has to say.
+import ./gate { Gate }
+import ./geometry { Line, Point }
+import ./layout { Layout }
+
+// One unit along an alley, in steps of the grid. A unit across it is as long, and to the right.
+pub data Bearing { east: Int, south: Int }
+
+pub const due_east = Bearing { east: 1, south: 0 }
+
+pub const bearings: List<Bearing> = [
+  (1, 0),
+  (0, 1),
+  (-1, 0),
+  (0, -1),
+  (1, 1),
+  (-1, 1),
+  (2, -1),
+  (-1, -2),
+  (3, 1),
+].map(((east, south)) => Bearing { east, south })
+
+pub fn Bearing.point(self, along: Int, across: Int) -> Point {
+  Point(300 + along * @east - across * @south, 300 + along * @south + across * @east)
+}
+
+pub fn Bearing.line(self, from: (Int, Int), to: (Int, Int)) -> Line {
+  Line(@point(from.0, from.1), @point(to.0, to.1))
+}
+
+pub fn Bearing.ring(self, corners: [(Int, Int)]) -> List<Line> {
+  List.filled_by(corners.size, at => @line(corners[at], corners[(at + 1) % corners.size]))
+}
+
+pub fn Bearing.gate(self, number: Size, hinge: (Int, Int), post: (Int, Int)) -> Gate {
+  gap = @line(hinge, post)
+  Gate(number, gap.from, gap.feet(), gap.to)
+}
+
+// A move past a dead end. All three sizes are in units.
+pub data DeadEnd { bearing: Bearing = due_east, alley: Int, width: Int, depth: Int }
+
+// Returns a yard and a destination. The dead end's whole width opens off the side of the alley.
+pub fn DeadEnd.beside(self) -> (Layout, Point) {
+  (near, back) = (@alley + 6, @alley + @depth)
+  (far, end) = (near + @width, 2 * near + @width)
+  var layout = Layout {
+    fences: @bearing.ring([
+      (0, 0),
+      (end, 0),
+      (end, @alley),
+      (far, @alley),
+      (far, back),
+      (near, back),
+      (near, @alley),
+      (0, @alley),
+    ]),
+    extra_posts: [@bearing.point(3, @alley), @bearing.point(end - 3, @alley)],
+    gates: [
+      @bearing.gate(1, (3, 0), (3, @alley)),
+      @bearing.gate(2, (end - 3, 0), (end - 3, @alley)),
+    ],
+  }
+
+  layout.add_group(@bearing.point(1, 1), 10)
+  (layout, @bearing.point(end - 1, 1))
+}
+
+// Here the way turns left, and the dead end lies straight on, in line with the alley's right fence.
+pub fn DeadEnd.ahead(self) -> (Layout, Point) {
+  turn = @alley + 6
+  (mouth, left) = (turn + @alley, @alley - @width)
+  (back, end) = (mouth + @depth, min(left, 0) - turn)
+  var layout = Layout {
+    fences: @bearing.ring([
+      (0, 0),
+      (turn, 0),
+      (turn, end),
+      (mouth, end),
+      (mouth, left),
+      (back, left),
+      (back, @alley),
+      (0, @alley),
+    ]),
+    extra_posts: [@bearing.point(3, @alley), @bearing.point(mouth, end + 3)],
+    gates: [
+      @bearing.gate(1, (3, 0), (3, @alley)),
+      @bearing.gate(2, (turn, end + 3), (mouth, end + 3)),
+    ],
+  }
+
+  layout.add_group(@bearing.point(1, 1), 10)
+  (layout, @bearing.point(turn + 1, end + 1))
+}
