@@ -70,6 +70,38 @@ pub fn maze(edit rng: random.Rng, cells: Size) -> Yard {
   Yard(layout)
 }
 
+// The same, but with no way out of the yard, and with rows and columns of these widths.
+pub fn closed_maze(edit rng: random.Rng, widths: [Int]) -> Yard {
+  cells = widths.size
+  edges = List.filled_by(cells + 1, at => widths[..at].sum())
+  var layout = Layout {}
+  for across in 0..=cells {
+    for along in 0..cells {
+      (a, b, c) = (edges[across], edges[along], edges[along + 1])
+      is_by_pen = (across, along) == (1, 0) or (across, along) == (cells - 1, cells - 1)
+      for side in [Line(Point(a, b), Point(a, c)), Line(Point(b, a), Point(c, a))] {
+        if across == 0 or across == cells or rng.below(100) < 35 {
+          layout.add_fence(side)
+        } else if is_by_pen or rng.below(3) == 0 {
+          (hinge, post) = if rng.below(2) == 0 {
+            (side.from, side.to)
+          } else {
+            (side.to, side.from)
+          }
+
+          layout.add_post(post)
+          layout.gates.push(Gate(layout.next_gate_number(), hinge, side.feet(), post))
+        }
+      }
+    }
+  }
+
+  // The order in which gates were hung mustn't pass for walking order.
+  rng.shuffle(edit layout.gates)
+  layout.add_group(Point(1, 1), 10)
+  Yard(layout)
+}
+
 pub fn yard(edit rng: random.Rng, gate_count: Size) -> Yard {
   var (layout, gaps) = fenced_cells(edit rng, 3)
 

@@ -4,6 +4,7 @@ import ./gate { Gate }
 import ./geometry { Coordinate }
 import ./helpers { line }
 import ./layout { Layout }
+import ./pacing { Drive, Square, Walls, square_at }
 import ./random_yards
 import ./rings
 import ./sample
@@ -192,4 +193,108 @@ fn compare_with_rings(yard: Yard, plan: Plan, roaming: Roaming, edit rng: random
 
   can_escape = not rings.are_divided(fences + latched_lines(plan.during), group.spot, Point(50, 50))
   expect roaming.side_alleys.any(alley => alley.leads_outside) == can_escape
+}
+
+// The width of the largest block of ground that has this square at its top left, and no wall in it.
+fn clear_width(walls: Walls, corner: Square) -> Int {
+  var width = 1
+  loop {
+    for at in 0..=width {
+      (east, south) = (corner.moved(width, at), corner.moved(at, width))
+      inward = [(east, east.moved(-1, 0)), (south, south.moved(0, -1))]
+      sideways = [(east, east.moved(0, -1)), (south, south.moved(-1, 0))]
+      if inward.any(step => walls.barred.has(step)) { return width }
+      if at > 0 and sideways.any(step => walls.barred.has(step)) { return width }
+    }
+
+    width += 1
+  }
+}
+
+// The route at its full width, with how wide it is at each square.
+fn full_width(walls: Walls, route: [Square]) -> Map<Square, Int> {
+  var widths = Map<Square, Int>()
+  for corner, _ in walls.steps_from(route) {
+    width = clear_width(walls, corner)
+    if not route.any(at => 0 <= at.x - corner.x < width and 0 <= at.y - corner.y < width) {
+      continue
+    }
+
+    for at in 0..width * width {
+      edit widest = widths.get_or_insert(corner.moved(at % width, at / width), 0)
+      widest = max(widest, width)
+    }
+  }
+
+  widths
+}
+
+// The ground behind each opening between two posts that goes at least as far back as it's wide.
+fn deep_nooks(drive: Drive) -> List<List<Square>> {
+  walls = drive.walls(drive.plan.during)
+  reached = walls.steps_from(drive.route)
+  posts = drive.yard.layout.posts()
+  mouths = posts.flat_map(from => {
+    posts.filter(to => from < to and (from.x == to.x or from.y == to.y)).map(to => Line(from, to))
+  })
+
+  mouths.filter_map(mouth => {
+    steps = pacing.faces(mouth)
+    if steps.any(step => walls.barred.has(step) or not reached.has(step.0)) { return none }
+    var shut = copy walls
+    shut.add(mouth)
+    in_front = shut.steps_from(drive.route)
+    behind = reached.keys().filter(square => not in_front.has(square))
+
+    (east, south) = if mouth.from.x == mouth.to.x { (steps.size, 0) } else { (0, steps.size) }
+    is_deep = steps.any(((one, other)) => {
+      behind.has(one.moved(east, south)) or behind.has(other.moved(-east, -south))
+    })
+
+    if is_deep { behind } else { none }
+  })
+}
+
+// Returns how many nooks had to be listed.
+fn compare_with_paces(drive: Drive) -> Int {
+  Drive { yard, plan, route } = drive
+  reached = drive.walls(plan.during).steps_from(route)
+  old_space = drive.walls(yard.layout.gates).steps_from([square_at(yard.layout.groups[0].spot)])
+  new_space = drive.walls(plan.after).steps_from([square_at(plan.destination)])
+  way = full_width(drive.walls(plan.during), route)
+  aside =
+    Set.of(reached.keys().filter(at => not (old_space.has(at) or new_space.has(at) or way.has(at))))
+
+  var listed = Set<Square>()
+  for alley in Roaming(yard, plan).side_alleys {
+    squares = Set.of(alley.patches.map(patch => square_at(yard.ground.grid.corner_of(patch))))
+    expect aside.has_all(squares) and not listed.has_any(squares)
+    distances = squares.map(square => reached[square])
+    expect distances.map(steps => 4 * steps).max() == alley.feet
+    expect squares.has(square_at(alley.mouth))
+      and distances.min() == reached[square_at(alley.mouth)]
+    listed.add_all(squares)
+  }
+
+  // What's left out lies along the edge of the way, within a step and a third of its width.
+  for square in aside.difference(listed) {
+    expect way.any(
+      (at, width) => 3 * ((at.x - square.x).abs() + (at.y - square.y).abs() - 1) <= width
+    )
+  }
+
+  nooks = deep_nooks(drive)
+    .filter(nook => nook.all(at => not old_space.has(at) and not new_space.has(at)))
+  for squares in nooks { expect squares.any(square => listed.has(square)) }
+  nooks.size
+}
+
+test "the side alleys of a maze are those that pacing it out finds" {
+  set_time_limit(120s)
+  var nooks = 0
+  for seed in 0..400 {
+    nooks += compare_with_paces(pacing.drive(seed) else continue)
+  }
+
+  expect nooks > 200
 }
