@@ -38,6 +38,8 @@
   less than about a third as deep as the alley is wide. Its length is measured from the route.
 - The route's full width is every clear square of ground that has some of the route in it. Off a
   very narrow alley the route may swerve into a nook, and that then counts too, as far as it's wide.
+- In walking order, a gate comes where the route first goes through one of its gaps, or else comes
+  nearest to one, and a side alley comes at its mouth. A gate that the group can't get to is first.
 - After a move, the gates stay where the plan left them.
 - If something else changes the file, it isn't overwritten. A yard that can't be saved says so on
   the screen, and is printed at exit.

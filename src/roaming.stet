@@ -137,7 +137,7 @@ fn as_side_alley(
   entrance = pocket.filter(stray => stray.detour.distance == nearest)
   middle = entrance[entrance.size / 2]
   SideAlley {
-    step: try pocket.map(stray => stray.detour.step).min(),
+    step: try entrance.map(stray => stray.detour.step).min(),
     mouth: yard.ground.grid.corner_of(middle.patch),
     feet: farthest * feet_per_step,
     leads_outside: areas.has(outside),
