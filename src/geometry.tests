@@ -31,3 +31,4 @@ expect line(4, 0, 0, 1).dots() == [(4, 0), (3, 0), (2, 1), (1, 1), (0, 1)]
 expect line(4, 4, 7, 5).compass() == "east"
 expect line(4, 4, 2, 2).compass() == "northwest"
 expect line(4, 4, 4, 9).compass() == "south"
+expect line(4, 4, 1, 6).compass() == "southwest"

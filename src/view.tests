@@ -1,5 +1,12 @@
 // A Session runs the view with no terminal. The cursor starts two steps from the field's corner.
+import random
+import ./gate { Gate, latched_lines }
+import ./geometry { Point }
+import ./helpers { line }
 import ./layout { Layout }
+import ./manager
+import ./random_yards
+import ./rings
 import ./sample
 import ./yard { Yard }
 
@@ -125,6 +132,96 @@ test "a move keeps the head counts, and can be undone" {
 test "a move that isn't offered says why" {
   expect sample_after("mJJ\r").contains("Group B is there.")
   expect sample_after("Jm").contains("among some cattle")
+}
+
+// The keys that plan a move of the first group.
+fn keys_to_plan(app: App, destination: Point) -> Text {
+  spot = app.yard.layout.groups[0].spot
+  "{cursor_keys(Line(app.cursor, spot))}m{cursor_keys(Line(spot, destination))}\r"
+}
+
+fn cursor_keys(way: Line) -> Text {
+  (if way.east() < 0 { "h" } else { "l" }).repeat(way.east().abs())
+    + (if way.south() < 0 { "k" } else { "j" }).repeat(way.south().abs())
+}
+
+fn plan_words(layout: Layout) -> Text {
+  var app = App(Yard(layout))
+  manager.read_sidebar(type_keys(edit app, plan_move))
+}
+
+test "a way out of the yard is warned of in capitals, at the top and where it's passed" {
+  var layout = sample.layout()
+  layout.cut(line(10, 17, 12, 17))
+  layout.gates.push(Gate(7, Point(11, 17), 4, Point(12, 17)))
+  words = plan_words(layout)
+  expect words.starts_with("THEY COULD LEAVE THE YARD") and not words.contains("side alley")
+  expect words.contains("Gate 4: keep east WAY OUT OF THE YARD at 44,40 Gate")
+}
+
+test "a gate that's already open and out of the way is left open" {
+  var layout = sample.layout()
+  layout.groups[0].spot = Point(11, 3)
+  for at in [0, 1] { layout.gates[at] = layout.gates[at].opened() }
+  expect plan_words(layout).contains("Gate 2: leave open")
+}
+
+// Plans a move by the keys, and has the manager make it. Returns what he read, if it was offered.
+fn follow_on_screen(yard: Yard, destination: Point) -> Text? {
+  var app = App(yard)
+  for key in keys_to_plan(app, destination).chars {
+    keys.press(edit app, if key == '\r' { :enter } else { :char(key) }, false)
+  }
+
+  :reviewing(directions, _) = copy app.mode else return none
+  words = manager.read_sidebar(type_keys(edit app, "", (60, 70)))
+  (warning, some(orders)) = words.cut_text("Hold them back, and set:") else panic("no heading")
+  (for_drive, for_shutting) = orders.cut_text("Once they're all in:")
+
+  during = manager.follow(yard.layout.gates, for_drive)
+  after = manager.follow(during, for_shutting else "")
+  expect during == directions.plan.during and after == directions.plan.after
+  keys.press(edit app, :enter, false)
+  expect app.yard.layout.gates == after and app.yard.group_at(destination) == 0
+
+  walls = yard.layout.fences + latched_lines(during)
+  can_escape = not rings.are_divided(walls, destination, Point(90, 90))
+  expect warning.contains("THEY COULD LEAVE THE YARD") == can_escape
+  expect for_drive.contains("WAY OUT OF THE YARD") == can_escape
+
+  alleys = directions.side_alleys
+  expect warning.contains("No side alley is left open.") == alleys.is_empty()
+  expect can_escape or alleys.is_empty() or warning.contains("Watch {alleys.size} side alley")
+  expect for_drive.count("side alley") + for_drive.count("WAY OUT") == alleys.size
+  for alley in alleys {
+    kind = if alley.leads_outside { "YARD" } else { "{alley.feet} ft side alley" }
+    expect for_drive.contains(" {kind} at {alley.mouth}")
+  }
+
+  words
+}
+
+test "a manager who does just what the screen says ends up with the gates that were checked" {
+  set_time_limit(120s)
+  var plans = List<Text>()
+  for seed in 0..1000 {
+    var rng = random.new(u64(seed))
+    (yard, destination) = match seed % 8 {
+      0 => (random_yards.maze(edit rng, 4), Point(10, 10))
+      1 => (random_yards.closed_maze(edit rng, [3, 4, 5, 4]), Point(14, 14))
+      else => (random_yards.yard(edit rng, 8 + seed % 6), random_yards.spot(edit rng))
+    }
+
+    if yard.homes.is_empty() { continue }
+    plans.push(follow_on_screen(yard, destination) else continue)
+  }
+
+  // Each thing that a plan can say has to come up.
+  for phrase in [
+    "leave open", "swing open", "keep", "latch", "southeast", "WAY OUT", "Watch", "No side",
+  ] {
+    expect plans.any(words => words.contains(phrase))
+  }
 }
 
 const commands = [
