@@ -40,6 +40,7 @@
   very narrow alley the route may swerve into a nook, and that then counts too, as far as it's wide.
 - In walking order, a gate comes where the route first goes through one of its gaps, or else comes
   nearest to one, and a side alley comes at its mouth. A gate that the group can't get to is first.
+- If a gate is wanted in a gap that a later one has yet to leave, the plan says to unlatch that first.
 - After a move, the gates stay where the plan left them.
 - If something else changes the file, it isn't overwritten. A yard that can't be saved says so on
   the screen, and is printed at exit.

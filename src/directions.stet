@@ -93,8 +93,13 @@ fn gate_places(yard: Yard, plan: Plan, roaming: Roaming) -> Map<Size, (Size, Siz
 // The words for one of `items`.
 pub fn Directions.describe(self, yard: Yard, item: Item) -> Text {
   match item {
-    :set(gate) => setting(yard.layout.gates[gate], @plan.during[gate])
-    :shut(gate) => setting(@plan.during[gate], @plan.after[gate])
+    :set(gate) => {
+      setting(yard.layout.gates[gate], @plan.during[gate])
+        + @making_room(yard, item, @plan.during[gate])
+    }
+    :shut(gate) => {
+      setting(@plan.during[gate], @plan.after[gate]) + @making_room(yard, item, @plan.after[gate])
+    }
     :watch(at) => {
       alley = @side_alleys[at]
       if alley.leads_outside {
@@ -104,6 +109,22 @@ pub fn Directions.describe(self, yard: Yard, item: Item) -> Text {
       }
     }
   }
+}
+
+// In walking order, a gate may be wanted in a gap that one farther down the list has yet to leave.
+fn Directions.making_room(self, yard: Yard, item: Item, wanted: Gate) -> Text {
+  at = @items.find(item) else panic("the item is one of these")
+  in_the_way = @items[at + 1..].filter_map(later => {
+    other = match (item, later) {
+      (:set(_), :set(gate)) => yard.layout.gates[gate]
+      (:shut(_), :shut(gate)) => @plan.during[gate]
+      else => return none
+    }
+
+    if other.collides(wanted) { "gate {other.number}" } else { none }
+  })
+
+  if in_the_way.is_empty() { "" } else { " (first unlatch {in_the_way.join(" and ")})" }
 }
 
 fn setting(was: Gate, gate: Gate) -> Text {

@@ -50,6 +50,11 @@ pub fn Gate.latched_to(self, post: Point) -> Gate {
   Gate { ..self, post, is_open: false }
 }
 
+// Whether the two gates are latched across each other, or in the same gap.
+pub fn Gate.collides(self, other: Gate) -> Bool {
+  not @is_open and not other.is_open and @line().collides(other.line())
+}
+
 pub fn latched_lines(gates: [Gate]) -> List<Line> {
   gates.filter(gate => not gate.is_open).map(gate => gate.line())
 }

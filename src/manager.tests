@@ -25,30 +25,43 @@ fn is_pointing(gate: Gate, word: Str) -> Bool {
   (actual - named.to_radians()).cos() > (23.0).to_radians().cos()
 }
 
-// Returns the gates once he has followed these words. What they say of a gate has to be true of it.
-pub fn follow(take gates: List<Gate>, words: Str) -> List<Gate> {
-  var seen = Set<Size>()
+fn find_gate(gates: [Gate], number: Str) -> Size {
+  gates.find_where(gate => "{gate.number}" == number) else panic("there's no such gate")
+}
+
+// Returns the gates once he has followed these words in order. What they say of a gate has to be
+// true of it, and he can't latch one where another still is.
+pub fn follow(before: [Gate], words: Str) -> List<Gate> {
+  var gates = copy before, seen = Set<Size>()
   for order in words.split_text("Gate ").list()[1..] {
     (number, some(action)) = order.cut(':') else panic("no action follows a gate's number")
-    at = gates.find_where(gate => "{gate.number}" == number) else panic("there's no such gate")
+    at = find_gate(gates, number)
     expect not seen.has(at)
     seen.add(at)
 
-    edit gate = gates[at]
+    gate = before[at]
     match action.words().list() {
       ["leave", "open", ..] => { expect gate.is_open }
       ["keep", way, ..] => { expect not gate.is_open and is_pointing(gate, way) }
       ["swing", "open", ..] => {
         expect not gate.is_open
-        gate = gate.opened()
+        gates[at] = gate.opened()
       }
       ["latch", way, "at", post, ..] => {
-        expect gate.latch() != place(post)
-        gate = gate.latched_to(place(post))
-        expect is_pointing(gate, way)
+        gates[at] = gate.latched_to(place(post))
+        expect gates[at] != gate and is_pointing(gates[at], way)
       }
       else => panic("he can't follow that")
     }
+
+    if action.cut_text("(first unlatch gate ").1 is some(rest) {
+      for other in rest.cut(')').0.split_text(" and gate ").map(name => find_gate(gates, name)) {
+        expect gates[other].collides(gates[at])
+        gates[other] = gates[other].opened()
+      }
+    }
+
+    expect gates.all(other => other.number == gate.number or not other.collides(gates[at]))
   }
 
   gates

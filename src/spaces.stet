@@ -1,5 +1,7 @@
 // Where an animal can walk. Places are joined by passages, which gates may close, and a *space* is
 // all the places that are joined by open ones.
+part walk_lemmas
+
 import graph
 import ./gate { Gate }
 import ./geometry { Line, Point }
@@ -28,18 +30,38 @@ pub fn label(place_count: Size, passages: [Passage], gates: [Gate]) -> List<Size
     if passage.is_open(gates) { result[passage.from] == result[passage.to] }
   }
 
+  // Two places get the same number just when there's a walk from one to the other.
+  claim every a in 0..place_count {
+    every b in 0..place_count { (result[a] == result[b]) == can_walk(passages, gates, a, b) }
+  }
+
   var joined = graph.UnionFind.new()
+  prove every a: Size { can_walk(passages, gates, a, a) } by { standing_still(passages, gates, a) }
   for at, passage in passages {
+    invariant every a: Size {
+      every b: Size {
+        if joined.smallest_in_set(a) == joined.smallest_in_set(b) {
+          can_walk(passages, gates, a, b)
+        }
+      }
+    }
+
     invariant every done in passages[..at] {
       if done.is_open(gates) {
         joined.smallest_in_set(done.from) == joined.smallest_in_set(done.to)
       }
     }
 
-    if passage.is_open(gates) { _ = joined.union(passage.from, passage.to) }
+    if passage.is_open(gates) {
+      proof walks_join(passages, gates, passage.from, passage.to)
+      proof walks_join(passages, gates, passage.to, passage.from)
+      _ = joined.union(passage.from, passage.to)
+    }
   }
 
-  joined.labels(place_count)
+  labels = joined.labels(place_count)
+  proof walks_keep_labels(passages, gates, labels)
+  labels
 }
 
 pub spec fn is_step(passages: [Passage], gates: [Gate], from: Int, to: Int) -> Bool {
@@ -50,21 +72,27 @@ pub spec fn is_step(passages: [Passage], gates: [Gate], from: Int, to: Int) -> B
   }
 }
 
+// The places that an animal goes through, in order. There may be any number of them.
+pub spec data Walk { places: List<Size> }
+
 pub spec fn is_walk(passages: [Passage], gates: [Gate], walk: [Size]) -> Bool {
   walk.size > 0 and every at in 1..walk.size { is_step(passages, gates, walk[at - 1], walk[at]) }
 }
 
+pub spec fn leads(passages: [Passage], gates: [Gate], walk: Walk, from: Int, to: Int) -> Bool {
+  places = walk.places
+  is_walk(passages, gates, places) and places[0] == from and places[places.size - 1] == to
+}
+
+pub spec fn can_walk(passages: [Passage], gates: [Gate], from: Int, to: Int) -> Bool {
+  any walk: Walk { leads(passages, gates, walk, from, to) }
+}
+
 // No walk, however long, leads from one of these places to another of them.
 pub spec fn are_apart(passages: [Passage], gates: [Gate], places: [Size]) -> Bool {
-  every walk: List<Size> {
-    every a in 0..places.size {
-      every b in 0..places.size {
-        if is_walk(passages, gates, walk)
-            and walk[0] == places[a]
-            and walk[walk.size - 1] == places[b] {
-          a == b
-        }
-      }
+  every a in 0..places.size {
+    every b in 0..places.size {
+      a == b or not can_walk(passages, gates, places[a], places[b])
     }
   }
 }
@@ -86,10 +114,6 @@ pub fn find_meeting(
     }
 
     if held[..at].find(space) is some(earlier) { return (earlier, at) }
-  }
-
-  prove every walk: List<Size> {
-    if is_walk(passages, gates, walk) { labels.get(walk[0]) == labels.get(walk[walk.size - 1]) }
   }
 
   none

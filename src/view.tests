@@ -218,10 +218,17 @@ test "a manager who does just what the screen says ends up with the gates that w
 
   // Each thing that a plan can say has to come up.
   for phrase in [
-    "leave open", "swing open", "keep", "latch", "southeast", "WAY OUT", "Watch", "No side",
+    "leave open", "swing open", "keep", "first unlatch", "southeast", "WAY OUT", "Watch", "No side",
   ] {
     expect plans.any(words => words.contains(phrase))
   }
+}
+
+test "a gate that's in the way of shutting the group in is unlatched first" {
+  var rng = random.new(469)
+  yard = random_yards.yard(edit rng, 12)
+  words = follow_on_screen(yard, random_yards.spot(edit rng)) else panic("this move is offered")
+  expect words.cut_text("Once they're all in:").1 is some(rest) and rest.contains("first unlatch")
 }
 
 const commands = [

@@ -71,9 +71,7 @@ fn check_gates(gates: [Gate], latch_posts: [List<Point>]) {
     if not latch_posts[at].has(gate.post) { fail Problem.post_out_of_reach(gate.number) }
     for other in gates[..at] {
       if other.number == gate.number { fail Problem.number_used_twice(gate.number) }
-      if not gate.is_open and not other.is_open and gate.line().collides(other.line()) {
-        fail Problem.gates_collide(gate.number, other.number)
-      }
+      if gate.collides(other) { fail Problem.gates_collide(gate.number, other.number) }
     }
   }
 }
