@@ -50,6 +50,14 @@ pub fn Gate.latched_to(self, post: Point) -> Gate {
   Gate { ..self, post, is_open: false }
 }
 
+// Whether this is the same gate as `was`, and has at most been unlatched, or latched to some post.
+pub fn Gate.is_position_of(self, was: Gate) -> Bool {
+  @number == was.number
+    and @hinge == was.hinge
+    and @length == was.length
+    and (not @is_open or @post == was.post)
+}
+
 // Whether the two gates are latched across each other, or in the same gap.
 pub fn Gate.collides(self, other: Gate) -> Bool {
   not @is_open and not other.is_open and @line().collides(other.line())

@@ -26,6 +26,30 @@ test "the nearest place on a line is beside the point, or else at an end" {
   expect line(2, 2, 2, 2).nearest_to(Point(9, 0)) == Point(2, 2)
 }
 
+// Places between a line's ends, in parts of a step. Lines in a box 2 steps wide that meet between
+// their ends always do so at one of these.
+fn inner_places(of: Line) -> Set<(Int, Int)> {
+  parts = 60
+  Set.of(
+    List.filled_by(
+      parts - 1,
+      at => (
+        of.from.x * (parts - 1 - at) + of.to.x * (at + 1),
+        of.from.y * (parts - 1 - at) + of.to.y * (at + 1),
+      ),
+    )
+  )
+}
+
+test "two lines collide just when some place is between the ends of both" {
+  points = List.filled_by(9, at => Point(at % 3, at / 3))
+  lines = points.flat_map(from => points.filter(to => to != from).map(to => Line(from, to)))
+  places = lines.map(one => inner_places(one))
+  for a, one in lines {
+    for b, other in lines { expect one.collides(other) == places[a].has_any(places[b]) }
+  }
+}
+
 expect line(4, 0, 0, 1).dots() == [(4, 0), (3, 0), (2, 1), (1, 1), (0, 1)]
 
 expect line(4, 4, 7, 5).compass() == "east"

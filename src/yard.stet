@@ -40,25 +40,36 @@ pub type Yard {
   // For each group, the area that its spot is in.
   pub readonly homes: List<Size>,
 }
+  // What's worked out from the layout is never out of date.
+  claim @fencing.fences == @layout.fences and @fencing.posts == @layout.posts()
+  claim @latch_posts.size == @layout.gates.size
+    and every at, gate in @layout.gates { @latch_posts[at] == @fencing.latch_posts(gate) }
+  claim identical(@ground, Ground(@layout.fences, @layout.gates, @latch_posts))
   claim @homes.size == @layout.groups.size
-  // No animal can walk to another group.
+    and every at, group in @layout.groups { @homes[at] == @ground.area_at(group.spot) }
+  claim can_stand(@layout.gates, @latch_posts)
+  // No animal can walk to another group, or out of the yard.
   claim spaces.are_apart(@ground.passages, @layout.gates, @homes)
+  claim every home in @homes {
+    not spaces.can_walk(@ground.passages, @layout.gates, home, outside)
+  }
+
+// Each gate is at one of its own posts, and no two are latched across each other or in one gap.
+pub spec fn can_stand(gates: [Gate], latch_posts: [List<Point>]) -> Bool {
+  gates.size == latch_posts.size and every at, gate in gates {
+    latch_posts[at].has(gate.post) and every other in 0..at { not gate.collides(gates[other]) }
+  }
+}
 
 pub fn Yard.new(take layout: Layout) -> Yard {
   claim if succeeds { result.layout == old layout }
-  claim if succeeds {
-    every at, group in result.layout.groups {
-      result.homes[at] == result.ground.area_at(group.spot)
-    }
-  }
 
   fencing = Fencing { fences: layout.fences, posts: layout.posts() }
   latch_posts = layout.gates.map(gate => fencing.latch_posts(gate))
   check_gates(layout.gates, latch_posts)
   ground = Ground(layout.fences, layout.gates, latch_posts)
-  check_groups(layout, ground)
-
   homes = layout.groups.map(group => ground.area_at(group.spot))
+  check_groups(layout, ground, homes)
   if ground.find_meeting(layout.gates, homes) is some((one, other)) {
     fail Problem.groups_meet(layout.groups[one], layout.groups[other])
   }
@@ -66,17 +77,34 @@ pub fn Yard.new(take layout: Layout) -> Yard {
   Yard { layout, fencing, latch_posts, ground, homes }
 }
 
-fn check_gates(gates: [Gate], latch_posts: [List<Point>]) {
+pub fn check_gates(gates: [Gate], latch_posts: [List<Point>]) {
+  require gates.size == latch_posts.size
+  claim if succeeds { can_stand(gates, latch_posts) }
+
   for at, gate in gates {
+    invariant every done in 0..at {
+      latch_posts[done].has(gates[done].post)
+        and every other in 0..done { not gates[done].collides(gates[other]) }
+    }
+
     if not latch_posts[at].has(gate.post) { fail Problem.post_out_of_reach(gate.number) }
-    for other in gates[..at] {
+    for index, other in gates[..at] {
+      invariant every done in 0..index { not gate.collides(gates[done]) }
+
       if other.number == gate.number { fail Problem.number_used_twice(gate.number) }
       if gate.collides(other) { fail Problem.gates_collide(gate.number, other.number) }
     }
   }
 }
 
-fn check_groups(layout: Layout, ground: Ground) {
+fn check_groups(layout: Layout, ground: Ground, homes: [Size]) {
+  require homes.size == layout.groups.size
+  claim if succeeds {
+    every home in homes {
+      not spaces.can_walk(ground.passages, layout.gates, home, outside)
+    }
+  }
+
   walls = layout.fences + latched_lines(layout.gates)
   space_of = ground.spaces(layout.gates)
   for at, group in layout.groups {
@@ -85,9 +113,7 @@ fn check_groups(layout: Layout, ground: Ground) {
     }
 
     if walls.any(wall => wall.has(group.spot)) { fail Problem.on_fence(group) }
-    if space_of[ground.area_at(group.spot)] == space_of[outside] {
-      fail Problem.not_fenced_in(group)
-    }
+    if space_of[homes[at]] == space_of[outside] { fail Problem.not_fenced_in(group) }
   }
 }
 
@@ -104,6 +130,22 @@ pub fn Yard.group_at(self, point: Point) -> Size? { @occupants()[@ground.area_at
 // Returns the yard with one gate in the next position that it may take: each of its posts in turn,
 // and then open.
 pub fn Yard.swung(self, at: Size) -> Yard {
+  // The groups stay apart while it swings, wherever it is on the way.
+  claim if succeeds {
+    every gates: List<Gate> {
+      if differ_only_at(at, @layout.gates, gates) {
+        spaces.are_apart(@ground.passages, gates, @homes)
+      }
+    }
+  }
+
+  // It's the same gate afterward, and nothing else has changed.
+  claim if succeeds {
+    result.layout == Layout { ..@layout, gates: result.layout.gates }
+      and differ_only_at(at, @layout.gates, result.layout.gates)
+      and result.layout.gates[at].is_position_of(@layout.gates[at])
+  }
+
   gate = @layout.gates[at]
 
   // The gate is unlatched on its way to any position.
@@ -111,6 +153,14 @@ pub fn Yard.swung(self, at: Size) -> Yard {
   swinging[at] = gate.opened()
   if @ground.find_meeting(swinging, @homes) is some((one, other)) {
     fail Problem.groups_meet(@layout.groups[one], @layout.groups[other])
+  }
+
+  prove every gates: List<Gate> {
+    if differ_only_at(at, @layout.gates, gates) {
+      spaces.are_apart(@ground.passages, gates, @homes)
+    }
+  } by {
+    spaces.latching_keeps_apart(@ground.passages, swinging, gates, @homes)
   }
 
   positions = @latch_posts[at].map(post => gate.latched_to(post)) + [gate.opened()]
@@ -122,6 +172,11 @@ pub fn Yard.swung(self, at: Size) -> Yard {
 
   // If the last is refused too, its reason is the one that's given.
   @with_gate(at, others[others.size - 1])
+}
+
+pub spec fn differ_only_at(at: Size, before: [Gate], gates: [Gate]) -> Bool {
+  before.size == gates.size
+    and every other in 0..before.size { other == at or gates[other] == before[other] }
 }
 
 fn Yard.with_gate(self, at: Size, gate: Gate) -> Yard {
