@@ -3,11 +3,12 @@ import ./gate { Gate }
 import ./geometry { Line, Point }
 import ./ground { outside }
 import ./group { Group }
+import ./layout { Layout }
 import ./leeway { Leeway }
 import ./route { Route }
 import ./sealing
 import ./spaces
-import ./yard { Yard }
+import ./yard { Yard, can_stand, check_gates }
 
 // Why no move is offered.
 pub type Refusal =
@@ -37,6 +38,8 @@ pub Refusal is Shown {
 pub type Plan {
   pub readonly mover: Size,
   pub readonly destination: Point,
+  // The area that the destination is in.
+  pub readonly goal: Size,
   pub readonly route: Route,
   // The gates while the group walks.
   pub readonly during: List<Gate>,
@@ -44,25 +47,55 @@ pub type Plan {
   pub readonly after: List<Gate>,
 }
 
+// All that's promised of a plan, while the yard is as it was when that was made.
+pub spec fn Plan.is_sound_for(self, yard: Yard) -> Bool {
+  are_positions(yard, yard.layout.gates, @during)
+    and are_positions(yard, @during, @after)
+    and keeps_apart(yard, @during, @after)
+    and @mover < yard.homes.size
+    and opens_way(yard, @during, yard.homes[@mover], @goal)
+    and not spaces.can_walk(yard.ground.passages, @after, @goal, outside)
+}
+
+// Each gate has only swung from where it was, to a post of its own, and is clear of the others.
+pub spec fn are_positions(yard: Yard, was: [Gate], gates: [Gate]) -> Bool {
+  gates.size == was.size
+    and can_stand(gates, yard.latch_posts)
+    and every at, gate in gates { gate.is_position_of(was[at]) }
+}
+
+// No two groups can meet, whatever becomes of the gates that the plan swings.
+pub spec fn keeps_apart(yard: Yard, during: [Gate], after: [Gate]) -> Bool {
+  every gates: List<Gate> {
+    if leaves_the_rest(yard.layout.gates, during, after, gates) {
+      spaces.are_apart(yard.ground.passages, gates, yard.homes)
+    }
+  }
+}
+
+// Wherever in its space an animal stands, it can walk to the goal once the gates are set.
+pub spec fn opens_way(yard: Yard, during: [Gate], home: Size, goal: Size) -> Bool {
+  every area in 0..yard.ground.area_count() {
+    if spaces.can_walk(yard.ground.passages, yard.layout.gates, home, area) {
+      spaces.can_walk(yard.ground.passages, during, area, goal)
+    }
+  }
+}
+
 // `mover` is the index of a group.
 pub fn Plan.new(yard: Yard, mover: Size, destination: Point) -> Plan {
   claim if succeeds { result.mover == mover and result.destination == destination }
+  claim if succeeds { result.goal == yard.ground.area_at(destination) }
   claim if succeeds {
     result.during.size == result.after.size == yard.layout.gates.size
   }
 
-  // No two groups can meet, whatever becomes of the gates that the plan swings.
-  claim if succeeds {
-    every gates: List<Gate> {
-      if leaves_the_rest(yard.layout.gates, result.during, result.after, gates) {
-        spaces.are_apart(yard.ground.passages, gates, yard.homes)
-      }
-    }
-  }
+  claim if succeeds { result.is_sound_for(yard) }
 
   (route, during, after) = propose(yard, mover, destination)
-  if not is_safe(yard, during, after) { panic("a plan would let two groups meet") }
-  Plan { mover, destination, route, during, after }
+  plan = Plan { mover, destination, goal: yard.ground.area_at(destination), route, during, after }
+  if plan.find_flaw(yard) is some(flaw) { panic("a plan has a flaw: {flaw}") }
+  plan
 }
 
 // For each area, whether it's in the group's space before the move.
@@ -71,9 +104,7 @@ pub fn Plan.origin(self, yard: Yard) -> List<Bool> {
 }
 
 // The same, after the move.
-pub fn Plan.target(self, yard: Yard) -> List<Bool> {
-  yard.ground.space_around(yard.ground.area_at(@destination), @after)
-}
+pub fn Plan.target(self, yard: Yard) -> List<Bool> { yard.ground.space_around(@goal, @after) }
 
 // Returns the yard as it is after the move. `yard` is the one that the plan was made for.
 pub fn Plan.carried_out(self, yard: Yard) -> Yard {
@@ -83,6 +114,11 @@ pub fn Plan.carried_out(self, yard: Yard) -> Yard {
       result.layout.groups[at]
         == Group { ..was, spot: if at == @mover { @destination } else { was.spot } }
     }
+  }
+
+  // The gates end where the plan left them, and no fence or post has changed.
+  claim if succeeds {
+    result.layout == Layout { ..yard.layout, gates: @after, groups: result.layout.groups }
   }
 
   var layout = copy yard.layout
@@ -143,6 +179,38 @@ fn why_no_route(yard: Yard, mover: Size, destination: Point) -> Refusal {
   :no_way
 }
 
+// What only a bug in `propose` could cause.
+type Flaw = impossible_position | groups_could_meet | way_is_barred | not_shut_in
+
+fn Plan.find_flaw(self, yard: Yard) -> Flaw? {
+  claim if result is none { @is_sound_for(yard) }
+
+  if not can_be_set(yard, yard.layout.gates, @during) { return :impossible_position }
+  if not can_be_set(yard, @during, @after) { return :impossible_position }
+  if not is_safe(yard, @during, @after) { return :groups_could_meet }
+  if not is_way_open(yard, @during, yard.homes[@mover], @goal) { return :way_is_barred }
+  if @route.barring.any((latch, _) => latch.is_set(@during)) { return :way_is_barred }
+
+  space_of = yard.ground.spaces(@after)
+  if space_of[@goal] == space_of[outside] { :not_shut_in } else { none }
+}
+
+fn can_be_set(yard: Yard, was: [Gate], gates: [Gate]) -> Bool {
+  claim if result { are_positions(yard, was, gates) }
+
+  if gates.size != was.size { return false }
+  check_gates(gates, yard.latch_posts) catch _ { return false }
+  every at, gate in gates { gate.is_position_of(was[at]) }
+}
+
+fn is_way_open(yard: Yard, during: [Gate], home: Size, goal: Size) -> Bool {
+  claim if result { opens_way(yard, during, home, goal) }
+
+  (space_before, space_during) = (yard.ground.spaces(yard.layout.gates), yard.ground.spaces(during))
+  (start, end) = (space_before[home], space_during[goal])
+  every area, space in space_before { space != start or space_during[area] == end }
+}
+
 // In `gates`, each gate that the plan never swings is where it was. The others may be anywhere.
 pub spec fn leaves_the_rest(before: [Gate], during: [Gate], after: [Gate], gates: [Gate]) -> Bool {
   before.size == during.size == after.size == gates.size and every at in 0..before.size {
@@ -153,13 +221,7 @@ pub spec fn leaves_the_rest(before: [Gate], during: [Gate], after: [Gate], gates
 // Tries the worst moment of a move, when every gate that it swings is unlatched.
 fn is_safe(yard: Yard, during: [Gate], after: [Gate]) -> Bool {
   require during.size == after.size == yard.layout.gates.size
-  claim if result {
-    every gates: List<Gate> {
-      if leaves_the_rest(yard.layout.gates, during, after, gates) {
-        spaces.are_apart(yard.ground.passages, gates, yard.homes)
-      }
-    }
-  }
+  claim if result { keeps_apart(yard, during, after) }
 
   before = yard.layout.gates
   loosest = List.filled_by(before.size, at => {

@@ -56,6 +56,58 @@ test "the last check refuses a plan that swings another group's gate" {
   expect not is_safe(yard, plan.during, careless)
 }
 
+// The flaw that the last check finds in a plan for the first group, once that has been spoiled.
+fn flaw_after(layout: Layout, spoil: fn(edit Plan)) -> Flaw? {
+  yard = Yard(layout)
+  var plan = Plan(yard, 0, southeast_pen)
+  spoil(edit plan)
+  plan.find_flaw(yard)
+}
+
+test "the last check refuses a position that isn't this gate's own" {
+  wrong = each(
+    Gate(1, Point(3, 6), 12, Point(3, 3)),  // There's no post there.
+    Gate(1, Point(3, 6), 13, Point(3, 9)),
+    Gate(1, Point(6, 9), 12, Point(3, 9)),
+    Gate(9, Point(3, 6), 12, Point(3, 9)),
+  )
+  expect flaw_after(sample.layout(), (edit plan) => plan.during[0] = wrong) == :impossible_position
+  expect flaw_after(sample.layout(), (edit plan) => plan.after[0] = wrong) == :impossible_position
+}
+
+test "the last check refuses two gates in one gap" {
+  var layout = sample.layout()
+  _ = layout.groups.remove(1)
+  expect flaw_after(layout, (edit plan) => plan.during[3] = plan.during[3].latched_to(Point(3, 6)))
+    == :impossible_position
+}
+
+test "the last check refuses a gate across the way, or one that lets another group onto it" {
+  expect flaw_after(sample.layout(), (edit plan) => {
+    plan.during[1] = plan.during[1].latched_to(Point(13, 9))
+  }) == :way_is_barred
+
+  expect flaw_after(sample.layout(), (edit plan) => plan.during[2] = plan.during[2].opened())
+    == :groups_could_meet
+}
+
+test "the last check refuses a gate that cuts off some of the group, though the route is clear" {
+  // They have the run of the alley, so some may be at its west end.
+  var layout = sample.layout()
+  layout.gates[0] = layout.gates[0].opened()
+  across_alley = layout.gates[0].latched_to(Point(3, 9))
+  expect flaw_after(layout, (edit plan) => {
+    (plan.during[0], plan.after[0]) = (across_alley, across_alley)
+  }) == :way_is_barred
+}
+
+test "the last check refuses a plan that leaves the new pen open to the outside" {
+  var layout = sample.layout()
+  layout.cut(line(22, 10, 22, 13))
+  layout.gates.push(Gate(7, Point(22, 13), 12, Point(22, 10)))
+  expect flaw_after(layout, (edit plan) => plan.after[6] = plan.after[6].opened()) == :not_shut_in
+}
+
 fn walls(yard: Yard, gates: [Gate]) -> List<Line> {
   yard.layout.fences + gates.filter_map(gate => Line(gate.hinge, try gate.latch()))
 }
