@@ -51,6 +51,8 @@ pub type App {
   pub readonly revision: Int = 0,
   history: List<Frozen<Layout>> = [],
 }
+  // The plan on the screen was checked against the yard as it is now.
+  claim if @mode is :reviewing(directions, _) { directions.plan.is_sound_for(@yard) }
 
 pub fn App.new(take yard: Yard) -> App { App { yard: Frozen.of(yard) } }
 
@@ -148,6 +150,12 @@ pub fn App.remove(edit self) {
 
 // Finishes what the manager is in the middle of.
 pub fn App.confirm(edit self) {
+  // Planning a move and making it never lose or gain an animal, even if they're refused.
+  claim if (old @mode) is :choosing(_) | :reviewing(_, _) {
+    @yard.layout.groups.map(group => (group.number, group.head))
+      == (old @yard).layout.groups.map(group => (group.number, group.head))
+  }
+
   cursor = @cursor
   mode = copy @mode
   match mode {
@@ -183,17 +191,17 @@ pub fn App.confirm(edit self) {
 }
 
 fn App.carry_out(edit self, plan: Plan) {
+  proved require plan.is_sound_for(@yard)
+
   @record(plan.carried_out(@yard))
   group = @yard.layout.groups[plan.mover]
   @notice = "Moved group {group.name()}, all {group.head} head."
   @cursor = plan.destination
-  @mode = :browsing
 }
 
 pub fn App.undo(edit self) {
   earlier = @history.pop() else fail Mistake.nothing_to_undo
-  @yard = Frozen.of(Yard(earlier.value))
-  @revision += 1
+  @replace_yard(Yard(earlier.value))
 }
 
 // Fails, and changes nothing, if the new layout couldn't stand.
@@ -205,6 +213,12 @@ fn App.change(edit self, apply: fn(edit Layout)) {
 
 fn App.record(edit self, take yard: Yard) {
   @history.push(Frozen.of(@yard.layout))
+  @replace_yard(yard)
+}
+
+// Whatever the manager was in the middle of was about the old yard.
+fn App.replace_yard(edit self, take yard: Yard) {
   @yard = Frozen.of(yard)
+  @mode = :browsing
   @revision += 1
 }

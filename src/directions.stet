@@ -34,6 +34,15 @@ pub fn Directions.new(yard: Yard, plan: Plan) -> Directions {
       and (result.items.has(:shut(gate)) or plan.after[gate] == plan.during[gate])
   }
 
+  // Nothing is shut behind the group until all that's for the drive has been listed.
+  claim every later, item in result.items {
+    item is :shut(_) or every earlier in 0..later { result.items[earlier] is not :shut(_) }
+  }
+
+  // Every side alley that was found is listed.
+  claim is_permutation(result.side_alleys, Roaming(yard, plan).side_alleys)
+  claim every alley in 0..result.side_alleys.size { result.items.has(:watch(alley)) }
+
   roaming = Roaming(yard, plan)
   side_alleys = roaming.side_alleys.sorted_by(alley => alley.step)
   places = gate_places(yard, plan, roaming)

@@ -15,9 +15,13 @@ pub data Layout {
 pub Layout is Json { is_saved = true }
 
 pub fn Layout.posts(self) -> List<Point> {
-  var posts = Set.of(@extra_posts)
-  for fence in @fences { posts.extend([fence.from, fence.to]) }
-  for gate in @gates { posts.add(gate.hinge) }
+  all_posts(@extra_posts, @fences, @gates.map(gate => gate.hinge))
+}
+
+fn all_posts(extra_posts: [Point], fences: [Line], hinges: [Point]) -> List<Point> {
+  var posts = Set.of(extra_posts)
+  for fence in fences { posts.extend([fence.from, fence.to]) }
+  posts.extend(hinges)
   posts.keys()
 }
 

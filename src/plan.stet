@@ -106,8 +106,10 @@ pub fn Plan.origin(self, yard: Yard) -> List<Bool> {
 // The same, after the move.
 pub fn Plan.target(self, yard: Yard) -> List<Bool> { yard.ground.space_around(@goal, @after) }
 
-// Returns the yard as it is after the move. `yard` is the one that the plan was made for.
+// Returns the yard as it is after the move.
 pub fn Plan.carried_out(self, yard: Yard) -> Yard {
+  proved require @is_sound_for(yard)
+
   // Every group keeps its name and its head count, and only the chosen one goes anywhere.
   claim if succeeds {
     result.layout.groups.size == yard.layout.groups.size and every at, was in yard.layout.groups {
@@ -121,9 +123,12 @@ pub fn Plan.carried_out(self, yard: Yard) -> Yard {
     result.layout == Layout { ..yard.layout, gates: @after, groups: result.layout.groups }
   }
 
+  claim if succeeds { result.fencing == yard.fencing }
+
   var layout = copy yard.layout
   layout.gates = @after
   layout.groups[@mover].spot = @destination
+  prove layout.gates.map(gate => gate.hinge) == yard.layout.gates.map(gate => gate.hinge)
   Yard(layout)
 }
 

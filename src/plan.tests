@@ -124,11 +124,27 @@ test "a move that can't be kept inside the yard comes with a warning" {
 
 fn check_random_moves(seed: u64) {
   var rng = random.new(seed)
-  var yard = random_yards.yard(edit rng, 10)
+  yard = random_yards.yard(edit rng, 10)
+  check_moves(yard, edit rng, (edit source) => random_yards.spot(edit source))
+}
+
+test "a move among fences and gates at any angle frees its way, and disturbs no other group" (
+  seed: u64,
+) {
+  check_tangled_moves(seed)
+}
+
+fn check_tangled_moves(seed: u64) {
+  var rng = random.new(seed)
+  yard = random_yards.tangle(edit rng)
+  check_moves(yard, edit rng, random_yards.any_point)
+}
+
+fn check_moves(take yard: Yard, edit rng: random.Rng, pick: fn(edit random.Rng) -> Point) {
   for _ in 0..4 {
     groups = yard.layout.groups
     if groups.is_empty() { return }
-    (mover, destination) = (rng.below(groups.size), random_yards.spot(edit rng))
+    (mover, destination) = (rng.below(groups.size), pick(edit rng))
     plan = Plan(yard, mover, destination) catch _ { continue }
 
     // A Yard is also refused if two gates collide, or one is at a post that it can't latch to.
@@ -142,8 +158,7 @@ fn check_random_moves(seed: u64) {
     (before, during, after) =
       (walls(yard, yard.layout.gates), walls(yard, plan.during), walls(yard, plan.after))
     expect are_divided(after, destination, Point(50, 50))
-    for probe in groups.map(group => group.spot)
-        + List.filled_by(4, _ => random_yards.spot(edit rng)) {
+    for probe in groups.map(group => group.spot) + List.filled_by(4, _ => pick(edit rng)) {
       for at, group in groups {
         was_divided = are_divided(before, group.spot, probe)
         if at == mover {

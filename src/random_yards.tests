@@ -121,6 +121,42 @@ pub fn yard(edit rng: random.Rng, gate_count: Size) -> Yard {
   Yard(layout)
 }
 
+pub fn any_point(edit rng: random.Rng) -> Point { Point(rng.below(9), rng.below(9)) }
+
+// A box whose fences and gates run between any points at all, and whose groups stand anywhere.
+pub fn tangle(edit rng: random.Rng) -> Yard {
+  corners = [Point(0, 0), Point(8, 0), Point(8, 8), Point(0, 8)]
+  var layout = Layout { fences: List.filled_by(4, at => Line(corners[at], corners[(at + 1) % 4])) }
+  for _ in 0..3 {
+    (a, b) = (rng.below(9), rng.below(9))
+    across = if rng.below(2) == 0 {
+      Line(Point(a, 0), Point(b, 8))
+    } else {
+      Line(Point(0, a), Point(8, b))
+    }
+
+    bends = [any_point(edit rng), any_point(edit rng)].sorted_by(point => across.along(point))
+    try_to(edit layout, (edit draft) => {
+      draft.add_fence(Line(across.from, bends[0]))
+      draft.add_fence(Line(bends[1], across.to))
+    })
+
+    hang(edit layout, edit rng, Line(bends[0], bends[1]))
+  }
+
+  for _ in 0..8 {
+    posts = layout.posts()
+    hang(edit layout, edit rng, Line(posts[rng.below(posts.size)], posts[rng.below(posts.size)]))
+  }
+
+  for _ in 0..3 {
+    place = any_point(edit rng)
+    try_to(edit layout, (edit draft) => draft.add_group(place, 10))
+  }
+
+  Yard(layout)
+}
+
 // Every way to set the gates in which no two collide.
 pub fn all_settings(of: Yard) -> List<List<Gate>> {
   var settings: List<List<Gate>> = [[]]

@@ -209,6 +209,7 @@ test "a manager who does just what the screen says ends up with the gates that w
     (yard, destination) = match seed % 8 {
       0 => (random_yards.maze(edit rng, 4), Point(10, 10))
       1 => (random_yards.closed_maze(edit rng, [3, 4, 5, 4]), Point(14, 14))
+      2 => (random_yards.tangle(edit rng), random_yards.any_point(edit rng))
       else => (random_yards.yard(edit rng, 8 + seed % 6), random_yards.spot(edit rng))
     }
 
