@@ -21,6 +21,9 @@ data Options {
 
 Options is cli.Cli { file as "FILE" }
 
+// There's only one way for a file to be changed.
+claim never uses files except [files.read, YardFile.save]
+
 // How long the program has to finish after a signal such as SIGTERM.
 const time_to_stop = 5s
 

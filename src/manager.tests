@@ -56,7 +56,7 @@ pub fn follow(before: [Gate], words: Str) -> List<Gate> {
 
     if action.cut_text("(first unlatch gate ").1 is some(rest) {
       for other in rest.cut(')').0.split_text(" and gate ").map(name => find_gate(gates, name)) {
-        expect gates[other].collides(gates[at])
+        expect before[other].collides(gates[at]) and not seen.has(other)
         gates[other] = gates[other].opened()
       }
     }

@@ -232,6 +232,13 @@ test "a gate that's in the way of shutting the group in is unlatched first" {
   expect words.cut_text("Once they're all in:").1 is some(rest) and rest.contains("first unlatch")
 }
 
+test "a gate that's in the way of two others is named for both" {
+  var rng = random.new(2107)
+  yard = random_yards.tangle(edit rng)
+  words = follow_on_screen(yard, random_yards.any_point(edit rng)) else panic("it's offered")
+  expect words.count("(first unlatch gate 3)") == 2
+}
+
 const commands = [
   "h",
   "j",

@@ -22,6 +22,14 @@ pub fn open(path: Path) -> (YardFile, Yard) {
 
 // Fails, and leaves the file alone, if someone else has changed it.
 pub fn YardFile.save(edit self, layout: Layout) {
+  // It only replaces what this program read from the file, or tried to write there.
+  claim before file_changes.Snapshot.replace_if_unchanged(replaced, _, _) {
+    replaced.bytes == old @seen or replaced.bytes == old @written
+  }
+
+  claim if succeeds { file_changes.Snapshot.replace_if_unchanged returned _ }
+  claim never uses files except [file_changes.snapshot, file_changes.Snapshot.replace_if_unchanged]
+
   current = file_changes.snapshot(@path)
   if current.bytes != @seen and current.bytes != @written { fail io.error(@path, :changed) }
 
