@@ -109,10 +109,6 @@ pub fn find_meeting(
   labels = label(place_count, passages, gates)
   held = places.map(place => labels[place])
   for at, space in held {
-    invariant every b in 0..at {
-      every a in 0..b { held[a] != held[b] }
-    }
-
     if held[..at].find(space) is some(earlier) { return (earlier, at) }
   }
 

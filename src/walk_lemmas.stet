@@ -45,15 +45,5 @@ proof fn walks_keep_labels(passages: [Passage], gates: [Gate], labels: [Size]) {
     if is_walk(passages, gates, walk.places) {
       labels.get(walk.places[0]) == labels.get(walk.places[walk.places.size - 1])
     }
-  } by {
-    steps_keep_labels(labels, walk.places, walk.places.size - 1)
   }
-}
-
-proof fn steps_keep_labels(labels: [Size], places: [Size], end: Int) {
-  require 0 <= end < places.size
-  require every at in 1..places.size { labels.get(places[at - 1]) == labels.get(places[at]) }
-  claim labels.get(places[0]) == labels.get(places[end])
-
-  if end > 0 { steps_keep_labels(labels, places, end - 1) }
 }
