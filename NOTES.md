@@ -2,8 +2,8 @@
 
 ## Open questions
 - **May a plan let a waiting group into an empty alley, to borrow its gate?** The spec only forbids
-  joining two groups. We chose no: a gate that holds another group is never touched, so the gates
-  can be set in any order. Some plans have a side alley that borrowing would have closed.
+  joining two groups. We chose no: a gate that holds another group is never touched, so no order of
+  setting the gates lets two meet. Some plans have a side alley that borrowing would have closed.
 - **How exactly must a gate's length match?** We chose a latch that slides one foot, and count it in
   the length. A 13 ft gate latches to posts from 12 to 13 ft away, and never to a farther one.
 - **May a gate stand unlatched?** We chose yes, or a gate with one post could never open. An open
@@ -11,6 +11,8 @@
 - **Should a move be offered if the animals could leave the yard on the way?** We treat that as the
   worst kind of side alley. It's offered only if no setting is found that avoids it on that route,
   and with a warning in capitals.
+- **May a gate be swung by hand if its group could get out of the yard while it swings?** Today it
+  may, if no two groups could meet and each is fenced in once it's latched.
 
 ## Rules that must always hold
 1. A gate latches only where its length really reaches.
@@ -40,7 +42,7 @@
   very narrow alley the route may swerve into a nook, and that then counts too, as far as it's wide.
 - In walking order, a gate comes where the route first goes through one of its gaps, or else comes
   nearest to one, and a side alley comes at its mouth. A gate that the group can't get to is first.
-- If a gate is wanted in a gap that a later one has yet to leave, the plan says to unlatch that first.
+- If a gate is wanted where a later one is still latched, the plan says to unlatch that one first.
 - After a move, the gates stay where the plan left them.
 - If something else changes the file, it isn't overwritten. A yard that can't be saved says so on
   the screen, and is printed at exit.

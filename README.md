@@ -43,21 +43,40 @@ corner of a field that's 4,000 ft square, and the cursor moves 4 ft at a time.
 ## What's proved
 - A gate is never latched to a post that's farther off than its length, or over a foot nearer.
 - A plan lists no gate twice for the drive, or twice for shutting the group in, and leaves out none
-  that has to swing.
-- A move keeps every group and its head count, and only the chosen group's spot changes.
+  that has to swing. Shutting in comes last, and every side alley that was found is listed.
+- The plan that you review and carry out passed the checks below, on the yard as it is now.
+- A move keeps every group and its head count, and only the chosen group's spot changes. The gates
+  end where the plan left them, and the fences and posts don't change.
+- Swinging a gate by hand changes nothing but that gate's position.
+- A save only replaces a file that was just seen to hold what this program read or tried to write.
+
+The proofs say nothing of a command that panics. That command is dropped, and the yard is kept.
 
 ## What's checked at run time
-Every plan, edit and opened file is checked for a way from one group to another, and for a plan that
-covers any position of the gates that it swings. The check is proved to miss no walk through the
-yard's passages. Working out those passages from the drawing is only tested.
+Nothing is offered or done until it passes these checks, and each is proved to let no bad case by.
+- **Every edit, move and opened file:** no animal can walk to another group or out of the yard. Each
+  gate is at one of its own posts, and no two latched gates cross or share a gap.
+- **Every plan:** no two groups can meet, wherever the gates that it swings may be. The destination
+  can be reached from all of the group's space, and is fenced in afterward. For the drive and after
+  it, each gate is the same gate, at one of its own posts or open, and clear of the others.
+- **Every swing by hand:** no two groups can meet, wherever that gate is on its way.
+
+Those proofs start from each gate's list of posts, the passages between areas of ground, and a test
+of whether two lines cross. Working those out from the drawing is only tested.
 
 ## What's only tested
 - That the passages match the drawing, against a second method that looks for closed rings of fence.
 - That every post a gate can swing to is found, and none that a fence keeps it from.
-- That a plan's way is open, that its gates don't collide, and that no way is overlooked.
+- That a move is offered when there's a way, that the plan passes its checks, and that it leaves the
+  other groups' ground as it was.
 - That the gates leave the least ground open, against every setting of small yards. Where very many
   gates compete, the search stops early and may leave more. The plan still shows what's open.
-- A plan's order, wording and side alleys, the screen, and saving through crashes and disk faults.
+- Finding side alleys, their lengths, the route on the map and walking order, against random mazes
+  that are paced out square by square. Dead ends and rows of pens are also tried at nine angles.
+  Beside slanted fences, a plan may list the outer corner of a bend, or a strip of the alley itself.
+- A plan's words and warnings. On random yards, a manager who reads only the screen has to end up
+  with the gates that were checked, and is never told to latch one where another still is.
+- The rest of the screen, and saving through crashes and disk faults.
 
 With 858 pens filling the field, an edit or a plan takes under half a second. With 11,000, an edit
 takes up to 4 seconds and a plan up to 20.

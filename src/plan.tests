@@ -101,6 +101,12 @@ test "the last check refuses a gate that cuts off some of the group, though the 
   }) == :way_is_barred
 }
 
+test "the last check refuses a route that's drawn through a latched gate" {
+  through_gate = spaces.Latch { gate: 1, post: Point(10, 6) }
+  expect flaw_after(sample.layout(), (edit plan) => plan.route.barring[through_gate] = 0)
+    == :way_is_barred
+}
+
 test "the last check refuses a plan that leaves the new pen open to the outside" {
   var layout = sample.layout()
   layout.cut(line(22, 10, 22, 13))

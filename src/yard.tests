@@ -48,3 +48,19 @@ test "nor if they'd only meet while it swings" {
   expect Yard(layout).latch_posts[0].size == 2
   expect Yard(layout).swung(0) fails :groups_meet(_, _)
 }
+
+test "a gate swung by hand passes over a gap that another gate is in" {
+  var layout = sample.layout()
+  _ = layout.groups.remove(1)
+  layout.gates[3] = layout.gates[3].latched_to(Point(3, 6))
+  expect Yard(layout).latch_posts[0].has(Point(3, 9))
+  expect Yard(layout).swung(0).layout.gates[0] == layout.gates[0].opened()
+}
+
+test "a gate that keeps two groups apart can't be deleted" {
+  expect refusal((edit layout) => layout.remove_at(Point(4, 6))) == "accepted"
+  expect refusal((edit layout) => {
+    layout.remove_at(Point(4, 6))
+    layout.remove_at(Point(4, 9))
+  }) == "Groups A and B would meet."
+}
