@@ -122,6 +122,11 @@ pub fn App.draft_gate(self) -> Gate? {
 }
 
 pub fn App.swing_gate(edit self) {
+  // Only `Yard.swung` checks the moment when the gate is between posts.
+  claim before App.replace_yard(_, next) {
+    last Yard.swung returned swung and swung.layout == next.layout
+  }
+
   gate = @yard.layout.gate_at(@cursor) else fail Mistake.no_gate_here
   @record(@yard.swung(gate))
 }
@@ -154,6 +159,13 @@ pub fn App.confirm(edit self) {
   claim if (old @mode) is :choosing(_) | :reviewing(_, _) {
     @yard.layout.groups.map(group => (group.number, group.head))
       == (old @yard).layout.groups.map(group => (group.number, group.head))
+  }
+
+  // The move that's made is the one that was reviewed.
+  claim if succeeds and (old @mode) is :reviewing(directions, _) {
+    @yard.layout.gates == directions.plan.after
+      and @yard.fencing == (old @yard).fencing
+      and @yard.layout.groups[directions.plan.mover].spot == directions.plan.destination
   }
 
   cursor = @cursor
