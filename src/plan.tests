@@ -202,3 +202,26 @@ test "a way is only refused if no setting of the gates gives one" (seed: u64) {
     }
   }
 }
+
+test "a gate isn't swung through one that holds another group" {
+  // A 15 ft gate hangs across a 12 ft alley from group B's gate, and reaches both ends of that. To
+  // get from one to the other, its tip would have to go through B's pen.
+  var layout = Layout {
+    fences: [
+      line(0, 0, 12, 0),
+      line(12, 0, 12, 8),
+      line(12, 8, 0, 8),
+      line(0, 8, 0, 0),
+      line(0, 3, 4, 3),
+      line(8, 3, 12, 3),
+    ],
+    gates: [Gate(1, Point(6, 0), 15, Point(4, 3)), Gate(2, Point(4, 3), 16, Point(8, 3))],
+  }
+
+  layout.add_group(Point(1, 1), 10)
+  east_end = Point(10, 1)
+  expect Plan(Yard(layout), 0, east_end).after[0].latch() == Point(8, 3)
+
+  layout.add_group(Point(6, 6), 20)
+  expect Plan(Yard(layout), 0, east_end).after[0].latch() == Point(4, 3)
+}
