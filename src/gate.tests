@@ -1,6 +1,6 @@
-import math { tau }
 import ./helpers { NearLine, NearPoint, line }
 import ./layout { Layout }
+import ./swings
 
 const middle = Point(4, 4)
 
@@ -36,37 +36,13 @@ test "a gate that's longer than the alley is wide can't swing past the far fence
   expect fencing.latch_posts(Gate(1, middle, 20, Point(8, 7))) == [Point(8, 7)]
 }
 
-fn angle_to(x: F64, y: F64) -> F64 { (y - F64(middle.y)).atan2(x - F64(middle.x)) }
-
-// The angles of many points along the fences, and of the posts, that the gate's frame would hit.
-fn angles_hit(fencing: Fencing, length: Length) -> List<F64> {
-  var samples = fencing.posts.map(post => (F64(post.x), F64(post.y)))
-  for fence in fencing.fences {
-    for at in 0..=400 {
-      x = F64(fence.from.x) + F64(fence.east() * at) / 400.0
-      samples.push((x, F64(fence.from.y) + F64(fence.south() * at) / 400.0))
-    }
-  }
-
-  samples.filter_map(((x, y)) => {
-    feet = 4.0 * (x - F64(middle.x)).hypot(y - F64(middle.y))
-    if 1e-6 < feet < F64(length - 1) - 1e-6 { angle_to(x, y) } else { none }
-  })
-}
-
 test "a swing agrees with trigonometry" (fences: [NearLine; 3], posts: List<NearPoint>) {
   lines = fences.map(fence => fence.line())
   fencing = fencing_of(lines, posts.map(post => post.point()))
   for length in 4..=23 {
     in_reach = fencing.posts_in_reach(middle, length)
     start = in_reach.first() else continue
-    origin = angle_to(F64(start.x), F64(start.y))
-    turns = angles_hit(fencing, length).map(angle => (angle - origin + tau) % tau)
-    expected = in_reach.filter(post => {
-      turn = (angle_to(F64(post.x), F64(post.y)) - origin + tau) % tau
-      turns.all(hit => hit > turn) or turns.all(hit => hit < turn)
-    })
-
-    expect fencing.latch_posts(Gate(1, middle, length, start)) == expected
+    gate = Gate(1, middle, length, start)
+    expect fencing.latch_posts(gate) == swings.within_swing(fencing, gate, in_reach)
   }
 }

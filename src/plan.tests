@@ -1,10 +1,12 @@
 import random
+import ./gate { Fencing }
 import ./helpers { line }
 import ./layout { Layout }
 import ./random_yards
 import ./rings { are_divided }
 import ./roaming { Roaming }
 import ./sample
+import ./swings
 
 const southeast_pen = Point(17, 13)
 
@@ -224,4 +226,49 @@ test "a gate isn't swung through one that holds another group" {
 
   layout.add_group(Point(6, 6), 20)
   expect Plan(Yard(layout), 0, east_end).after[0].latch() == Point(4, 3)
+}
+
+// All that a manager can't move without letting out a group that's to stay where it is.
+fn immovable(yard: Yard, mover: Size) -> Fencing {
+  var fencing = copy yard.fencing
+  gates = yard.layout.gates
+  for at, gate in gates {
+    var unlatched = copy gates
+    unlatched[at] = gate.opened()
+    holds_a_group = any group in 0..yard.homes.size {
+      group != mover and areas_of(yard, group, unlatched) != areas_of(yard, group, gates)
+    }
+
+    if holds_a_group { fencing.fences.push(gate.line()) }
+  }
+
+  fencing
+}
+
+test "every swing in a plan can be made while the other groups stay shut in" {
+  set_time_limit(120s)
+  var swing_count = 0
+  for seed in 0..1500 {
+    var rng = random.new(u64(seed))
+    yard = if seed % 3 == 0 {
+      random_yards.tangle(edit rng)
+    } else {
+      random_yards.yard(edit rng, 14)
+    }
+
+    if yard.homes.size < 2 { continue }
+    fencing = immovable(yard, 0)
+    for _ in 0..6 {
+      plan = Plan(yard, 0, random_yards.any_point(edit rng)) catch _ { continue }
+      for at, gate in yard.layout.gates {
+        for next in [plan.during[at], plan.after[at]] {
+          if next.is_open or next == gate { continue }
+          expect swings.within_swing(fencing, gate, [next.post]) == [next.post]
+          swing_count += 1
+        }
+      }
+    }
+  }
+
+  expect swing_count > 1000
 }
