@@ -13,6 +13,9 @@
   and with a warning in capitals.
 - **May a gate be swung by hand if its group could get out of the yard while it swings?** Today it
   may, if no two groups could meet and each is fenced in once it's latched.
+- **Should a plan say when a gate's swing passes through another latched gate?** Today, if that one
+  holds no other group, it's left to the manager to unlatch it for a moment. The plan only names a
+  gate that's in the new position. A swing by hand goes through any gate.
 
 ## Rules that must always hold
 1. A gate latches only where its length really reaches.
@@ -25,7 +28,9 @@
 
 ## Other rules
 - A gate latches only to a post, and only if it can swing there without hitting a fence or a post.
-- Two latched gates can't cross or share a gap. Gates are taken not to hinder each other's swing.
+- Two latched gates can't cross or share a gap.
+- A plan never swings a gate through one that holds another group. An open gate is taken to be on
+  the side of its last post, and isn't used if a gate that holds a group is now latched across that.
 - A gate that reaches no post can't be hung, and no edit may cut a gate off from its last post.
 - Every group is fenced in, in a space of its own. An edit or a swing by hand that would change that
   is refused. If one divides a group's space, the group is on the side that has its letter.

@@ -67,6 +67,7 @@ of whether two lines cross. Working those out from the drawing is only tested.
 ## What's only tested
 - That the passages match the drawing, against a second method that looks for closed rings of fence.
 - That every post a gate can swing to is found, and none that a fence keeps it from.
+- That a plan never swings a gate through one that holds another group.
 - That a move is offered when there's a way, that the plan passes its checks, and that it leaves the
   other groups' ground as it was.
 - That the gates leave the least ground open, against every setting of small yards. Where very many

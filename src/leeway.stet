@@ -1,12 +1,12 @@
 // What a move may do with the gates, given where the cattle are.
-import ./geometry { Line }
+import ./geometry { Point }
 import ./spaces { Latch }
 import ./yard { Yard }
 
 pub data Leeway {
   // For each gate, whether it's latched beside a group that isn't moving, and so stays as it is.
   is_held: List<Bool>,
-  // The positions that leave the other groups' spaces as they are.
+  // The positions that leave the other groups' spaces as they are, even on the way there.
   allowed: Set<Latch>,
   // The positions that lie across the moving group's space, and could cut some of it off.
   splitting: Set<Latch>,
@@ -28,19 +28,21 @@ pub fn Leeway.new(yard: Yard, mover: Size) -> Leeway {
     }
   }
 
-  var held_lines = List<Line>()
+  // A gate that's held stops another's swing, just as a fence does.
+  var fencing = copy yard.fencing
   for at, gate in gates {
-    if is_held[at] { held_lines.push(gate.line()) }
+    if is_held[at] { fencing.fences.push(gate.line()) }
   }
 
   var allowed = Set<Latch>()
-  for gate, posts in yard.latch_posts {
+  for at, gate in gates {
+    posts: List<Point> = if is_held[at] { [gate.post] } else { fencing.latch_posts(gate) }
+
+    // A held gate is latched where this open one last was, so it could be folded on either side.
+    if not posts.has(gate.post) { continue }
     for post in posts {
-      latch = Latch { gate, post }
-      is_free = not is_held[gate]
-        and not intruding.has(latch)
-        and not held_lines.any(held => held.collides(latch.line(gates)))
-      if is_free or latch.is_set(gates) { allowed.add(latch) }
+      latch = Latch { gate: at, post }
+      if not intruding.has(latch) { allowed.add(latch) }
     }
   }
 

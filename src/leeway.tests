@@ -1,4 +1,4 @@
-import ./geometry { Point }
+import ./gate { Gate }
 import ./sample
 
 test "the gates that hold other groups stay as they are" {
@@ -16,4 +16,14 @@ test "no gate is to be latched across ground that cattle are on" {
 
   layout.gates[1] = layout.gates[1].opened()
   expect not Leeway(Yard(layout), 0).allowed.has(across_alley)
+}
+
+test "an open gate isn't used while another holds a group in its last gap" {
+  var layout = sample.layout()
+  layout.gates.push(Gate(7, Point(6, 9), 12, Point(3, 9)).opened())
+  across_alley = Latch { gate: 6, post: Point(6, 6) }
+  expect not Leeway(Yard(layout), 0).allowed.has(across_alley)
+
+  _ = layout.groups.remove(1)
+  expect Leeway(Yard(layout), 0).allowed.has(across_alley)
 }

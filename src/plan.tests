@@ -248,7 +248,7 @@ fn immovable(yard: Yard, mover: Size) -> Fencing {
 test "every swing in a plan can be made while the other groups stay shut in" {
   set_time_limit(120s)
   var swing_count = 0
-  for seed in 0..1500 {
+  for seed in 0..2000 {
     var rng = random.new(u64(seed))
     yard = if seed % 3 == 0 {
       random_yards.tangle(edit rng)
