@@ -137,6 +137,38 @@ test "a dead end that's as deep as it's wide is listed, at any size and angle" {
   }
 }
 
+test "a pen that stands open to the way is listed, though the route swerves into it" {
+  // A 4 ft chute passes a 28 ft opening, with a pen 80 ft square behind that.
+  var layout = plain_alley(4, 0)
+  layout.add_fence(line(6, 0, 6, 3))
+  layout.add_fence(line(6, 3, 34, 3))
+  layout.add_fence(line(34, 3, 34, 0))
+  layout.fences.append([line(10, 4, 10, 24), line(10, 24, 30, 24), line(30, 24, 30, 4)])
+  layout.cut(line(17, 4, 24, 4))
+  expect side_alleys(layout, Point(38, 1)).size == 1
+}
+
+test "so is one that opens at its corner, onto a slanted alley" {
+  var layout = Layout {
+    fences: ring([
+      (0, 14),
+      (14, 0),
+      (16, 2),
+      (10, 8),
+      (27, 8),
+      (27, 28),
+      (7, 28),
+      (7, 11),
+      (2, 16),
+    ]),
+    extra_posts: [Point(4, 14), Point(14, 4)],
+    gates: [Gate(1, Point(2, 12), 12, Point(4, 14)), Gate(2, Point(12, 2), 12, Point(14, 4))],
+  }
+
+  layout.add_group(Point(2, 14), 10)
+  expect side_alleys(layout, Point(14, 2)).size == 1
+}
+
 test "a place where the alley only widens isn't listed" {
   (layout, destination) = DeadEnd { alley: 3, width: each(10, 20), depth: each(1, 3, 5) }.beside()
   expect side_alleys(layout, destination).is_empty()
