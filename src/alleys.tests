@@ -92,3 +92,49 @@ pub fn DeadEnd.ahead(self) -> (Layout, Point) {
   layout.add_group(@bearing.point(1, 1), 10)
   (layout, @bearing.point(turn + 1, end + 1))
 }
+
+// A move past a square pen that's wider than its opening. All three sizes are in units.
+pub data OpenPen { bearing: Bearing, alley: Int, opening: Int, width: Int }
+
+// Returns a yard and a destination. The opening is in the middle of the pen's front.
+pub fn OpenPen.facing(self) -> (Layout, Point) {
+  left = (@opening - @width) / 2
+  @with_corners([(left + @width, 0), (left + @width, @width), (left, @width), (left, 0)])
+}
+
+// Here the pen stands at 45 degrees to the alley, and the opening cuts off its corner.
+pub fn OpenPen.cornering(self) -> (Layout, Point) {
+  (middle, side) = (@opening / 2, @width - @opening / 2)
+  @with_corners([(@opening + side, side), (middle, side + @width), (-side, side)])
+}
+
+// The corners are measured from the near end of the opening.
+fn OpenPen.with_corners(self, corners: [(Int, Int)]) -> (Layout, Point) {
+  near = @width + 4
+  (far, end) = (near + @opening, 2 * near + @opening)
+  outline: List<(Int, Int)> = [
+    (0, -2),
+    (3, -2),
+    (3, 0),
+    (end - 3, 0),
+    (end - 3, -2),
+    (end, -2),
+    (end, @alley),
+    (far, @alley),
+  ]
+  pen = corners.map(((along, across)) => (near + along, @alley + across))
+  var layout = Layout {
+    extra_posts: [@bearing.point(3, @alley), @bearing.point(end - 3, @alley)],
+    gates: [
+      @bearing.gate(1, (3, 0), (3, @alley)),
+      @bearing.gate(2, (end - 3, 0), (end - 3, @alley)),
+    ],
+  }
+
+  for fence in @bearing.ring(outline + pen + [(near, @alley), (0, @alley)]) {
+    layout.add_fence(fence)
+  }
+
+  layout.add_group(@bearing.point(1, -1), 10)
+  (layout, @bearing.point(end - 1, -1))
+}

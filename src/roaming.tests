@@ -1,5 +1,5 @@
 import random
-import ./alleys { Bearing, DeadEnd, bearings }
+import ./alleys { Bearing, DeadEnd, OpenPen, bearings }
 import ./gate { Gate }
 import ./geometry { Coordinate }
 import ./helpers { line }
@@ -167,6 +167,20 @@ test "so is one that opens at its corner, onto a slanted alley" {
 
   layout.add_group(Point(2, 14), 10)
   expect side_alleys(layout, Point(14, 2)).size == 1
+}
+
+test "a pen that's wider than its opening is listed, at any size and angle" {
+  set_time_limit(120s)
+  for bearing in bearings {
+    for alley in [1, 2, 3, 5] {
+      for (opening, width) in [(2, 3), (2, 12), (4, 5), (4, 20), (6, 11), (10, 11), (10, 20)] {
+        pen = OpenPen { bearing, alley, opening, width }
+        for (layout, destination) in [pen.facing(), pen.cornering()] {
+          expect lists_ground_past(layout, destination, bearing.line((0, alley), (1, alley)))
+        }
+      }
+    }
+  }
 }
 
 test "a place where the alley only widens isn't listed" {
