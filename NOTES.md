@@ -43,8 +43,9 @@
 - A side alley is ground that the group can reach, apart from its old space, its new one and the
   full width of its route. A nook that's shallower than it's wide may not be listed, nor one that's
   less than about a third as deep as the alley is wide. Its length is measured from the route.
-- The route's full width is every clear square of ground that has some of the route in it. Off a
-  very narrow alley the route may swerve into a nook, and that then counts too, as far as it's wide.
+- The route's full width is every clear square of ground that has some of the route in it. But where
+  the route only brushes such a square, going in and out by one opening or passing in front of it,
+  ground that lies as far behind that opening as it's wide is still a side alley.
 - In walking order, a gate comes where the route first goes through one of its gaps, or else comes
   nearest to one, and a side alley comes at its mouth. A gate that the group can't get to is first.
 - If a gate is wanted where a later one is still latched, the plan says to unlatch that one first.

@@ -73,8 +73,9 @@ of whether two lines cross. Working those out from the drawing is only tested.
 - That the gates leave the least ground open, against every setting of small yards. Where very many
   gates compete, the search stops early and may leave more. The plan still shows what's open.
 - Finding side alleys, their lengths, the route on the map and walking order, against random mazes
-  that are paced out square by square. Dead ends and rows of pens are also tried at nine angles.
-  Beside slanted fences, a plan may list the outer corner of a bend, or a strip of the alley itself.
+  that are paced out square by square. Dead ends, open pens and rows of pens are also tried at nine
+  angles. Beside slanted fences, a plan may list the outer corner of a bend, or a strip of the alley
+  itself.
 - A plan's words and warnings. On random yards, a manager who reads only the screen has to end up
   with the gates that were checked, and is never told to latch one where another still is.
 - The rest of the screen, and saving through crashes and disk faults.

@@ -22,7 +22,23 @@ pub fn Wayside.has_deep_nook(self, trips: [Line]) -> Bool {
     mouth = Line(end, wall.nearest_to(end))
     to_corners.any(trip => goes_deep(trip, mouth))
       and not nearby.any(other => runs_along(other, mouth))
-      and not @goes_through(mouth)
+      and not goes_through(@route, mouth)
+  }))
+}
+
+// Whether an animal that leaves the route at `step`, and walks these squares, ends up behind a
+// mouth that the group needn't go through, and at least as far behind it as it's wide.
+pub fn Wayside.leads_behind_mouth(self, step: Size, trail: [Point]) -> Bool {
+  last = trail[trail.size - 1]
+  nearby = @walls_around([Line(@route[step], last)])
+  walk = @route[..step] + trail
+  ends = Set.of(nearby.flat_map(wall => [wall.from, wall.to]))
+  ends.any(end => nearby.any(wall => {
+    mouth = Line(end, wall.nearest_to(end))
+    corners(last).any(corner => 0 < mouth.along(mouth.to) <= mouth.side(corner).abs())
+      and goes_through(walk, mouth)
+      and not goes_through(@route, mouth)
+      and not nearby.any(other => spoils(other, mouth))
   }))
 }
 
@@ -55,11 +71,20 @@ fn runs_along(wall: Line, mouth: Line) -> Bool {
   wall.has(mouth.from) and [wall.from, wall.to].any(end => mouth.along(end) > mouth.side(end).abs())
 }
 
-// Whether the route goes in at this mouth without coming back out, so that it's a part of the way.
-fn Wayside.goes_through(self, mouth: Line) -> Bool {
+// Whether a wall shows that this isn't one clear opening, taken straight across.
+fn spoils(wall: Line, mouth: Line) -> Bool {
+  narrows = [(mouth.from, mouth.to), (mouth.to, mouth.from)].any(((here, across)) => {
+    wall.has(here) and Line(across, wall.nearest_to(across)).feet_squared() < mouth.feet_squared()
+  })
+
+  narrows or wall.collides(mouth) or mouth.passes(wall.from) or mouth.passes(wall.to)
+}
+
+// Whether a walk goes in at this mouth without coming back out.
+fn goes_through(walk: [Point], mouth: Line) -> Bool {
   var crossings = 0
-  for at in 1..@route.size {
-    (from, to) = (@route[at - 1], @route[at])
+  for at in 1..walk.size {
+    (from, to) = (walk[at - 1], walk[at])
     changes_side = (twice_side(mouth, from) > 0) != (twice_side(mouth, to) > 0)
     twice_along = mouth.along(from) + mouth.along(to.moved(1, 1))
     if changes_side and 0 <= twice_along <= 2 * mouth.along(mouth.to) { crossings += 1 }

@@ -2,7 +2,8 @@
 import graph { UnionFind }
 import ./gate { latched_lines }
 import ./geometry { Line, Point, feet_per_step }
-import ./ground { outside }
+import ./ground { Ground, outside }
+import ./lane { Lane }
 import ./nook { Wayside }
 import ./plan { Plan }
 import ./yard { Yard }
@@ -11,8 +12,9 @@ import ./yard { Yard }
 // side alleys, so that both ends of a loop are listed.
 const same_turning = 4
 
-// How a patch is reached: by leaving the route at `step`, and going `distance` more steps.
-pub data Detour { step: Size, distance: Size }
+// How a patch is reached: by leaving the route at `step`, and going `distance` more steps, the last
+// of them from the patch `came_from`.
+pub data Detour { step: Size, distance: Size, came_from: Size? = none }
 
 pub data SideAlley {
   // The step of the route at which it branches off.
@@ -48,7 +50,9 @@ fn find_detours(yard: Yard, plan: Plan, steps: [(Int, Int)]) -> List<Detour?> {
     detours[patch] = detour
     if yard.ground.areas[patch] == outside { continue }
     for next in network.successors(patch) {
-      pending.push_back((next, Detour { ..detour, distance: detour.distance + 1 }))
+      pending.push_back(
+        (next, Detour { ..detour, distance: detour.distance + 1, came_from: patch })
+      )
     }
   }
 
@@ -64,11 +68,45 @@ fn find_side_alleys(
   detours: [Detour?],
 ) -> List<SideAlley> {
   ground = yard.ground
-  (origin, target, lane) = (plan.origin(yard), plan.target(yard), lane_squares(yard, plan))
-  strays = List.filled_by(detours.size, patch => {
+  (origin, target, lane) = (plan.origin(yard), plan.target(yard), Lane(yard, plan))
+  between = List.filled_by(detours.size, patch => {
     area = ground.areas[patch]
-    is_in_lane = lane[ground.grid.square_of(patch)] and area != outside
-    if origin[area] or target[area] or is_in_lane { none } else { detours[patch] }
+    if origin[area] or target[area] { none } else { detours[patch] }
+  })
+
+  route_areas = Set.of(plan.route.patches.map(patch => ground.areas[patch]))
+  wayside = find_wayside(yard, plan, detours)
+  var pockets = find_pockets(ground, steps, between, lane.touched)
+  pockets.retain(pocket => {
+    may_be_sliver =
+      is_shallow(pocket) and pocket.all(stray => route_areas.has(ground.areas[stray.patch]))
+    not may_be_sliver or is_deep_nook(ground, wayside, pocket)
+  })
+
+  // A block that the route only brushes may be a whole pen, which stands open to the way.
+  listed = Set.of(pockets.flat_map(pocket => pocket.map(stray => stray.patch)))
+  brushed = find_pockets(ground, steps, between, lane.travelled).filter(pocket => {
+    pocket.any(stray => lane.touched[ground.grid.square_of(stray.patch)])
+      and not pocket.any(stray => listed.has(stray.patch))
+      and is_behind_mouth(ground, wayside, detours, pocket)
+  })
+
+  (pockets + brushed).map(pocket => as_side_alley(ground, pocket))
+}
+
+// A patch that's off the way. It's on the fringe if one step leads back.
+data Stray { patch: Size, detour: Detour, is_fringe: Bool }
+
+// Takes the patches that have a detour and aren't in the lane, and groups those that adjoin.
+fn find_pockets(
+  ground: Ground,
+  steps: [(Int, Int)],
+  detours: [Detour?],
+  lane: [Bool],
+) -> List<List<Stray>> {
+  strays = List.filled_by(detours.size, patch => {
+    is_in_lane = lane[ground.grid.square_of(patch)] and ground.areas[patch] != outside
+    if is_in_lane { none } else { detours[patch] }
   })
 
   var joined = UnionFind.new(), fringe = Set<Int>()
@@ -91,9 +129,7 @@ fn find_side_alleys(
     }
   }
 
-  route_areas = Set.of(plan.route.patches.map(patch => ground.areas[patch]))
-  wayside = find_wayside(yard, plan, detours)
-  pockets.filter_map((_, pocket) => as_side_alley(yard, route_areas, wayside, pocket))
+  pockets.values()
 }
 
 fn find_wayside(yard: Yard, plan: Plan, detours: [Detour?]) -> Wayside {
@@ -110,80 +146,48 @@ fn find_wayside(yard: Yard, plan: Plan, detours: [Detour?]) -> Wayside {
   Wayside { route: plan.route.patches.map(patch => grid.corner_of(patch)), walls }
 }
 
-// A patch that's off the way. It's on the fringe if one step leads back.
-data Stray { patch: Size, detour: Detour, is_fringe: Bool }
+// A slanted fence leaves slivers at the edge of the lane, and the wider the lane is, the deeper
+// those are. The lane also spreads into a dead end as far as that's wide, and what it leaves of one
+// can be just as shallow, so only the walls can tell the two apart.
+fn is_shallow(pocket: [Stray]) -> Bool {
+  (nearest, farthest) = distance_range(pocket)
+  3 * (farthest - nearest) < nearest or pocket.all(stray => stray.is_fringe)
+}
 
-// Returns none for a sliver at the edge of the lane, such as a slanted fence leaves. The wider the
-// lane is, the deeper those are. The lane also spreads into a dead end as far as that's wide, and
-// what it leaves of one can be just as shallow, so only the walls can tell the two apart.
-fn as_side_alley(
-  yard: Yard,
-  route_areas: Set<Size>,
-  wayside: Wayside,
-  pocket: [Stray],
-) -> SideAlley? {
-  nearest = try pocket.map(stray => stray.detour.distance).min()
-  farthest = try pocket.map(stray => stray.detour.distance).max()
-  areas = Set.of(pocket.map(stray => yard.ground.areas[stray.patch]))
-  is_shallow = 3 * (farthest - nearest) < nearest or pocket.all(stray => stray.is_fringe)
-  if is_shallow and route_areas.has_all(areas) {
-    trips = pocket.map(stray => {
-      Line(wayside.route[stray.detour.step], yard.ground.grid.corner_of(stray.patch))
-    })
+fn is_deep_nook(ground: Ground, wayside: Wayside, pocket: [Stray]) -> Bool {
+  wayside.has_deep_nook(pocket.map(stray => {
+    Line(wayside.route[stray.detour.step], ground.grid.corner_of(stray.patch))
+  }))
+}
 
-    if not wayside.has_deep_nook(trips) { return none }
+fn is_behind_mouth(ground: Ground, wayside: Wayside, detours: [Detour?], pocket: [Stray]) -> Bool {
+  farthest = pocket.max_by(stray => stray.detour.distance) else panic("a pocket has a patch")
+  var trail = List<Point>(), next: Size? = farthest.patch
+  while next is some(patch) {
+    trail.push(ground.grid.corner_of(patch))
+    next = detours[patch]?.came_from
   }
 
+  wayside.leads_behind_mouth(farthest.detour.step, trail.reversed())
+}
+
+// The least and the greatest distance from the route.
+fn distance_range(pocket: [Stray]) -> (Size, Size) {
+  distances = pocket.map(stray => stray.detour.distance)
+  (some(nearest), some(farthest)) =
+    (distances.min(), distances.max()) else panic("a pocket has a patch")
+  (nearest, farthest)
+}
+
+fn as_side_alley(ground: Ground, pocket: [Stray]) -> SideAlley {
+  (nearest, farthest) = distance_range(pocket)
   entrance = pocket.filter(stray => stray.detour.distance == nearest)
   middle = entrance[entrance.size / 2]
   SideAlley {
-    step: try entrance.map(stray => stray.detour.step).min(),
-    mouth: yard.ground.grid.corner_of(middle.patch),
+    step: entrance.map(stray => stray.detour.step).min() else panic("some patch is the nearest"),
+    mouth: ground.grid.corner_of(middle.patch),
     feet: farthest * feet_per_step,
-    leads_outside: areas.has(outside),
+    leads_outside: pocket.any(stray => ground.areas[stray.patch] == outside),
     patches: pocket.map(stray => stray.patch),
   }
-}
-
-// The lane is the route at the full width of the ground that it goes through. It's made of every
-// square block that has some of the route in it, and no fence or latched gate.
-fn lane_squares(yard: Yard, plan: Plan) -> List<Bool> {
-  grid = yard.ground.grid
-  count = grid.square_count()
-  var is_walled = List.filled(count, false)
-  for wall in yard.layout.fences + latched_lines(plan.during) {
-    for (x, y) in wall.dots() { is_walled[grid.square_at(x, y)] = true }
-  }
-
-  // Take the blocks that have a square as their bottom right. `widest` is the width of the largest
-  // that has no wall in it, and `needed` that of the smallest that has some of the route.
-  var widest = List.filled(count, 1), needed = List.filled(count, Int(count))
-  for patch in plan.route.patches { needed[grid.square_of(patch)] = 1 }
-  for square in grid.columns..count {
-    if square % grid.columns == 0 { continue }
-    (left, above, corner) = (square - 1, square - grid.columns, square - grid.columns - 1)
-    if not is_walled[square] {
-      widest[square] += min(widest[corner], min(widest[left], widest[above]))
-    }
-
-    if needed[square] > 1 {
-      needed[square] = 1 + min(needed[corner], min(needed[left], needed[above]))
-    }
-  }
-
-  // Now fill in each block that has both, back from its bottom right.
-  var fill = List.filled_by(count, square => if needed[square] <= widest[square] {
-    widest[square]
-  } else {
-    0
-  })
-
-  for square in reverse 0..count {
-    if fill[square] <= 1 { continue }
-    for next in [square - 1, square - grid.columns, square - grid.columns - 1] {
-      fill[next] = max(fill[next], fill[square] - 1)
-    }
-  }
-
-  fill.map(width => width > 0)
 }

@@ -99,24 +99,6 @@ fn lists_ground_past(layout: Layout, destination: Point, mouth: Line) -> Bool {
   }))
 }
 
-const notch_on_route = DeadEnd {
-  bearing: Bearing { east: -1, south: 1 },
-  alley: 2,
-  width: 1,
-  depth: 1,
-}
-
-test "a notch that the route itself goes through is a part of the route's width" {
-  (layout, destination) = notch_on_route.beside()
-  yard = Yard(layout)
-  grid = yard.ground.grid
-
-  // The notch is a diamond, made of half of each of these squares.
-  notch = grid.squares_around(289, 306)
-  expect Plan(yard, 0, destination).route.patches.any(patch => notch.has(grid.square_of(patch)))
-  expect side_alleys(layout, destination).is_empty()
-}
-
 test "a dead end that's as deep as it's wide is listed, at any size and angle" {
   set_time_limit(120s)
   for bearing in bearings {
@@ -125,8 +107,7 @@ test "a dead end that's as deep as it's wide is listed, at any size and angle" {
         for depth in [width, width + 1] {
           dead_end = DeadEnd { bearing, alley, width, depth }
           (side_yard, side_pen) = dead_end.beside()
-          is_listed = lists_ground_past(side_yard, side_pen, bearing.line((0, alley), (1, alley)))
-          expect is_listed == (dead_end != notch_on_route)
+          expect lists_ground_past(side_yard, side_pen, bearing.line((0, alley), (1, alley)))
 
           (end_yard, end_pen) = dead_end.ahead()
           mouth = 2 * alley + 6
@@ -301,7 +282,9 @@ fn deep_nooks(drive: Drive) -> List<List<Square>> {
   })
 }
 
-// Returns how many nooks had to be listed.
+// Returns how many nooks had to be listed. The model knows of no slanted openings, so it would
+// object to a room that's listed for lying behind one. About one maze in 250 has that, but none of
+// these.
 fn compare_with_paces(drive: Drive) -> Int {
   Drive { yard, plan, route } = drive
   reached = drive.walls(plan.during).steps_from(route)
