@@ -40,6 +40,11 @@ test "a cut leaves a gap between two posts" {
   expect screen_after("fL\r\rhxhh\r").contains("o───o   o─o")
 }
 
+test "a gap that's cut right up to another fence has a post there for its gate" {
+  // The second fence meets the middle of the first, and its first 12 ft are cut away.
+  expect screen_after("fLL\r\rHfJ\r\rKxjjj\rg").contains("north, at 28,8")
+}
+
 test "delete takes a post before the fence under it, and undo brings each back" {
   expect screen_after("fllll\r\rhhp").contains("o───o───o")
   expect screen_after("fllll\r\rhhpd").contains("o───────o")
