@@ -32,6 +32,8 @@
 - A plan never swings a gate through one that holds another group. An open gate is taken to be on
   the side of its last post, and isn't used if a gate that holds a group is now latched across that.
 - A gate that reaches no post can't be hung, and no edit may cut a gate off from its last post.
+- A cut leaves a post at each end that's on the fence, and none between. A new fence replaces any
+  stretch of an old one that it runs along, with the posts that ended that one.
 - Every group is fenced in, in a space of its own. An edit or a swing by hand that would change that
   is refused. If one divides a group's space, the group is on the side that has its letter.
 - To delete a group, put the cursor on its letter. A group has 1 to 999,999 head.

@@ -34,10 +34,15 @@ pub fn Layout.add_fence(edit self, fence: Line) {
 
 pub fn Layout.add_post(edit self, post: Point) { _ = @extra_posts.push_unique(post) }
 
-// Clears the fences and the extra posts that lie along `gap`.
+// Clears the fences and the extra posts that lie along `gap`. A post at either end of it stays,
+// even if all of its fence has gone.
 pub fn Layout.cut(edit self, gap: Line) {
+  end_posts = @posts().filter(post => post == gap.from or post == gap.to)
   @fences = @fences.flat_map(fence => fence.without(gap))
   @extra_posts.retain(post => not gap.passes(post))
+  for post in end_posts {
+    if not @posts().has(post) { @add_post(post) }
+  }
 }
 
 pub fn Layout.add_group(edit self, spot: Point, head: Head) {
