@@ -103,6 +103,11 @@ test "a typed head count makes a group, or corrects the one that's there" {
   expect screen_after("c5\r").contains("Group A wouldn't be fenced in.")
 }
 
+test "a fence doesn't cut a head count short on the map" {
+  screen = sample_after("LLljc1200\r")
+  expect screen.contains("D: 1200 head at 52,12") and not screen.contains("D 12│")
+}
+
 test "Tab goes round the groups" {
   expect sample_after("\t\td").contains("77 head in 2 groups")
   expect sample_after("\t\t\t\t").contains("at 16,12 ft")
