@@ -108,6 +108,35 @@ test "a fence doesn't cut a head count short on the map" {
   expect screen.contains("D: 1200 head at 52,12") and not screen.contains("D 12│")
 }
 
+test "a head count that's on the map is the group's whole count" {
+  var whole = 0
+  for seed in 0..200 {
+    var rng = random.new(u64(seed))
+    yard = if seed % 2 == 0 {
+      random_yards.tangle(edit rng)
+    } else {
+      random_yards.yard(edit rng, 8)
+    }
+
+    var layout = copy yard.layout
+    for edit group in layout.groups { group.head = [7, 42, 120, 999_999][rng.below(4)] }
+
+    // In the narrower windows, the map's edge runs through the yard.
+    var app = App(Yard(layout))
+    rows = type_keys(edit app, "", (44 + rng.below(16), 16)).lines()
+    for group in layout.groups {
+      row = rows[1 + group.spot.y - app.corner.y].char_list()
+      after_name = row[min(2 * (group.spot.x - app.corner.x) + 1, row.size)..]
+      if after_name is not [' ', '0'..='9', ..] { continue }
+      digits = after_name[1..].split_where(char => not char.is_digit()).first() else panic("digits")
+      expect digits == "{group.head}".char_list()
+      whole += 1
+    }
+  }
+
+  expect whole > 50
+}
+
 test "Tab goes round the groups" {
   expect sample_after("\t\td").contains("77 head in 2 groups")
   expect sample_after("\t\t\t\t").contains("at 16,12 ft")
