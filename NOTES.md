@@ -37,6 +37,7 @@
 - Every group is fenced in, in a space of its own. An edit or a swing by hand that would change that
   is refused. If one divides a group's space, the group is on the side that has its letter.
 - To delete a group, put the cursor on its letter. A group has 1 to 999,999 head.
+- The map shows a head count only where all of it fits, and otherwise `…`. The sidebar has them all.
 - A plan never latches a gate across the moving group's space before the drive.
 - The route is the shortest inside the yard, where unlatching a gate counts as about 110 ft. Gates
   are then chosen for that route, so a longer one with fewer side alleys isn't looked for.

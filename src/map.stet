@@ -28,13 +28,17 @@ pub fn draw(edit frame: Frame, app: App) {
   }
 
   if app.mode is :reviewing(directions, _) { draw_move(edit sheet, yard, directions) }
-  for group in yard.layout.groups { draw_label(edit sheet, group) }
+
+  // A head count may cover anything that's been drawn so far.
+  sheet.marks.clear()
+  for group in yard.layout.groups { sheet.put(group.spot, group.name(), label_style(group)) }
 
   // These come late, so that nothing hides what would stop an animal.
   for fence in yard.layout.fences { sheet.draw_line(fence, fence_stroke) }
   for line in latched_lines(gates) { sheet.draw_line(line, gate_stroke) }
   for post in yard.fencing.posts { sheet.put(post, "o", Style {}) }
   for gate in gates { draw_hinge(edit sheet, gate) }
+  for group in yard.layout.groups { draw_head_count(edit sheet, group) }
   draw_draft(edit sheet, app)
 
   frame.put_frame(0, 0, sheet.frame)
@@ -85,12 +89,15 @@ table arrow(east: Int, south: Int) -> Str {
   _  | _ => "↑"
 }
 
-fn draw_label(edit sheet: Sheet, group: Group) {
-  sheet.put(group.spot, "{group.name()} {group.head}", Style {
-    ..group_style(group),
-    reverse: true,
-  })
+// A part of a count would read as another number, so it's all there or not at all.
+fn draw_head_count(edit sheet: Sheet, group: Group) {
+  (column, row) = sheet.cell(group.spot)
+  for text in [" {group.head}", "…"] {
+    if sheet.write_if_room(column + group.name().size, row, text, label_style(group)) { return }
+  }
 }
+
+fn label_style(group: Group) -> Style { Style { ..group_style(group), reverse: true } }
 
 // Each group's space is dotted in its color.
 fn draw_ground(edit sheet: Sheet, yard: Yard) {
@@ -116,7 +123,7 @@ fn draw_hinge(edit sheet: Sheet, gate: Gate) {
   number = "{gate.number}"
   (column, row) = sheet.cell(Point(x, y))
   start = if x < gate.hinge.x { column + 1 - number.size } else { column }
-  sheet.frame.put(start, row, number, Style { ..gate_stroke.style, bold: true })
+  sheet.write(start, row, number, Style { ..gate_stroke.style, bold: true })
 }
 
 fn draw_latch_posts(edit sheet: Sheet, posts: [Point]) {

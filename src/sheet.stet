@@ -16,7 +16,12 @@ const braille_bits: [[u32; 2]; 4] = [[0x01, 0x08], [0x02, 0x10], [0x04, 0x20], [
 const blank_braille: u32 = 0x2800
 
 // The part of the field that's on the screen.
-pub data Sheet { frame: Frame, corner: Point }
+pub data Sheet {
+  frame: Frame,
+  corner: Point,
+  // What has been written, by column and row, that `write_if_room` mustn't cover.
+  marks: Map<(Int, Int), Char> = Map(),
+}
 
 // Returns the corner nearest to the present one from which a map of this size shows the cursor.
 pub fn scrolled(corner: Point, cursor: Point, columns: Size, rows: Size) -> Point {
@@ -49,7 +54,29 @@ pub fn Sheet.visible_points(self) -> List<Point> {
 
 pub fn Sheet.put(edit self, point: Point, text: Str, style: Style) {
   (column, row) = @cell(point)
+  @write(column, row, text, style)
+}
+
+// Each character has to be one column wide.
+pub fn Sheet.write(edit self, column: Int, row: Int, text: Str, style: Style) {
   @frame.put(column, row, text, style)
+  for at, char in text.char_list() {
+    if @shows(column + at, row) { @marks[(column + at, row)] = char }
+  }
+}
+
+// Writes the text only if all of it would show, cover no mark and not join two numbers into one.
+pub fn Sheet.write_if_room(edit self, column: Int, row: Int, text: Str, style: Style) -> Bool {
+  end = column + text.char_count()
+  is_clear = every at in column..end { @shows(at, row) and not @marks.has((at, row)) }
+  runs_on = text.bytes.last() is some('0'..='9') and @marks.get((end, row)) is some('0'..='9')
+  if not is_clear or runs_on { return false }
+  @write(column, row, text, style)
+  true
+}
+
+fn Sheet.shows(self, column: Int, row: Int) -> Bool {
+  0 <= column < @frame.columns and 0 <= row < @frame.rows
 }
 
 pub fn Sheet.draw_line(edit self, line: Line, stroke: Stroke) {
@@ -59,7 +86,7 @@ pub fn Sheet.draw_line(edit self, line: Line, stroke: Stroke) {
   mark = "{if top == bottom { stroke.across } else { stroke.down }}"
   for row in max(top, 0)..=min(bottom, @frame.rows) {
     for column in max(left, 0)..=min(right, @frame.columns) {
-      @frame.put(column, row, mark, stroke.style)
+      @write(column, row, mark, stroke.style)
     }
   }
 }
@@ -75,6 +102,6 @@ fn Sheet.draw_slanted(edit self, line: Line, stroke: Stroke) {
 
   for (column, row), code in cells {
     mark = Char.of(code) else panic("every Braille pattern is a character")
-    @frame.put(column, row, "{mark}", stroke.style)
+    @write(column, row, "{mark}", stroke.style)
   }
 }
