@@ -48,7 +48,8 @@ corner of a field that's 4,000 ft square, and the cursor moves 4 ft at a time.
 - A move keeps every group and its head count, and only the chosen group's spot changes. The gates
   end where the plan left them, and the fences and posts don't change.
 - Swinging a gate by hand changes nothing but that gate's position.
-- A save only replaces a file that was just seen to hold what this program read or tried to write.
+- A save only replaces a file that was just seen to hold what this program read or tried to write,
+  however often it's retried.
 
 The proofs say nothing of a command that panics. That command is dropped, and the yard is kept.
 

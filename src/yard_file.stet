@@ -27,14 +27,21 @@ pub fn YardFile.save(edit self, layout: Layout) {
     replaced.bytes == old @seen or replaced.bytes == old @written
   }
 
+  // A refusal doesn't make someone else's file ours, for the next try to replace.
+  claim @seen == old @seen or @seen == old @written or @seen == @written
+  claim @written == old @written or @written == contents(layout)
+
+  claim before file_changes.Snapshot.replace_if_unchanged(_, _, data) { data == contents(layout) }
   claim if succeeds { file_changes.Snapshot.replace_if_unchanged returned _ }
   claim never uses files except [file_changes.snapshot, file_changes.Snapshot.replace_if_unchanged]
 
   current = file_changes.snapshot(@path)
   if current.bytes != @seen and current.bytes != @written { fail io.error(@path, :changed) }
 
-  bytes = "{json.pretty(json.encode(layout))}\n".into_bytes()
+  bytes = contents(layout)
   (@seen, @written) = (current.bytes, bytes)
   current.replace_if_unchanged(@path, bytes)
   @seen = bytes
 }
+
+fn contents(layout: Layout) -> List<u8> { "{json.pretty(json.encode(layout))}\n".into_bytes() }

@@ -21,7 +21,12 @@ test "of two programs with one yard open, the second doesn't overwrite the first
   var (first, _) = open("yard.json")
   var (second, _) = open("yard.json")
   first.save(sample.layout())
-  expect second.save(Layout {}) fails io.Error { reason: :changed, .. }
+
+  // The program keeps trying for as long as it runs.
+  for _ in 0..3 {
+    expect second.save(Layout {}) fails io.Error { reason: :changed, .. }
+  }
+
   expect stored() == sample.layout()
 }
 
