@@ -57,13 +57,16 @@ The proofs say nothing of a command that panics. That command is dropped, and th
 Nothing is offered or done until it passes these checks, and each is proved to let no bad case by.
 - **Every edit, move and opened file:** no animal can walk to another group or out of the yard. Each
   gate is at one of its own posts, and no two latched gates cross or share a gap.
-- **Every plan:** no two groups can meet, wherever the gates that it swings may be. The destination
-  can be reached from all of the group's space, and is fenced in afterward. For the drive and after
-  it, each gate is the same gate, at one of its own posts or open, and clear of the others.
+- **Every plan:** no two groups can meet, and no waiting group can leave the yard, wherever the gates
+  that it swings may be. The destination can be reached from all of the group's space, and is fenced
+  in afterward. For the drive and after it, each gate is the same gate, at one of its own posts or
+  open, and clear of the others.
 - **Every swing by hand:** no two groups can meet, wherever that gate is on its way.
 
-Those proofs start from each gate's list of posts, the passages between areas of ground, and a test
-of whether two lines cross. Working those out from the drawing is only tested.
+Those proofs start from each gate's list of posts, the passages between areas of ground, which area
+each group is in, and short tests of whether two lines cross, whether a gate shuts a passage and
+whether two gates are the same one. Those tests, and working the rest out from the drawing, are only
+tested.
 
 ## What's only tested
 - That the passages match the drawing, against a second method that looks for closed rings of fence.

@@ -52,6 +52,7 @@ pub spec fn Plan.is_sound_for(self, yard: Yard) -> Bool {
   are_positions(yard, yard.layout.gates, @during)
     and are_positions(yard, @during, @after)
     and keeps_apart(yard, @during, @after)
+    and keeps_others_in(yard, @mover, @during, @after)
     and @mover < yard.homes.size
     and opens_way(yard, @during, yard.homes[@mover], @goal)
     and not spaces.can_walk(yard.ground.passages, @after, @goal, outside)
@@ -69,6 +70,17 @@ pub spec fn keeps_apart(yard: Yard, during: [Gate], after: [Gate]) -> Bool {
   every gates: List<Gate> {
     if leaves_the_rest(yard.layout.gates, during, after, gates) {
       spaces.are_apart(yard.ground.passages, gates, yard.homes)
+    }
+  }
+}
+
+// Nor can any group but the one that's moving get out of the yard.
+pub spec fn keeps_others_in(yard: Yard, mover: Size, during: [Gate], after: [Gate]) -> Bool {
+  every gates: List<Gate> {
+    if leaves_the_rest(yard.layout.gates, during, after, gates) {
+      every group, home in yard.homes {
+        group == mover or not spaces.can_walk(yard.ground.passages, gates, home, outside)
+      }
     }
   }
 }
@@ -185,7 +197,12 @@ fn why_no_route(yard: Yard, mover: Size, destination: Point) -> Refusal {
 }
 
 // What only a bug in `propose` could cause.
-type Flaw = impossible_position | groups_could_meet | way_is_barred | not_shut_in
+type Flaw =
+  | impossible_position
+  | groups_could_meet
+  | others_could_leave
+  | way_is_barred
+  | not_shut_in
 
 fn Plan.find_flaw(self, yard: Yard) -> Flaw? {
   claim if result is none { @is_sound_for(yard) }
@@ -193,6 +210,7 @@ fn Plan.find_flaw(self, yard: Yard) -> Flaw? {
   if not can_be_set(yard, yard.layout.gates, @during) { return :impossible_position }
   if not can_be_set(yard, @during, @after) { return :impossible_position }
   if not is_safe(yard, @during, @after) { return :groups_could_meet }
+  if not are_others_in(yard, @mover, @during, @after) { return :others_could_leave }
   if not is_way_open(yard, @during, yard.homes[@mover], @goal) { return :way_is_barred }
   if @route.barring.any((latch, _) => latch.is_set(@during)) { return :way_is_barred }
 
@@ -223,28 +241,59 @@ pub spec fn leaves_the_rest(before: [Gate], during: [Gate], after: [Gate], gates
   }
 }
 
-// Tries the worst moment of a move, when every gate that it swings is unlatched.
-fn is_safe(yard: Yard, during: [Gate], after: [Gate]) -> Bool {
-  require during.size == after.size == yard.layout.gates.size
-  claim if result { keeps_apart(yard, during, after) }
+// The worst moment of a move, when every gate that it swings is unlatched.
+fn loosest(before: [Gate], during: [Gate], after: [Gate]) -> List<Gate> {
+  require before.size == during.size == after.size
+  claim result.size == before.size and every at, gate in result {
+    gate.is_open or (gate == before[at] and during[at] == before[at] and after[at] == before[at])
+  }
 
-  before = yard.layout.gates
-  loosest = List.filled_by(before.size, at => {
+  List.filled_by(before.size, at => {
     if during[at] == before[at] and after[at] == before[at] {
       before[at]
     } else {
       before[at].opened()
     }
   })
+}
 
-  if yard.ground.find_meeting(loosest, yard.homes) is not none { return false }
+fn is_safe(yard: Yard, during: [Gate], after: [Gate]) -> Bool {
+  require during.size == after.size == yard.layout.gates.size
+  claim if result { keeps_apart(yard, during, after) }
+
+  before = yard.layout.gates
+  loose = loosest(before, during, after)
+  if yard.ground.find_meeting(loose, yard.homes) is not none { return false }
 
   prove every gates: List<Gate> {
     if leaves_the_rest(before, during, after, gates) {
       spaces.are_apart(yard.ground.passages, gates, yard.homes)
     }
   } by {
-    spaces.latching_keeps_apart(yard.ground.passages, loosest, gates, yard.homes)
+    spaces.latching_adds_no_walk(yard.ground.passages, loose, gates)
+  }
+
+  true
+}
+
+fn are_others_in(yard: Yard, mover: Size, during: [Gate], after: [Gate]) -> Bool {
+  require during.size == after.size == yard.layout.gates.size
+  claim if result { keeps_others_in(yard, mover, during, after) }
+
+  before = yard.layout.gates
+  loose = loosest(before, during, after)
+  space_of = yard.ground.spaces(loose)
+  are_in = every group, home in yard.homes { group == mover or space_of[home] != space_of[outside] }
+  if not are_in { return false }
+
+  prove every gates: List<Gate> {
+    if leaves_the_rest(before, during, after, gates) {
+      every group, home in yard.homes {
+        group == mover or not spaces.can_walk(yard.ground.passages, gates, home, outside)
+      }
+    }
+  } by {
+    spaces.latching_adds_no_walk(yard.ground.passages, loose, gates)
   }
 
   true

@@ -116,6 +116,14 @@ test "the last check refuses a plan that leaves the new pen open to the outside"
   expect flaw_after(layout, (edit plan) => plan.after[6] = plan.after[6].opened()) == :not_shut_in
 }
 
+test "the last check refuses a plan that lets a waiting group out of the yard for the drive" {
+  var layout = sample.layout()
+  layout.cut(line(1, 11, 1, 14))
+  layout.gates.push(Gate(7, Point(1, 11), 12, Point(1, 14)))
+  expect flaw_after(layout, (edit plan) => plan.during[6] = plan.during[6].opened())
+    == :others_could_leave
+}
+
 fn walls(yard: Yard, gates: [Gate]) -> List<Line> {
   yard.layout.fences + gates.filter_map(gate => Line(gate.hinge, try gate.latch()))
 }

@@ -115,16 +115,15 @@ pub fn find_meeting(
   none
 }
 
-// Places that are apart stay so when open gates are latched, wherever that's to.
-pub proof fn latching_keeps_apart(
-  passages: [Passage],
-  loose: [Gate],
-  tight: [Gate],
-  places: [Size],
-) {
-  require are_apart(passages, loose, places), loose.size == tight.size
+// Latching open gates never lets an animal walk where it couldn't.
+pub proof fn latching_adds_no_walk(passages: [Passage], loose: [Gate], tight: [Gate]) {
+  require loose.size == tight.size
   require every at in 0..loose.size { loose[at].is_open or tight[at] == loose[at] }
-  claim are_apart(passages, tight, places)
+  claim every a: Size {
+    every b: Size {
+      if can_walk(passages, tight, a, b) { can_walk(passages, loose, a, b) }
+    }
+  }
 
   prove every passage in passages {
     if passage.is_open(tight) { passage.is_open(loose) }

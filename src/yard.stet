@@ -160,7 +160,7 @@ pub fn Yard.swung(self, at: Size) -> Yard {
       spaces.are_apart(@ground.passages, gates, @homes)
     }
   } by {
-    spaces.latching_keeps_apart(@ground.passages, swinging, gates, @homes)
+    spaces.latching_adds_no_walk(@ground.passages, swinging, gates)
   }
 
   positions = @latch_posts[at].map(post => gate.latched_to(post)) + [gate.opened()]
