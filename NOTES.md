@@ -10,12 +10,17 @@
   gate is taken to be folded out of the way, and stops nothing.
 - **Should a move be offered if the animals could leave the yard on the way?** We treat that as the
   worst kind of side alley. It's offered only if no setting is found that avoids it on that route,
-  and with a warning in capitals.
+  and with a warning in capitals. Should other routes be tried first? On small random yards, about
+  one such plan in seven had another route that would have kept them in.
 - **May a gate be swung by hand if its group could get out of the yard while it swings?** Today it
   may, if no two groups could meet and each is fenced in once it's latched.
 - **Should a plan say when a gate's swing passes through another latched gate?** Today, if that one
   holds no other group, it's left to the manager to unlatch it for a moment. The plan only names a
   gate that's in the new position. A swing by hand goes through any gate.
+- **How much room do cattle need?** Today any gap counts as a way through, even one of a few inches
+  beside a slanted fence, and any space as a destination, however many head there are.
+- **Is an empty pen that the route goes through a side alley?** Today it mostly counts as the route's
+  own width, however large it is, so a plan may cross one and say that no side alley is left open.
 
 ## Rules that must always hold
 1. A gate latches only where its length really reaches.
@@ -39,13 +44,14 @@
 - To delete a group, put the cursor on its letter. A group has 1 to 999,999 head.
 - The map shows a head count only where all of it fits, and otherwise `…`. The sidebar has them all.
 - A plan never latches a gate across the moving group's space before the drive.
-- The route is the shortest inside the yard, where unlatching a gate counts as about 110 ft. Gates
-  are then chosen for that route, so a longer one with fewer side alleys isn't looked for.
-- The destination is the smallest space that the gates can close around the chosen spot. Nothing
-  checks that it has room for the head count.
+- The route is the cheapest inside the yard. Unlatching a gate counts as about 110 ft, and a foot
+  right beside a fence as two and a half, so a 12 ft alley may be taken over a shorter 8 ft one.
+  Gates are then chosen for that route, so another with fewer side alleys isn't looked for.
+- The destination is the smallest space that the gates can close around the chosen spot.
 - A side alley is ground that the group can reach, apart from its old space, its new one and the
   full width of its route. A nook that's shallower than it's wide may not be listed, nor one that's
-  less than about a third as deep as the alley is wide. Its length is measured from the route.
+  less than about a third as deep as the alley is wide. Its length is measured from the route, in
+  steps east and south, so a slanted one reads up to 40% long.
 - The route's full width is every clear square of ground that has some of the route in it. But where
   the route only brushes such a square, going in and out by one opening or passing in front of it,
   ground that lies as far behind that opening as it's wide is still a side alley.

@@ -19,10 +19,10 @@ gates come in walking order, and Enter again makes the move.
     │   1 → → → → → → → → → → → → → → ↓   ║   │   Gate 6: keep south
     │ · ║ ·   ·   ·   ·   ·   ·   ·   ↓   5   │   Gate 2: keep west
     o───●═4═══o───────o     o───────o ↓ + ●───o   Gate 3: keep west
-    │ · · · · · · · · │░░░░░│ + + + + → ↓ + + │   Gate 5: latch north at 80,24
-    │ · · · · · · · · │░░░░░│ + + + + + ↓ + + │   Once they're all in:
-    │ · · · · · · · · │░░░░░│ + + + + + ↓ + + │   Gate 5: latch west at 68,36
-    │ · · · B 60· · · ●░░░░░o + + + + + ◎ + + │
+    │ · · · · · · · · │░░░░░│ + + + ↓ ← + + + │   Gate 5: latch north at 80,24
+    │ · · · · · · · · │░░░░░│ + + + ↓ + + + + │   Once they're all in:
+    │ · · · · · · · · │░░░░░│ + + + ◎ + + + + │   Gate 5: latch west at 68,36
+    │ · · · B 60· · · ●░░░░░o + + + + + + + + │
 
 `o` is a post, `●` a hinge, `═` a latched gate and `┄` an open one. `◆` marks the posts that a gate
 can latch to, `+` the destination and `░` a side alley. Places are in feet east and south of the
