@@ -19,8 +19,10 @@
   gate that's in the new position. A swing by hand goes through any gate.
 - **How much room do cattle need?** Today any gap counts as a way through, even one of a few inches
   beside a slanted fence, and any space as a destination, however many head there are.
-- **Is an empty pen that the route goes through a side alley?** Today it mostly counts as the route's
-  own width, however large it is, so a plan may cross one and say that no side alley is left open.
+- **Is an empty pen that the route goes through a side alley?** Today it mostly counts as the
+  route's own width, however large, so a plan may cross one and say that no side alley is left open.
+- **Should the outer corner of a sharp slanted bend be a side alley?** It's often listed as one. We
+  leave it, since a warning too many does less harm than one too few.
 
 ## Rules that must always hold
 1. A gate latches only where its length really reaches.
@@ -42,7 +44,7 @@
 - Every group is fenced in, in a space of its own. An edit or a swing by hand that would change that
   is refused. If one divides a group's space, the group is on the side that has its letter.
 - To delete a group, put the cursor on its letter. A group has 1 to 999,999 head.
-- The map shows a head count only where all of it fits, and otherwise `…`. The sidebar has them all.
+- The map shows a head count only where all of it fits, or else `…`. The sidebar has them all.
 - A plan never latches a gate across the moving group's space before the drive.
 - The route is the cheapest inside the yard. Unlatching a gate counts as about 110 ft, and a foot
   right beside a fence as two and a half, so a 12 ft alley may be taken over a shorter 8 ft one.
