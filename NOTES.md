@@ -1,28 +1,14 @@
 # Notes
 
 ## Open questions
-- **May a plan let a waiting group into an empty alley, to borrow its gate?** The spec only forbids
-  joining two groups. We chose no: a gate that holds another group is never touched, so no order of
-  setting the gates lets two meet. Some plans have a side alley that borrowing would have closed.
-- **How exactly must a gate's length match?** We chose a latch that slides one foot, and count it in
-  the length. A 13 ft gate latches to posts from 12 to 13 ft away, and never to a farther one.
-- **May a gate stand unlatched?** We chose yes, or a gate with one post could never open. An open
-  gate is taken to be folded out of the way, and stops nothing.
 - **Should a move be offered if the animals could leave the yard on the way?** We treat that as the
   worst kind of side alley. It's offered only if no setting is found that avoids it on that route,
   and with a warning in capitals. Should other routes be tried first? On small random yards, about
   one such plan in seven had another route that would have kept them in.
-- **May a gate be swung by hand if its group could get out of the yard while it swings?** Today it
-  may, if no two groups could meet and each is fenced in once it's latched.
-- **Should a plan say when a gate's swing passes through another latched gate?** Today, if that one
-  holds no other group, it's left to the manager to unlatch it for a moment. The plan only names a
-  gate that's in the new position. A swing by hand goes through any gate.
 - **How much room do cattle need?** Today any gap counts as a way through, even one of a few inches
-  beside a slanted fence, and any space as a destination, however many head there are.
+  beside a slanted fence.
 - **Is an empty pen that the route goes through a side alley?** Today it mostly counts as the
   route's own width, however large, so a plan may cross one and say that no side alley is left open.
-- **Should the outer corner of a sharp slanted bend be a side alley?** It's often listed as one. We
-  leave it, since a warning too many does less harm than one too few.
 
 ## Rules that must always hold
 1. A gate latches only where its length really reaches.
@@ -35,7 +21,12 @@
 
 ## Other rules
 - A gate latches only to a post, and only if it can swing there without hitting a fence or a post.
+- A latch slides one foot, so a 13 ft gate reaches posts 12 to 13 ft away. A gate may stand
+  unlatched, and then stops nothing.
 - Two latched gates can't cross or share a gap.
+- A swing by hand is allowed even if a group could get out of the yard during it.
+- A plan never borrows a gate that holds a waiting group.
+- A plan needn't mention a swing through a gate that holds no other group.
 - A plan never swings a gate through one that holds another group. An open gate is taken to be on
   the side of its last post, and isn't used if a gate that holds a group is now latched across that.
 - A gate that reaches no post can't be hung, and no edit may cut a gate off from its last post.
@@ -49,7 +40,8 @@
 - The route is the cheapest inside the yard. Unlatching a gate counts as about 110 ft, and a foot
   right beside a fence as two and a half, so a 12 ft alley may be taken over a shorter 8 ft one.
   Gates are then chosen for that route, so another with fewer side alleys isn't looked for.
-- The destination is the smallest space that the gates can close around the chosen spot.
+- The destination is the smallest space that the gates can close around the chosen spot. Any space
+  will do, whatever the head count.
 - A side alley is ground that the group can reach, apart from its old space, its new one and the
   full width of its route. A nook that's shallower than it's wide may not be listed, nor one that's
   less than about a third as deep as the alley is wide. Its length is measured from the route, in
@@ -57,6 +49,7 @@
 - The route's full width is every clear square of ground that has some of the route in it. But where
   the route only brushes such a square, going in and out by one opening or passing in front of it,
   ground that lies as far behind that opening as it's wide is still a side alley.
+- The outer corner of a bend may be listed as a side alley.
 - In walking order, a gate comes where the route first goes through one of its gaps, or else comes
   nearest to one, and a side alley comes at its mouth. A gate that the group can't get to is first.
 - If a gate is wanted where a later one is still latched, the plan says to unlatch that one first.
