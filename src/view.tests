@@ -8,6 +8,7 @@ import ./manager
 import ./random_yards
 import ./rings
 import ./sample
+import ./sketches { feet }
 import ./yard { Yard }
 
 const escape = "\x1b"
@@ -276,6 +277,29 @@ test "a gate that's in the way of two others is named for both" {
   yard = random_yards.tangle(edit rng)
   words = follow_on_screen(yard, random_yards.any_point(edit rng)) else panic("it's offered")
   expect words.count("(first unlatch gate 3)") == 2
+}
+
+fn offered_words(layout: Layout, destination: Point) -> Text {
+  follow_on_screen(Yard(layout), destination) else panic("the move isn't offered")
+}
+
+test "a longer alley is taken where the short one has a way out of the yard" {
+  words = offered_words(sketches.two_alleys(), feet(76, 8))
+  expect words.starts_with("No side alley is left open.")
+  for order in ["1: keep south", "2: keep south", "3: swing open", "4: swing open"] {
+    expect words.contains("Gate {order}")
+  }
+}
+
+test "the way out is warned of where a group waits in the other alley" {
+  var layout = sketches.two_alleys()
+  layout.add_group(feet(44, 36), 20)
+  words = offered_words(layout, feet(76, 8))
+  expect words.starts_with("THEY COULD LEAVE THE YARD")
+  expect words.contains("WAY OUT OF THE YARD at 48,0")
+  for order in ["1: swing open", "2: swing open", "3: keep north", "4: keep north"] {
+    expect words.contains("Gate {order}")
+  }
 }
 
 const commands = [

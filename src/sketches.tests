@@ -1,0 +1,40 @@
+// Yards as their owner describes them, in feet.
+import ./gate { Gate }
+import ./geometry { Line, Point }
+import ./layout { Layout }
+
+pub fn feet(east: Int, south: Int) -> Point {
+  require east % 4 == 0 and south % 4 == 0
+
+  Point(east / 4, south / 4)
+}
+
+pub fn run_fence(edit layout: Layout, places: [(Int, Int)]) {
+  points = places.map(((east, south)) => feet(east, south))
+  for at in 1..points.size { layout.add_fence(Line(points[at - 1], points[at])) }
+}
+
+pub fn fence_box(edit layout: Layout, from: (Int, Int), to: (Int, Int)) {
+  run_fence(edit layout, [from, (to.0, from.1), to, (from.0, to.1), from])
+}
+
+pub fn hang_gate(edit layout: Layout, hinge: (Int, Int), post: (Int, Int)) {
+  gap = Line(feet(hinge.0, hinge.1), feet(post.0, post.1))
+  layout.add_post(gap.to)
+  layout.gates.push(Gate(layout.next_gate_number(), gap.from, gap.feet(), gap.to))
+}
+
+// Two alleys lead from group A to the pen at 76,8. The north one has two gaps in its outer fence,
+// and one gate between them.
+pub fn two_alleys() -> Layout {
+  var layout = Layout {}
+  run_fence(edit layout, [(56, 4), (84, 4), (84, 40), (4, 40), (4, 4), (32, 4)])
+  fence_box(edit layout, (24, 16), (64, 28))
+  hang_gate(edit layout, (24, 4), (24, 16))
+  hang_gate(edit layout, (64, 4), (64, 16))
+  hang_gate(edit layout, (24, 40), (24, 28))
+  hang_gate(edit layout, (64, 40), (64, 28))
+  hang_gate(edit layout, (44, 4), (32, 4))
+  layout.add_group(feet(12, 8), 20)
+  layout
+}
