@@ -236,18 +236,20 @@ test "a gate isn't swung through one that holds another group" {
   expect Plan(Yard(layout), 0, east_end).after[0].latch() == Point(4, 3)
 }
 
+fn holds_a_waiting_group(yard: Yard, mover: Size, gate: Size) -> Bool {
+  gates = yard.layout.gates
+  var unlatched = copy gates
+  unlatched[gate] = gates[gate].opened()
+  any group in 0..yard.homes.size {
+    group != mover and areas_of(yard, group, unlatched) != areas_of(yard, group, gates)
+  }
+}
+
 // All that a manager can't move without letting out a group that's to stay where it is.
 fn immovable(yard: Yard, mover: Size) -> Fencing {
   var fencing = copy yard.fencing
-  gates = yard.layout.gates
-  for at, gate in gates {
-    var unlatched = copy gates
-    unlatched[at] = gate.opened()
-    holds_a_group = any group in 0..yard.homes.size {
-      group != mover and areas_of(yard, group, unlatched) != areas_of(yard, group, gates)
-    }
-
-    if holds_a_group { fencing.fences.push(gate.line()) }
+  for at, gate in yard.layout.gates {
+    if holds_a_waiting_group(yard, mover, at) { fencing.fences.push(gate.line()) }
   }
 
   fencing
@@ -279,4 +281,46 @@ test "every swing in a plan can be made while the other groups stay shut in" {
   }
 
   expect swing_count > 1000
+}
+
+// Whether the rules let a plan for the first group swing a gate to this position for the drive.
+fn may_swing(yard: Yard, at: Size, next: Gate) -> Bool {
+  if holds_a_waiting_group(yard, 0, at) { return false }
+  if next.is_open { return true }
+
+  before = walls(yard, yard.layout.gates)
+  (x, y) = next.line().dots()[1]
+  is_among_cattle = not before.any(wall => wall.has(Point(x, y)))
+    and yard.layout.groups.any(group => not are_divided(before, group.spot, Point(x, y)))
+  in_reach = swings.within_swing(immovable(yard, 0), yard.layout.gates[at], [next.post])
+  not is_among_cattle and not in_reach.is_empty()
+}
+
+// Tries every setting of the gates.
+fn has_tight_drive(yard: Yard, destination: Point) -> Bool {
+  positions = List.filled_by(yard.layout.gates.size, at => {
+    gate = yard.layout.gates[at]
+    swung = yard.latch_posts[at].map(post => gate.latched_to(post)) + [gate.opened()]
+    swung.filter(next => next == gate or may_swing(yard, at, next))
+  })
+
+  random_yards.settings_among(positions).any(gates => {
+    reached = areas_of(yard, 0, gates)
+    reached[yard.ground.area_at(destination)] and not reached[outside]
+  })
+}
+
+test "a plan only leaves a way out of the yard if every setting that the rules allow does" {
+  set_time_limit(120s)
+  var warned = 0
+  for seed in 0..1000 {
+    var rng = random.new(u64(seed))
+    (yard, destination) = random_yards.leaky(edit rng)
+    plan = Plan(yard, 0, destination) catch _ { continue }
+    if are_divided(walls(yard, plan.during), destination, Point(50, 50)) { continue }
+    expect not has_tight_drive(yard, destination)
+    warned += 1
+  }
+
+  expect warned > 100
 }

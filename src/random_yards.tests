@@ -121,6 +121,48 @@ pub fn yard(edit rng: random.Rng, gate_count: Size) -> Yard {
   Yard(layout)
 }
 
+// Four cells by four, with group A in one corner and an empty pen in another. An outer fence may
+// have two gaps and just one gate between them. Returns a spot in the empty pen too.
+pub fn leaky(edit rng: random.Rng) -> (Yard, Point) {
+  var layout = Layout {}
+  corners = [Point(0, 0), Point(12, 0), Point(12, 12), Point(0, 12)]
+  for at, corner in corners {
+    posts = Line(corner, corners[(at + 1) % 4]).dots().map(((x, y)) => Point(x, y))
+    layout.add_fence(Line(posts[0], posts[12]))
+    if rng.below(2) == 0 { continue }
+    layout.cut(Line(posts[3], posts[9]))
+    layout.gates.push(Gate(layout.next_gate_number(), posts[6], 12, posts[3]))
+  }
+
+  (start, destination) = (Point(1, 1), Point(10, [1, 10][rng.below(2)]))
+  for across in [3, 6, 9] {
+    for along in [0, 3, 6, 9] {
+      for side in [
+        Line(Point(across, along), Point(across, along + 3)),
+        Line(Point(along, across), Point(along + 3, across)),
+      ] {
+        is_by_pen = [start, destination].any(pen => {
+          [side.from, side.to].all(end => Line(pen, end).feet() <= 12)
+        })
+
+        if rng.below(4) == 0 {
+          layout.add_fence(side)
+        } else if is_by_pen or rng.below(12) == 0 {
+          hang(edit layout, edit rng, side)
+        } else if rng.below(4) == 0 {
+          layout.add_fence(side)
+        }
+      }
+    }
+  }
+
+  layout.gates = layout.gates.map(gate => gate.latched_to(gate.post))
+  layout.add_group(start, 10)
+  other = spot(edit rng, cells: 4)
+  try_to(edit layout, (edit draft) => draft.add_group(other, 10))
+  (Yard(layout), destination)
+}
+
 pub fn any_point(edit rng: random.Rng) -> Point { Point(rng.below(9), rng.below(9)) }
 
 // A box whose fences and gates run between any points at all, and whose groups stand anywhere.
@@ -159,9 +201,16 @@ pub fn tangle(edit rng: random.Rng) -> Yard {
 
 // Every way to set the gates in which no two collide.
 pub fn all_settings(of: Yard) -> List<List<Gate>> {
+  settings_among(List.filled_by(of.layout.gates.size, at => {
+    gate = of.layout.gates[at]
+    of.latch_posts[at].map(post => gate.latched_to(post)) + [gate.opened()]
+  }))
+}
+
+// The same, given the positions that each gate may take.
+pub fn settings_among(choices: [List<Gate>]) -> List<List<Gate>> {
   var settings: List<List<Gate>> = [[]]
-  for at, gate in of.layout.gates {
-    positions = of.latch_posts[at].map(post => gate.latched_to(post)) + [gate.opened()]
+  for positions in choices {
     settings = settings.flat_map(earlier => {
       fitting = positions.filter(next => {
         next.is_open
