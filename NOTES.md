@@ -1,10 +1,6 @@
 # Notes
 
 ## Open questions
-- **Should a move be offered if the animals could leave the yard on the way?** We treat that as the
-  worst kind of side alley. It's offered only if no setting is found that avoids it on that route,
-  and with a warning in capitals. Should other routes be tried first? On small random yards, about
-  one such plan in seven had another route that would have kept them in.
 - **How much room do cattle need?** Today any gap counts as a way through, even one of a few inches
   beside a slanted fence.
 - **Is an empty pen that the route goes through a side alley?** Today it mostly counts as the
@@ -18,6 +14,8 @@
 5. A plan's way is open from wherever the animals stand to the destination, and the plan tells me
    of the side alleys that they could wander into.
 6. My saved yard is never lost or overwritten by mistake.
+7. I'm not sent past a way out of the yard when the gates can give me a route without one. README.md
+   gives the search's limit.
 
 ## Other rules
 - A gate latches only to a post, and only if it can swing there without hitting a fence or a post.
@@ -40,6 +38,9 @@
 - The route is the cheapest inside the yard. Unlatching a gate counts as about 110 ft, and a foot
   right beside a fence as two and a half, so a 12 ft alley may be taken over a shorter 8 ft one.
   Gates are then chosen for that route, so another with fewer side alleys isn't looked for.
+- If that route can't be kept from the outside, the cheapest that can is taken. But where the gates
+  could fence in either of two routes and not both, it may be the longer of them. Only if none is
+  found is the first route offered, with a warning in capitals.
 - The destination is the smallest space that the gates can close around the chosen spot. Any space
   will do, whatever the head count.
 - A side alley is ground that the group can reach, apart from its old space, its new one and the

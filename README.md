@@ -74,6 +74,9 @@ tested.
 - That a plan never swings a gate through one that holds another group.
 - That a move is offered when there's a way, that the plan passes its checks, and that it leaves the
   other groups' ground as it was.
+- That a plan leaves no way out of the yard if some other plan would leave none, against every
+  setting of small yards. On a very hard yard the search gives up after 100 million steps, which is
+  a few seconds. The cheapest route is then offered, with its warning.
 - That the gates leave the least ground open, against every setting of small yards. Where very many
   gates compete, the search stops early and may leave more. The plan still shows what's open.
 - Finding side alleys, their lengths, the route on the map and walking order, against random mazes

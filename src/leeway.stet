@@ -48,3 +48,6 @@ pub fn Leeway.new(yard: Yard, mover: Size) -> Leeway {
 
   Leeway { is_held, allowed, splitting }
 }
+
+// The positions that a gate may have while the group walks.
+pub fn Leeway.for_drive(self) -> Set<Latch> { @allowed.difference(@splitting) }

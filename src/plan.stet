@@ -1,4 +1,5 @@
 // Plans a move. The manager sets the gates, drives the group, and then shuts it in.
+import ./enclosure
 import ./gate { Gate }
 import ./geometry { Line, Point }
 import ./ground { outside }
@@ -156,23 +157,43 @@ fn propose(yard: Yard, mover: Size, destination: Point) -> (Route, List<Gate>, L
 
   leeway = Leeway(yard, mover)
   start = yard.layout.groups[mover].spot
-  way = route.find(yard, leeway.is_held, start, destination)
+  var way = route.find(yard, leeway.is_held, start, destination)
     else fail why_no_route(yard, mover, destination)
+  var during = gates_for_drive(yard, mover, leeway, way)
+  if ground.space_around(goal, during)[outside]
+      and enclosure.find(yard, leeway, yard.homes[mover], goal) is some(needed) {
+    way = route.find(yard, leeway.is_held, start, destination, needed)
+      else panic("an enclosure has a way through it")
+    during = gates_for_drive(yard, mover, leeway, way)
 
-  var walked = Set.of(way.patches.map(patch => ground.areas[patch]))
-  for area, occupant in occupants {
-    if occupant == mover { walked.add(area) }
+    // With a free choice of positions, sealing leaves less ground open, but it may give up.
+    if ground.space_around(goal, during)[outside] {
+      during = gates_for_drive(yard, mover, leeway, way, needed)
+    }
   }
 
-  out_of_the_way =
-    leeway.allowed.difference(leeway.splitting).difference(Set.of(way.barring.keys()))
-  during = sealing.seal(ground, yard.layout.gates, out_of_the_way, walked)
   after = sealing.seal(ground, during, leeway.allowed, Set.of([goal]))
 
   new_space = ground.space_around(goal, after)
   if new_space[outside] { fail Refusal.cannot_shut_in }
   if new_space == occupants.map(occupant => occupant == mover) { fail Refusal.already_there }
   (way, during, after)
+}
+
+fn gates_for_drive(
+  yard: Yard,
+  mover: Size,
+  leeway: Leeway,
+  way: Route,
+  favored: Set<spaces.Latch> = Set(),
+) -> List<Gate> {
+  var walked = Set.of(way.patches.map(patch => yard.ground.areas[patch]))
+  for area, occupant in yard.occupants() {
+    if occupant == mover { walked.add(area) }
+  }
+
+  out_of_the_way = leeway.for_drive().difference(Set.of(way.barring.keys()))
+  sealing.seal(yard.ground, yard.layout.gates, out_of_the_way, walked, favored: favored)
 }
 
 fn is_on_a_line(yard: Yard, point: Point) -> Bool {

@@ -17,14 +17,22 @@ pub data Route {
   barring: Map<Latch, Size>,
 }
 
-// Returns a route that stays in the yard and passes no gate that `is_held`, if there is one.
-pub fn find(yard: Yard, is_held: [Bool], start: Point, goal: Point) -> Route? {
+// Returns a route that stays in the yard, if there is one. It passes no gate that `is_held`, and no
+// position where one is `needed`.
+pub fn find(
+  yard: Yard,
+  is_held: [Bool],
+  start: Point,
+  goal: Point,
+  needed: Set<Latch> = Set(),
+) -> Route? {
   ground = yard.ground
   gates = yard.layout.gates
   gateways = ground.gateways.filter(gateway => {
     ground.areas[gateway.from] != outside
       and ground.areas[gateway.to] != outside
       and not gateway.closers.any(latch => is_held[latch.gate] and latch.is_set(gates))
+      and not gateway.closers.any(latch => needed.has(latch))
   })
 
   steps = ground.steps_through(gateways)

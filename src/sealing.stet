@@ -37,18 +37,24 @@ data Search {
 
 // Returns the gates in their new positions, all of which are `allowed` or open. A gate that isn't
 // needed stays as it is if it can. The space only reaches the outside if no way is found to avoid
-// it.
+// it. Nothing gets in the way of the `favored` positions, so the space never reaches past those.
 pub fn seal(
   ground: Ground,
   gates: [Gate],
   allowed: Set<Latch>,
   core: Set<Size>,
   patience: Int = usual_patience,
+  favored: Set<Latch> = Set(),
 ) -> List<Gate> {
   var exits = List.filled(ground.area_count(), List<Opening>())
   for passage in ground.passages {
+    is_spoken_for = passage.closers.any(latch => favored.has(latch))
     closers = passage.closers
-      .filter(latch => allowed.has(latch))
+      .filter(latch => if is_spoken_for {
+        favored.has(latch)
+      } else {
+        allowed.has(latch) and not favored.any(other => latch.clashes(other, gates))
+      })
       .sorted_by(latch => not latch.is_set(gates))
     exits[passage.from].push(Opening { to: passage.to, closers })
     exits[passage.to].push(Opening { to: passage.from, closers })
@@ -128,7 +134,7 @@ fn Search.close_from(
 
   var conflict = Set.of([at])
   for latch in opening.closers {
-    if picks.first_where(pick => clash(@gates, pick.latch, latch)) is some(rival) {
+    if picks.first_where(pick => latch.clashes(pick.latch, @gates)) is some(rival) {
       conflict.add(rival.opening)
       continue
     }
@@ -151,17 +157,13 @@ fn Search.with_leaks_reduced(self, solution: Solution) -> List<Latch> {
   for area in solution.space {
     for exit in @exits[area] {
       if exit.to != outside or exit.closers.any(latch => latches.has(latch)) { continue }
-      spare = exit.closers.first_where(latch => not latches.any(used => clash(@gates, used, latch)))
+      spare =
+        exit.closers.first_where(latch => not latches.any(used => latch.clashes(used, @gates)))
       if spare is some(latch) { latches.push(latch) }
     }
   }
 
   latches
-}
-
-// Whether two positions can't both be taken.
-fn clash(gates: [Gate], one: Latch, other: Latch) -> Bool {
-  one.gate == other.gate or one.line(gates).collides(other.line(gates))
 }
 
 fn with_latches(gates: [Gate], allowed: Set<Latch>, latches: [Latch]) -> List<Gate> {
@@ -172,7 +174,7 @@ fn with_latches(gates: [Gate], allowed: Set<Latch>, latches: [Latch]) -> List<Ga
     }
 
     present = Latch { gate: at, post: gate.post }
-    may_stay = allowed.has(present) and not latches.any(latch => clash(gates, latch, present))
+    may_stay = allowed.has(present) and not latches.any(latch => latch.clashes(present, gates))
     if may_stay { gate } else { gate.opened() }
   })
 }

@@ -55,3 +55,14 @@ test "a search that runs out of patience still sets the gates soundly" (seed: u6
   gates = seal(yard.ground, yard.layout.gates, every_latch(yard), core, patience)
   _ = Yard(Layout { ..yard.layout, gates, groups: [] })
 }
+
+test "favored positions keep the outside out, even with no patience" (seed: u64) {
+  var rng = random.new(seed)
+  yard = random_yards.yard(edit rng, 12)
+  (ground, gates, allowed) = (yard.ground, yard.layout.gates, every_latch(yard))
+  core = Set.of([ground.area_at(random_yards.spot(edit rng))])
+  sealed = seal(ground, gates, allowed, core)
+  if enclosed_size(ground, sealed, core) is none { return }
+  favored = Set.of(allowed.keys().filter(latch => latch.is_set(sealed)))
+  expect enclosed_size(ground, seal(ground, gates, allowed, core, 0, favored), core) is not none
+}

@@ -18,6 +18,11 @@ pub fn Latch.is_set(self, gates: [Gate]) -> Bool {
   @gate < gates.size and not gates[@gate].is_open and gates[@gate].post == @post
 }
 
+// Whether the two positions can't both be taken.
+pub fn Latch.clashes(self, other: Latch, gates: [Gate]) -> Bool {
+  @gate == other.gate or @line(gates).collides(other.line(gates))
+}
+
 pub fn Passage.is_open(self, gates: [Gate]) -> Bool {
   @closers.all(latch => not latch.is_set(gates))
 }
