@@ -38,3 +38,15 @@ pub fn two_alleys() -> Layout {
   layout.add_group(feet(12, 8), 20)
   layout
 }
+
+// An alley leads from group A to the pen at 116,8. Between `west` and `east`, its south fence steps
+// back from 16 ft to `south`.
+pub fn alley_with_bay(west: Int, east: Int, south: Int) -> Layout {
+  var layout = Layout {}
+  run_fence(edit layout, [(west, 16), (4, 16), (4, 4), (124, 4), (124, 16), (east, 16)])
+  run_fence(edit layout, [(east, 16), (east, south), (west, south), (west, 16)])
+  hang_gate(edit layout, (24, 4), (24, 16))
+  hang_gate(edit layout, (104, 4), (104, 16))
+  layout.add_group(feet(12, 8), 20)
+  layout
+}

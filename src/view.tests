@@ -302,6 +302,23 @@ test "the way out is warned of where a group waits in the other alley" {
   }
 }
 
+test "an empty pen that the route crosses is a side alley" {
+  words = offered_words(sketches.alley_with_bay(24, 104, 84), feet(116, 8))
+  expect words.starts_with("Watch 1 side alley.") and words.contains(" 72 ft side alley")
+}
+
+test "so is a wide bay, which is listed where it's passed" {
+  words = offered_words(sketches.alley_with_bay(44, 84, 52), feet(116, 8))
+  expect words.starts_with("Watch 1 side alley.")
+  expect words.contains("Gate 1: swing open 40 ft side alley at 64,36 Gate 2: swing open")
+}
+
+test "a bay isn't listed unless an animal could get more than 24 ft from the route" {
+  words = offered_words(sketches.alley_with_bay(44, 84, each(28, 36)), feet(116, 8))
+  expect words.starts_with("No side alley is left open.")
+  expect offered_words(sketches.alley_with_bay(44, 84, 40), feet(116, 8)).contains(" 28 ft side")
+}
+
 const commands = [
   "h",
   "j",
