@@ -1,5 +1,5 @@
 // Straight alleys at any angle, for tests that know from the drawing what a plan has to say.
-import ./gate { Gate }
+import ./gate { Gate, latched_lines }
 import ./geometry { Line, Point }
 import ./layout { Layout }
 
@@ -137,4 +137,27 @@ fn OpenPen.with_corners(self, corners: [(Int, Int)]) -> (Layout, Point) {
 
   layout.add_group(@bearing.point(1, -1), 10)
   (layout, @bearing.point(end - 1, -1))
+}
+
+// A move across an empty pen. It goes in by the near side, `entry` units from the corner. It goes
+// out `exit` units along the far side, or along the left side if it `turns`.
+pub data CrossedPen { bearing: Bearing, length: Int, width: Int, entry: Int, exit: Int, turns: Bool = false }
+
+// Returns a yard and a destination.
+pub fn CrossedPen.layout(self) -> (Layout, Point) {
+  var layout = Layout { fences: @bearing.ring([(0, 0), (@length, 0), (@length, @width), (0, @width)]) }
+  (x, y) = if @turns { (@exit, -2) } else { (@length, @exit) }
+  for (left, top) in [(-2, @entry), (x, y)] {
+    for fence in @bearing.ring([(left, top), (left + 2, top), (left + 2, top + 2), (left, top + 2)]) {
+      layout.add_fence(fence)
+    }
+  }
+
+  layout.gates = [
+    @bearing.gate(1, (0, @entry), (0, @entry + 2)),
+    @bearing.gate(2, (x, y + 2), if @turns { (x + 2, 0) } else { (x, y) }),
+  ]
+  for gap in latched_lines(layout.gates) { layout.cut(gap) }
+  layout.add_group(@bearing.point(-1, @entry + 1), 10)
+  (layout, @bearing.point(x + 1, y + 1))
 }

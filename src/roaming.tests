@@ -1,5 +1,5 @@
 import random
-import ./alleys { Bearing, DeadEnd, OpenPen, bearings }
+import ./alleys { Bearing, CrossedPen, DeadEnd, OpenPen, bearings }
 import ./gate { Gate }
 import ./geometry { Coordinate }
 import ./helpers { line }
@@ -169,6 +169,70 @@ test "a place where the alley only widens isn't listed" {
   expect side_alleys(layout, destination).is_empty()
 }
 
+// Checks that all ground over 24 ft from the route is listed. Returns the side alleys that have
+// any.
+fn long_side_alleys(layout: Layout, destination: Point) -> List<SideAlley> {
+  yard = Yard(layout)
+  plan = Plan(yard, 0, destination)
+  (roaming, origin, target) = (Roaming(yard, plan), plan.origin(yard), plan.target(yard))
+  listed = Set.of(roaming.side_alleys.flat_map(alley => alley.patches))
+  for patch, detour in roaming.detours {
+    area = yard.ground.areas[patch]
+    if detour is some(way) and 4 * way.distance > 24 {
+      expect origin[area] or target[area] or listed.has(patch)
+    }
+  }
+
+  roaming.side_alleys.filter(alley => alley.feet > 24)
+}
+
+test "a plain bay's far ground takes one line, at any size and angle" {
+  set_time_limit(120s)
+  for bearing in bearings {
+    for width in [8, 11, 20] {
+      for depth in [1, 2, 3, 4, 6, 9, 25] {
+        (layout, destination) = DeadEnd { bearing, alley: 2, width, depth }.beside()
+        expect long_side_alleys(layout, destination).size <= 1
+      }
+    }
+  }
+}
+
+test "a pen that the route runs down the middle of takes a line for each side" {
+  pen = CrossedPen { bearing: each(bearings), length: 6, width: 24, entry: 11, exit: 11 }
+  (layout, destination) = pen.layout()
+  expect long_side_alleys(layout, destination).size == 2
+}
+
+// Whether this patch is in the ring that's made by the route and a way back round these corners.
+fn is_encircled(yard: Yard, plan: Plan, corners: [Point], patch: Size) -> Bool {
+  grid = yard.ground.grid
+  points = plan.route.patches.map(step => grid.corner_of(step)) + corners
+  spot = grid.corner_of(patch)
+  sides = List.filled_by(points.size, at => Line(points[at], points[(at + 1) % points.size]))
+  sides.count(
+    line => (line.from.y > spot.y) != (line.to.y > spot.y) and line.side(spot) * line.south() > 0
+  ) % 2 == 1
+}
+
+test "a plain pen's far ground takes one line on each side, however the route crosses it" {
+  set_time_limit(120s)
+  for seed in 0..300 {
+    var rng = random.new(u64(seed))
+    (bearing, length, width) =
+      (bearings[seed % bearings.size], 4 + rng.below(22), 4 + rng.below(22))
+    turns = rng.below(2) == 0
+    (entry, exit) = (rng.below(width - 1), 1 + rng.below((if turns { length } else { width }) - 2))
+    (layout, destination) = CrossedPen { bearing, length, width, entry, exit, turns }.layout()
+    yard = Yard(layout)
+    plan = Plan(yard, 0, destination)
+    way_back = [bearing.point(length + 9, -9), bearing.point(-9, -9)]
+    sides = long_side_alleys(layout, destination)
+      .map(alley => is_encircled(yard, plan, way_back, alley.patches[0]))
+    expect Set.of(sides).size == sides.size
+  }
+}
+
 test "both ends of a way round an island are listed" {
   var layout = plain_alley(12, 0)
   layout.fences.append(ring([(8, 3), (32, 3), (32, 9), (8, 9)]))
@@ -210,7 +274,7 @@ fn compare_with_rings(yard: Yard, plan: Plan, roaming: Roaming, edit rng: random
       expect not is_listed
     } else if roaming.detours[patch] is some(detour) {
       expect is_listed
-        or detour.distance <= 8
+        or 4 * detour.distance <= 24
         or not rings.are_divided(fences + latched_lines(yard.layout.gates), group.spot, probe)
         or not rings.are_divided(fences + latched_lines(plan.after), plan.destination, probe)
     } else {
@@ -291,8 +355,9 @@ fn compare_with_paces(drive: Drive) -> Int {
   old_space = drive.walls(yard.layout.gates).steps_from([square_at(yard.layout.groups[0].spot)])
   new_space = drive.walls(plan.after).steps_from([square_at(plan.destination)])
   way = full_width(drive.walls(plan.during), route)
-  aside =
-    Set.of(reached.keys().filter(at => not (old_space.has(at) or new_space.has(at) or way.has(at))))
+  between = reached.keys().filter(at => not old_space.has(at) and not new_space.has(at))
+  far = Set.of(between.filter(at => 4 * reached[at] > 24))
+  aside = Set.of(between.filter(at => far.has(at) or not way.has(at)))
 
   var listed = Set<Square>()
   for alley in Roaming(yard, plan).side_alleys {
@@ -304,6 +369,8 @@ fn compare_with_paces(drive: Drive) -> Int {
       and distances.min() == reached[square_at(alley.mouth)]
     listed.add_all(squares)
   }
+
+  expect listed.has_all(far)
 
   // What's left out lies along the edge of the way, within a step and a third of its width.
   for square in aside.difference(listed) {
