@@ -3,8 +3,6 @@
 ## Open questions
 - **How much room do cattle need?** Today any gap counts as a way through, even one of a few inches
   beside a slanted fence.
-- **Is an empty pen that the route goes through a side alley?** Today it mostly counts as the
-  route's own width, however large, so a plan may cross one and say that no side alley is left open.
 
 ## Rules that must always hold
 1. A gate latches only where its length really reaches.
@@ -16,6 +14,8 @@
 6. My saved yard is never lost or overwritten by mistake.
 7. I'm not sent past a way out of the yard when the gates can give me a route without one. README.md
    gives the search's limit.
+8. Outside their old and new spaces, the animals can't get more than 24 ft from the route unless the
+   plan tells me of that ground.
 
 ## Other rules
 - A gate latches only to a post, and only if it can swing there without hitting a fence or a post.
@@ -43,10 +43,15 @@
   found is the first route offered, with a warning in capitals.
 - The destination is the smallest space that the gates can close around the chosen spot. Any space
   will do, whatever the head count.
-- A side alley is ground that the group can reach, apart from its old space, its new one and the
-  full width of its route. A nook that's shallower than it's wide may not be listed, nor one that's
-  less than about a third as deep as the alley is wide. Its length is measured from the route, in
-  steps east and south, so a slanted one reads up to 40% long.
+- A side alley's length is measured from the route, in steps east and south, so a slanted one reads
+  up to 40% long. Outside the group's old and new spaces, all ground that's over 24 ft from the route
+  by that measure is a side alley, even in a wide alley or a pen that the route crosses.
+- A plain pen or bay takes one line, or one on each side of the route. A dead end off it keeps its own
+  line, which covers the pen too if it's the longer. Corners of a slanted pen may be listed apart, if
+  they're near the route or it cuts them off from each other.
+- Nearer ground that the group can reach is a side alley too, unless it's within the route's full
+  width. There, a nook that's shallower than it's wide may not be listed, nor one that's less than
+  about a third as deep as the alley is wide.
 - The route's full width is every clear square of ground that has some of the route in it. But where
   the route only brushes such a square, going in and out by one opening or passing in front of it,
   ground that lies as far behind that opening as it's wide is still a side alley.

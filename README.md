@@ -83,6 +83,8 @@ tested.
   that are paced out square by square. Dead ends, open pens and rows of pens are also tried at nine
   angles. Beside slanted fences, a plan may list the outer corner of a bend, or a strip of the alley
   itself.
+- That all ground over 24 ft from the route is listed as a side alley, outside the group's old and
+  new spaces, and that a plain pen's takes one line on each side of the route.
 - A plan's words and warnings. On random yards, a manager who reads only the screen has to end up
   with the gates that were checked, and is never told to latch one where another still is.
 - The rest of the screen, and saving through crashes and disk faults.

@@ -141,14 +141,29 @@ fn OpenPen.with_corners(self, corners: [(Int, Int)]) -> (Layout, Point) {
 
 // A move across an empty pen. It goes in by the near side, `entry` units from the corner. It goes
 // out `exit` units along the far side, or along the left side if it `turns`.
-pub data CrossedPen { bearing: Bearing, length: Int, width: Int, entry: Int, exit: Int, turns: Bool = false }
+pub data CrossedPen {
+  bearing: Bearing,
+  length: Int,
+  width: Int,
+  entry: Int,
+  exit: Int,
+  turns: Bool = false,
+}
 
 // Returns a yard and a destination.
 pub fn CrossedPen.layout(self) -> (Layout, Point) {
-  var layout = Layout { fences: @bearing.ring([(0, 0), (@length, 0), (@length, @width), (0, @width)]) }
+  var layout = Layout {
+    fences: @bearing.ring([(0, 0), (@length, 0), (@length, @width), (0, @width)]),
+  }
+
   (x, y) = if @turns { (@exit, -2) } else { (@length, @exit) }
   for (left, top) in [(-2, @entry), (x, y)] {
-    for fence in @bearing.ring([(left, top), (left + 2, top), (left + 2, top + 2), (left, top + 2)]) {
+    for fence in @bearing.ring([
+      (left, top),
+      (left + 2, top),
+      (left + 2, top + 2),
+      (left, top + 2),
+    ]) {
       layout.add_fence(fence)
     }
   }

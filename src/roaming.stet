@@ -1,5 +1,7 @@
 // Where the moving group can get to during a move, and the side alleys among that ground.
-import graph { UnionFind }
+part far_ground
+
+import graph { Network, UnionFind }
 import ./gate { latched_lines }
 import ./geometry { Line, Point, feet_per_step }
 import ./ground { Ground, outside }
@@ -35,12 +37,12 @@ pub data Roaming {
 pub fn Roaming.new(yard: Yard, plan: Plan) -> Roaming {
   ground = yard.ground
   steps = ground.steps_through(ground.gateways.filter(gateway => gateway.is_open(plan.during)))
-  detours = find_detours(yard, plan, steps)
-  Roaming { side_alleys: find_side_alleys(yard, plan, steps, detours), detours }
+  network = ground.network(steps)
+  detours = find_detours(yard, plan, network)
+  Roaming { side_alleys: find_side_alleys(yard, plan, steps, network, detours), detours }
 }
 
-fn find_detours(yard: Yard, plan: Plan, steps: [(Int, Int)]) -> List<Detour?> {
-  network = yard.ground.network(steps)
+fn find_detours(yard: Yard, plan: Plan, network: Network) -> List<Detour?> {
   var detours: List<Detour?> = List.filled(yard.ground.grid.patch_count(), none)
   var pending = Deque<(Size, Detour)>()
   for step, patch in plan.route.patches { pending.push_back((patch, Detour { step, distance: 0 })) }
@@ -60,11 +62,12 @@ fn find_detours(yard: Yard, plan: Plan, steps: [(Int, Int)]) -> List<Detour?> {
 }
 
 // A side alley is ground that the group can reach, but that isn't where it starts, where it ends or
-// in the lane between them.
+// in the lane between them. Far from the route, even the lane counts.
 fn find_side_alleys(
   yard: Yard,
   plan: Plan,
   steps: [(Int, Int)],
+  network: Network,
   detours: [Detour?],
 ) -> List<SideAlley> {
   ground = yard.ground
@@ -91,7 +94,8 @@ fn find_side_alleys(
       and is_behind_mouth(ground, wayside, detours, pocket)
   })
 
-  (pockets + brushed).map(pocket => as_side_alley(ground, pocket))
+  terrain = Terrain { ground, route: plan.route.patches, steps, network, detours: between }
+  terrain.with_far_ground(pockets + brushed).map(pocket => as_side_alley(ground, pocket))
 }
 
 // A patch that's off the way. It's on the fringe if one step leads back.
@@ -161,7 +165,7 @@ fn is_deep_nook(ground: Ground, wayside: Wayside, pocket: [Stray]) -> Bool {
 }
 
 fn is_behind_mouth(ground: Ground, wayside: Wayside, detours: [Detour?], pocket: [Stray]) -> Bool {
-  farthest = pocket.max_by(stray => stray.detour.distance) else panic("a pocket has a patch")
+  farthest = farthest_in(pocket)
   var trail = List<Point>(), next: Size? = farthest.patch
   while next is some(patch) {
     trail.push(ground.grid.corner_of(patch))
@@ -179,15 +183,32 @@ fn distance_range(pocket: [Stray]) -> (Size, Size) {
   (nearest, farthest)
 }
 
+fn farthest_in(pocket: [Stray]) -> Stray {
+  pocket.max_by(stray => stray.detour.distance) else panic("a pocket has a patch")
+}
+
+// The patches that are nearest to the route.
+fn entrance_of(pocket: [Stray]) -> List<Stray> {
+  (nearest, _) = distance_range(pocket)
+  pocket.filter(stray => stray.detour.distance == nearest)
+}
+
+fn mouth_of(pocket: [Stray]) -> Stray {
+  entrance = entrance_of(pocket)
+  entrance[entrance.size / 2]
+}
+
+fn leads_outside(ground: Ground, pocket: [Stray]) -> Bool {
+  pocket.any(stray => ground.areas[stray.patch] == outside)
+}
+
 fn as_side_alley(ground: Ground, pocket: [Stray]) -> SideAlley {
-  (nearest, farthest) = distance_range(pocket)
-  entrance = pocket.filter(stray => stray.detour.distance == nearest)
-  middle = entrance[entrance.size / 2]
   SideAlley {
-    step: entrance.map(stray => stray.detour.step).min() else panic("some patch is the nearest"),
-    mouth: ground.grid.corner_of(middle.patch),
-    feet: farthest * feet_per_step,
-    leads_outside: pocket.any(stray => ground.areas[stray.patch] == outside),
+    step: entrance_of(pocket).map(stray => stray.detour.step).min()
+      else panic("some patch is the nearest"),
+    mouth: ground.grid.corner_of(mouth_of(pocket).patch),
+    feet: farthest_in(pocket).detour.distance * feet_per_step,
+    leads_outside: leads_outside(ground, pocket),
     patches: pocket.map(stray => stray.patch),
   }
 }

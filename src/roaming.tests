@@ -8,6 +8,7 @@ import ./pacing { Drive, Square, Walls, square_at }
 import ./random_yards
 import ./rings
 import ./sample
+import ./sketches { feet, run_fence }
 
 fn side_alleys(layout: Layout, destination: Point) -> List<SideAlley> {
   yard = Yard(layout)
@@ -65,9 +66,17 @@ fn plain_alley(width: Coordinate, drop: Coordinate) -> Layout {
   layout
 }
 
-test "a plain alley has no side alleys, however wide or slanted it is" {
+fn lists_only_far_ground(layout: Layout, destination: Point) -> Bool {
+  yard = Yard(layout)
+  roaming = Roaming(yard, Plan(yard, 0, destination))
+  roaming.side_alleys.all(alley => alley.patches.all(patch => {
+    roaming.detours[patch] is some(detour) and 4 * detour.distance > 24
+  }))
+}
+
+test "a plain alley has no side alley within 24 ft of the route, however wide or slanted it is" {
   drop = each(0, 2, 7, 15, 22, 30, 45)
-  expect side_alleys(plain_alley(each(2, 3, 5, 8, 12), drop), Point(38, drop + 1)).is_empty()
+  expect lists_only_far_ground(plain_alley(each(2, 3, 5, 8, 12), drop), Point(38, drop + 1))
 }
 
 test "nor has one that's fenced with short panels" {
@@ -80,7 +89,7 @@ test "nor has one that's fenced with short panels" {
   }
 
   layout.add_group(bearing.point(1, 1), 10)
-  expect side_alleys(layout, bearing.point(29, 1)).is_empty()
+  expect lists_only_far_ground(layout, bearing.point(29, 1))
 }
 
 test "a wide dead end off a 12 ft alley is listed, though it's only a little deeper than wide" {
@@ -169,41 +178,6 @@ test "a place where the alley only widens isn't listed" {
   expect side_alleys(layout, destination).is_empty()
 }
 
-// Checks that all ground over 24 ft from the route is listed. Returns the side alleys that have
-// any.
-fn long_side_alleys(layout: Layout, destination: Point) -> List<SideAlley> {
-  yard = Yard(layout)
-  plan = Plan(yard, 0, destination)
-  (roaming, origin, target) = (Roaming(yard, plan), plan.origin(yard), plan.target(yard))
-  listed = Set.of(roaming.side_alleys.flat_map(alley => alley.patches))
-  for patch, detour in roaming.detours {
-    area = yard.ground.areas[patch]
-    if detour is some(way) and 4 * way.distance > 24 {
-      expect origin[area] or target[area] or listed.has(patch)
-    }
-  }
-
-  roaming.side_alleys.filter(alley => alley.feet > 24)
-}
-
-test "a plain bay's far ground takes one line, at any size and angle" {
-  set_time_limit(120s)
-  for bearing in bearings {
-    for width in [8, 11, 20] {
-      for depth in [1, 2, 3, 4, 6, 9, 25] {
-        (layout, destination) = DeadEnd { bearing, alley: 2, width, depth }.beside()
-        expect long_side_alleys(layout, destination).size <= 1
-      }
-    }
-  }
-}
-
-test "a pen that the route runs down the middle of takes a line for each side" {
-  pen = CrossedPen { bearing: each(bearings), length: 6, width: 24, entry: 11, exit: 11 }
-  (layout, destination) = pen.layout()
-  expect long_side_alleys(layout, destination).size == 2
-}
-
 // Whether this patch is in the ring that's made by the route and a way back round these corners.
 fn is_encircled(yard: Yard, plan: Plan, corners: [Point], patch: Size) -> Bool {
   grid = yard.ground.grid
@@ -215,22 +189,78 @@ fn is_encircled(yard: Yard, plan: Plan, corners: [Point], patch: Size) -> Bool {
   ) % 2 == 1
 }
 
+// Checks that all ground over 24 ft from the route is listed, in at most one line for each side of
+// the route. Returns how many lines that is.
+fn check_far_ground(layout: Layout, destination: Point, bearing: Bearing) -> Size {
+  yard = Yard(layout)
+  plan = Plan(yard, 0, destination)
+  (roaming, origin, target) = (Roaming(yard, plan), plan.origin(yard), plan.target(yard))
+  listed = Set.of(roaming.side_alleys.flat_map(alley => alley.patches))
+  for patch, detour in roaming.detours {
+    area = yard.ground.areas[patch]
+    if detour is some(way) and 4 * way.distance > 24 {
+      expect origin[area] or target[area] or listed.has(patch)
+    }
+  }
+
+  way_back = [bearing.point(60, -9), bearing.point(-9, -9)]
+  sides = roaming.side_alleys
+    .filter(alley => alley.feet > 24)
+    .map(alley => is_encircled(yard, plan, way_back, alley.patches[0]))
+  expect Set.of(sides).size == sides.size
+  sides.size
+}
+
+test "a plain bay's far ground takes one line, or two if a slanted route cuts through it" {
+  set_time_limit(120s)
+  for bearing in bearings {
+    for width in [8, 11, 20] {
+      for depth in [1, 2, 3, 4, 6, 9, 25] {
+        (layout, destination) = DeadEnd { bearing, alley: 2, width, depth }.beside()
+        lines = check_far_ground(layout, destination, bearing)
+        expect lines <= 1 or bearing.line((0, 0), (1, 0)).is_slanted()
+      }
+    }
+  }
+}
+
+test "a pen that the route runs down the middle of takes a line for each side" {
+  pen = CrossedPen { bearing: each(bearings), length: 6, width: 24, entry: 11, exit: 11 }
+  (layout, destination) = pen.layout()
+  expect check_far_ground(layout, destination, pen.bearing) == 2
+}
+
 test "a plain pen's far ground takes one line on each side, however the route crosses it" {
   set_time_limit(120s)
+  var lines = 0
   for seed in 0..300 {
     var rng = random.new(u64(seed))
-    (bearing, length, width) =
-      (bearings[seed % bearings.size], 4 + rng.below(22), 4 + rng.below(22))
-    turns = rng.below(2) == 0
+    (bearing, turns) = (bearings[seed % bearings.size], rng.below(2) == 0)
+    (length, width) = (4 + rng.below(22), 4 + rng.below(22))
     (entry, exit) = (rng.below(width - 1), 1 + rng.below((if turns { length } else { width }) - 2))
     (layout, destination) = CrossedPen { bearing, length, width, entry, exit, turns }.layout()
-    yard = Yard(layout)
-    plan = Plan(yard, 0, destination)
-    way_back = [bearing.point(length + 9, -9), bearing.point(-9, -9)]
-    sides = long_side_alleys(layout, destination)
-      .map(alley => is_encircled(yard, plan, way_back, alley.patches[0]))
-    expect Set.of(sides).size == sides.size
+    lines += check_far_ground(layout, destination, bearing)
   }
+
+  expect lines > 200
+}
+
+test "dead ends off a pen that the route crosses keep their own lines" {
+  var layout = sketches.alley_with_bay(24, 104, 84)
+  for (from, to, back) in [(32, 44, 124), (80, 92, 104)] {
+    layout.cut(Line(feet(from, 84), feet(to, 84)))
+    run_fence(edit layout, [(from, 84), (from, back), (to, back), (to, 84)])
+  }
+
+  layout.cut(Line(feet(104, 20), feet(104, 24)))
+  run_fence(edit layout, [(104, 20), (112, 20), (112, 24), (104, 24)])
+  expect side_alleys(layout, feet(116, 8)).map(alley => alley.feet).sorted() == [20, 92, 112]
+}
+
+test "two bays with just a fence between them take a line each" {
+  var layout = sketches.alley_with_bay(24, 104, 44)
+  run_fence(edit layout, [(64, 16), (64, 44)])
+  expect side_alleys(layout, feet(116, 8)).map(alley => alley.feet) == [32, 32]
 }
 
 test "both ends of a way round an island are listed" {

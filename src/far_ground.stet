@@ -1,0 +1,127 @@
+// Ground that's far from the route is a side alley, whatever its shape.
+//
+// One pen's far ground may come in several pieces, such as its corners or specks along a slanted
+// fence, and some may be listed already. They're joined, so that the pen takes one line.
+part of roaming
+
+const max_unlisted_feet = 24
+
+fn Detour.is_far(self) -> Bool { @distance * feet_per_step > max_unlisted_feet }
+
+// The ground during the drive. The group's old and new spaces have no detours.
+data Terrain {
+  ground: read Ground,
+  route: [Size],
+  steps: [(Int, Int)],
+  network: read Network,
+  detours: [Detour?],
+}
+
+// Returns the pockets with all of the far ground in them, or in new ones.
+fn Terrain.with_far_ground(self, pockets: [List<Stray>]) -> List<List<Stray>> {
+  var unlisted = @detours.map(detour => if detour?.is_far() == true { detour } else { none })
+  for pocket in pockets {
+    for stray in pocket { unlisted[stray.patch] = none }
+  }
+
+  found: List<List<Stray>> = if unlisted.all(detour => detour is none) {
+    []
+  } else {
+    find_pockets(@ground, @steps, unlisted, List.filled(@ground.grid.square_count(), false))
+  }
+
+  // A way out of the yard keeps its own line.
+  pockets.filter(pocket => leads_outside(@ground, pocket))
+    + @joined_by_pen(pockets.filter(pocket => not leads_outside(@ground, pocket)), found)
+}
+
+fn Terrain.joined_by_pen(self, listed: [List<Stray>], found: [List<Stray>]) -> List<List<Stray>> {
+  pieces = listed + found
+  (backs, mouths) = (pieces.map(farthest_in), pieces.map(mouth_of))
+  pairs = @neighbors(pieces)
+
+  var same_pen = UnionFind.new()
+  for (one, other), touches in pairs {
+    if not backs[one].detour.is_far() and not backs[other].detour.is_far() { continue }
+    is_same_pen = if one >= listed.size {
+      touches or @is_in_sight(backs[one].patch, backs[other].patch)
+    } else {
+      @is_in_full_view(backs[one], [mouths[other], backs[other]])
+        and (other >= listed.size or @is_in_full_view(backs[other], [mouths[one], backs[one]]))
+    }
+
+    if is_same_pen { _ = same_pen.union(one, other) }
+  }
+
+  // A pen goes by its first piece, which is a listed one if it has any.
+  pen_of = same_pen.labels(pieces.size)
+  var pens = List.filled(pieces.size, List<Stray>())
+  for at, piece in pieces { pens[pen_of[at]].extend(piece) }
+
+  // Ground that's just the way in to a longer side alley needs no line of its own.
+  lengths = pens.map(pen => pen.map(stray => stray.detour.distance).max() else 0)
+  for (one, other), touches in pairs {
+    (alley, way_in) = (pen_of[one], pen_of[other])
+    if touches and alley < listed.size <= way_in and lengths[way_in] <= lengths[alley] {
+      strays = replace(edit pens[way_in], [])
+      pens[alley].append(strays)
+    }
+  }
+
+  pens.retain(pen => not pen.is_empty())
+  pens
+}
+
+// Gives each patch to the nearest piece on its side of the route. Returns the pairs whose ground
+// then meets, the lower index first, and whether the pieces themselves touch.
+fn Terrain.neighbors(self, pieces: [List<Stray>]) -> Map<(Size, Size), Bool> {
+  var owners: List<Size?> = List.filled(@detours.size, none), pending = Deque<(Size, Size)>()
+  for at, piece in pieces {
+    for stray in piece {
+      owners[stray.patch] = at
+      pending.push_back((stray.patch, at))
+    }
+  }
+
+  is_in_piece = owners.map(owner => owner is not none)
+  var pairs = Map<(Size, Size), Bool>()
+  while pending.pop_front() is some((patch, owner)) {
+    for next in @network.successors(patch) {
+      match owners[next] {
+        none if @detours[next] is some(detour) and detour.distance > 0 => {
+          owners[next] = owner
+          pending.push_back((next, owner))
+        }
+        some(other) if other != owner => {
+          edit touches = pairs.get_or_insert((min(owner, other), max(owner, other)), false)
+          if is_in_piece[patch] and is_in_piece[next] { touches = true }
+        }
+        else => {}
+      }
+    }
+  }
+
+  pairs
+}
+
+// A pen's corner can be seen from the route and from all over the pen. A loop or a dead end that
+// opens off the pen can't.
+fn Terrain.is_in_full_view(self, back: Stray, places: [Stray]) -> Bool {
+  places.all(place => @is_in_sight(back.patch, place.patch))
+    and @is_in_sight(back.patch, @route[back.detour.step])
+}
+
+// Whether an animal could walk from one patch to the other, by squares that a straight line between
+// them might touch.
+fn Terrain.is_in_sight(self, from: Size, to: Size) -> Bool {
+  grid = @ground.grid
+  line = Line(grid.corner_of(from), grid.corner_of(to))
+  seen = graph.reachable([from], patch => {
+    @network.successors(patch).map(next => Size(next)).filter(next => {
+      corner = grid.corner_of(next)
+      line.is_near(Line(corner, corner)) and line.side(corner).pow(2) <= 2 * line.along(line.to)
+    })
+  })
+
+  seen.has(to)
+}
