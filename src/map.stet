@@ -39,6 +39,7 @@ pub fn draw(edit frame: Frame, app: App) {
   for post in yard.fencing.posts { sheet.put(post, "o", Style {}) }
   for gate in gates { draw_hinge(edit sheet, gate) }
   for group in yard.layout.groups { draw_head_count(edit sheet, group) }
+  if app.mode is :reviewing(directions, _) { shade_beside_hidden(edit sheet, yard, directions) }
   draw_draft(edit sheet, app)
 
   frame.put_frame(0, 0, sheet.frame)
@@ -80,6 +81,28 @@ fn draw_move(edit sheet: Sheet, yard: Yard, directions: Directions) {
   }
 
   sheet.put(plan.destination, "◎", Style { ..style, bold: true })
+}
+
+// A thin side alley may lie wholly under its fence. The ground next to it is shaded instead.
+fn shade_beside_hidden(edit sheet: Sheet, yard: Yard, directions: Directions) {
+  grid = yard.ground.grid
+  for alley in directions.side_alleys {
+    is_shaded = alley.patches.any(patch => {
+      grid.patch_at(grid.corner_of(patch)) == patch and not sheet.is_covered(grid.corner_of(patch))
+    })
+
+    if is_shaded { continue }
+    for patch in alley.patches {
+      for at in 0..9 {
+        point = grid.corner_of(patch).moved(at % 3 - 1, at / 3 - 1)
+        is_free = not sheet.is_covered(point)
+          and not directions.plan.route.patches.has(grid.patch_at(point))
+        if is_free and yard.ground.area_at(point) == yard.ground.areas[patch] {
+          sheet.put(point, "░", side_alley_style)
+        }
+      }
+    }
+  }
 }
 
 table arrow(east: Int, south: Int) -> Str {

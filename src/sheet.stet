@@ -75,6 +75,8 @@ pub fn Sheet.write_if_room(edit self, column: Int, row: Int, text: Str, style: S
   true
 }
 
+pub fn Sheet.is_covered(self, point: Point) -> Bool { @marks.has(@cell(point)) }
+
 fn Sheet.shows(self, column: Int, row: Int) -> Bool {
   0 <= column < @frame.columns and 0 <= row < @frame.rows
 }

@@ -319,6 +319,19 @@ test "a bay isn't listed unless an animal could get more than 24 ft from the rou
   expect offered_words(sketches.alley_with_bay(44, 84, 40), feet(116, 8)).contains(" 28 ft side")
 }
 
+test "far ground is shaded, even a strip so thin that its fence is drawn over it" {
+  var layout = Layout {}
+  back: List<(Int, Int)> = each([(44, 8), (84, 8)], [(44, 20), (84, 8)], [(44, 8), (84, 20)])
+  front: List<(Int, Int)> = [(84, 32), (124, 32), (124, 44), (4, 44), (4, 32), (44, 32), back[0]]
+  sketches.run_fence(edit layout, back + front)
+  for east in [24, 104] { sketches.hang_gate(edit layout, (east, 32), (east, 44)) }
+  layout.add_group(feet(12, 36), 20)
+
+  var app = App(Yard(layout))
+  screen = type_keys(edit app, keys_to_plan(app, feet(116, 36)), (100, 24))
+  expect screen.contains("28 ft side alley") and screen.contains("░")
+}
+
 const commands = [
   "h",
   "j",
