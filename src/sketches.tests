@@ -50,3 +50,19 @@ pub fn alley_with_bay(west: Int, east: Int, south: Int) -> Layout {
   layout.add_group(feet(12, 8), 20)
   layout
 }
+
+// The one way from group A to the pen at 96,24 is between a slanted fence and the end of another,
+// which is at `east`,20.
+pub fn funnel(east: Int) -> Layout {
+  var layout = Layout {}
+  fence_box(edit layout, (4, 4), (104, 44))
+  for side in [20, 84] {
+    run_fence(edit layout, [(side, 16), (side, 44)])
+    hang_gate(edit layout, (side, 4), (side, 16))
+  }
+
+  run_fence(edit layout, [(24, 4), (64, 40)])
+  run_fence(edit layout, [(20, 20), (east, 20)])
+  layout.add_group(feet(12, 12), 20)
+  layout
+}

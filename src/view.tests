@@ -327,9 +327,28 @@ test "far ground is shaded, even a strip so thin that its fence is drawn over it
   for east in [24, 104] { sketches.hang_gate(edit layout, (east, 32), (east, 44)) }
   layout.add_group(feet(12, 36), 20)
 
-  var app = App(Yard(layout))
-  screen = type_keys(edit app, keys_to_plan(app, feet(116, 36)), (100, 24))
+  screen = screen_for_move(layout, feet(116, 36))
   expect screen.contains("28 ft side alley") and screen.contains("░")
+}
+
+fn screen_for_move(layout: Layout, destination: Point) -> Text {
+  var app = App(Yard(layout))
+  type_keys(edit app, keys_to_plan(app, destination), (100, 24))
+}
+
+test "a move through a gap of 14 inches is refused, and one of nearly 4 ft is offered" {
+  expect screen_for_move(sketches.funnel(40), feet(96, 24))
+    .contains("The gap at 40,20 is too narrow for cattle.")
+  expect offered_words(sketches.funnel(36), feet(96, 24)).contains("Gate 2: swing open")
+}
+
+test "a group's space reaches through a gap that's too narrow for a route" {
+  var layout = sketches.funnel(40)
+  layout.add_group(feet(72, 24), 20)
+  expect screen_for_move(layout, feet(28, 16)).contains("Group B is there.")
+
+  layout.add_group(feet(28, 16), 20)
+  expect Yard(layout) fails :groups_meet(_, _)
 }
 
 const commands = [
