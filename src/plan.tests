@@ -6,6 +6,7 @@ import ./random_yards
 import ./rings { are_divided }
 import ./roaming { Roaming }
 import ./sample
+import ./squeezes
 import ./swings
 
 const southeast_pen = Point(17, 13)
@@ -323,4 +324,44 @@ test "a plan only leaves a way out of the yard if every setting that the rules a
   }
 
   expect warned > 100
+}
+
+test "no route passes between a post and a fence under 2 ft apart, and any other is taken" {
+  set_time_limit(120s)
+  var offered = 0, too_narrow = 0
+  for seed in 0..3000 {
+    var rng = random.new(u64(seed))
+    yard = random_yards.thicket(edit rng)
+    (start, destination) = (yard.layout.groups[0].spot, Point(9, 1 + rng.below(7)))
+    (fences, rails) = (yard.layout.fences, squeezes.rails(yard.layout))
+    plan = Plan(yard, 0, destination) catch refusal {
+      expect squeezes.are_divided(fences, rails, start, destination)
+      expect (refusal is :no_way) == are_divided(fences, start, destination)
+      if refusal is :no_way { continue }
+
+      // If widening the gaps at any one post would do, the one that's named is such a post.
+      posts = rails.map(rail => rail.post)
+      cures = posts.filter(post => {
+        not squeezes.are_divided(
+          fences,
+          rails.filter(rail => rail.post != post),
+          start,
+          destination,
+        )
+      })
+
+      expect (if cures.is_empty() { posts } else { cures }).any(
+        post => "{refusal}" == "The gap at {post} is too narrow for cattle."
+      )
+      too_narrow += 1
+      continue
+    }
+
+    var squares = plan.route.patches.map(patch => yard.ground.grid.corner_of(patch))
+    squares.dedup()
+    expect squeezes.can_follow(yard.layout, squares)
+    offered += 1
+  }
+
+  expect offered > 1000 and too_narrow > 100
 }

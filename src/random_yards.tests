@@ -199,6 +199,27 @@ pub fn tangle(edit rng: random.Rng) -> Yard {
   Yard(layout)
 }
 
+// Group A's pen is at the west end and an empty one at the east. Between them, fences run at any
+// angle, most of them from the north or the south side.
+pub fn thicket(edit rng: random.Rng) -> Yard {
+  corners = [Point(0, 0), Point(10, 0), Point(10, 8), Point(0, 8)]
+  var layout = Layout { fences: List.filled_by(4, at => Line(corners[at], corners[(at + 1) % 4])) }
+  for x in [2, 8] {
+    layout.add_fence(Line(Point(x, 0), Point(x, 8)))
+    y = rng.below(8)
+    layout.cut(Line(Point(x, y), Point(x, y + 1)))
+    layout.gates.push(Gate(layout.next_gate_number(), Point(x, y), 4, Point(x, y + 1)))
+  }
+
+  for y in [0, 8, 8 * rng.below(2), rng.below(9)].first_items(2 + rng.below(3)) {
+    layout.add_fence(Line(Point(3 + rng.below(5), y), Point(3 + rng.below(5), 1 + rng.below(7))))
+  }
+
+  for _ in 0..3 { layout.add_post(Point(3 + rng.below(5), rng.below(9))) }
+  layout.add_group(Point(1, 1 + rng.below(7)), 10)
+  Yard(layout)
+}
+
 // Every way to set the gates in which no two collide.
 pub fn all_settings(of: Yard) -> List<List<Gate>> {
   settings_among(List.filled_by(of.layout.gates.size, at => {

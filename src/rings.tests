@@ -3,16 +3,16 @@
 // crosses the straight line between them an odd number of times.
 import ./geometry { Line, Point }
 
-data Spot { x: F64, y: F64 }
+pub data Spot { x: F64, y: F64 }
 
-fn spot(point: Point) -> Spot { Spot { x: F64(point.x), y: F64(point.y) } }
+pub fn spot(point: Point) -> Spot { Spot { x: F64(point.x), y: F64(point.y) } }
 
 // Moves a spot off any wall that it's on, in the way that `Grid.patch_at` describes.
-fn nudged(point: Point) -> Spot { Spot { x: F64(point.x) + 1e-4, y: F64(point.y) + 1e-7 } }
+pub fn nudged(point: Point) -> Spot { Spot { x: F64(point.x) + 1e-4, y: F64(point.y) + 1e-7 } }
 
-fn turn(a: Spot, b: Spot, c: Spot) -> F64 { (b.x - a.x) * (c.y - a.y) - (b.y - a.y) * (c.x - a.x) }
+pub fn turn(a: Spot, b: Spot, c: Spot) -> F64 { (b.x - a.x) * (c.y - a.y) - (b.y - a.y) * (c.x - a.x) }
 
-fn crosses(a: Spot, b: Spot, c: Spot, d: Spot) -> Bool {
+pub fn crosses(a: Spot, b: Spot, c: Spot, d: Spot) -> Bool {
   turn(a, b, c) * turn(a, b, d) < 0.0 and turn(c, d, a) * turn(c, d, b) < 0.0
 }
 
