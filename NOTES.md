@@ -1,8 +1,7 @@
 # Notes
 
 ## Open questions
-- **How much room do cattle need?** Today any gap counts as a way through, even one of a few inches
-  beside a slanted fence.
+None.
 
 ## Rules that must always hold
 1. A gate latches only where its length really reaches.
@@ -16,6 +15,8 @@
    gives the search's limit.
 8. Outside their old and new spaces, the animals can't get more than 24 ft from the route unless the
    plan tells me of that ground.
+9. No route squeezes between a post and a fence under 2 ft apart, and no gap is ever too narrow to
+   count as joining two groups, or as a way out of the yard.
 
 ## Other rules
 - A gate latches only to a post, and only if it can swing there without hitting a fence or a post.
@@ -41,6 +42,9 @@
 - If that route can't be kept from the outside, the cheapest that can is taken. But where the gates
   could fence in either of two routes and not both, it may be the longer of them. Only if none is
   found is the first route offered, with a warning in capitals.
+- A route runs from the group's letter to the chosen spot. A narrow gap is named if the move would be
+  offered but for such gaps, even where moving another group would open a wider way. Ground behind
+  one may still be a side alley.
 - The destination is the smallest space that the gates can close around the chosen spot. Any space
   will do, whatever the head count.
 - A side alley's length is measured from the route, in steps east and south, so a slanted one reads

@@ -40,6 +40,11 @@ corner of a field that's 4,000 ft square, and the cursor moves 4 ft at a time.
 | Tab, `m` | Go to the next group, and move the group that's here |
 | `d`, `u`, `q` | Delete what's at the cursor, undo, and quit |
 
+A route never passes between a post and a fence that are less than 2 ft apart. Every post is
+measured, whether it's a fence's end, a hinge or one that you set. A gap beside a latched gate isn't
+measured, and nor is the room that an open gate takes up. For keeping groups apart and fenced in,
+every gap counts as open, however narrow.
+
 ## What's proved
 - A gate is never latched to a post that's farther off than its length, or over a foot nearer.
 - A plan lists no gate twice for the drive, or twice for shutting the group in, and leaves out none
@@ -60,7 +65,8 @@ Nothing is offered or done until it passes these checks, and each is proved to l
 - **Every plan:** no two groups can meet, and no waiting group can leave the yard, wherever the gates
   that it swings may be. The destination can be reached from all of the group's space, and is fenced
   in afterward. For the drive and after it, each gate is the same gate, at one of its own posts or
-  open, and clear of the others.
+  open, and clear of the others. The route goes through none of the gaps that were found to be under
+  2 ft. Finding those is only tested.
 - **Every swing by hand:** no two groups can meet, wherever that gate is on its way.
 
 Those proofs start from each gate's list of posts, the passages between areas of ground, which area
@@ -72,6 +78,8 @@ tested.
 - That the passages match the drawing, against a second method that looks for closed rings of fence.
 - That every post a gate can swing to is found, and none that a fence keeps it from.
 - That a plan never swings a gate through one that holds another group.
+- That every gap under 2 ft is found, and a way round it taken if there is one, against a second method
+  that nails a rail across each.
 - That a move is offered when there's a way, that the plan passes its checks, and that it leaves the
   other groups' ground as it was.
 - That a plan leaves no way out of the yard if some other plan would leave none, against every

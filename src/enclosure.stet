@@ -5,7 +5,8 @@
 // when it can't rules out other ways too.
 import graph { Network }
 import ./gate { Gate }
-import ./ground { Ground, outside }
+import ./geometry { Point }
+import ./ground { Rooms, outside }
 import ./leeway { Leeway }
 import ./solver { Literal, Solver, Unsatisfiable }
 import ./spaces { Latch, Passage }
@@ -14,58 +15,58 @@ import ./yard { Yard }
 // The search can take exponential time. It gives up after this many steps.
 const usual_patience = 100_000_000
 
-// The solver has a variable for each place, then each passage and then each latch.
+// The solver has a variable for each room, then each wide passage and then each latch.
 data Search {
-  place_count: Size,
+  room_count: Size,
+  // The passages that a route may take.
   passages: [Passage],
   latches: Map<Latch, Size>,
-  // The places as a graph, whose edges are numbered like the passages.
+  // The rooms as a graph, whose edges are numbered like the passages.
   network: Network,
   solver: Solver,
 }
 
-// Returns the positions that keep the group in, chosen to leave it a wide choice of routes. `start`
-// and `goal` are areas.
+// Returns the positions that keep the group in, chosen to leave it a wide choice of routes.
 pub fn find(
   yard: Yard,
   leeway: Leeway,
-  start: Size,
-  goal: Size,
+  start: Point,
+  goal: Point,
   patience: Int = usual_patience,
 ) -> Set<Latch>? {
-  (ground, gates) = (yard.ground, yard.layout.gates)
-  var search = Search(ground.area_count(), ground.passages)
+  grid = yard.ground.grid
+  rooms = yard.ground.rooms()
+  (from, to) = (rooms.of_patch[grid.patch_at(start)], rooms.of_patch[grid.patch_at(goal)])
 
   // The ways that cross the least ground are tried first.
-  costs = ground.passages.map(passage => {
-    u32(ground.area_sizes[passage.from] + ground.area_sizes[passage.to])
-  })
-
+  costs = rooms.wide.map(passage => u32(rooms.sizes[passage.from] + rooms.sizes[passage.to]))
+  var search = Search(rooms)
   {
-    search.add_gate_rules(gates, leeway)
-    search.add_ground_rules(start)
-    search.run(start, goal, costs, patience)
+    search.add_gate_rules(yard.layout.gates, leeway)
+    search.add_ground_rules(rooms, from)
+    search.run(from, to, costs, patience)
   } catch Unsatisfiable(_) {
     none
   }
 }
 
-fn Search.new(place_count: Size, passages: [Passage]) -> Search {
+fn Search.new(rooms: Rooms) -> Search {
+  (room_count, passages) = (rooms.sizes.size, rooms.wide[..])
   var latches = Map<Latch, Size>()
-  for at, latch in Set.of(passages.flat_map(passage => passage.closers)).keys() {
-    latches[latch] = place_count + passages.size + at
+  for at, latch in Set.of((rooms.wide + rooms.narrow).flat_map(passage => passage.closers)).keys() {
+    latches[latch] = room_count + passages.size + at
   }
 
   edges = passages.map(passage => (Int(passage.from), Int(passage.to)))
-  network = Network.undirected(place_count, edges) else panic("passages join places")
-  solver = Solver(place_count + passages.size + latches.size)
-  Search { place_count, passages, latches, network, solver }
+  network = Network.undirected(room_count, edges) else panic("passages join rooms")
+  solver = Solver(room_count + passages.size + latches.size)
+  Search { room_count, passages, latches, network, solver }
 }
 
-fn fenced_in(place: Size) -> Literal { Literal { variable: place } }
+fn fenced_in(room: Size) -> Literal { Literal { variable: room } }
 
 // The passage is open, and fenced in.
-fn Search.usable(self, passage: Size) -> Literal { Literal { variable: @place_count + passage } }
+fn Search.usable(self, passage: Size) -> Literal { Literal { variable: @room_count + passage } }
 
 fn Search.latched(self, latch: Latch) -> Literal { Literal { variable: @latches[latch] } }
 
@@ -86,25 +87,29 @@ fn Search.add_gate_rules(edit self, gates: [Gate], leeway: Leeway) {
   }
 }
 
-fn Search.add_ground_rules(edit self, start: Size) {
+fn Search.add_ground_rules(edit self, rooms: Rooms, start: Size) {
   @solver.add([fenced_in(outside).negated()])
   @solver.add([fenced_in(start)])
-  for at, passage in @passages {
-    closers = passage.closers.map(latch => @latched(latch))
-    (from, to, unusable) = (fenced_in(passage.from), fenced_in(passage.to), @usable(at).negated())
-    for (here, there) in [(from, to), (to, from)] {
-      @solver.add([here.negated(), there] + copy closers)
-      @solver.add([unusable, here])
-    }
 
-    for closer in closers { @solver.add([unusable, closer.negated()]) }
+  // Any gap counts as a way out, however narrow.
+  for passage in rooms.wide + rooms.narrow {
+    for (here, there) in [(passage.from, passage.to), (passage.to, passage.from)] {
+      closers = passage.closers.map(latch => @latched(latch))
+      @solver.add(closers + [fenced_in(here).negated(), fenced_in(there)])
+    }
+  }
+
+  for at, passage in @passages {
+    unusable = @usable(at).negated()
+    for room in [passage.from, passage.to] { @solver.add([unusable, fenced_in(room)]) }
+    for latch in passage.closers { @solver.add([unusable, @latched(latch).negated()]) }
   }
 }
 
 fn Search.run(edit self, start: Size, goal: Size, costs: [u32], patience: Int) -> Set<Latch>? {
-  // This is a quick way to learn most of the places that can never be fenced in.
-  for place in 0..@place_count {
-    _ = @solver.guess(fenced_in(place))
+  // This is a quick way to learn most of the rooms that can never be fenced in.
+  for room in 0..@room_count {
+    _ = @solver.guess(fenced_in(room))
     @solver.forget_guesses()
   }
 
@@ -129,12 +134,12 @@ fn Search.is_ruled_out(self, passage: Size) -> Bool { @solver.holds(@usable(pass
 
 // The cheapest paths from `start`, by passages that aren't ruled out.
 fn Search.paths_from(self, start: Size, costs: [u32]) -> graph.ShortestPaths {
-  var walk = graph.Search.new(@place_count)
+  var walk = graph.Search.new(@room_count)
   walk.start([graph.Step { to: start, cost: 0 }])
-  while walk.next() is some((place, _)) {
-    for at, edge in @network.out_edges(place) {
+  while walk.next() is some((room, _)) {
+    for at, edge in @network.out_edges(room) {
       if @is_ruled_out(edge) { continue }
-      _ = walk.relax(graph.Step { to: @network.successors(place)[at], cost: costs[edge], edge })
+      _ = walk.relax(graph.Step { to: @network.successors(room)[at], cost: costs[edge], edge })
     }
   }
 
@@ -144,7 +149,7 @@ fn Search.paths_from(self, start: Size, costs: [u32]) -> graph.ShortestPaths {
 // The passages where these paths stop short of the goal. Every way goes through one of them. Those
 // into dead ends are left out, or the solver would try opening them.
 fn Search.barrier(self, paths: graph.ShortestPaths, goal: Size) -> List<Size> {
-  is_beyond = @network.graph.reached_along([goal], (_, place) => paths.cost(place) is none)
+  is_beyond = @network.graph.reached_along([goal], (_, room) => paths.cost(room) is none)
   List
     .filled_by(@passages.size, at => Size(at))
     .filter(at => is_beyond[@passages[at].from] != is_beyond[@passages[at].to])
@@ -158,6 +163,6 @@ fn Search.settle_around(edit self, way: [u32]) -> Bool {
 
   wishes = List.filled_by(@passages.size, passage => @usable(passage))
     + @latches.map((latch, _) => @latched(latch).negated())
-    + List.filled_by(@place_count, place => fenced_in(place))
+    + List.filled_by(@room_count, room => fenced_in(room))
   wishes.all(wish => @solver.guess(wish))
 }

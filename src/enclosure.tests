@@ -31,7 +31,7 @@ fn add_leak(edit layout: Layout, x: Int, y: Int) {
 }
 
 fn is_found(yard: Yard, destination: Point, patience: Int) -> Bool {
-  find(yard, Leeway(yard, 0), yard.homes[0], yard.ground.area_at(destination), patience) is not none
+  find(yard, Leeway(yard, 0), yard.layout.groups[0].spot, destination, patience) is not none
 }
 
 test "the one safe route among a billion is found" {
@@ -63,4 +63,19 @@ test "of two safe alleys, the nearer is taken, though the other is less ground" 
   hang_gate(edit layout, (84, 40), (80, 40))
   yard = Yard(layout)
   expect Plan(yard, 0, feet(76, 8)).route.patches.has(yard.ground.grid.patch_at(feet(44, 32)))
+}
+
+test "an alley is no way round if it's too narrow, or if a narrow gap leads out of it" {
+  var layout = sketches.two_alleys()
+  if each(true, false) {
+    run_fence(edit layout, [(32, 28), (52, 36)])
+    run_fence(edit layout, [(48, 40), (48, 36)])
+  } else {
+    layout.cut(Line(feet(40, 40), feet(44, 40)))
+    run_fence(edit layout, [(40, 40), (56, 44)])
+  }
+
+  yard = Yard(layout)
+  expect not is_found(yard, feet(76, 8), Int.max_value())
+  expect Plan(yard, 0, feet(76, 8)).route.patches.has(yard.ground.grid.patch_at(feet(44, 8)))
 }

@@ -3,6 +3,7 @@
 // A patch is a square of the grid, or a piece of one that slanted lines cut through. The pieces are
 // exact, so the narrowest gap between two lines still counts as a gap.
 import ./geometry { Line, Point }
+import ./pinch { Pinch }
 
 // A step from one patch to another, which crosses these lines. Each is given by its index.
 pub data Crossing { from: Size, to: Size, lines: List<Size> }
@@ -19,12 +20,14 @@ pub type Grid {
   // The steps between patches that cross no line.
   pub readonly free_steps: List<(Int, Int)> = [],
   pub readonly crossings: List<Crossing> = [],
+  // The steps of either kind that go through a pinch, both ways round, each with its post.
+  pub readonly pinched_steps: Map<(Int, Int), Point> = Map(),
 }
 
 // This patch is outside all of the lines.
 pub const outer_patch = 0
 
-pub fn Grid.new(lines: [Line]) -> Grid {
+pub fn Grid.new(lines: [Line], pinches: [Pinch]) -> Grid {
   xs = lines.flat_map(line => [line.from.x, line.to.x])
   ys = lines.flat_map(line => [line.from.y, line.to.y])
   left = (xs.min() else 0) - 1
@@ -34,6 +37,7 @@ pub fn Grid.new(lines: [Line]) -> Grid {
 
   var survey = Survey { grid: Grid { left, top, columns, rows }, lines }
   for at in 0..lines.size { survey.trace_line(at) }
+  for pinch in pinches { survey.note_pinch(pinch) }
 
   // Top edges go first, so that a square's first patch is the one at its top left corner.
   for square in 0..columns * rows {
@@ -80,10 +84,16 @@ data CutSquare { lines: List<Size> = [], pieces: Map<List<Bool>, Size> = Map() }
 // A place along an edge, as the weights of its two ends.
 data Blend { start: Int, end: Int }
 
+// In proportion to the `side` of the line that this place on the border is on.
+fn Blend.side(self, border: Line, line: Line) -> Int {
+  line.side(border.from) * @start + line.side(border.to) * @end
+}
+
 data Survey {
   grid: Grid,
   lines: [Line],
   lines_along: Map<(Size, Edge), List<Size>> = Map(),
+  pinches_along: Map<(Size, Edge), List<Pinch>> = Map(),
   cut_squares: Map<Size, CutSquare> = Map(),
 }
 
@@ -109,6 +119,12 @@ fn Survey.trace_line(edit self, at: Size) {
   }
 }
 
+fn Survey.note_pinch(edit self, pinch: Pinch) {
+  Point { x, y } = pinch.edge().first()
+  edge: Edge = if pinch.edge().south() == 0 { :top } else { :left }
+  @pinches_along.get_or_insert((@grid.square_at(x, y), edge), []).push(pinch)
+}
+
 fn Survey.link_across(edit self, square: Size, edge: Edge) {
   neighbor = square - if edge is :top { @grid.columns } else { 1 }
   along = copy (@lines_along.get((square, edge)) else [])
@@ -121,6 +137,11 @@ fn Survey.link_across(edit self, square: Size, edge: Edge) {
   for place in @stretches(square, border) {
     (from, to) = (@piece_at(neighbor, border, place), @piece_at(square, border, place))
     @grid.link(from, to, along)
+    for pinch in @pinches_along.get((square, edge)) else [] {
+      if place.side(border, pinch.fence).sign() != pinch.fence.side(pinch.post).sign() { continue }
+      @grid.pinched_steps[(from, to)] = pinch.post
+      @grid.pinched_steps[(to, from)] = pinch.post
+    }
   }
 }
 
@@ -147,10 +168,7 @@ fn Survey.stretches(self, square: Size, border: Line) -> List<Blend> {
 // Returns the patch of a square that touches this place on its border, and numbers it if it's new.
 fn Survey.piece_at(edit self, square: Size, border: Line, place: Blend) -> Size {
   edit cut = @cut_squares.get(square) else return square
-  sides = cut.lines.map(at => {
-    @lines[at].side(border.from) * place.start + @lines[at].side(border.to) * place.end > 0
-  })
-
+  sides = cut.lines.map(at => place.side(border, @lines[at]) > 0)
   if cut.pieces.get(sides) is some(known) { return known }
 
   patch = if cut.pieces.is_empty() { square } else { @grid.patch_count() }

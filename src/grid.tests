@@ -3,7 +3,7 @@ import ./helpers { NearLine, NearPoint, line }
 import ./rings
 
 fn are_divided(walls: [Line], one: Point, other: Point) -> Bool {
-  grid = Grid(walls)
+  grid = Grid(walls, [])
   var joined = graph.UnionFind.new()
   for (from, to) in grid.free_steps { _ = joined.union(from, to) }
   joined.find(grid.patch_at(one)) != joined.find(grid.patch_at(other))

@@ -1,9 +1,10 @@
 // The yard as areas and the passages between them. An *area* is bounded by fences and by every line
 // that a gate could latch along, so areas stay the same however the gates are set.
 import graph
-import ./gate { Gate }
-import ./geometry { Line, Point }
+import ./gate { Fencing, Gate }
+import ./geometry { Point }
 import ./grid { Grid }
+import ./pinch
 import ./spaces { Latch, Passage }
 
 // The area around the yard. Areas are numbered in the order of their first patches.
@@ -21,11 +22,11 @@ pub type Ground {
   pub readonly passages: List<Passage>,
 }
 
-pub fn Ground.new(fences: [Line], gates: [Gate], latch_posts: [List<Point>]) -> Ground {
+pub fn Ground.new(fencing: Fencing, gates: [Gate], latch_posts: [List<Point>]) -> Ground {
   var latches = List<Latch>()
   for gate, posts in latch_posts { latches.append(posts.map(post => Latch { gate, post })) }
-  grid = Grid(latches.map(latch => latch.line(gates)) + fences)
-  (areas, area_sizes) = find_areas(grid)
+  grid = Grid(latches.map(latch => latch.line(gates)) + fencing.fences, pinch.find(fencing))
+  (areas, area_sizes) = join_patches(grid, grid.free_steps)
 
   gateways = grid.crossings.filter_map(crossing => {
     crosses_fence = crossing.lines.any(line => line >= latches.size)
@@ -37,14 +38,19 @@ pub fn Ground.new(fences: [Line], gates: [Gate], latch_posts: [List<Point>]) -> 
     }
   })
 
-  between_areas =
-    gateways.map(step => Passage { ..step, from: areas[step.from], to: areas[step.to] })
-  Ground { grid, areas, area_sizes, gateways, passages: Set.of(between_areas).keys() }
+  Ground { grid, areas, area_sizes, gateways, passages: between_places(gateways, areas) }
 }
 
-fn find_areas(grid: Grid) -> (List<Size>, List<Size>) {
+fn between_places(steps: [Passage], place_of: [Size]) -> List<Passage> {
+  Set.of(steps.map(step => Passage { ..step, from: place_of[step.from], to: place_of[step.to] }))
+    .keys()
+}
+
+// Numbers each patch by the ground that these steps join it to. Also returns the size of each of
+// those.
+fn join_patches(grid: Grid, steps: [(Int, Int)]) -> (List<Size>, List<Size>) {
   var joined = graph.UnionFind.new()
-  for (from, to) in grid.free_steps { _ = joined.union(from, to) }
+  for (from, to) in steps { _ = joined.union(from, to) }
 
   var areas = List<Size>(), sizes = List<Size>()
   for patch, first in joined.labels(grid.patch_count()) {
@@ -86,4 +92,31 @@ pub fn Ground.space_around(self, area: Size, gates: [Gate]) -> List<Bool> {
 // The patches as a graph, whose edges are numbered like these steps.
 pub fn Ground.network(self, steps: [(Int, Int)]) -> graph.Network {
   graph.Network.undirected(@grid.patch_count(), steps) else panic("steps join patches")
+}
+
+// A *room* is as much of an area as a route can cross, so pinches divide an area into several. The
+// first is `outside`.
+pub data Rooms {
+  // The room of each patch.
+  of_patch: List<Size>,
+  sizes: List<Size>,
+  // The passages between rooms that a route may take, and those through pinches.
+  wide: List<Passage>,
+  narrow: List<Passage>,
+}
+
+pub fn Ground.rooms(self) -> Rooms {
+  pinched = @grid.pinched_steps
+  (of_patch, sizes) = join_patches(@grid, @grid.free_steps.filter(step => not pinched.has(step)))
+  wide = @gateways.filter(step => not pinched.has((step.from, step.to)))
+  narrow = @gateways.filter(step => pinched.has((step.from, step.to)))
+    + @grid.free_steps
+      .filter(step => pinched.has(step))
+      .map(((from, to)) => Passage { from, to, closers: [] })
+  Rooms {
+    wide: between_places(wide, of_patch),
+    narrow: between_places(narrow, of_patch),
+    of_patch,
+    sizes,
+  }
 }

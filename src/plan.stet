@@ -19,6 +19,7 @@ pub type Refusal =
   | already_there
   | blocked_by(Group)
   | no_way
+  | too_narrow(post: Point)
   | cannot_shut_in
 
 pub Refusal is Shown {
@@ -30,6 +31,7 @@ pub Refusal is Shown {
       :already_there => "They're already there."
       :blocked_by(group) => "Group {group.name()} is in the way. Move them first."
       :no_way => "No gates lead there from inside the yard."
+      :too_narrow(post) => "The gap at {post} is too narrow for cattle."
       :cannot_shut_in => "The gates couldn't shut them in there."
     }
   }
@@ -56,6 +58,7 @@ pub spec fn Plan.is_sound_for(self, yard: Yard) -> Bool {
     and keeps_others_in(yard, @mover, @during, @after)
     and @mover < yard.homes.size
     and opens_way(yard, @during, yard.homes[@mover], @goal)
+    and @route.is_wide_enough(yard.ground.grid)
     and not spaces.can_walk(yard.ground.passages, @after, @goal, outside)
 }
 
@@ -161,7 +164,7 @@ fn propose(yard: Yard, mover: Size, destination: Point) -> (Route, List<Gate>, L
     else fail why_no_route(yard, mover, destination)
   var during = gates_for_drive(yard, mover, leeway, way)
   if ground.space_around(goal, during)[outside]
-      and enclosure.find(yard, leeway, yard.homes[mover], goal) is some(needed) {
+      and enclosure.find(yard, leeway, start, destination) is some(needed) {
     way = route.find(yard, leeway.is_held, start, destination, needed)
       else panic("an enclosure has a way through it")
     during = gates_for_drive(yard, mover, leeway, way)
@@ -177,6 +180,9 @@ fn propose(yard: Yard, mover: Size, destination: Point) -> (Route, List<Gate>, L
   new_space = ground.space_around(goal, after)
   if new_space[outside] { fail Refusal.cannot_shut_in }
   if new_space == occupants.map(occupant => occupant == mover) { fail Refusal.already_there }
+
+  // This comes last, since the gap is only blamed if it's all that stops the move.
+  if way.first_pinch(ground.grid) is some(post) { fail Refusal.too_narrow(post) }
   (way, during, after)
 }
 
@@ -223,6 +229,7 @@ type Flaw =
   | groups_could_meet
   | others_could_leave
   | way_is_barred
+  | way_is_too_narrow
   | not_shut_in
 
 fn Plan.find_flaw(self, yard: Yard) -> Flaw? {
@@ -234,6 +241,7 @@ fn Plan.find_flaw(self, yard: Yard) -> Flaw? {
   if not are_others_in(yard, @mover, @during, @after) { return :others_could_leave }
   if not is_way_open(yard, @during, yard.homes[@mover], @goal) { return :way_is_barred }
   if @route.barring.any((latch, _) => latch.is_set(@during)) { return :way_is_barred }
+  if @route.first_pinch(yard.ground.grid) is not none { return :way_is_too_narrow }
 
   space_of = yard.ground.spaces(@after)
   if space_of[@goal] == space_of[outside] { :not_shut_in } else { none }

@@ -6,6 +6,7 @@ import ./random_yards
 import ./rings { are_divided }
 import ./roaming { Roaming }
 import ./sample
+import ./sketches { feet }
 import ./squeezes
 import ./swings
 
@@ -364,4 +365,24 @@ test "no route passes between a post and a fence under 2 ft apart, and any other
   }
 
   expect offered > 1000 and too_narrow > 100
+}
+
+test "a narrow gap is only blamed if nothing else stops the move" {
+  var layout = sketches.funnel(40)
+  layout.groups[0].spot = feet(28, 16)
+  expect Plan(Yard(layout), 0, feet(96, 24)) fails :too_narrow(Point { x: 10, y: 5 })
+  expect Plan(Yard(layout), 0, feet(72, 24)) fails :already_there
+
+  layout = sketches.funnel(40)
+  layout.add_group(feet(72, 24), 20)
+  expect Plan(Yard(layout), 0, feet(96, 24)) fails :blocked_by(Group { number: 2, .. })
+}
+
+test "the last check refuses a route through a narrow gap" {
+  var layout = sketches.funnel(40)
+  layout.groups[0].spot = feet(72, 24)
+  yard = Yard(layout)
+  var plan = Plan(yard, 0, feet(96, 24))
+  plan.route = route.find(yard, [false; 2], feet(28, 16), feet(96, 24)) else panic("there's a gap")
+  expect plan.find_flaw(yard) == :way_is_too_narrow
 }

@@ -10,7 +10,9 @@ pub fn spot(point: Point) -> Spot { Spot { x: F64(point.x), y: F64(point.y) } }
 // Moves a spot off any wall that it's on, in the way that `Grid.patch_at` describes.
 pub fn nudged(point: Point) -> Spot { Spot { x: F64(point.x) + 1e-4, y: F64(point.y) + 1e-7 } }
 
-pub fn turn(a: Spot, b: Spot, c: Spot) -> F64 { (b.x - a.x) * (c.y - a.y) - (b.y - a.y) * (c.x - a.x) }
+pub fn turn(a: Spot, b: Spot, c: Spot) -> F64 {
+  (b.x - a.x) * (c.y - a.y) - (b.y - a.y) * (c.x - a.x)
+}
 
 pub fn crosses(a: Spot, b: Spot, c: Spot, d: Spot) -> Bool {
   turn(a, b, c) * turn(a, b, d) < 0.0 and turn(c, d, a) * turn(c, d, b) < 0.0

@@ -1,7 +1,9 @@
 // Finds the way that a group will walk.
+import graph { ShortestPath }
 import ./geometry { Point }
+import ./grid { Grid }
 import ./ground { outside }
-import ./spaces { Latch }
+import ./spaces { Latch, Passage }
 import ./yard { Yard }
 
 // A route is the one that costs least. The costs keep it to the middle of an alley, clear of the
@@ -11,6 +13,9 @@ const fence_side_cost: u32 = 3
 const gateway_cost: u32 = 4
 const unlatching_cost: u32 = 60
 
+// This is more than any way round could cost.
+const pinch_cost: u32 = 1_000_000_000
+
 pub data Route {
   patches: List<Size>,
   // Each gate position that would bar the way, with the first step at which it would.
@@ -18,7 +23,7 @@ pub data Route {
 }
 
 // Returns a route that stays in the yard, if there is one. It passes no gate that `is_held`, and no
-// position where one is `needed`.
+// position where one is `needed`. It only goes through a pinch if every such route does.
 pub fn find(
   yard: Yard,
   is_held: [Bool],
@@ -48,8 +53,35 @@ pub fn find(
   }
 
   network = ground.network(steps)
-  path = try network.shortest_path(ground.grid.patch_at(start), ground.grid.patch_at(goal), costs)
+  ends = (ground.grid.patch_at(start), ground.grid.patch_at(goal))
+  way = as_route(try network.shortest_path(ends.0, ends.1, costs), gateways)
+  if way.first_pinch(ground.grid) is none { return way }
 
+  // Pinches are only priced now, so that one elsewhere can't sway a tie between two routes.
+  for at, step in steps {
+    if ground.grid.pinched_steps.has(step) { costs[at] += pinch_cost }
+  }
+
+  as_route(try network.shortest_path(ends.0, ends.1, costs), gateways)
+}
+
+// The post of the first pinch that the route goes through, if any.
+pub fn Route.first_pinch(self, grid: Grid) -> Point? {
+  claim (result is none) == @is_wide_enough(grid)
+
+  for at in 1..@patches.size {
+    if grid.pinched_steps.get((@patches[at - 1], @patches[at])) is some(post) { return post }
+  }
+
+  none
+}
+
+pub spec fn Route.is_wide_enough(self, grid: Grid) -> Bool {
+  every at in 1..@patches.size { not grid.pinched_steps.has((@patches[at - 1], @patches[at])) }
+}
+
+// The gateways are the first edges of the path's network.
+fn as_route(path: ShortestPath, gateways: [Passage]) -> Route {
   var barring = Map<Latch, Size>()
   for step, edge in path.edges {
     gateway = gateways.get(edge) else continue

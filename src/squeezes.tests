@@ -22,10 +22,9 @@ pub fn rails(layout: Layout) -> List<Rail> {
 // Whether the fences and these rails divide two spots. They're drawn 100 times as large, so that a
 // rail can end at a point just past its fence.
 pub fn are_divided(fences: [Line], across: [Rail], one: Point, other: Point) -> Bool {
-  walls = fences.map(fence => Line(enlarged(fence.from), enlarged(fence.to)))
-    + across.map(rail => {
-      Line(enlarged(rail.post), Point(past(rail.post.x, rail.end.x), past(rail.post.y, rail.end.y)))
-    })
+  walls = fences.map(fence => Line(enlarged(fence.from), enlarged(fence.to))) + across.map(rail => {
+    Line(enlarged(rail.post), Point(past(rail.post.x, rail.end.x), past(rail.post.y, rail.end.y)))
+  })
 
   rings.are_divided(walls, enlarged(one), enlarged(other))
 }
@@ -49,7 +48,8 @@ pub fn can_follow(layout: Layout, squares: [Point]) -> Bool {
       none => [nudged(square)]
     }
 
-    places = ahead.filter(to => places.any(from => walls.all(((a, b)) => not crosses(a, b, from, to))))
+    places =
+      ahead.filter(to => places.any(from => walls.all(((a, b)) => not crosses(a, b, from, to))))
   }
 
   not places.is_empty()
@@ -61,7 +61,9 @@ fn openings(fences: [Line], one: Point, other: Point) -> List<Spot> {
   var shares: List<F64> = [0.0, 1.0]
   for fence in fences {
     (a, b) = (spot(fence.from), spot(fence.to))
-    if crosses(a, b, from, to) { shares.push(turn(a, b, from) / (turn(a, b, from) - turn(a, b, to))) }
+    if crosses(a, b, from, to) {
+      shares.push(turn(a, b, from) / (turn(a, b, from) - turn(a, b, to)))
+    }
   }
 
   shares.sort_by(share => share)

@@ -44,7 +44,7 @@ pub type Yard {
   claim @fencing.fences == @layout.fences and @fencing.posts == @layout.posts()
   claim @latch_posts.size == @layout.gates.size
     and every at, gate in @layout.gates { @latch_posts[at] == @fencing.latch_posts(gate) }
-  claim identical(@ground, Ground(@layout.fences, @layout.gates, @latch_posts))
+  claim identical(@ground, Ground(@fencing, @layout.gates, @latch_posts))
   claim @homes.size == @layout.groups.size
     and every at, group in @layout.groups { @homes[at] == @ground.area_at(group.spot) }
   claim can_stand(@layout.gates, @latch_posts)
@@ -67,7 +67,7 @@ pub fn Yard.new(take layout: Layout) -> Yard {
   fencing = Fencing { fences: layout.fences, posts: layout.posts() }
   latch_posts = layout.gates.map(gate => fencing.latch_posts(gate))
   check_gates(layout.gates, latch_posts)
-  ground = Ground(layout.fences, layout.gates, latch_posts)
+  ground = Ground(fencing, layout.gates, latch_posts)
   homes = layout.groups.map(group => ground.area_at(group.spot))
   check_groups(layout, ground, homes)
   if ground.find_meeting(layout.gates, homes) is some((one, other)) {
