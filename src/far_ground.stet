@@ -30,24 +30,31 @@ fn Terrain.with_far_ground(self, pockets: [List<Stray>]) -> List<List<Stray>> {
     find_pockets(@ground, @steps, unlisted, List.filled(@ground.grid.square_count(), false))
   }
 
-  // A way out of the yard keeps its own line.
-  pockets.filter(pocket => leads_outside(@ground, pocket))
-    + @joined_by_pen(pockets.filter(pocket => not leads_outside(@ground, pocket)), found)
+  @joined_by_pen(pockets + found, pockets.size)
 }
 
-fn Terrain.joined_by_pen(self, listed: [List<Stray>], found: [List<Stray>]) -> List<List<Stray>> {
-  pieces = listed + found
-  (backs, mouths) = (pieces.map(farthest_in), pieces.map(mouth_of))
-  pairs = @neighbors(pieces)
+// The pieces that were listed for their shape come first.
+fn Terrain.joined_by_pen(self, pieces: [List<Stray>], listed_count: Size) -> List<List<Stray>> {
+  backs = pieces.map(farthest_in)
+  corners = pieces.map(piece => @corners(piece))
+
+  // A way out of the yard keeps its own line, and so do nooks that are all near the route.
+  var pairs = @neighbors(pieces)
+  is_way_out = pieces.map(piece => leads_outside(@ground, piece))
+  pairs.retain(((one, other), _) => {
+    [one, other].any(at => backs[at].detour.is_far())
+      and not is_way_out[one]
+      and not is_way_out[other]
+  })
 
   var same_pen = UnionFind.new()
   for (one, other), touches in pairs {
-    if not backs[one].detour.is_far() and not backs[other].detour.is_far() { continue }
-    is_same_pen = if one >= listed.size {
+    is_same_pen = if one >= listed_count {
       touches or @is_in_sight(backs[one].patch, backs[other].patch)
     } else {
-      @is_in_full_view(backs[one], [mouths[other], backs[other]])
-        and (other >= listed.size or @is_in_full_view(backs[other], [mouths[one], backs[one]]))
+      // Nothing in a plain pen is hidden. Some of a loop or a dead end that opens off one is.
+      [backs[one], backs[other]].all(back => @is_in_sight(back.patch, @route[back.detour.step]))
+        and corners[one].all(from => corners[other].all(to => @is_in_sight(from, to)))
     }
 
     if is_same_pen { _ = same_pen.union(one, other) }
@@ -62,7 +69,7 @@ fn Terrain.joined_by_pen(self, listed: [List<Stray>], found: [List<Stray>]) -> L
   lengths = pens.map(pen => pen.map(stray => stray.detour.distance).max() else 0)
   for (one, other), touches in pairs {
     (alley, way_in) = (pen_of[one], pen_of[other])
-    if touches and alley < listed.size <= way_in and lengths[way_in] <= lengths[alley] {
+    if touches and alley < listed_count <= way_in and lengths[way_in] <= lengths[alley] {
       strays = replace(edit pens[way_in], [])
       pens[alley].append(strays)
     }
@@ -104,11 +111,16 @@ fn Terrain.neighbors(self, pieces: [List<Stray>]) -> Map<(Size, Size), Bool> {
   pairs
 }
 
-// A pen's corner can be seen from the route and from all over the pen. A loop or a dead end that
-// opens off the pen can't.
-fn Terrain.is_in_full_view(self, back: Stray, places: [Stray]) -> Bool {
-  places.all(place => @is_in_sight(back.patch, place.patch))
-    and @is_in_sight(back.patch, @route[back.detour.step])
+// The patches of a piece that lie farthest to the northeast, the southeast and so on.
+fn Terrain.corners(self, piece: [Stray]) -> List<Size> {
+  [(1, -1), (1, 1), (-1, 1), (-1, -1)].map(((east, south)) => {
+    corner = piece.max_by(stray => {
+      Point { x, y } = @ground.grid.corner_of(stray.patch)
+      east * x + south * y
+    }) else panic("a piece has a patch")
+
+    corner.patch
+  })
 }
 
 // Whether an animal could walk from one patch to the other, by squares that a straight line between

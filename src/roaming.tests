@@ -263,6 +263,16 @@ test "two bays with just a fence between them take a line each" {
   expect side_alleys(layout, feet(116, 8)).map(alley => alley.feet) == [32, 32]
 }
 
+test "two dead ends off one corner of the way keep their own lines" {
+  var layout = Layout {}
+  run_fence(edit layout, [(12, 24), (12, 0), (24, 0), (24, 24), (60, 24), (60, 36), (24, 36)])
+  run_fence(edit layout, [(24, 36), (24, 48), (12, 48), (12, 36), (0, 36), (0, 12), (12, 12)])
+  sketches.hang_gate(edit layout, (12, 12), (24, 12))
+  sketches.hang_gate(edit layout, (48, 24), (48, 36))
+  layout.add_group(feet(16, 4), 20)
+  expect side_alleys(layout, feet(52, 28)).map(alley => alley.feet) == [28, 20]
+}
+
 test "both ends of a way round an island are listed" {
   var layout = plain_alley(12, 0)
   layout.fences.append(ring([(8, 3), (32, 3), (32, 9), (8, 9)]))
