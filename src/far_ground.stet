@@ -18,19 +18,20 @@ data Terrain {
 }
 
 // Returns the pockets with all of the far ground in them, or in new ones.
-fn Terrain.with_far_ground(self, pockets: [List<Stray>]) -> List<List<Stray>> {
-  var unlisted = @detours.map(detour => if detour?.is_far() == true { detour } else { none })
+fn Terrain.with_far_ground(self, take pockets: List<List<Stray>>) -> List<List<Stray>> {
+  (listed_count, unlisted) = (pockets.size, @far_ground_outside(pockets))
+  @joined_by_pen(pockets + unlisted, listed_count)
+}
+
+fn Terrain.far_ground_outside(self, pockets: [List<Stray>]) -> List<List<Stray>> {
+  var is_unlisted = @detours.map(detour => detour?.is_far() == true)
   for pocket in pockets {
-    for stray in pocket { unlisted[stray.patch] = none }
+    for stray in pocket { is_unlisted[stray.patch] = false }
   }
 
-  found: List<List<Stray>> = if unlisted.all(detour => detour is none) {
-    []
-  } else {
-    find_pockets(@ground, @steps, unlisted, List.filled(@ground.grid.square_count(), false))
-  }
-
-  @joined_by_pen(pockets + found, pockets.size)
+  if not is_unlisted.has(true) { return [] }
+  unlisted = List.filled_by(@detours.size, at => if is_unlisted[at] { @detours[at] } else { none })
+  find_pockets(@ground, @steps, unlisted, List.filled(@ground.grid.square_count(), false))
 }
 
 // The pieces that were listed for their shape come first.
