@@ -1,7 +1,10 @@
 # Notes
 
 ## Open questions
-None.
+- **Which should a refusal name, if one way is too narrow and a wider one has a group in it?** We
+  name the gap, since the move would be offered but for that. Moving the group would do as well.
+- **Should a gap beside a latched gate be measured?** The rule names only a post and a fence, so a
+  route may still pass between a post and a slanted gate that are under 2 ft apart.
 
 ## Rules that must always hold
 1. A gate latches only where its length really reaches.
@@ -42,17 +45,16 @@ None.
 - If that route can't be kept from the outside, the cheapest that can is taken. But where the gates
   could fence in either of two routes and not both, it may be the longer of them. Only if none is
   found is the first route offered, with a warning in capitals.
-- A route runs from the group's letter to the chosen spot. A narrow gap is named if the move would be
-  offered but for such gaps, even where moving another group would open a wider way. Ground behind
-  one may still be a side alley.
+- A route runs from the group's letter to the chosen spot. A narrow gap is only named if nothing
+  else stops the move. Ground behind one may still be a side alley.
 - The destination is the smallest space that the gates can close around the chosen spot. Any space
   will do, whatever the head count.
 - A side alley's length is measured from the route, in steps east and south, so a slanted one reads
-  up to 40% long. Outside the group's old and new spaces, all ground that's over 24 ft from the route
-  by that measure is a side alley, even in a wide alley or a pen that the route crosses.
-- A plain pen or bay takes one line, or one on each side of the route. A dead end off it keeps its own
-  line, which covers the pen too if it's the longer. Corners of a slanted pen may be listed apart, if
-  they're near the route or it cuts them off from each other.
+  up to 40% long. Outside the group's old and new spaces, all ground that's over 24 ft from the
+  route by that measure is a side alley, even in a wide alley or a pen that the route crosses.
+- A plain pen or bay takes one line, or one on each side of the route. A dead end off it keeps its
+  own line, which covers the pen too if it's the longer. Corners of a slanted pen may be listed
+  apart, if they're near the route or it cuts them off from each other.
 - Nearer ground that the group can reach is a side alley too, unless it's within the route's full
   width. There, a nook that's shallower than it's wide may not be listed, nor one that's less than
   about a third as deep as the alley is wide.

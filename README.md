@@ -78,13 +78,13 @@ tested.
 - That the passages match the drawing, against a second method that looks for closed rings of fence.
 - That every post a gate can swing to is found, and none that a fence keeps it from.
 - That a plan never swings a gate through one that holds another group.
-- That every gap under 2 ft is found, and a way round it taken if there is one, against a second method
-  that nails a rail across each.
+- That every gap under 2 ft is found, and a way round it taken if there is one, against a second
+  method that nails a rail across each.
 - That a move is offered when there's a way, that the plan passes its checks, and that it leaves the
   other groups' ground as it was.
 - That a plan leaves no way out of the yard if some other plan would leave none, against every
   setting of small yards. On a very hard yard the search gives up after 100 million steps, which is
-  a few seconds. The cheapest route is then offered, with its warning.
+  a second or two. The cheapest route is then offered, with its warning.
 - That the gates leave the least ground open, against every setting of small yards. Where very many
   gates compete, the search stops early and may leave more. The plan still shows what's open.
 - Finding side alleys, their lengths, the route on the map and walking order, against random mazes
@@ -97,5 +97,6 @@ tested.
   with the gates that were checked, and is never told to latch one where another still is.
 - The rest of the screen, and saving through crashes and disk faults.
 
-With 858 pens filling the field, an edit or a plan takes under half a second. With 11,000, an edit
-takes up to 4 seconds and a plan up to 20.
+With 858 pens filling the field, an edit or an ordinary plan takes under half a second, and one that
+has to look for a safer route under a second. With 11,000, an edit takes up to 4 seconds and a plan
+up to 20.
