@@ -1,10 +1,7 @@
 # Notes
 
 ## Open questions
-- **Which should a refusal name, if one way is too narrow and a wider one has a group in it?** We
-  name the gap, since the move would be offered but for that. Moving the group would do as well.
-- **Should a gap beside a latched gate be measured?** The rule names only a post and a fence, so a
-  route may still pass between a post and a slanted gate that are under 2 ft apart.
+None.
 
 ## Rules that must always hold
 1. A gate latches only where its length really reaches.
@@ -47,6 +44,8 @@
   found is the first route offered, with a warning in capitals.
 - A route runs from the group's letter to the chosen spot. A narrow gap is only named if nothing
   else stops the move. Ground behind one may still be a side alley.
+- If one way is too narrow and a wider one has a group in it, the refusal names the gap.
+- A gap beside a latched gate isn't measured.
 - The destination is the smallest space that the gates can close around the chosen spot. Any space
   will do, whatever the head count.
 - A side alley's length is measured from the route, in steps east and south, so a slanted one reads
