@@ -66,3 +66,17 @@ pub fn funnel(east: Int) -> Layout {
   layout.add_group(feet(12, 12), 20)
   layout
 }
+
+// An alley runs from 4,4 to `corner`. Pens 12 ft wide and 36 ft deep open east off it by a gate
+// each, from these distances south. The yard has no group yet.
+pub fn alley_with_pens(corner: (Int, Int), pens: [Int]) -> Layout {
+  (east, south) = corner
+  var layout = Layout {}, outline: List<(Int, Int)> = [(4, 4), (east, 4)]
+  for top in pens {
+    outline.extend([(east, top), (east + 36, top), (east + 36, top + 12), (east, top + 12)])
+  }
+
+  run_fence(edit layout, outline + [corner, (4, south), (4, 4)])
+  for top in pens { hang_gate(edit layout, (east, top), (east, top + 12)) }
+  layout
+}

@@ -1,7 +1,7 @@
 // A Session runs the view with no terminal. The cursor starts two steps from the field's corner.
 import random
 import ./gate { Gate, latched_lines }
-import ./geometry { Point }
+import ./geometry { Line, Point }
 import ./helpers { line }
 import ./layout { Layout }
 import ./manager
@@ -317,6 +317,44 @@ test "a bay isn't listed unless an animal could get more than 24 ft from the rou
   words = offered_words(sketches.alley_with_bay(44, 84, each(28, 36)), feet(116, 8))
   expect words.starts_with("No side alley is left open.")
   expect offered_words(sketches.alley_with_bay(44, 84, 40), feet(116, 8)).contains(" 28 ft side")
+}
+
+// Moves a new group. Returns the warning, and the lines up to the last that's for the drive.
+fn drive_words(take layout: Layout, from: Point, to: Point) -> Text {
+  layout.add_group(from, 20)
+  (for_drive, _) = offered_words(layout, to).cut_text(" Once they're all in:")
+  for_drive.replace("─", "").replace(" Hold them back, and set: ", "")
+}
+
+test "each end of an alley that the route turns into and out of has its own line" {
+  layout = sketches.alley_with_pens((16, 132), [40, 92])
+  expect drive_words(layout, feet(40, 44), feet(40, 96))
+    == "Watch 2 side alleys. Gate 1: swing open 44 ft side alley at 12,32 "
+      + "36 ft side alley at 12,108 Gate 2: swing open"
+  expect drive_words(layout, feet(40, 96), feet(40, 44))
+    == "Watch 2 side alleys. Gate 2: swing open 36 ft side alley at 12,108 "
+      + "44 ft side alley at 12,32 Gate 1: swing open"
+}
+
+test "a dead end between those two is listed between them" {
+  var layout = sketches.alley_with_pens((16, 132), [40, 92])
+  layout.cut(Line(feet(16, 64), feet(16, 76)))
+  sketches.run_fence(edit layout, [(16, 64), (76, 64), (76, 76), (16, 76)])
+  expect drive_words(layout, feet(40, 44), feet(40, 96))
+    == "Watch 3 side alleys. Gate 1: swing open 44 ft side alley at 12,32 "
+      + "64 ft side alley at 20,68 36 ft side alley at 12,108 Gate 2: swing open"
+}
+
+test "both ends are listed when the gates are close together" {
+  expect drive_words(sketches.alley_with_pens((16, 132), [40, 56]), feet(40, 44), feet(40, 60))
+    == "Watch 2 side alleys. Gate 1: swing open 44 ft side alley at 12,32 "
+      + "72 ft side alley at 12,72 Gate 2: swing open"
+}
+
+test "both ends of a 24 ft alley are listed" {
+  expect drive_words(sketches.alley_with_pens((28, 200), [60, 112]), feet(52, 64), feet(52, 116))
+    == "Watch 2 side alleys. Gate 1: swing open 76 ft side alley at 24,40 "
+      + "96 ft side alley at 24,140 Gate 2: swing open"
 }
 
 test "far ground is shaded, even a strip so thin that its fence is drawn over it" {
