@@ -176,3 +176,35 @@ pub fn CrossedPen.layout(self) -> (Layout, Point) {
   layout.add_group(@bearing.point(-1, @entry + 1), 10)
   (layout, @bearing.point(x + 1, y + 1))
 }
+
+// A move that turns into a straight alley from a pen on its left, `behind` units from one end. It
+// turns out again `gap` units past that pen, and `ahead` units from the other end. All the sizes
+// are in units.
+pub data MainAlley {
+  bearing: Bearing,
+  width: Int,
+  behind: Int,
+  gap: Int,
+  ahead: Int,
+}
+
+const pen_front = 2
+
+// How far along the alley the far post of the second gate is.
+pub fn MainAlley.exit(self) -> Int { @behind + 2 * pen_front + @gap }
+
+// Returns a yard and a destination.
+pub fn MainAlley.layout(self) -> (Layout, Point) {
+  (pens, end) = ([@behind, @exit() - pen_front], @exit() + @ahead)
+  var outline: List<(Int, Int)> = [(0, @width), (0, 0)], layout = Layout {}
+  for near in pens {
+    far = near + pen_front
+    outline.extend([(near, 0), (near, -7), (far, -7), (far, 0)])
+    layout.gates.push(@bearing.gate(layout.next_gate_number(), (near, 0), (far, 0)))
+  }
+
+  outline.extend([(end, 0), (end, @width)])
+  for fence in @bearing.ring(outline) { layout.add_fence(fence) }
+  layout.add_group(@bearing.point(pens[0] + 1, -5), 10)
+  (layout, @bearing.point(pens[1] + 1, -5))
+}

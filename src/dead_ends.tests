@@ -1,0 +1,96 @@
+// Yards whose dead ends are known from the drawing, and what a plan has to say of each.
+import random
+import ./alleys { Bearing, MainAlley, bearings }
+import ./directions { Directions }
+import ./geometry { Line, Point }
+import ./layout { Layout }
+import ./plan { Plan }
+import ./roaming { Roaming }
+import ./yard { Yard }
+
+// A rectangle of ground, by its sides.
+data Plot { sides: List<Line> }
+
+fn Plot.new(bearing: Bearing, from: (Int, Int), to: (Int, Int)) -> Plot {
+  Plot { sides: bearing.ring([from, (to.0, from.1), to, (from.0, to.1)]) }
+}
+
+// Whether the square that has this top left corner touches the plot, or is so many steps from it.
+fn Plot.touches(self, square: Point, steps: Int = 0) -> Bool {
+  (low, high) = (-steps, 1 + steps)
+  corners = [(low, low), (high, low), (low, high), (high, high)].map(((x, y)) => square.moved(x, y))
+  @sides.all(side => corners.any(corner => side.side(corner) >= 0))
+}
+
+// Checks that each of these dead ends that's shaded has a line with its own length and a place in
+// it, and that those come in this order. Returns how many were shaded, and how many lines there
+// are.
+fn check_lines(layout: Layout, destination: Point, dead_ends: [Plot]) -> (Size, Size) {
+  yard = Yard(layout)
+  plan = Plan(yard, 0, destination)
+  (directions, detours) = (Directions(yard, plan), Roaming(yard, plan).detours)
+  lines = directions.items.filter_map(item => {
+    if item is :watch(at) { directions.side_alleys[at] } else { none }
+  })
+
+  shaded = lines.flat_map(line => line.patches)
+  var order = List<Size>()
+  for dead_end in dead_ends {
+    inside = shaded.filter(patch => dead_end.touches(yard.ground.grid.corner_of(patch)))
+    steps = inside.filter_map(patch => detours[patch]?.distance).max() else continue
+    own = lines.find_where(
+      line => dead_end.touches(line.mouth, steps: 1) and line.feet == 4 * steps
+    )
+    expect own is some(at) and order.all(earlier => earlier < at)
+    order.push(own else continue)
+  }
+
+  (order.size, lines.size)
+}
+
+fn first_end(alley: MainAlley) -> Plot { Plot(alley.bearing, (0, 0), (alley.behind, alley.width)) }
+
+fn last_end(alley: MainAlley) -> Plot {
+  Plot(alley.bearing, (alley.exit(), 0), (alley.exit() + alley.ahead, alley.width))
+}
+
+// The alley is up to about 50 ft wide, and each end is at least as deep as that.
+fn random_alley(edit rng: random.Rng) -> MainAlley {
+  bearing = bearings[rng.below(bearings.size)]
+  width = 1 + rng.below(52 / bearing.line((0, 0), (1, 0)).feet())
+  (behind, ahead) = (width + 4 + rng.below(12), width + 4 + rng.below(12))
+  MainAlley { bearing, width, behind, gap: [0, 1, 2, 4, 10, 25][rng.below(6)], ahead }
+}
+
+test "each end of a straight alley has its own line, at any width, angle and distance" {
+  set_time_limit(120s)
+  for seed in 0..400 {
+    var rng = random.new(u64(seed))
+    alley = random_alley(edit rng)
+    (layout, destination) = alley.layout()
+    (shaded, lines) = check_lines(layout, destination, [first_end(alley), last_end(alley)])
+
+    // A slanted route may swing so wide that there's far ground between the gates too.
+    expect shaded == 2 and (lines == 2 or (lines == 3 and layout.fences[0].is_slanted()))
+  }
+}
+
+test "shallow ends have a line each too, if they're shaded apart" {
+  (width, depth) = each((6, 3), (6, 5), (7, 2), (7, 5))
+  alley = MainAlley {
+    bearing: bearings[each(0..4)],
+    width,
+    behind: depth,
+    gap: each(0, 10),
+    ahead: depth,
+  }
+
+  (layout, destination) = alley.layout()
+  expect check_lines(layout, destination, [first_end(alley), last_end(alley)]) == (2, 2)
+}
+
+test "a square pen takes one line, though the route turns in and out by one side" {
+  pen = MainAlley { bearing: each(bearings), width: 18, behind: 5, gap: 2, ahead: 5 }
+  (layout, destination) = pen.layout()
+  expect check_lines(layout, destination, []).1 == 1
+}
