@@ -180,13 +180,7 @@ pub fn CrossedPen.layout(self) -> (Layout, Point) {
 // A move that turns into a straight alley from a pen on its left, `behind` units from one end. It
 // turns out again `gap` units past that pen, and `ahead` units from the other end. All the sizes
 // are in units.
-pub data MainAlley {
-  bearing: Bearing,
-  width: Int,
-  behind: Int,
-  gap: Int,
-  ahead: Int,
-}
+pub data MainAlley { bearing: Bearing, width: Int, behind: Int, gap: Int, ahead: Int }
 
 const pen_front = 2
 

@@ -6,30 +6,41 @@ part of roaming
 
 const max_unlisted_feet = 24
 
+// The patches along a slanted fence may be out of line by this many steps.
+const raggedness = 2
+
 fn Detour.is_far(self) -> Bool { @distance * feet_per_step > max_unlisted_feet }
 
 // The ground during the drive. The group's old and new spaces have no detours.
 data Terrain {
   ground: read Ground,
   route: [Size],
+  wayside: read Wayside,
   steps: [(Int, Int)],
   network: read Network,
   detours: [Detour?],
 }
 
-// Returns the pockets with all of the far ground in them, or in new ones.
-fn Terrain.with_far_ground(self, take pockets: List<List<Stray>>) -> List<List<Stray>> {
-  (listed_count, unlisted) = (pockets.size, @far_ground_outside(pockets))
-  @joined_by_pen(pockets + unlisted, listed_count)
+fn Terrain.next_to(self, patch: Size) -> List<Size> {
+  @network.successors(patch).map(next => Size(next))
 }
 
-fn Terrain.far_ground_outside(self, pockets: [List<Stray>]) -> List<List<Stray>> {
+// Returns listings for the pockets and for all of the far ground.
+fn Terrain.with_far_ground(self, take pockets: List<List<Stray>>) -> List<Listing> {
   var is_unlisted = @detours.map(detour => detour?.is_far() == true)
   for pocket in pockets {
     for stray in pocket { is_unlisted[stray.patch] = false }
   }
 
-  if not is_unlisted.has(true) { return [] }
+  listed_count = pockets.size
+  if is_unlisted.has(true) { pockets.append(@pieces_of(is_unlisted)) }
+
+  var listings = List<Listing>()
+  for pen in take @joined_by_pen(pockets, listed_count) { listings.append(@parted_into_ends(pen)) }
+  @with_ways_in_joined(listings, is_unlisted)
+}
+
+fn Terrain.pieces_of(self, is_unlisted: [Bool]) -> List<List<Stray>> {
   unlisted = List.filled_by(@detours.size, at => if is_unlisted[at] { @detours[at] } else { none })
   find_pockets(@ground, @steps, unlisted, List.filled(@ground.grid.square_count(), false))
 }
@@ -66,18 +77,45 @@ fn Terrain.joined_by_pen(self, pieces: [List<Stray>], listed_count: Size) -> Lis
   var pens = List.filled(pieces.size, List<Stray>())
   for at, piece in pieces { pens[pen_of[at]].extend(piece) }
 
-  // Ground that's just the way in to a longer side alley needs no line of its own.
-  lengths = pens.map(pen => pen.map(stray => stray.detour.distance).max() else 0)
-  for (one, other), touches in pairs {
-    (alley, way_in) = (pen_of[one], pen_of[other])
-    if touches and alley < listed_count <= way_in and lengths[way_in] <= lengths[alley] {
-      strays = replace(edit pens[way_in], [])
-      pens[alley].append(strays)
-    }
-  }
-
   pens.retain(pen => not pen.is_empty())
   pens
+}
+
+// Far ground that's just the way in to a longer side alley needs no line of its own.
+fn Terrain.with_ways_in_joined(
+  self,
+  take listings: List<Listing>,
+  is_unlisted: [Bool],
+) -> List<Listing> {
+  is_only_far = listings.map(listing => listing.lead.all(stray => is_unlisted[stray.patch]))
+  if not is_only_far.has(true) { return listings }
+  (leads, lengths) = (@leads(listings), listings.map(listing => length_of(listing.lead)))
+  is_way_out = listings.map(listing => leads_outside(@ground, listing.lead))
+  for at in 0..listings.size {
+    if not is_only_far[at] { continue }
+    beyond =
+      listings[at].lead.flat_map(stray => @next_to(stray.patch)).filter_map(patch => leads[patch])
+    alley = beyond.first_where(other => {
+      not is_only_far[other] and not is_way_out[other] and lengths[other] >= lengths[at]
+    }) else continue
+
+    Listing { lead, rest } = replace(edit listings[at], Listing { lead: [] })
+    listings[alley].lead.append(lead)
+    listings[alley].rest.append(rest)
+  }
+
+  listings.retain(listing => not listing.lead.is_empty())
+  listings
+}
+
+// For each patch, the listing that has it in its lead.
+fn Terrain.leads(self, listings: [Listing]) -> List<Size?> {
+  var leads: List<Size?> = List.filled(@detours.size, none)
+  for at, listing in listings {
+    for stray in listing.lead { leads[stray.patch] = at }
+  }
+
+  leads
 }
 
 // Gives each patch to the nearest piece on its side of the route. Returns the pairs whose ground
@@ -114,7 +152,12 @@ fn Terrain.neighbors(self, pieces: [List<Stray>]) -> Map<(Size, Size), Bool> {
 
 // The patches of a piece that lie farthest to the northeast, the southeast and so on.
 fn Terrain.corners(self, piece: [Stray]) -> List<Size> {
-  [(1, -1), (1, 1), (-1, 1), (-1, -1)].map(((east, south)) => {
+  @extremes(piece, [(1, -1), (1, 1), (-1, 1), (-1, -1)])
+}
+
+// Those that lie farthest in each of these directions, which are given in steps east and south.
+fn Terrain.extremes(self, piece: [Stray], headings: [(Int, Int)]) -> List<Size> {
+  headings.map(((east, south)) => {
     corner = piece.max_by(stray => {
       Point { x, y } = @ground.grid.corner_of(stray.patch)
       east * x + south * y
@@ -130,7 +173,7 @@ fn Terrain.is_in_sight(self, from: Size, to: Size) -> Bool {
   grid = @ground.grid
   line = Line(grid.corner_of(from), grid.corner_of(to))
   seen = graph.reachable([from], patch => {
-    @network.successors(patch).map(next => Size(next)).filter(next => {
+    @next_to(patch).filter(next => {
       corner = grid.corner_of(next)
       line.is_near(Line(corner, corner)) and line.side(corner).pow(2) <= 2 * line.along(line.to)
     })

@@ -1,5 +1,5 @@
 // Where the moving group can get to during a move, and the side alleys among that ground.
-part far_ground
+part alley_ends, far_ground
 
 import graph { Network, UnionFind }
 import ./gate { latched_lines }
@@ -94,9 +94,13 @@ fn find_side_alleys(
       and is_behind_mouth(ground, wayside, detours, pocket)
   })
 
-  terrain = Terrain { ground, route: plan.route.patches, steps, network, detours: between }
-  terrain.with_far_ground(pockets + brushed).map(pocket => as_side_alley(ground, pocket))
+  terrain = Terrain { ground, route: plan.route.patches, wayside, steps, network, detours: between }
+  terrain.with_far_ground(pockets + brushed).map(listing => as_side_alley(ground, listing))
 }
+
+// The ground that takes one line. The line's length, place and turn are all those of `lead`. The
+// rest is only shaded with it, and goes no farther from the route.
+data Listing { lead: List<Stray>, rest: List<Stray> = [] }
 
 // A patch that's off the way. It's on the fringe if one step leads back.
 data Stray { patch: Size, detour: Detour, is_fringe: Bool }
@@ -187,6 +191,9 @@ fn farthest_in(pocket: [Stray]) -> Stray {
   pocket.max_by(stray => stray.detour.distance) else panic("a pocket has a patch")
 }
 
+// How many steps from the route it goes.
+fn length_of(pocket: [Stray]) -> Size { farthest_in(pocket).detour.distance }
+
 // The patches that are nearest to the route.
 fn entrance_of(pocket: [Stray]) -> List<Stray> {
   (nearest, _) = distance_range(pocket)
@@ -202,13 +209,14 @@ fn leads_outside(ground: Ground, pocket: [Stray]) -> Bool {
   pocket.any(stray => ground.areas[stray.patch] == outside)
 }
 
-fn as_side_alley(ground: Ground, pocket: [Stray]) -> SideAlley {
+fn as_side_alley(ground: Ground, listing: Listing) -> SideAlley {
+  Listing { lead, rest } = listing
   SideAlley {
-    step: entrance_of(pocket).map(stray => stray.detour.step).min()
+    step: entrance_of(lead).map(stray => stray.detour.step).min()
       else panic("some patch is the nearest"),
-    mouth: ground.grid.corner_of(mouth_of(pocket).patch),
-    feet: farthest_in(pocket).detour.distance * feet_per_step,
-    leads_outside: leads_outside(ground, pocket),
-    patches: pocket.map(stray => stray.patch),
+    mouth: ground.grid.corner_of(mouth_of(lead).patch),
+    feet: length_of(lead) * feet_per_step,
+    leads_outside: leads_outside(ground, lead),
+    patches: lead.map(stray => stray.patch) + rest.map(stray => stray.patch),
   }
 }
