@@ -257,6 +257,21 @@ test "dead ends off a pen that the route crosses keep their own lines" {
   expect side_alleys(layout, feet(116, 8)).map(alley => alley.feet).sorted() == [20, 92, 112]
 }
 
+test "a dead end's line that covers a pen too has its place at the dead end" {
+  var layout = sketches.alley_with_bay(24, 104, 84)
+  layout.cut(Line(feet(32, 84), feet(44, 84)))
+  run_fence(edit layout, [(32, 84), (32, 124), (44, 124), (44, 84)])
+  expect side_alleys(layout, feet(116, 8)).map(alley => (alley.feet, alley.mouth))
+    == [(112, feet(36, 84))]
+}
+
+test "the line for a wide alley's dead end isn't placed halfway along the alley's far side" {
+  var layout = sketches.alley_with_pens((52, 300), [4, 200])
+  layout.add_group(feet(76, 8), 20)
+  [alley] = side_alleys(layout, feet(76, 204)) else panic("there's one dead end")
+  expect alley.feet == 132 and alley.mouth.y >= feet(52, 212).y
+}
+
 test "two bays with just a fence between them take a line each" {
   var layout = sketches.alley_with_bay(24, 104, 44)
   run_fence(edit layout, [(64, 16), (64, 44)])
