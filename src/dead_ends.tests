@@ -94,3 +94,13 @@ test "a square pen takes one line, though the route turns in and out by one side
   (layout, destination) = pen.layout()
   expect check_lines(layout, destination, []).1 == 1
 }
+
+test "a wide alley's one dead end has its line there, and not on the far side of the alley" {
+  set_time_limit(120s)
+  for seed in 0..300 {
+    var rng = random.new(u64(seed))
+    alley = MainAlley { ..random_alley(edit rng), behind: 0 }
+    (layout, destination) = alley.layout()
+    expect check_lines(layout, destination, [last_end(alley)]).0 == 1
+  }
+}

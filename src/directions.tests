@@ -103,7 +103,8 @@ fn check_order(drive: Drive) -> Int {
       :watch(at) => {
         alley = directions.side_alleys[at]
         squares = alley.patches.map(patch => square_at(drive.yard.ground.grid.corner_of(patch)))
-        nearest_steps(drive, squares)
+        mouth = reached[square_at(alley.mouth)]
+        nearest_steps(drive, squares.filter(square => reached[square] == mouth))
       }
     }
 

@@ -420,8 +420,23 @@ fn compare_with_paces(drive: Drive) -> Int {
     expect aside.has_all(squares) and not listed.has_any(squares)
     distances = squares.map(square => reached[square])
     expect distances.map(steps => 4 * steps).max() == alley.feet
-    expect squares.has(square_at(alley.mouth))
-      and distances.min() == reached[square_at(alley.mouth)]
+
+    // The place is where the line's ground starts, on the way to its farthest part. That way may
+    // take 32 ft longer than the shortest, to cross the mouth, and may end 8 ft short.
+    mouth = square_at(alley.mouth)
+    paces = drive.walls(plan.during).steps_from([mouth])
+    expect squares.has(mouth)
+    expect squares.any(square => {
+      4 * reached[square] + 8 >= alley.feet
+        and reached[mouth] + paces[square] <= reached[square] + 8
+    })
+
+    expect paces.any((square, steps) => {
+      steps == 1
+        and reached[square] < reached[mouth]
+        and (way.has(square) or not squares.has(square))
+    })
+
     listed.add_all(squares)
   }
 
