@@ -100,8 +100,7 @@ fn Terrain.with_ways_in_joined(
     }) else continue
 
     Listing { lead, rest } = replace(edit listings[at], Listing { lead: [] })
-    listings[alley].lead.append(lead)
-    listings[alley].rest.append(rest)
+    listings[alley].rest.append(lead + rest)
   }
 
   listings.retain(listing => not listing.lead.is_empty())

@@ -1,5 +1,5 @@
 // Where the moving group can get to during a move, and the side alleys among that ground.
-part alley_ends, far_ground
+part alley_ends, far_ground, mouth
 
 import graph { Network, UnionFind }
 import ./gate { latched_lines }
@@ -95,7 +95,7 @@ fn find_side_alleys(
   })
 
   terrain = Terrain { ground, route: plan.route.patches, wayside, steps, network, detours: between }
-  terrain.with_far_ground(pockets + brushed).map(listing => as_side_alley(ground, listing))
+  terrain.as_side_alleys(terrain.with_far_ground(pockets + brushed))
 }
 
 // The ground that takes one line. The line's length, place and turn are all those of `lead`. The
@@ -195,28 +195,27 @@ fn farthest_in(pocket: [Stray]) -> Stray {
 fn length_of(pocket: [Stray]) -> Size { farthest_in(pocket).detour.distance }
 
 // The patches that are nearest to the route.
-fn entrance_of(pocket: [Stray]) -> List<Stray> {
+fn nearest_in(pocket: [Stray]) -> List<Stray> {
   (nearest, _) = distance_range(pocket)
   pocket.filter(stray => stray.detour.distance == nearest)
-}
-
-fn mouth_of(pocket: [Stray]) -> Stray {
-  entrance = entrance_of(pocket)
-  entrance[entrance.size / 2]
 }
 
 fn leads_outside(ground: Ground, pocket: [Stray]) -> Bool {
   pocket.any(stray => ground.areas[stray.patch] == outside)
 }
 
-fn as_side_alley(ground: Ground, listing: Listing) -> SideAlley {
-  Listing { lead, rest } = listing
-  SideAlley {
-    step: entrance_of(lead).map(stray => stray.detour.step).min()
-      else panic("some patch is the nearest"),
-    mouth: ground.grid.corner_of(mouth_of(lead).patch),
-    feet: length_of(lead) * feet_per_step,
-    leads_outside: leads_outside(ground, lead),
-    patches: lead.map(stray => stray.patch) + rest.map(stray => stray.patch),
-  }
+fn Terrain.as_side_alleys(self, listings: [Listing]) -> List<SideAlley> {
+  leads = @leads(listings)
+  listings.map(listing => {
+    Listing { lead, rest } = listing
+    is_way_out = leads_outside(@ground, lead)
+    mouth = if is_way_out { nearest_in(lead) } else { @mouth_of(lead, leads) }
+    SideAlley {
+      step: mouth.map(stray => stray.detour.step).min() else panic("a mouth has a patch"),
+      mouth: @ground.grid.corner_of(mouth[mouth.size / 2].patch),
+      feet: length_of(lead) * feet_per_step,
+      leads_outside: is_way_out,
+      patches: lead.map(stray => stray.patch) + rest.map(stray => stray.patch),
+    }
+  })
 }

@@ -1,0 +1,45 @@
+// Finds where a side alley starts, which gives its line a place and a turn in the walking order.
+part of roaming
+
+// Where an animal comes into this ground on its way to the farthest part. Some other part may be
+// nearer to the route, such as a sliver or the far side of a wide alley.
+fn Terrain.mouth_of(self, lead: [Stray], leads: [Size?]) -> List<Stray> {
+  (front, distance) = @walk_out_from_back(lead, leads)
+
+  // The shortest walks may keep to one side of the mouth, so this takes the rest of it too.
+  spots = front.map(patch => @ground.grid.corner_of(patch))
+  behind = lead.filter(stray => stray.detour.distance == distance + 1 and not stray.is_fringe)
+  leads_on = Set.of(behind.flat_map(stray => @next_to(stray.patch)))
+  lead.filter(stray => {
+    if stray.detour.distance != distance { return false }
+    if front.has(stray.patch) { return true }
+    spot = @ground.grid.corner_of(stray.patch)
+    leads_on.has(stray.patch)
+      and @ways_back(stray.patch, distance).any(next => leads[next] is none)
+      and spots.any(other => Line(spot, other).feet() <= same_turning * feet_per_step)
+  })
+}
+
+// Follows every shortest walk from the farthest part toward the route, until it could step off the
+// listed ground. Returns the patches at which the longest of those stop, and their distance.
+fn Terrain.walk_out_from_back(self, lead: [Stray], leads: [Size?]) -> (Set<Size>, Size) {
+  length = length_of(lead)
+  back = nearest_in(lead.filter(stray => stray.detour.distance + raggedness >= length))
+  var front = Set.of(back.map(stray => stray.patch)), distance = length_of(back)
+  loop {
+    var nearer = Set<Size>()
+    for patch in front {
+      ways = @ways_back(patch, distance)
+      if ways.any(next => leads[next] is none) { continue }
+      nearer.extend(ways.filter(next => leads[next] == leads[patch]))
+    }
+
+    if nearer.is_empty() { return (front, distance) }
+    (front, distance) = (nearer, distance - 1)
+  }
+}
+
+// The patches that are a step nearer to the route than this one, which is at this distance.
+fn Terrain.ways_back(self, patch: Size, distance: Size) -> List<Size> {
+  @next_to(patch).filter(next => @detours[next]?.distance == distance - 1)
+}
