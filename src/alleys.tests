@@ -177,10 +177,13 @@ pub fn CrossedPen.layout(self) -> (Layout, Point) {
   (layout, @bearing.point(x + 1, y + 1))
 }
 
+// A side alley off the right side of a `MainAlley`, which starts `along` units from its first end.
+pub data Branch { along: Int, width: Int, depth: Int }
+
 // A move that turns into a straight alley from a pen on its left, `behind` units from one end. It
 // turns out again `gap` units past that pen, and `ahead` units from the other end. All the sizes
-// are in units.
-pub data MainAlley { bearing: Bearing, width: Int, behind: Int, gap: Int, ahead: Int }
+// are in units, and the branches are in order.
+pub data MainAlley { bearing: Bearing, width: Int, behind: Int, gap: Int, ahead: Int, branches: List<Branch> = [] }
 
 const pen_front = 2
 
@@ -198,6 +201,11 @@ pub fn MainAlley.layout(self) -> (Layout, Point) {
   }
 
   outline.extend([(end, 0), (end, @width)])
+  for branch in @branches.reversed() {
+    (near, far, back) = (branch.along, branch.along + branch.width, @width + branch.depth)
+    outline.extend([(far, @width), (far, back), (near, back), (near, @width)])
+  }
+
   for fence in @bearing.ring(outline) { layout.add_fence(fence) }
   layout.add_group(@bearing.point(pens[0] + 1, -5), 10)
   (layout, @bearing.point(pens[1] + 1, -5))

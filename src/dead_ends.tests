@@ -1,6 +1,6 @@
 // Yards whose dead ends are known from the drawing, and what a plan has to say of each.
 import random
-import ./alleys { Bearing, MainAlley, bearings }
+import ./alleys { Bearing, Branch, MainAlley, bearings }
 import ./directions { Directions }
 import ./geometry { Line, Point }
 import ./layout { Layout }
@@ -103,4 +103,35 @@ test "a wide alley's one dead end has its line there, and not on the far side of
     (layout, destination) = alley.layout()
     expect check_lines(layout, destination, [last_end(alley)]).0 == 1
   }
+}
+
+fn plot_of(alley: MainAlley, branch: Branch) -> Plot {
+  back = (branch.along + branch.width, alley.width + branch.depth)
+  Plot(alley.bearing, (branch.along, alley.width), back)
+}
+
+// The ends and the branches, in order.
+fn dead_ends_of(alley: MainAlley) -> List<Plot> {
+  [first_end(alley)] + alley.branches.map(branch => plot_of(alley, branch)) + [last_end(alley)]
+}
+
+// Those that open off one turn of the route may come in any order.
+fn check_each_line(alley: MainAlley) {
+  (layout, destination) = alley.layout()
+  for plot in dead_ends_of(alley) { expect check_lines(layout, destination, [plot]).0 == 1 }
+}
+
+test "a sliver along a slanted fence doesn't make a side alley part of the alley's end" {
+  (bearing, branch) = (Bearing { east: 2, south: -1 }, Branch { along: 12, width: 2, depth: 11 })
+  check_each_line(MainAlley { bearing, width: 4, behind: 12, gap: 1, ahead: 7, branches: [branch] })
+}
+
+test "nor does far ground that's in sight of both" {
+  (bearing, branch) = (Bearing { east: 1, south: 1 }, Branch { along: 12, width: 2, depth: 5 })
+  check_each_line(MainAlley { bearing, width: 5, behind: 8, gap: 4, ahead: 10, branches: [branch] })
+}
+
+test "a shallow end isn't taken for the way in to a side alley that opens beside it" {
+  (bearing, branch) = (bearings[0], Branch { along: 6, width: 3, depth: 12 })
+  check_each_line(MainAlley { bearing, width: 8, behind: 6, gap: 9, ahead: 20, branches: [branch] })
 }
