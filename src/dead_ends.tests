@@ -135,3 +135,36 @@ test "a shallow end isn't taken for the way in to a side alley that opens beside
   (bearing, branch) = (bearings[0], Branch { along: 6, width: 3, depth: 12 })
   check_each_line(MainAlley { bearing, width: 8, behind: 6, gap: 9, ahead: 20, branches: [branch] })
 }
+
+fn random_branch(edit rng: random.Rng, along: Int) -> Branch {
+  width = 1 + rng.below(4)
+  Branch { along, width, depth: width + 2 + rng.below(10) }
+}
+
+test "a side alley across from the gates has its own line, and so does each end" {
+  set_time_limit(120s)
+  for seed in 0..200 {
+    var rng = random.new(u64(seed))
+    var alley = MainAlley { ..random_alley(edit rng), gap: 2 }
+    alley.branches = [random_branch(edit rng, alley.behind + 1)]
+    check_each_line(alley)
+  }
+}
+
+test "side alleys along the way have a line each, in the order that they're passed" {
+  set_time_limit(120s)
+  for seed in 0..200 {
+    var rng = random.new(u64(seed))
+    var alley = random_alley(edit rng)
+    var along = alley.behind + alley.width + 2
+    for _ in 0..3 {
+      branch = random_branch(edit rng, along)
+      alley.branches.push(branch)
+      along += branch.width + 2 + rng.below(4)
+    }
+
+    alley.gap = along + alley.width - alley.behind
+    (layout, destination) = alley.layout()
+    expect check_lines(layout, destination, dead_ends_of(alley)).0 == 5
+  }
+}
