@@ -183,7 +183,14 @@ pub data Branch { along: Int, width: Int, depth: Int }
 // A move that turns into a straight alley from a pen on its left, `behind` units from one end. It
 // turns out again `gap` units past that pen, and `ahead` units from the other end. All the sizes
 // are in units, and the branches are in order.
-pub data MainAlley { bearing: Bearing, width: Int, behind: Int, gap: Int, ahead: Int, branches: List<Branch> = [] }
+pub data MainAlley {
+  bearing: Bearing,
+  width: Int,
+  behind: Int,
+  gap: Int,
+  ahead: Int,
+  branches: List<Branch> = [],
+}
 
 const pen_front = 2
 

@@ -59,6 +59,9 @@ fn Terrain.joined_by_pen(self, pieces: [List<Stray>], listed_count: Size) -> Lis
       and not is_way_out[other]
   })
 
+  // For each pen that has listed pieces, their backs. A pen goes by its first piece, which is a
+  // listed one if it has any.
+  var listed_backs = backs[..listed_count].map(back => List.filled(1, back.patch))
   var same_pen = UnionFind.new()
   for (one, other), touches in pairs {
     is_same_pen = if one >= listed_count {
@@ -69,10 +72,20 @@ fn Terrain.joined_by_pen(self, pieces: [List<Stray>], listed_count: Size) -> Lis
         and corners[one].all(from => corners[other].all(to => @is_in_sight(from, to)))
     }
 
-    if is_same_pen { _ = same_pen.union(one, other) }
+    (a, b) = (same_pen.find(one), same_pen.find(other))
+    if not is_same_pen or a == b { continue }
+
+    // Two dead ends that are hidden from each other may both be in sight of a third piece.
+    if max(a, b) < listed_count {
+      others = copy listed_backs[max(a, b)]
+      edit these = listed_backs[min(a, b)]
+      if not these.all(from => others.all(to => @is_in_sight(from, to))) { continue }
+      these.append(others)
+    }
+
+    _ = same_pen.union(one, other)
   }
 
-  // A pen goes by its first piece, which is a listed one if it has any.
   pen_of = same_pen.labels(pieces.size)
   var pens = List.filled(pieces.size, List<Stray>())
   for at, piece in pieces { pens[pen_of[at]].extend(piece) }
@@ -81,7 +94,8 @@ fn Terrain.joined_by_pen(self, pieces: [List<Stray>], listed_count: Size) -> Lis
   pens
 }
 
-// Far ground that's just the way in to a longer side alley needs no line of its own.
+// Far ground that's just the way in to a longer side alley needs no line of its own. The
+// side alley has to open off its farthest part, or that part may be a dead end too.
 fn Terrain.with_ways_in_joined(
   self,
   take listings: List<Listing>,
@@ -93,8 +107,8 @@ fn Terrain.with_ways_in_joined(
   is_way_out = listings.map(listing => leads_outside(@ground, listing.lead))
   for at in 0..listings.size {
     if not is_only_far[at] { continue }
-    beyond =
-      listings[at].lead.flat_map(stray => @next_to(stray.patch)).filter_map(patch => leads[patch])
+    back = listings[at].lead.filter(stray => stray.detour.distance + raggedness >= lengths[at])
+    beyond = back.flat_map(stray => @next_to(stray.patch)).filter_map(patch => leads[patch])
     alley = beyond.first_where(other => {
       not is_only_far[other] and not is_way_out[other] and lengths[other] >= lengths[at]
     }) else continue

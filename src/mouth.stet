@@ -8,7 +8,7 @@ fn Terrain.mouth_of(self, lead: [Stray], leads: [Size?]) -> List<Stray> {
 
   // The shortest walks may keep to one side of the mouth, so this takes the rest of it too.
   spots = front.map(patch => @ground.grid.corner_of(patch))
-  behind = lead.filter(stray => stray.detour.distance == distance + 1 and not stray.is_fringe)
+  behind = lead.filter(stray => stray.detour.distance == distance + 1 and not stray.is_fringe())
   leads_on = Set.of(behind.flat_map(stray => @next_to(stray.patch)))
   lead.filter(stray => {
     if stray.detour.distance != distance { return false }

@@ -1,5 +1,5 @@
 // Where the moving group can get to during a move, and the side alleys among that ground.
-part alley_ends, far_ground, mouth
+part alley_ends, far_ground, mouth, slivers
 
 import graph { Network, UnionFind }
 import ./gate { latched_lines }
@@ -95,15 +95,18 @@ fn find_side_alleys(
   })
 
   terrain = Terrain { ground, route: plan.route.patches, wayside, steps, network, detours: between }
-  terrain.as_side_alleys(terrain.with_far_ground(pockets + brushed))
+  terrain.as_side_alleys(terrain.with_far_ground(terrain.parted_at_slivers(pockets + brushed)))
 }
 
 // The ground that takes one line. The line's length, place and turn are all those of `lead`. The
 // rest is only shaded with it, and goes no farther from the route.
 data Listing { lead: List<Stray>, rest: List<Stray> = [] }
 
-// A patch that's off the way. It's on the fringe if one step leads back.
-data Stray { patch: Size, detour: Detour, is_fringe: Bool }
+// A patch that's off the way. It's on the fringe if one step leads back. If not, it has the number
+// of its core, which is the ground that it's joined to without the fringe.
+data Stray { patch: Size, detour: Detour, core: Size? }
+
+fn Stray.is_fringe(self) -> Bool { @core is none }
 
 // Takes the patches that have a detour and aren't in the lane, and groups those that adjoin.
 fn find_pockets(
@@ -117,23 +120,32 @@ fn find_pockets(
     if is_in_lane { none } else { detours[patch] }
   })
 
-  var joined = UnionFind.new(), fringe = Set<Int>()
+  var is_fringe = List.filled(strays.size, false)
   for (from, to) in steps {
-    match (strays[from], strays[to]) {
-      (some(a), some(b)) => if (a.step - b.step).abs() <= same_turning {
-        _ = joined.union(from, to)
-      }
-      (some(_), none) => fringe.add(from)
-      (none, some(_)) => fringe.add(to)
-      (none, none) => {}
+    if (strays[from] is none) != (strays[to] is none) {
+      (is_fringe[from], is_fringe[to]) = (true, true)
     }
   }
+
+  var joined = UnionFind.new(), by_fringe = List<(Int, Int)>()
+  for (from, to) in steps {
+    (some(a), some(b)) = (strays[from], strays[to]) else continue
+    if (a.step - b.step).abs() > same_turning { continue }
+    if is_fringe[from] or is_fringe[to] {
+      by_fringe.push((from, to))
+    } else {
+      _ = joined.union(from, to)
+    }
+  }
+
+  cores = joined.labels(strays.size)
+  for (from, to) in by_fringe { _ = joined.union(from, to) }
 
   var pockets = Map<Size, List<Stray>>()
   for patch, stray in strays {
     if stray is some(detour) {
-      pockets.get_or_insert(joined.find(patch), [])
-        .push(Stray { patch, detour, is_fringe: fringe.has(patch) })
+      core = if is_fringe[patch] { none } else { cores[patch] }
+      pockets.get_or_insert(joined.find(patch), []).push(Stray { patch, detour, core })
     }
   }
 
@@ -159,7 +171,7 @@ fn find_wayside(yard: Yard, plan: Plan, detours: [Detour?]) -> Wayside {
 // can be just as shallow, so only the walls can tell the two apart.
 fn is_shallow(pocket: [Stray]) -> Bool {
   (nearest, farthest) = distance_range(pocket)
-  3 * (farthest - nearest) < nearest or pocket.all(stray => stray.is_fringe)
+  3 * (farthest - nearest) < nearest or pocket.all(stray => stray.is_fringe())
 }
 
 fn is_deep_nook(ground: Ground, wayside: Wayside, pocket: [Stray]) -> Bool {
