@@ -33,20 +33,19 @@ fn Terrain.with_far_ground(self, take pockets: List<List<Stray>>) -> List<Listin
   }
 
   listed_count = pockets.size
-  if is_unlisted.has(true) { pockets.append(@pieces_of(is_unlisted)) }
+  if is_unlisted.has(true) { pockets.append(find_pockets(@steps, @detours, is_unlisted)) }
 
   var listings = List<Listing>()
   for pen in take @joined_by_pen(pockets, listed_count) { listings.append(@parted_into_ends(pen)) }
   @with_ways_in_joined(listings, is_unlisted)
 }
 
-fn Terrain.pieces_of(self, is_unlisted: [Bool]) -> List<List<Stray>> {
-  unlisted = List.filled_by(@detours.size, at => if is_unlisted[at] { @detours[at] } else { none })
-  find_pockets(@ground, @steps, unlisted, List.filled(@ground.grid.square_count(), false))
-}
-
 // The pieces that were listed for their shape come first.
-fn Terrain.joined_by_pen(self, pieces: [List<Stray>], listed_count: Size) -> List<List<Stray>> {
+fn Terrain.joined_by_pen(
+  self,
+  take pieces: List<List<Stray>>,
+  listed_count: Size,
+) -> List<List<Stray>> {
   backs = pieces.map(farthest_in)
   corners = pieces.map(piece => @corners(piece))
 
@@ -88,7 +87,9 @@ fn Terrain.joined_by_pen(self, pieces: [List<Stray>], listed_count: Size) -> Lis
 
   pen_of = same_pen.labels(pieces.size)
   var pens = List.filled(pieces.size, List<Stray>())
-  for at, piece in pieces { pens[pen_of[at]].extend(piece) }
+  for at, piece in take pieces {
+    if pen_of[at] == at { pens[at] = piece } else { pens[pen_of[at]].append(piece) }
+  }
 
   pens.retain(pen => not pen.is_empty())
   pens
@@ -170,13 +171,21 @@ fn Terrain.corners(self, piece: [Stray]) -> List<Size> {
 
 // Those that lie farthest in each of these directions, which are given in steps east and south.
 fn Terrain.extremes(self, piece: [Stray], headings: [(Int, Int)]) -> List<Size> {
+  // Squares are numbered from west to east, and only the ends of a row of them can be farthest.
+  var row_ends = List<Size>()
+  for at, stray in piece {
+    is_between = 0 < at < piece.size - 1
+      and piece[at - 1].patch + 1 == stray.patch
+      and stray.patch + 1 == piece[at + 1].patch
+      and stray.patch + 1 < @ground.grid.square_count()
+    if not is_between { row_ends.push(stray.patch) }
+  }
+
   headings.map(((east, south)) => {
-    corner = piece.max_by(stray => {
-      Point { x, y } = @ground.grid.corner_of(stray.patch)
+    row_ends.max_by(patch => {
+      Point { x, y } = @ground.grid.corner_of(patch)
       east * x + south * y
     }) else panic("a piece has a patch")
-
-    corner.patch
   })
 }
 

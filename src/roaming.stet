@@ -79,23 +79,29 @@ fn find_side_alleys(
 
   route_areas = Set.of(plan.route.patches.map(patch => ground.areas[patch]))
   wayside = find_wayside(yard, plan, detours)
-  var pockets = find_pockets(ground, steps, between, lane.touched)
+  var pockets = find_pockets(steps, between, off_lane(ground, between, lane.touched))
   pockets.retain(pocket => {
     may_be_sliver =
       is_shallow(pocket) and pocket.all(stray => route_areas.has(ground.areas[stray.patch]))
     not may_be_sliver or is_deep_nook(ground, wayside, pocket)
   })
 
-  // A block that the route only brushes may be a whole pen, which stands open to the way.
-  listed = Set.of(pockets.flat_map(pocket => pocket.map(stray => stray.patch)))
-  brushed = find_pockets(ground, steps, between, lane.travelled).filter(pocket => {
-    pocket.any(stray => lane.touched[ground.grid.square_of(stray.patch)])
-      and not pocket.any(stray => listed.has(stray.patch))
-      and is_behind_mouth(ground, wayside, detours, pocket)
-  })
+  var is_listed = List.filled(between.size, false)
+  for pocket in pockets {
+    for stray in pocket { is_listed[stray.patch] = true }
+  }
 
+  // A block that the route only brushes may be a whole pen, which stands open to the way.
+  brushed = find_pockets(steps, between, off_lane(ground, between, lane.travelled))
+    .filter(pocket => {
+      pocket.any(stray => lane.touched[ground.grid.square_of(stray.patch)])
+        and not pocket.any(stray => is_listed[stray.patch])
+        and is_behind_mouth(ground, wayside, detours, pocket)
+    })
+
+  pockets.append(brushed)
   terrain = Terrain { ground, route: plan.route.patches, wayside, steps, network, detours: between }
-  terrain.as_side_alleys(terrain.with_far_ground(terrain.parted_at_slivers(pockets + brushed)))
+  terrain.as_side_alleys(terrain.with_far_ground(terrain.parted_at_slivers(pockets)))
 }
 
 // The ground that takes one line. The line's length, place and turn are all those of `lead`. The
@@ -108,28 +114,25 @@ data Stray { patch: Size, detour: Detour, core: Size? }
 
 fn Stray.is_fringe(self) -> Bool { @core is none }
 
-// Takes the patches that have a detour and aren't in the lane, and groups those that adjoin.
-fn find_pockets(
-  ground: Ground,
-  steps: [(Int, Int)],
-  detours: [Detour?],
-  lane: [Bool],
-) -> List<List<Stray>> {
-  strays = List.filled_by(detours.size, patch => {
-    is_in_lane = lane[ground.grid.square_of(patch)] and ground.areas[patch] != outside
-    if is_in_lane { none } else { detours[patch] }
+// For each patch, whether it has a detour and isn't in the lane.
+fn off_lane(ground: Ground, detours: [Detour?], lane: [Bool]) -> List<Bool> {
+  List.filled_by(detours.size, patch => {
+    detours[patch] is not none
+      and (not lane[ground.grid.square_of(patch)] or ground.areas[patch] == outside)
   })
+}
 
-  var is_fringe = List.filled(strays.size, false)
+// Groups the strays that adjoin.
+fn find_pockets(steps: [(Int, Int)], detours: [Detour?], is_stray: [Bool]) -> List<List<Stray>> {
+  var is_fringe = List.filled(is_stray.size, false)
   for (from, to) in steps {
-    if (strays[from] is none) != (strays[to] is none) {
-      (is_fringe[from], is_fringe[to]) = (true, true)
-    }
+    if is_stray[from] != is_stray[to] { (is_fringe[from], is_fringe[to]) = (true, true) }
   }
 
   var joined = UnionFind.new(), by_fringe = List<(Int, Int)>()
   for (from, to) in steps {
-    (some(a), some(b)) = (strays[from], strays[to]) else continue
+    if not is_stray[from] or not is_stray[to] { continue }
+    (some(a), some(b)) = (detours[from], detours[to]) else panic("a stray has a detour")
     if (a.step - b.step).abs() > same_turning { continue }
     if is_fringe[from] or is_fringe[to] {
       by_fringe.push((from, to))
@@ -138,18 +141,21 @@ fn find_pockets(
     }
   }
 
-  cores = joined.labels(strays.size)
+  cores = joined.labels(is_stray.size)
   for (from, to) in by_fringe { _ = joined.union(from, to) }
 
   var pockets = Map<Size, List<Stray>>()
-  for patch, stray in strays {
-    if stray is some(detour) {
+  for patch in 0..is_stray.size {
+    if is_stray[patch] and detours[patch] is some(detour) {
       core = if is_fringe[patch] { none } else { cores[patch] }
       pockets.get_or_insert(joined.find(patch), []).push(Stray { patch, detour, core })
     }
   }
 
-  pockets.values()
+  // `values` would copy them.
+  var found = List<List<Stray>>()
+  for (_, pocket) in take pockets.into_list() { found.push(pocket) }
+  found
 }
 
 fn find_wayside(yard: Yard, plan: Plan, detours: [Detour?]) -> Wayside {
