@@ -74,7 +74,7 @@ fn Terrain.fences_by(self, spots: [Point]) -> List<Line> {
     spot => Line(spot.moved(-raggedness, -raggedness), spot.moved(raggedness, raggedness))
   )
   @wayside.walls
-    .filter(wall => boxes.any(box => box.is_near(wall)))
+    .filter(wall => wall.from != wall.to and boxes.any(box => box.is_near(wall)))
     .filter(wall => spots.any(spot => Line(spot, wall.nearest_to(spot)).feet() <= ragged_feet))
     .sorted_by(wall => -spread(spots.map(spot => wall.feet_ahead(spot))))
 }

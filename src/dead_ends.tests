@@ -89,6 +89,13 @@ test "shallow ends have a line each too, if they're shaded apart" {
   expect check_lines(layout, destination, [first_end(alley), last_end(alley)]) == (2, 2)
 }
 
+test "a fence of no length, which a file may hold, doesn't upset that" {
+  alley = MainAlley { bearing: bearings[0], width: 3, behind: 9, gap: 4, ahead: 9 }
+  var (layout, destination) = alley.layout()
+  layout.fences.push(alley.bearing.line((0, 0), (0, 0)))
+  expect check_lines(layout, destination, [first_end(alley), last_end(alley)]) == (2, 2)
+}
+
 test "a square pen takes one line, though the route turns in and out by one side" {
   pen = MainAlley { bearing: each(bearings), width: 18, behind: 5, gap: 2, ahead: 5 }
   (layout, destination) = pen.layout()

@@ -87,8 +87,17 @@ pub fn Line.along(self, point: Point) -> Int {
 }
 
 // `along` and `side` in feet. They're a little short on a slant, since its length is rounded up.
-pub fn Line.feet_ahead(self, point: Point) -> Int { @along(point) * feet_per_step.pow(2) / @feet() }
-pub fn Line.feet_aside(self, point: Point) -> Int { @side(point) * feet_per_step.pow(2) / @feet() }
+pub fn Line.feet_ahead(self, point: Point) -> Int {
+  require @from != @to
+
+  @along(point) * feet_per_step.pow(2) / @feet()
+}
+
+pub fn Line.feet_aside(self, point: Point) -> Int {
+  require @from != @to
+
+  @side(point) * feet_per_step.pow(2) / @feet()
+}
 
 // The place on the line that's nearest to this point, rounded to the grid.
 pub fn Line.nearest_to(self, point: Point) -> Point {
