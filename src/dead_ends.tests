@@ -96,6 +96,20 @@ test "a fence of no length, which a file may hold, doesn't upset that" {
   expect check_lines(layout, destination, [first_end(alley), last_end(alley)]) == (2, 2)
 }
 
+test "an alley's ends are listed after the gate into it, and before the gate out" {
+  set_time_limit(120s)
+  for seed in 0..200 {
+    var rng = random.new(u64(seed))
+
+    // A gate comes at the first of its gaps, so these are too far apart to share one.
+    alley = MainAlley { ..random_alley(edit rng), gap: 3 + rng.below(10) }
+    (layout, destination) = alley.layout()
+    yard = Yard(layout)
+    items = Directions(yard, Plan(yard, 0, destination)).items.filter(item => item is not :shut(_))
+    expect items.first() == :set(0) and items.last() == :set(1)
+  }
+}
+
 test "a square pen takes one line, though the route turns in and out by one side" {
   pen = MainAlley { bearing: each(bearings), width: 18, behind: 5, gap: 2, ahead: 5 }
   (layout, destination) = pen.layout()
