@@ -71,7 +71,7 @@ pub fn Directions.new(yard: Yard, plan: Plan) -> Directions {
   // A gate that the group can't get near only swings to make room for another, so it goes first.
   items.sort_by(item => match item {
     :set(gate) => (false, places.get(gate) else (0, 0))
-    :watch(alley) => (false, (side_alleys[alley].step, 1))
+    :watch(alley) => (false, (side_alleys[alley].turn, 1))
     :shut(gate) => (true, places.get(gate) else (0, 0))
   })
 

@@ -43,3 +43,16 @@ fn Terrain.walk_out_from_back(self, lead: [Stray], leads: [Size?]) -> (Set<Size>
 fn Terrain.ways_back(self, patch: Size, distance: Size) -> List<Size> {
   @next_to(patch).filter(next => @detours[next]?.distance == distance - 1)
 }
+
+// The step of the route that's nearest to a mouth may be just across a slanted gate from it.
+// Returns the closest step that's taken on the mouth's own side, if there's one near.
+fn Terrain.turn_for(self, mouth: Stray) -> Size {
+  (nearest, area) = (mouth.detour.step, @ground.areas[mouth.patch])
+  var turn: Size? = none
+  for step in max(nearest - same_turning, 0)..min(nearest + same_turning + 1, @route.size - 1) {
+    is_in_area = @route[step..step + 2].all(patch => @ground.areas[patch] == area)
+    if is_in_area and (turn is none or step <= nearest) { turn = step }
+  }
+
+  turn else nearest
+}

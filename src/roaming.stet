@@ -21,6 +21,8 @@ pub data Detour { step: Size, distance: Size, came_from: Size? = none }
 pub data SideAlley {
   // The step of the route at which it branches off.
   step: Size,
+  // The same, but on its own side of any gate that the route goes through just there.
+  turn: Size,
   mouth: Point,
   // How far from the route an animal could get in it.
   feet: Int,
@@ -228,8 +230,10 @@ fn Terrain.as_side_alleys(self, listings: [Listing]) -> List<SideAlley> {
     Listing { lead, rest } = listing
     is_way_out = leads_outside(@ground, lead)
     mouth = if is_way_out { nearest_in(lead) } else { @mouth_of(lead, leads) }
+    first = mouth.min_by(stray => stray.detour.step) else panic("a mouth has a patch")
     SideAlley {
-      step: mouth.map(stray => stray.detour.step).min() else panic("a mouth has a patch"),
+      step: first.detour.step,
+      turn: @turn_for(first),
       mouth: @ground.grid.corner_of(mouth[mouth.size / 2].patch),
       feet: length_of(lead) * feet_per_step,
       leads_outside: is_way_out,
