@@ -17,6 +17,9 @@ None.
    plan tells me of that ground.
 9. No route squeezes between a post and a fence under 2 ft apart, and no gap is ever too narrow to
    count as joining two groups, or as a way out of the yard.
+10. Every dead end that's shaded on the map has a line that sends my rider to it. README.md says
+    which ground counts as one dead end.
+11. Side alleys come in the order that I walk past them, each with its own length.
 
 ## Other rules
 - A gate latches only to a post, and only if it can swing there without hitting a fence or a post.
@@ -52,8 +55,13 @@ None.
   up to 40% long. Outside the group's old and new spaces, all ground that's over 24 ft from the
   route by that measure is a side alley, even in a wide alley or a pen that the route crosses.
 - A plain pen or bay takes one line, or one on each side of the route. A dead end off it keeps its
-  own line, which covers the pen too if it's the longer. Corners of a slanted pen may be listed
-  apart, if they're near the route or it cuts them off from each other.
+  own line and place. That line covers the pen too if it's the longer, and opens off the pen's
+  farthest part. Corners of a slanted pen may be listed apart, if they're near the route or it cuts
+  them off from each other.
+- A line's length, place and turn all describe the same ground. The place is where the shading
+  starts on the way to its farthest part. Ground between an alley's two ends is shaded with the
+  longer end, unless it goes farther from the route than both and so has its own line.
+- Side alleys that open off one turn of the route may come in either order.
 - Nearer ground that the group can reach is a side alley too, unless it's within the route's full
   width. There, a nook that's shallower than it's wide may not be listed, nor one that's less than
   about a third as deep as the alley is wide.

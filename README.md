@@ -40,6 +40,14 @@ corner of a field that's 4,000 ft square, and the cursor moves 4 ft at a time.
 | Tab, `m` | Go to the next group, and move the group that's here |
 | `d`, `u`, `q` | Delete what's at the cursor, undo, and quit |
 
+Each dead end has its own line, even when two are the ends of one straight alley, and a plain pen or
+bay takes one line on each side of the route. Where the drawing doesn't settle whether two separate
+shaded stretches are one pen or two dead ends, each gets a line. Some shaded ground takes just one:
+- Ends that are joined by shading count as a pen, unless the ground is over twice as long as it's
+  wide, and each end is at least half as deep as that width.
+- A side alley that forks has one line, at the mouth that its arms share. In a slanted alley about
+  40 ft wide or more, a side alley right across from the gates may pass for a fork of one end.
+
 A route never passes between a post and a fence that are less than 2 ft apart. Every post is
 measured, whether it's a fence's end, a hinge or one that you set. A gap beside a latched gate isn't
 measured, and nor is the room that an open gate takes up. For keeping groups apart and fenced in,
@@ -91,6 +99,8 @@ tested.
   that are paced out square by square. Dead ends, open pens and rows of pens are also tried at nine
   angles. Beside slanted fences, a plan may list the outer corner of a bend, or a strip of the alley
   itself.
+- That each dead end has its own line, length and place, in walking order, on straight alleys up to
+  52 ft wide at nine angles, with and without side alleys off them.
 - That all ground over 24 ft from the route is listed as a side alley, outside the group's old and
   new spaces, and that a plain pen's takes one line on each side of the route.
 - A plan's words and warnings. On random yards, a manager who reads only the screen has to end up
