@@ -1,7 +1,7 @@
 # Notes
 
 ## Open questions
-None.
+- Should a pen's name take letters such as ñ? For now a letter is A to Z, and ñ is ignored.
 
 ## Rules that must always hold
 1. A gate latches only where its length really reaches.
@@ -20,6 +20,9 @@ None.
 10. Every dead end that's shaded on the map has a line that sends my rider to it. README.md says
     which ground counts as one dead end.
 11. Side alleys come in the order that I walk past them, each with its own length.
+12. No move shuts a group in a space that's over its limit.
+13. A name means exactly one pen, and no pen has two.
+14. Names and limits never change a route or a gate's setting.
 
 ## Other rules
 - A gate latches only to a post, and only if it can swing there without hitting a fence or a post.
@@ -49,8 +52,8 @@ None.
   else stops the move. Ground behind one may still be a side alley.
 - If one way is too narrow and a wider one has a group in it, the refusal names the gap.
 - A gap beside a latched gate isn't measured.
-- The destination is the smallest space that the gates can close around the chosen spot. Any space
-  will do, whatever the head count.
+- The destination is the smallest space that the gates can close around the chosen spot. A larger
+  one isn't looked for if that's over its limit, and every other refusal comes before that one.
 - A side alley's length is measured from the route, in steps east and south, so a slanted one reads
   up to 40% long. Outside the group's old and new spaces, all ground that's over 24 ft from the
   route by that measure is a side alley, even in a wide alley or a pen that the route crosses.
@@ -75,3 +78,22 @@ None.
 - After a move, the gates stay where the plan left them.
 - If something else changes the file, it isn't overwritten. A yard that can't be saved says so on
   the screen, and is printed at exit.
+- A pen is the ground around a spot, bounded by fences and by every line where a gate can latch,
+  however the gates stand. A spot on one of those is in no pen.
+- A name is 1 to 12 letters, digits or hyphens. Capitals are kept, but never tell names apart.
+- A pen keeps its spot and its age when it's renamed. `d` never removes a name.
+- A space is called by all the names in it, oldest first, and its limit is the sum of theirs. If it
+  has no name, or one without a limit, it has no limit.
+- A limit only stops a move, and never a count, another limit, an edit or a swing by hand.
+- If an edit divides a pen, the name stays with the part that has its spot. An edit or a file is
+  refused if a name would be on a line, outside the fences or in one pen with another. Every other
+  refusal comes first, and then the one about the oldest name.
+- While a name or a limit is typed, only Enter, Esc and Backspace are commands. A name that's taken
+  stays there to be corrected. A limit can't start with 0, or have a seventh digit.
+- `/` works when I'm choosing a destination, or in the middle of nothing. A blank name just ends it.
+- Tab offers the named pens that no group can walk to, by each one's own limit. The move may still
+  be refused, as when it has no way there.
+- A gate's lines in a plan name the pens beside any gap that it can latch across, oldest first. A
+  pen that only touches the gap at a corner isn't beside it.
+- The map shows a name whole or not at all, as near its spot as it fits in the part of its pen
+  that's on the screen. It hides no group, fence, gate or route.
