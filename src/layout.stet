@@ -3,6 +3,7 @@ import json { Json }
 import ./gate { Gate }
 import ./geometry { Line, Point }
 import ./group { Group, Head }
+import ./pen { Pen }
 
 pub data Layout {
   fences: List<Line> = [],
@@ -10,6 +11,8 @@ pub data Layout {
   extra_posts: List<Point> = [],
   gates: List<Gate> = [],
   groups: List<Group> = [],
+  // The pens that have names, oldest first.
+  pens: List<Pen> = [],
 }
 
 pub Layout is Json { is_saved = true }

@@ -2,6 +2,7 @@
 import sockets { FakeSignals }
 import system { FakeDisk, FakeEnv, FakeLog, FakeStdin, FakeStdout }
 import unix { FakeTerminal }
+import ./sketches
 
 with Env = FakeEnv { vars: Map(), arguments: ["yard.json"] },
   Fs, Disk, FileInfo, FileControl = FakeDisk.new(),
@@ -72,7 +73,25 @@ test "a file that breaks a rule is refused, and left alone" {
     (`"head":42`, `"head":-1`, "head"),
     ("fences", "recipes", "isn't known"),
   )
-  text = json.encode(sample.layout()).replace(good, bad)
+  expect_refused(json.encode(sample.layout()).replace(good, bad), reason)
+}
+
+test "so is one that breaks a naming rule" {
+  (good, bad, reason) = each(
+    (`"Bulls"`, `"sICK"`, "Pen Sick already has that name."),
+    (`"Bulls"`, `""`, "1 to 12 letters"),
+    (`"Bulls"`, `"Bulls-and-cows"`, "1 to 12 letters"),
+    (`"Bulls"`, `"X/Y"`, "1 to 12 letters"),
+    (`"limit":50`, `"limit":0`, "limit"),
+    (`"limit":50`, `"limit":1000000`, "limit"),
+    (`{"x":11,"y":3}`, `{"x":2,"y":2}`, "Pens 12 and Sick would be one pen."),
+    (`{"x":11,"y":3}`, `{"x":13,"y":7}`, "Pen Sick's name would be on a fence or a gate."),
+    (`{"x":11,"y":3}`, `{"x":900,"y":3}`, "Pen Sick wouldn't be fenced in."),
+  )
+  expect_refused(json.encode(sketches.named_sample()).replace(good, bad), reason)
+}
+
+fn expect_refused(text: Str, reason: Str) {
   Fs.files["yard.json"] = copy text.bytes
   expect main() == 1 and Fs.files["yard.json"] == text.bytes
   expect Log.lines.any(line => line.contains(reason))

@@ -1,7 +1,7 @@
 // Plans a move. The manager sets the gates, drives the group, and then shuts it in.
 import ./enclosure
 import ./gate { Gate }
-import ./geometry { Line, Point }
+import ./geometry { Point }
 import ./ground { outside }
 import ./group { Group }
 import ./layout { Layout }
@@ -152,7 +152,7 @@ fn propose(yard: Yard, mover: Size, destination: Point) -> (Route, List<Gate>, L
   ground = yard.ground
   occupants = yard.occupants()
   goal = ground.area_at(destination)
-  if is_on_a_line(yard, destination) { fail Refusal.on_fence }
+  if yard.is_on_a_line(destination) { fail Refusal.on_fence }
   if goal == outside { fail Refusal.outside_yard }
   if occupants[goal] is some(other) and other != mover {
     fail Refusal.occupied(yard.layout.groups[other])
@@ -200,14 +200,6 @@ fn gates_for_drive(
 
   out_of_the_way = leeway.for_drive().difference(Set.of(way.barring.keys()))
   sealing.seal(yard.ground, yard.layout.gates, out_of_the_way, walked, favored: favored)
-}
-
-fn is_on_a_line(yard: Yard, point: Point) -> Bool {
-  for at, gate in yard.layout.gates {
-    if yard.latch_posts[at].any(post => Line(gate.hinge, post).has(point)) { return true }
-  }
-
-  yard.layout.fences.any(fence => fence.has(point))
 }
 
 fn why_no_route(yard: Yard, mover: Size, destination: Point) -> Refusal {

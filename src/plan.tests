@@ -1,5 +1,6 @@
 import random
 import ./gate { Fencing }
+import ./geometry { Line }
 import ./helpers { line }
 import ./layout { Layout }
 import ./random_yards

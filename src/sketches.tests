@@ -2,6 +2,8 @@
 import ./gate { Gate }
 import ./geometry { Line, Point }
 import ./layout { Layout }
+import ./pen { Pen }
+import ./sample
 
 pub fn feet(east: Int, south: Int) -> Point {
   require east % 4 == 0 and south % 4 == 0
@@ -79,4 +81,17 @@ pub fn alley_with_pens(corner: (Int, Int), pens: [Int]) -> Layout {
   run_fence(edit layout, outline + [corner, (4, south), (4, 4)])
   for top in pens { hang_gate(edit layout, (east, top), (east, top + 12)) }
   layout
+}
+
+// The practice yard, with four of its pens named.
+pub fn named_sample() -> Layout {
+  Layout {
+    ..sample.layout(),
+    pens: [
+      Pen { name: "12", spot: feet(24, 16), limit: 50 },
+      Pen { name: "Sick", spot: feet(44, 12), limit: 10 },
+      Pen { name: "SE", spot: feet(68, 48), limit: 42 },
+      Pen { name: "Bulls", spot: feet(28, 60) },
+    ],
+  }
 }

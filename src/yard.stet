@@ -1,10 +1,11 @@
 // A layout that has been checked, together with what's worked out from it. Every edit, move and
 // saved file comes in through `Yard.new`.
 import ./gate { Fencing, Gate, latched_lines }
-import ./geometry { Point }
+import ./geometry { Line, Point }
 import ./ground { Ground, outside }
 import ./group { Group }
 import ./layout { Layout }
+import ./pen { Name }
 import ./spaces
 
 // Why a layout couldn't stand. A gate is named by its number.
@@ -16,6 +17,10 @@ pub type Problem =
   | on_fence(Group)
   | not_fenced_in(Group)
   | groups_meet(Group, Group)
+  | pen_name_taken(Name)
+  | pen_name_on_fence(Name)
+  | pen_not_fenced_in(Name)
+  | pens_joined(Name, Name)
 
 pub Problem is Shown {
   fn text(self) -> Text {
@@ -27,6 +32,10 @@ pub Problem is Shown {
       :on_fence(group) => "Group {group.name()} would be on a fence or a gate."
       :not_fenced_in(group) => "Group {group.name()} wouldn't be fenced in."
       :groups_meet(one, other) => "Groups {one.name()} and {other.name()} would meet."
+      :pen_name_taken(name) => "Pen {name} already has that name."
+      :pen_name_on_fence(name) => "Pen {name}'s name would be on a fence or a gate."
+      :pen_not_fenced_in(name) => "Pen {name} wouldn't be fenced in."
+      :pens_joined(one, other) => "Pens {one} and {other} would be one pen."
     }
   }
 }
@@ -39,6 +48,8 @@ pub type Yard {
   pub readonly ground: Ground,
   // For each group, the area that its spot is in.
   pub readonly homes: List<Size>,
+  // The same for each named pen.
+  pub readonly pen_areas: List<Size>,
 }
   // What's worked out from the layout is never out of date.
   claim @fencing.fences == @layout.fences and @fencing.posts == @layout.posts()
@@ -74,7 +85,9 @@ pub fn Yard.new(take layout: Layout) -> Yard {
     fail Problem.groups_meet(layout.groups[one], layout.groups[other])
   }
 
-  Yard { layout, fencing, latch_posts, ground, homes }
+  pen_areas = layout.pens.map(pen => ground.area_at(pen.spot))
+  check_pens(layout, latch_posts, pen_areas)
+  Yard { layout, fencing, latch_posts, ground, homes, pen_areas }
 }
 
 pub fn check_gates(gates: [Gate], latch_posts: [List<Point>]) {
@@ -115,6 +128,42 @@ fn check_groups(layout: Layout, ground: Ground, homes: [Size]) {
     if walls.any(wall => wall.has(group.spot)) { fail Problem.on_fence(group) }
     if space_of[homes[at]] == space_of[outside] { fail Problem.not_fenced_in(group) }
   }
+}
+
+// Fails with the problem of the oldest name that has one.
+fn check_pens(layout: Layout, latch_posts: [List<Point>], areas: [Size]) {
+  require areas.size == layout.pens.size
+
+  pens = layout.pens
+  bounds = layout.fences + latch_lines(layout.gates, latch_posts)
+  is_on_fence = pens.map(pen => bounds.any(line => line.has(pen.spot)))
+  for at, pen in pens {
+    if is_on_fence[at] { fail Problem.pen_name_on_fence(pen.name) }
+    if areas[at] == outside { fail Problem.pen_not_fenced_in(pen.name) }
+    for later in at + 1..pens.size {
+      if pen.is_called(pens[later].name) { fail Problem.pen_name_taken(pen.name) }
+
+      // A name that's on a line isn't in the pen beside it, and is refused in its turn.
+      if areas[later] == areas[at] and not is_on_fence[later] {
+        fail Problem.pens_joined(pen.name, pens[later].name)
+      }
+    }
+  }
+}
+
+// Every line where a gate can latch.
+pub fn latch_lines(gates: [Gate], latch_posts: [List<Point>]) -> List<Line> {
+  var lines = List<Line>()
+  for at, gate in gates {
+    lines.append(latch_posts[at].map(post => Line(gate.hinge, post)))
+  }
+
+  lines
+}
+
+// Whether the point is on a fence, or on a line where a gate can latch.
+pub fn Yard.is_on_a_line(self, point: Point) -> Bool {
+  (@layout.fences + latch_lines(@layout.gates, @latch_posts)).any(line => line.has(point))
 }
 
 // For each area, the index of the group that can walk there, if any.

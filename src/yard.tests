@@ -1,8 +1,11 @@
 import ./helpers { line }
+import ./pen { Pen }
 import ./sample
+import ./sketches { feet }
 
-fn refusal(change: fn(edit Layout)) -> Text {
-  var layout = sample.layout()
+fn refusal(change: fn(edit Layout)) -> Text { refusal_in(sample.layout(), change) }
+
+fn refusal_in(take layout: Layout, change: fn(edit Layout)) -> Text {
   change(edit layout)
   _ = Yard(layout) catch problem { return "{problem}" }
   "accepted"
@@ -63,4 +66,68 @@ test "a gate that keeps two groups apart can't be deleted" {
     layout.remove_at(Point(4, 6))
     layout.remove_at(Point(4, 9))
   }) == "Groups A and B would meet."
+}
+
+fn named_refusal(change: fn(edit Layout)) -> Text { refusal_in(sketches.named_sample(), change) }
+
+const between_12_and_sick = Line(feet(32, 8), feet(32, 20))
+const east_of_se = Line(feet(88, 44), feet(88, 56))
+
+test "no edit joins two named pens, opens one to the outside or draws a line over a name" {
+  expect named_refusal((edit layout) => layout.cut(between_12_and_sick))
+    == "Pens 12 and Sick would be one pen."
+  expect named_refusal((edit layout) => layout.cut(east_of_se)) == "Pen SE wouldn't be fenced in."
+  expect named_refusal((edit layout) => layout.add_fence(Line(feet(36, 12), feet(52, 12))))
+    == "Pen Sick's name would be on a fence or a gate."
+}
+
+test "a name can't be where a gate could latch, even if the gate is elsewhere" {
+  expect named_refusal((edit layout) => {
+    sketches.hang_gate(edit layout, (44, 8), (56, 8))
+    layout.add_post(feet(44, 20))
+  }) == "Pen Sick's name would be on a fence or a gate."
+}
+
+test "an open gate joins no pens, but deleting it may" {
+  var layout = sketches.named_sample()
+  layout.pens.push(Pen { name: "Alley", spot: feet(32, 32) })
+  expect refusal_in(layout, (edit draft) => draft.gates[1] = draft.gates[1].opened()) == "accepted"
+  expect refusal_in(layout, (edit draft) => draft.remove_at(feet(48, 24)))
+    == "Pens Sick and Alley would be one pen."
+}
+
+test "a group's refusal comes before a name's" {
+  expect named_refusal((edit layout) => layout.cut(line(2, 1, 12, 1)))
+    == "Group A wouldn't be fenced in."
+}
+
+test "the refusal is about the oldest name that has a problem" {
+  var layout = Layout { ..sketches.named_sample(), groups: [] }
+
+  // Two pens that are both open to the outside aren't one pen.
+  expect refusal_in(layout, (edit draft) => draft.cut(line(2, 1, 12, 1)))
+    == "Pen 12 wouldn't be fenced in."
+
+  layout.pens.push(Pen { name: "NE", spot: feet(80, 8) })
+  layout.cut(between_12_and_sick)
+  layout.cut(line(15, 2, 15, 5))
+  layout.cut(east_of_se)
+  expect refusal_in(layout, (edit _) => {}) == "Pens 12 and Sick would be one pen."
+  expect refusal_in(layout, (edit draft) => draft.pens.reverse())
+    == "Pens NE and Sick would be one pen."
+  expect refusal_in(layout, (edit draft) => draft.pens.swap(0, 2))
+    == "Pen SE wouldn't be fenced in."
+}
+
+test "a name on a fence isn't taken for a second name of the pen beside it" {
+  expect named_refusal((edit layout) => layout.pens[3].spot = feet(32, 12))
+    == "Pen Bulls's name would be on a fence or a gate."
+}
+
+test "a divided pen's name stays with the part that has its spot" {
+  var layout = sketches.named_sample()
+  layout.add_fence(Line(feet(20, 4), feet(32, 16)))
+  yard = Yard(layout)
+  expect yard.pen_areas[0] == yard.ground.area_at(feet(8, 8))
+  expect yard.pen_areas[0] != yard.ground.area_at(feet(28, 8))
 }

@@ -4,6 +4,7 @@ import system { FakeDisk }
 import ./geometry { Point }
 import ./random_yards
 import ./sample
+import ./sketches
 
 with Fs, Disk, FileInfo, FileControl = FakeDisk.new()
 
@@ -15,6 +16,17 @@ test "a yard reads back as it was saved" {
   var (file, _) = open("yard.json")
   file.save(layout)
   expect stored() == layout
+}
+
+test "so do its names and limits, in their order" {
+  var (file, _) = open("yard.json")
+  file.save(sketches.named_sample())
+  expect stored() == sketches.named_sample()
+}
+
+test "a file from before pens had names still opens" {
+  io.save("yard.json", `{"fences":[],"extra_posts":[{"x":2,"y":2}],"gates":[],"groups":[]}`)
+  expect stored() == Layout { extra_posts: [Point(2, 2)] }
 }
 
 test "of two programs with one yard open, the second doesn't overwrite the first" {

@@ -1,0 +1,27 @@
+// A pen that has been given a name, and perhaps a head limit.
+import ./geometry { Point }
+import ./group { Head }
+
+const max_name_length = 12
+
+pub type Name = Text where is_name(it), "a name is 1 to 12 letters, digits or hyphens"
+
+// The pen is the area that `spot` is in.
+pub data Pen { name: Name, spot: Point, limit: Head? = none }
+
+pub fn is_name(text: Str) -> Bool {
+  1 <= text.size <= max_name_length
+    and text.bytes.all(byte => byte.is_letter() or byte.is_digit() or byte == '-')
+}
+
+pub fn Pen.is_called(self, name: Str) -> Bool { @name.equals_no_case_ascii(name) }
+
+test is_name {
+  "Sick-2"        => true
+  "123456789012"  => true
+  "1234567890123" => false
+  ""              => false
+  "X/Y"           => false
+  "a b"           => false
+  "é"             => false
+}
