@@ -16,6 +16,18 @@ pub fn is_name(text: Str) -> Bool {
 
 pub fn Pen.is_called(self, name: Str) -> Bool { @name.equals_no_case_ascii(name) }
 
+// What a space or a gate with these pens is called, such as "X/Y".
+pub fn title(pens: [Pen]) -> Text? {
+  if pens.is_empty() { none } else { pens.map(pen => pen.name).join("/") }
+}
+
+// If a space with these pens has a limit, and it's less than `head`, returns that limit.
+pub fn exceeded_limit(pens: [Pen], head: Head) -> Int? {
+  if pens.is_empty() or pens.any(pen => pen.limit is none) { return none }
+  limit = pens.sum(pen => Int(pen.limit else 0))
+  if head > limit { limit } else { none }
+}
+
 test is_name {
   "Sick-2"        => true
   "123456789012"  => true

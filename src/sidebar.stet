@@ -5,7 +5,9 @@ import ./app { App }
 import ./directions { Directions, Item }
 import ./gate { Gate }
 import ./geometry { Line, Point }
+import ./group { Group }
 import ./map
+import ./pen { Pen, exceeded_limit }
 import ./yard { Yard }
 
 const width = 32
@@ -67,10 +69,22 @@ fn show_yard(app: App) {
     "{groups.sum(group => group.head)} head in {groups.size.with_noun("group", "groups")}",
     style: heading,
   )
+  occupants = app.yard.occupants()
   ui.scroll_list("groups", groups.size, takes_focus: false, at => {
     group = groups[at]
-    ui.label("{group.name()}: {group.head} head at {group.spot}", style: map.group_style(group))
+    pens = app.yard.pens_where(area => occupants[area] == at)
+    ui.text(
+      "{group.name()}: {group.head} head {whereabouts(group, pens)}",
+      style: map.group_style(group),
+    )
   })
+}
+
+// `pens` are those in the group's space.
+fn whereabouts(group: Group, pens: [Pen]) -> Text {
+  title = pen.title(pens) else return "at {group.spot}"
+  limit = exceeded_limit(pens, group.head) else return "in pen {title}"
+  "in pen {title} (over {limit})"
 }
 
 fn show_latch_posts(gate: Gate, posts: [Point]) {

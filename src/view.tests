@@ -389,6 +389,37 @@ test "a group's space reaches through a gap that's too narrow for a route" {
   expect Yard(layout) fails :groups_meet(_, _)
 }
 
+fn screen_in(layout: Layout, typed: Str) -> Text {
+  var app = App(Yard(layout))
+  type_keys(edit app, typed)
+}
+
+fn named_after(typed: Str) -> Text { screen_in(sketches.named_sample(), typed) }
+
+// The sidebar's words, however they wrap.
+fn named_words(typed: Str) -> Text { manager.read_sidebar(named_after(typed)) }
+
+test "a group is listed by its pen's name, if that has one" {
+  expect named_words("")
+    == "137 head in 3 groups A: 42 head in pen 12 B: 60 head in pen Bulls C: 35 head at 72,12"
+}
+
+test "a count may be over the limit, and the list says so" {
+  expect named_words("c55\r").contains("A: 55 head in pen 12 (over 50)")
+  expect not named_words("c50\r").contains("over")
+  expect named_words("LLc11\r").contains("D: 11 head in pen Sick (over 10)")
+}
+
+test "a gate swung by hand gives a space all the names in it, and the sum of their limits" {
+  // This opens A's pen to the alley, and then Sick to that.
+  expect named_words("c61\rJkllssLllss").contains("A: 61 head in pen 12/Sick (over 60) B:")
+}
+
+test "an edit may put a group over a limit" {
+  // The cut joins C's pen, which has no name, to Sick.
+  expect named_words("LLlllxjj\r").contains("C: 35 head in pen Sick (over 10)")
+}
+
 const commands = [
   "h",
   "j",

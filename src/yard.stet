@@ -5,7 +5,7 @@ import ./geometry { Line, Point }
 import ./ground { Ground, outside }
 import ./group { Group }
 import ./layout { Layout }
-import ./pen { Name }
+import ./pen { Name, Pen }
 import ./spaces
 
 // Why a layout couldn't stand. A gate is named by its number.
@@ -175,6 +175,14 @@ pub fn Yard.occupants(self) -> List<Size?> {
 }
 
 pub fn Yard.group_at(self, point: Point) -> Size? { @occupants()[@ground.area_at(point)] }
+
+// The named pens whose areas are wanted, oldest first.
+pub fn Yard.pens_where(self, is_wanted: fn(Size) -> Bool) -> List<Pen> {
+  List
+    .filled_by(@pen_areas.size, at => Size(at))
+    .filter(at => is_wanted(@pen_areas[at]))
+    .map(at => @layout.pens[at])
+}
 
 // Returns the yard with one gate in the next position that it may take: each of its posts in turn,
 // and then open.
