@@ -6,6 +6,7 @@ import ./ground { outside }
 import ./group { Group }
 import ./layout { Layout }
 import ./leeway { Leeway }
+import ./pen { Pen, exceeded_limit }
 import ./route { Route }
 import ./sealing
 import ./spaces
@@ -21,6 +22,7 @@ pub type Refusal =
   | no_way
   | too_narrow(post: Point)
   | cannot_shut_in
+  | over_limit(title: Text, limit: Int)
 
 pub Refusal is Shown {
   fn text(self) -> Text {
@@ -33,6 +35,7 @@ pub Refusal is Shown {
       :no_way => "No gates lead there from inside the yard."
       :too_narrow(post) => "The gap at {post} is too narrow for cattle."
       :cannot_shut_in => "The gates couldn't shut them in there."
+      :over_limit(title, limit) => "Pen {title} holds only {limit} head."
     }
   }
 }
@@ -111,6 +114,13 @@ pub fn Plan.new(yard: Yard, mover: Size, destination: Point) -> Plan {
   (route, during, after) = propose(yard, mover, destination)
   plan = Plan { mover, destination, goal: yard.ground.area_at(destination), route, during, after }
   if plan.find_flaw(yard) is some(flaw) { panic("a plan has a flaw: {flaw}") }
+
+  // Names come into it only now, so they sway no route or gate, and hide no other refusal.
+  pens = plan.target_pens(yard)
+  if exceeded_limit(pens, yard.layout.groups[mover].head) is some(limit) {
+    fail Refusal.over_limit(pen.title(pens) else panic("a space with a limit has a name"), limit)
+  }
+
   plan
 }
 
@@ -121,6 +131,12 @@ pub fn Plan.origin(self, yard: Yard) -> List<Bool> {
 
 // The same, after the move.
 pub fn Plan.target(self, yard: Yard) -> List<Bool> { yard.ground.space_around(@goal, @after) }
+
+// The named pens in that space, oldest first.
+pub fn Plan.target_pens(self, yard: Yard) -> List<Pen> {
+  target = @target(yard)
+  yard.pens_where(area => target[area])
+}
 
 // Returns the yard as it is after the move.
 pub fn Plan.carried_out(self, yard: Yard) -> Yard {

@@ -387,3 +387,98 @@ test "the last check refuses a route through a narrow gap" {
   plan.route = route.find(yard, [false; 2], feet(28, 16), feet(96, 24)) else panic("there's a gap")
   expect plan.find_flaw(yard) == :way_is_too_narrow
 }
+
+fn answer(layout: Layout, mover: Size, destination: Point) -> Text {
+  _ = Plan(Yard(layout), mover, destination) catch refusal { return "{refusal}" }
+  "offered"
+}
+
+test "a move is refused if it would end over the limit, and offered right up to it" {
+  var layout = sketches.named_sample()
+  expect answer(layout, 0, feet(80, 60)) == "offered"
+  expect answer(layout, 1, feet(80, 60)) == "Pen SE holds only 42 head."
+  layout.groups[0].head = 43
+  expect answer(layout, 0, feet(80, 60)) == "Pen SE holds only 42 head."
+}
+
+test "a group that's over its limit can be moved out" {
+  var layout = sketches.named_sample()
+  layout.pens[0].limit = 1
+  expect answer(layout, 0, feet(8, 8)) == "They're already there."
+  expect answer(layout, 0, southeast_pen) == "offered"
+}
+
+test "a narrow gap is blamed before a limit" {
+  var layout = sketches.funnel(40)
+  layout.pens.push(Pen { name: "East", spot: feet(96, 24), limit: 1 })
+  expect answer(layout, 0, feet(96, 24)) == "The gap at 40,20 is too narrow for cattle."
+}
+
+test "pens that end up in one space have the sum of their limits" {
+  var layout = sketches.shared_gate()
+  x = Pen { name: "X", spot: feet(64, 8), limit: 12 }
+  layout.pens = [x, Pen { name: "Y", spot: feet(64, 24), limit: 8 }]
+  expect answer(layout, 0, x.spot) == "offered"
+  layout.pens[1].limit = 7
+  expect answer(layout, 0, x.spot) == "Pen X/Y holds only 19 head."
+  layout.pens[1].limit = none
+  expect answer(layout, 0, x.spot) == "offered"
+  layout.pens = [x]
+  expect answer(layout, 0, x.spot) == "Pen X holds only 12 head."
+
+  // The gate can shut the other pen off by itself, and X's limit then has no say.
+  expect answer(layout, 0, feet(64, 24)) == "offered"
+}
+
+test "a sum of limits may be more than any one limit can" {
+  var layout = sketches.shared_gate()
+  layout.groups[0].head = 999_999
+  layout.pens = [
+    Pen { name: "X", spot: feet(64, 8), limit: 999_999 },
+    Pen { name: "Y", spot: feet(64, 24), limit: 999_999 },
+  ]
+  expect answer(layout, 0, feet(64, 8)) == "offered"
+}
+
+test "names change nothing about a move, except to refuse one that would end over the limit" {
+  set_time_limit(120s)
+  var offered = 0, refused = 0, shared = 0
+  for seed in 0..1500 {
+    var rng = random.new(u64(seed))
+    plain = if seed % 2 == 0 {
+      random_yards.tangle(edit rng)
+    } else {
+      random_yards.yard(edit rng, 10)
+    }
+
+    if plain.homes.is_empty() { continue }
+    named = random_yards.with_names(plain, edit rng)
+    for destination in named.layout.pens.map(pen => pen.spot) + [random_yards.any_point(edit rng)] {
+      usual = Plan(plain, 0, destination) catch refusal {
+        expect answer(named.layout, 0, destination) == "{refusal}"
+        continue
+      }
+
+      after = walls(plain, usual.after)
+      inside = named.layout.pens.filter(pen => not are_divided(after, destination, pen.spot))
+      limits = inside.filter_map(pen => pen.limit)
+      total = limits.sum(limit => Int(limit))
+      if 0 < limits.size == inside.size and total < plain.layout.groups[0].head {
+        title = inside.map(pen => pen.name).join("/")
+        expect answer(named.layout, 0, destination) == "Pen {title} holds only {total} head."
+        refused += 1
+        if inside.size > 1 { shared += 1 }
+        continue
+      }
+
+      plan = Plan(named, 0, destination)
+      expect (plan.route, plan.during, plan.after) == (usual.route, usual.during, usual.after)
+      moved = plan.carried_out(named)
+      occupants = moved.occupants()
+      expect moved.pens_where(area => occupants[area] == 0) == inside
+      offered += 1
+    }
+  }
+
+  expect offered > 200 and refused > 200 and shared > 10
+}

@@ -3,6 +3,7 @@ import random
 import ./gate { Gate, Length }
 import ./geometry { Line, Point }
 import ./layout { Layout }
+import ./pen { Pen }
 import ./yard { Yard }
 
 // A yard is a block of square cells, whose sides are fences, gateways or nothing.
@@ -217,6 +218,22 @@ pub fn thicket(edit rng: random.Rng) -> Yard {
 
   for _ in 0..3 { layout.add_post(Point(3 + rng.below(5), rng.below(9))) }
   layout.add_group(Point(1, 1 + rng.below(7)), 10)
+  Yard(layout)
+}
+
+// Names most of a small yard's pens, with limits that are often close to the first group's count.
+pub fn with_names(unnamed: Yard, edit rng: random.Rng) -> Yard {
+  var layout = copy unnamed.layout
+  head = layout.groups.first()?.head else 1
+  for _ in 0..16 {
+    // The order of the alphabet mustn't pass for that of age.
+    name = "p{rng.below(1000)}"
+    limits = [head, max(head - 1, 1), head.ceil_div(2), 1]
+    var pen = Pen { name, spot: any_point(edit rng) }
+    if rng.below(5) > 0 { pen.limit = limits[rng.below(4)] }
+    try_to(edit layout, (edit draft) => draft.pens.push(pen))
+  }
+
   Yard(layout)
 }
 

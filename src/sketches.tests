@@ -95,3 +95,14 @@ pub fn named_sample() -> Layout {
     ],
   }
 }
+
+// One gate shuts either group A's pen or the one at 64,24. The pen at 64,8 lies between them.
+pub fn shared_gate() -> Layout {
+  var layout = Layout {}
+  fence_box(edit layout, (4, 4), (76, 28))
+  run_fence(edit layout, [(40, 16), (40, 28)])
+  run_fence(edit layout, [(52, 16), (76, 16)])
+  hang_gate(edit layout, (40, 16), (40, 4))
+  layout.add_group(feet(12, 12), 20)
+  layout
+}
