@@ -5,6 +5,7 @@ import ./gate { Gate, Length }
 import ./geometry { Line, Point }
 import ./group { Head }
 import ./layout { Layout }
+import ./pen
 import ./plan { Plan }
 import ./yard { Yard }
 
@@ -205,9 +206,10 @@ pub fn App.confirm(edit self) {
 fn App.carry_out(edit self, plan: Plan) {
   proved require plan.is_sound_for(@yard)
 
+  to_pen = if pen.title(plan.target_pens(@yard)) is some(title) { ", to pen {title}" } else { "" }
   @record(plan.carried_out(@yard))
   group = @yard.layout.groups[plan.mover]
-  @notice = "Moved group {group.name()}, all {group.head} head."
+  @notice = "Moved group {group.name()}, all {group.head} head{to_pen}."
   @cursor = plan.destination
 }
 

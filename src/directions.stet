@@ -1,5 +1,6 @@
 // A plan as the manager reads it: what to do and what to watch for, in walking order.
 import ./gate { Gate }
+import ./pen
 import ./plan { Plan }
 import ./roaming { Roaming, SideAlley }
 import ./yard { Yard }
@@ -103,11 +104,12 @@ fn gate_places(yard: Yard, plan: Plan, roaming: Roaming) -> Map<Size, (Size, Siz
 pub fn Directions.describe(self, yard: Yard, item: Item) -> Text {
   match item {
     :set(gate) => {
-      setting(yard.layout.gates[gate], @plan.during[gate])
+      "{gate_title(yard, gate)}: {setting(yard.layout.gates[gate], @plan.during[gate])}"
         + @making_room(yard, item, @plan.during[gate])
     }
     :shut(gate) => {
-      setting(@plan.during[gate], @plan.after[gate]) + @making_room(yard, item, @plan.after[gate])
+      "{gate_title(yard, gate)}: {setting(@plan.during[gate], @plan.after[gate])}"
+        + @making_room(yard, item, @plan.after[gate])
     }
     :watch(at) => {
       alley = @side_alleys[at]
@@ -136,13 +138,18 @@ fn Directions.making_room(self, yard: Yard, item: Item, wanted: Gate) -> Text {
   if in_the_way.is_empty() { "" } else { " (first unlatch {in_the_way.join(" and ")})" }
 }
 
+fn gate_title(yard: Yard, gate: Size) -> Text {
+  number = yard.layout.gates[gate].number
+  beside = yard.ground.areas_beside(gate, yard.layout.gates)
+  title = pen.title(yard.pens_where(area => beside.has(area))) else return "Gate {number}"
+  "Gate {number} (pen {title})"
+}
+
 fn setting(was: Gate, gate: Gate) -> Text {
-  action = match (gate.is_open, gate == was) {
+  match (gate.is_open, gate == was) {
     (true, true) => "leave open"
     (true, false) => "swing open"
     (false, true) => "keep {gate.line().compass()}"
     (false, false) => "latch {gate.line().compass()} at {gate.post}"
   }
-
-  "Gate {gate.number}: {action}"
 }

@@ -3,6 +3,8 @@ import ./alleys { bearings }
 import ./geometry { Line, Point }
 import ./layout { Layout }
 import ./pacing { Drive, Square, square_at }
+import ./random_yards
+import ./rings
 import ./sample
 
 fn directions_for(layout: Layout, group: Size, destination: Point) -> List<Text> {
@@ -26,6 +28,39 @@ test "gates and side alleys come in walking order, and then the gate that shuts 
     "Gate 5: latch north at 80,24",
     "Gate 5: latch west at 68,36",
   ]
+}
+
+test "a gate is named for the pens beside its gaps, and for no others" {
+  set_time_limit(120s)
+  var shared = 0
+  for seed in 0..60 {
+    var rng = random.new(u64(seed))
+    plain = if seed % 3 == 0 {
+      random_yards.yard(edit rng, 8)
+    } else {
+      random_yards.tangle(edit rng)
+    }
+
+    yard = random_yards.with_names(plain, edit rng)
+    gaps = List.filled_by(yard.layout.gates.size, at => {
+      yard.latch_posts[at].map(post => Line(yard.layout.gates[at].hinge, post))
+    })
+
+    walls = yard.layout.fences + gaps.flat_map(lines => lines)
+    for at, gate in yard.layout.gates {
+      spots = gaps[at].flat_map(gap => rings.spots_beside(gap, walls))
+      beside = yard.layout.pens.filter(named => {
+        spots.any(spot => not rings.are_spots_divided(walls, rings.nudged(named.spot), spot))
+      })
+
+      names = beside.map(named => named.name).join("/")
+      expect gate_title(yard, at)
+        == if beside.is_empty() { "Gate {gate.number}" } else { "Gate {gate.number} (pen {names})" }
+      if beside.size > 1 { shared += 1 }
+    }
+  }
+
+  expect shared > 100
 }
 
 test "a gate that would bar the way at either post stands open" {

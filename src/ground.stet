@@ -78,6 +78,21 @@ pub fn Ground.find_meeting(self, gates: [Gate], areas: [Size]) -> (Size, Size)? 
   spaces.find_meeting(@area_count(), @passages, gates, areas)
 }
 
+// The areas beside any gap that the gate with this index can latch across.
+pub fn Ground.areas_beside(self, gate: Size, gates: [Gate]) -> Set<Size> {
+  var beside = Set<Size>()
+  for passage in @passages {
+    own = passage.closers.first_where(latch => latch.gate == gate) else continue
+
+    // A passage may cross several lines in one square, and then it doesn't end beside them all.
+    if passage.closers.all(latch => latch.line(gates).overlaps(own.line(gates))) {
+      beside.extend([passage.from, passage.to])
+    }
+  }
+
+  beside
+}
+
 // The steps between patches through these gateways, in order, and then those that nothing can stop.
 pub fn Ground.steps_through(self, gateways: [Passage]) -> List<(Int, Int)> {
   gateways.map(gateway => (Int(gateway.from), Int(gateway.to))) + @grid.free_steps

@@ -33,9 +33,35 @@ fn joint(one: Line, other: Line) -> Spot? {
   Spot { x: a.x + share * (b.x - a.x), y: a.y + share * (b.y - a.y) }
 }
 
-pub fn are_divided(walls: [Line], one: Point, other: Point) -> Bool {
-  (p, q) = (nudged(one), nudged(other))
+// A spot on each side of each stretch that the walls part this line into.
+pub fn spots_beside(line: Line, walls: [Line]) -> List<Spot> {
+  (a, b) = (spot(line.from), spot(line.to))
+  (east, south) = (b.x - a.x, b.y - a.y)
+  meetings = [a, b] + walls.filter_map(wall => joint(line, wall))
+  shares = meetings
+    .map(at => ((at.x - a.x) * east + (at.y - a.y) * south) / (east * east + south * south))
+    .sorted_by(share => share)
 
+  var spots = List<Spot>()
+  for at in 1..shares.size {
+    if shares[at] - shares[at - 1] < 1e-9 { continue }
+    share = shares[at - 1] + 0.4371 * (shares[at] - shares[at - 1])
+    for aside in [-1e-8, 1e-8] {
+      spots.push(Spot {
+        x: a.x + share * east - aside * south,
+        y: a.y + share * south + aside * east,
+      })
+    }
+  }
+
+  spots
+}
+
+pub fn are_divided(walls: [Line], one: Point, other: Point) -> Bool {
+  are_spots_divided(walls, nudged(one), nudged(other))
+}
+
+pub fn are_spots_divided(walls: [Line], p: Spot, q: Spot) -> Bool {
   // For each wall, whether a walk along the walls to its start has crossed an odd number of times.
   var is_odd = Map<Int, Bool>()
   for root in 0..walls.size {

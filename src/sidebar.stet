@@ -107,14 +107,19 @@ fn show_directions(yard: Yard, directions: Directions, selected: Size) {
   _ = ui.list("directions", items.size, selected, at => {
     is_shutting = items[at] is :shut(_)
     if at == 0 or is_shutting != (items[at - 1] is :shut(_)) {
-      ui.label(
-        if is_shutting { "Once they're all in:" } else { "Hold them back, and set:" },
+      ui.text(
+        if is_shutting { shutting_heading(yard, directions) } else { "Hold them back, and set:" },
         style: heading,
       )
     }
 
     ui.text(directions.describe(yard, items[at]), style: item_style(yard, directions, items[at]))
   })
+}
+
+fn shutting_heading(yard: Yard, directions: Directions) -> Text {
+  title = pen.title(directions.plan.target_pens(yard)) else return "Once they're all in:"
+  "Once they're all in pen {title}:"
 }
 
 // This stays in sight, however far down the list the side alleys are.

@@ -5,6 +5,7 @@ import ./geometry { Line, Point }
 import ./helpers { line }
 import ./layout { Layout }
 import ./manager
+import ./pen { Pen }
 import ./random_yards
 import ./rings
 import ./sample
@@ -418,6 +419,32 @@ test "a gate swung by hand gives a space all the names in it, and the sum of the
 test "an edit may put a group over a limit" {
   // The cut joins C's pen, which has no name, to Sick.
   expect named_words("LLlllxjj\r").contains("C: 35 head in pen Sick (over 10)")
+}
+
+const plan_to_se = "Hold them back, and set: Gate 1 (pen 12): latch south at 12,36 "
+  + "Gate 4 (pen Bulls): keep east 36 ft side alley at 44,40 Gate 6 (pen Bulls): keep south "
+  + "Gate 2 (pen Sick): keep west Gate 3: keep west Gate 5 (pen SE): latch north at 80,24 "
+  + "Once they're all in pen SE: Gate 5 (pen SE): latch west at 68,36"
+
+test "a plan names each gate's pens, and the pen where the group ends up" {
+  words = named_words(plan_move)
+  expect words.starts_with("Watch 1 side alley.") and words.ends_with(plan_to_se)
+  expect named_after("{plan_move}\r").contains("Moved group A, all 42 head, to pen SE.")
+  expect sample_after("{plan_move}\r").contains("Moved group A, all 42 head.")
+}
+
+test "long names wrap, and none is cut short" {
+  var layout = sketches.shared_gate()
+  layout.pens = [
+    Pen { name: "North-corner", spot: feet(64, 8) },
+    Pen { name: "East-feeders", spot: feet(64, 24) },
+  ]
+  both = "pen North-corner/East-feeders"
+  planned = keys_to_plan(App(Yard(layout)), feet(64, 8))
+  expect manager.read_sidebar(screen_in(layout, planned))
+    .ends_with("Once they're all in {both}: Gate 1 ({both}): latch north at 40,4")
+  expect screen_in(layout, "{planned}\r").contains("Moved group A, all 20 head, to {both}.")
+  expect manager.read_sidebar(screen_in(layout, "{planned}\r")).ends_with("A: 20 head in {both}")
 }
 
 const commands = [
