@@ -5,9 +5,9 @@ import ./gate { Gate, Length }
 import ./geometry { Line, Point }
 import ./group { Head }
 import ./layout { Layout }
-import ./pen
+import ./pen { Name, Pen }
 import ./plan { Plan }
-import ./yard { Yard }
+import ./yard { Problem, Yard }
 
 // A new gate has this length, in feet, if there's no post for it to reach.
 const usual_gate_length = 12
@@ -21,9 +21,15 @@ pub type Mode =
   | hanging(length: Length, choice: Size)
   // A head count is being typed, for the space at the cursor.
   | counting(head: Head?)
+  // A name is being typed for the pen at the cursor, and then its limit.
+  | naming(typed: Text)
+  | limiting(name: Name, limit: Head?)
   // The cursor is picking a destination for the group that has this index.
   | choosing(mover: Size)
   | reviewing(directions: Frozen<Directions>, selected: Size)
+
+// Whether a letter is just a letter, and not a command.
+pub fn Mode.is_typing(self) -> Bool { self is :naming(_) | :limiting(_, _) }
 
 // A command that doesn't apply.
 pub table Mistake  | message: Str {
@@ -31,6 +37,7 @@ pub table Mistake  | message: Str {
   no_gate_here     | "Put the cursor on a gate first."
   no_post_in_reach | "No post is in reach. Change the length, or set a post first."
   no_head_count    | "Type how many head there are."
+  not_a_limit      | "A limit is 1 to 999,999 head, or blank for none."
   no_groups        | "There are no cattle yet."
   no_group_here    | "Put the cursor among some cattle first. Tab finds them."
 }
@@ -144,6 +151,30 @@ pub fn App.erase_digit(edit self) {
   if @mode is :counting(some(head)) { @mode = :counting(Head.of(head / 10)) }
 }
 
+pub fn App.start_naming(edit self) {
+  plan.check_in_pen(@yard, @cursor)
+  @mode = :naming(if @yard.pen_at(@cursor) is some(at) { @yard.layout.pens[at].name } else { "" })
+}
+
+pub fn App.type_char(edit self, char: Char) {
+  match edit @mode {
+    :naming(typed) => typed = pen.with_char(typed, char)
+    :limiting(_, limit) => if char.to_digit(10) is some(digit) {
+      // A 0 that was dropped in silence would leave the pen with no limit at all.
+      limit = Head.of(10 * (limit else 0) + digit) else fail Mistake.not_a_limit
+    }
+    else => {}
+  }
+}
+
+pub fn App.erase_char(edit self) {
+  match edit @mode {
+    :naming(typed) => _ = typed.pop()
+    :limiting(_, limit) => if limit is some(head) { limit = Head.of(head / 10) }
+    else => {}
+  }
+}
+
 pub fn App.add_post(edit self) {
   post = @cursor
   @change((edit layout) => layout.add_post(post))
@@ -195,12 +226,40 @@ pub fn App.confirm(edit self) {
 
       @mode = :browsing
     }
+    :naming(typed) => if typed.is_empty() { @remove_name() } else { @ask_for_limit(typed) }
+    :limiting(name, limit) => @name_pen(name, limit)
     :hanging(_, _) => {
       gate = @draft_gate() else fail Mistake.no_post_in_reach
       @change((edit layout) => layout.gates.push(gate))
       @mode = :browsing
     }
   }
+}
+
+fn App.remove_name(edit self) {
+  if @yard.pen_at(@cursor) is some(at) { @change((edit layout) => _ = layout.pens.remove(at)) }
+  @mode = :browsing
+}
+
+fn App.ask_for_limit(edit self, name: Name) {
+  pens = @yard.layout.pens
+  here = @yard.pen_at(@cursor)
+  if @yard.layout.pen_called(name) is some(other) and here != other {
+    fail Problem.pen_name_taken(pens[other].name)
+  }
+
+  @mode = :limiting(name, if here is some(at) { pens[at].limit } else { none })
+}
+
+// A pen that already has a name keeps its spot, and its place among the others.
+fn App.name_pen(edit self, name: Name, limit: Head?) {
+  spot = @cursor
+  match @yard.pen_at(spot) {
+    some(at) => @change((edit layout) => layout.pens[at] = Pen { ..layout.pens[at], name, limit })
+    none => @change((edit layout) => layout.pens.push(Pen { name, spot, limit }))
+  }
+
+  @mode = :browsing
 }
 
 fn App.carry_out(edit self, plan: Plan) {

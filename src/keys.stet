@@ -18,6 +18,7 @@ pub fn help(mode: Mode) -> List<(Str, Str)> {
       ("g", "gate"),
       ("s", "swing"),
       ("c", "cattle"),
+      ("n", "name"),
       ("d", "delete"),
       ("u", "undo"),
       ("q", "quit"),
@@ -27,6 +28,8 @@ pub fn help(mode: Mode) -> List<(Str, Str)> {
     :choosing(_) => [("←↑↓→", "destination"), ("Enter", "plan the move"), ("Esc", "cancel")]
     :reviewing(_, _) => [("↑↓", "walk through it"), ("Enter", "make the move"), ("Esc", "back")]
     :counting(_) => [("0-9", "head count"), ("Enter", "put them here"), ("Esc", "cancel")]
+    :naming(_) => [("A-Z 0-9 -", "name"), ("Enter", "on to the limit"), ("Esc", "cancel")]
+    :limiting(_, _) => [("0-9", "head limit"), ("Enter", "name the pen"), ("Esc", "cancel")]
     :hanging(_, _) => [("←→", "length"), ("Tab", "next post"), ("Enter", "hang"), ("Esc", "cancel")]
   }
 }
@@ -37,6 +40,7 @@ pub fn press(edit app: App, key: Key, is_shifted: Bool) {
 }
 
 fn run_command(edit app: App, key: Key, is_shifted: Bool) {
+  if app.mode.is_typing() { return type_key(edit app, key) }
   if direction(key) is some((east, south)) {
     steps = if is_shifted or key is :char('A'..='Z') { stride } else { 1 }
     return steer(edit app, east * steps, south * steps)
@@ -52,12 +56,23 @@ fn run_command(edit app: App, key: Key, is_shifted: Bool) {
     (:browsing, :char('g')) => app.start_gate()
     (:browsing, :char('s')) => app.swing_gate()
     (:browsing, :char('c')) => app.start_count()
+    (:browsing, :char('n')) => app.start_naming()
     (:browsing, :tab) => app.go_to_next_group()
     (:browsing, :char('d') | :delete) => app.remove()
     (:browsing, :char('u')) => app.undo()
     (:hanging(_, _), :tab) => app.choose_next_post()
     (:counting(_), :char(char)) if char.to_digit(10) is some(digit) => app.type_digit(digit)
     (:counting(_), :backspace) => app.erase_digit()
+    else => {}
+  }
+}
+
+fn type_key(edit app: App, key: Key) {
+  match key {
+    :enter => app.confirm()
+    :escape => app.cancel()
+    :backspace => app.erase_char()
+    :char(char) => app.type_char(char)
     else => {}
   }
 }

@@ -56,6 +56,8 @@ pub fn Layout.add_group(edit self, spot: Point, head: Head) {
   })
 }
 
+pub fn Layout.pen_called(self, name: Str) -> Size? { @pens.find_where(pen => pen.is_called(name)) }
+
 pub fn Layout.next_gate_number(self) -> Size { lowest_unused(@gates.map(gate => gate.number)) }
 
 fn lowest_unused(numbers: [Size]) -> Size {

@@ -50,6 +50,15 @@ test "a move is saved, even if a signal comes straight after it" {
   expect "{stored().layout.groups[0].spot}" == "68,48"
 }
 
+test "a q in a name or a limit doesn't quit, and the name is saved" {
+  run_as_written()
+  Fs.files["yard.json"] = json.encode(sample.layout()).into_bytes()
+  Stdin.after(1s, "nq\rq5\r")
+  Stdin.after(2s, "q")
+  expect main() == 0
+  expect stored().layout.pens.map(pen => (pen.name, pen.limit)) == [("q", 5)]
+}
+
 test "an undo is saved too" {
   run_as_written()
   Stdin.after(1s, "plp")

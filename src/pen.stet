@@ -14,6 +14,12 @@ pub fn is_name(text: Str) -> Bool {
     and text.bytes.all(byte => byte.is_letter() or byte.is_digit() or byte == '-')
 }
 
+// The name so far, once one more character has been typed. One that it can't take is ignored.
+pub fn with_char(typed: Str, char: Char) -> Text {
+  longer = "{typed}{char}"
+  if is_name(longer) { longer } else { typed }
+}
+
 pub fn Pen.is_called(self, name: Str) -> Bool { @name.equals_no_case_ascii(name) }
 
 // What a space or a gate with these pens is called, such as "X/Y".

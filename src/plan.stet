@@ -168,8 +168,7 @@ fn propose(yard: Yard, mover: Size, destination: Point) -> (Route, List<Gate>, L
   ground = yard.ground
   occupants = yard.occupants()
   goal = ground.area_at(destination)
-  if yard.is_on_a_line(destination) { fail Refusal.on_fence }
-  if goal == outside { fail Refusal.outside_yard }
+  check_in_pen(yard, destination)
   if occupants[goal] is some(other) and other != mover {
     fail Refusal.occupied(yard.layout.groups[other])
   }
@@ -200,6 +199,11 @@ fn propose(yard: Yard, mover: Size, destination: Point) -> (Route, List<Gate>, L
   // This comes last, since the gap is only blamed if it's all that stops the move.
   if way.first_pinch(ground.grid) is some(post) { fail Refusal.too_narrow(post) }
   (way, during, after)
+}
+
+pub fn check_in_pen(yard: Yard, spot: Point) {
+  if yard.is_on_a_line(spot) { fail Refusal.on_fence }
+  if yard.ground.area_at(spot) == outside { fail Refusal.outside_yard }
 }
 
 fn gates_for_drive(

@@ -5,7 +5,7 @@ import ./app { App }
 import ./directions { Directions, Item }
 import ./gate { Gate }
 import ./geometry { Line, Point }
-import ./group { Group }
+import ./group { Group, Head }
 import ./map
 import ./pen { Pen, exceeded_limit }
 import ./yard { Yard }
@@ -30,7 +30,15 @@ pub fn show(app: App) {
     })
     :counting(head) => panel("Cattle", () => {
       ui.text("How many head are in this space?")
-      ui.label(if head is some(count) { "{count}_" } else { "_" }, style: heading)
+      show_number(head)
+    })
+    :naming(typed) => panel("Pen name", () => {
+      ui.text("What's this pen called? Leave it blank for no name and no limit.")
+      ui.label("{typed}_", style: heading)
+    })
+    :limiting(name, limit) => panel("Pen {name}", () => {
+      ui.text("How many head does it hold? Leave it blank for no limit.")
+      show_number(limit)
     })
     :hanging(length, _) => panel("New gate", () => {
       ui.label("{length} ft long", style: heading)
@@ -45,6 +53,10 @@ pub fn show(app: App) {
 
 fn panel(title: Str, children: fn()) {
   ui.panel(title, width: :fixed(width), height: :fill, children)
+}
+
+fn show_number(typed: Head?) {
+  ui.label(if typed is some(head) { "{head}_" } else { "_" }, style: heading)
 }
 
 fn show_yard(app: App) {

@@ -37,7 +37,8 @@ pub fn show(edit app: App, status: SaveStatus) {
   if ui.is_pressed(:char('q')) { ui.quit() }
   ui.intercept_keys(event => {
     :key(key, mods) = event else return false
-    is_for_widgets = mods is not (:plain | :shift) or key is :char('q') | :page_up | :page_down
+    is_quit = key is :char('q') and not app.mode.is_typing()
+    is_for_widgets = mods is not (:plain | :shift) or is_quit or key is :page_up | :page_down
     if is_for_widgets { return false }
     keys.press(edit app, key, mods is :shift)
     true

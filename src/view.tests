@@ -447,6 +447,84 @@ test "long names wrap, and none is cut short" {
   expect manager.read_sidebar(screen_in(layout, "{planned}\r")).ends_with("A: 20 head in {both}")
 }
 
+// Presses Backspace often enough to clear any name or limit.
+const clear = "\x7f".repeat(12)
+
+// The keys that take the cursor from where it starts to this place, in feet.
+fn go_to(east: Int, south: Int) -> Text { cursor_keys(Line(feet(8, 8), feet(east, south))) }
+
+fn pens_after(typed: Str) -> List<Pen> {
+  var app = App(Yard(sketches.named_sample()))
+  _ = type_keys(edit app, typed)
+  app.yard.layout.pens
+}
+
+test "n names the pen at the cursor, and then asks for its limit" {
+  var app = App(Yard(sample.layout()))
+  _ = type_keys(edit app, "{go_to(24, 16)}n12\r50\rkLnSick\r10\rLlJjjjjnSE\r42\rHHjjjnBulls\r\r")
+  expect app.yard.layout == sketches.named_sample() and app.mode is :browsing
+}
+
+test "a name that's taken is refused, whatever its capitals, and can be corrected" {
+  expect named_after("{go_to(80, 8)}nsick\r").contains("Pen Sick already has that name.")
+  expect named_words("{go_to(80, 8)}nsick\r2\r\r").contains("C: 35 head in pen sick2")
+
+  // That holds for a younger pen's name too, but not for the pen's own.
+  expect named_after("n{clear}se\r").contains("Pen SE already has that name.")
+  expect pens_after("{go_to(44, 12)}n{clear}SICK\r\r")[1].name == "SICK"
+}
+
+test "letters are just letters in a name, and one undo takes the name away" {
+  typed = "{go_to(80, 8)}nq hjkl-1\r\r"
+  expect named_words(typed).contains("C: 35 head in pen qhjkl-1")
+  expect named_after(typed).contains("at 80,8 ft")
+  expect pens_after("{typed}u") == sketches.named_sample().pens
+}
+
+test "what a name or a limit can't take is ignored" {
+  left = "\x1b[D"
+  pens = pens_after("{go_to(80, 8)}nA/é_.\t{left}bcdefghijklmn\r0q h{left}1,234,567\r")
+  expect pens[4] == Pen { name: "Abcdefghijkl", spot: feet(80, 8), limit: 123_456 }
+  expect named_after("n\r{clear}0").contains("A limit is 1 to 999,999 head, or blank for none.")
+}
+
+test "a spot outside the fences or on a line can't be named" {
+  expect named_after("{go_to(96, 12)}n").contains("That's outside the fences.")
+  expect named_after("{each(go_to(32, 12), go_to(52, 28), go_to(4, 12))}n")
+    .contains("Pick a spot that's clear of the fences, and of where a gate can latch.")
+}
+
+test "a named pen starts filled in, and keeps its spot and its age" {
+  expect named_words("n").ends_with(" 12_") and named_words("n\r").ends_with(" 50_")
+  expect named_words("c55\rn\r\x7f5\r").contains("A: 55 head in pen 12 B:")
+
+  var pens = sketches.named_sample().pens
+  pens[0] = Pen { name: "West", spot: feet(24, 16) }
+  expect pens_after("n{clear}West\r{clear}\r") == pens
+}
+
+test "a limit may be set below the count" {
+  expect named_words("n\r{clear}7\r").contains("A: 42 head in pen 12 (over 7)")
+}
+
+test "Esc, a blank name for an unnamed pen and the same answers again all change nothing" {
+  typed = each("nX{escape}", "nX\r9{escape}", "n{clear}{escape}", "n\r\r", "{go_to(80, 8)}n\r")
+  expect named_after("{typed}u").contains("nothing to undo")
+}
+
+test "a blank name removes the name and the limit, and d never does" {
+  pens = sketches.named_sample().pens
+  expect pens_after("n{clear}\r") == pens[1..] and pens_after("n{clear}\ru") == pens
+  expect pens_after("{go_to(24, 16)}dd") == pens
+}
+
+test "two pens can be joined once one has lost its name" {
+  cut = "hhhkxjjj\r"
+  expect named_after("{go_to(44, 12)}{cut}").contains("Pens 12 and Sick would be one pen.")
+  expect named_after("{go_to(44, 12)}n{clear}\r{cut}").contains("│ · · A 42· · · · ·")
+  expect named_words("{go_to(44, 12)}n{clear}\r{cut}").contains("A: 42 head in pen 12 B:")
+}
+
 const commands = [
   "h",
   "j",
@@ -468,6 +546,9 @@ const commands = [
   "d",
   "u",
   "c7\r",
+  "n",
+  "nX\r7\r",
+  "\x7f",
   "\tm",
   plan_move,
   escape,

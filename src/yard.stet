@@ -176,6 +176,11 @@ pub fn Yard.occupants(self) -> List<Size?> {
 
 pub fn Yard.group_at(self, point: Point) -> Size? { @occupants()[@ground.area_at(point)] }
 
+// The index of the named pen that has this point in it.
+pub fn Yard.pen_at(self, point: Point) -> Size? {
+  if @is_on_a_line(point) { none } else { @pen_areas.find(@ground.area_at(point)) }
+}
+
 // The named pens whose areas are wanted, oldest first.
 pub fn Yard.pens_where(self, is_wanted: fn(Size) -> Bool) -> List<Pen> {
   List
