@@ -26,10 +26,12 @@ pub type Mode =
   | limiting(name: Name, limit: Head?)
   // The cursor is picking a destination for the group that has this index.
   | choosing(mover: Size)
+  // A name is being typed to look for, perhaps as the destination of this group.
+  | finding(typed: Text, mover: Size?)
   | reviewing(directions: Frozen<Directions>, selected: Size)
 
 // Whether a letter is just a letter, and not a command.
-pub fn Mode.is_typing(self) -> Bool { self is :naming(_) | :limiting(_, _) }
+pub fn Mode.is_typing(self) -> Bool { self is :naming(_) | :limiting(_, _) | :finding(_, _) }
 
 // A command that doesn't apply.
 pub table Mistake  | message: Str {
@@ -44,6 +46,12 @@ pub table Mistake  | message: Str {
 
 pub Mistake is Shown {
   fn text(self) -> Text { @message }
+}
+
+pub data NoSuchPen { name: Text }
+
+pub NoSuchPen is Shown {
+  fn text(self) -> Text { "No pen is named {@name}." }
 }
 
 pub type App {
@@ -82,6 +90,8 @@ pub fn App.cancel(edit self) {
   if @mode is :reviewing(directions, _) {
     @cursor = directions.plan.destination
     @mode = :choosing(directions.plan.mover)
+  } else if @mode is :finding(_, some(mover)) {
+    @mode = :choosing(mover)
   } else {
     @mode = :browsing
   }
@@ -90,6 +100,10 @@ pub fn App.cancel(edit self) {
 pub fn App.start_move(edit self) {
   mover = @yard.group_at(@cursor) else fail Mistake.no_group_here
   @mode = :choosing(mover)
+}
+
+pub fn App.start_finding(edit self) {
+  @mode = :finding("", if @mode is :choosing(mover) { mover } else { none })
 }
 
 // Goes so many items down the plan, and puts the cursor on that one.
@@ -158,7 +172,7 @@ pub fn App.start_naming(edit self) {
 
 pub fn App.type_char(edit self, char: Char) {
   match edit @mode {
-    :naming(typed) => typed = pen.with_char(typed, char)
+    :naming(typed) | :finding(typed, _) => typed = pen.with_char(typed, char)
     :limiting(_, limit) => if char.to_digit(10) is some(digit) {
       // A 0 that was dropped in silence would leave the pen with no limit at all.
       limit = Head.of(10 * (limit else 0) + digit) else fail Mistake.not_a_limit
@@ -169,7 +183,7 @@ pub fn App.type_char(edit self, char: Char) {
 
 pub fn App.erase_char(edit self) {
   match edit @mode {
-    :naming(typed) => _ = typed.pop()
+    :naming(typed) | :finding(typed, _) => _ = typed.pop()
     :limiting(_, limit) => if limit is some(head) { limit = Head.of(head / 10) }
     else => {}
   }
@@ -188,7 +202,7 @@ pub fn App.remove(edit self) {
 // Finishes what the manager is in the middle of.
 pub fn App.confirm(edit self) {
   // Planning a move and making it never lose or gain an animal, even if they're refused.
-  claim if (old @mode) is :choosing(_) | :reviewing(_, _) {
+  claim if (old @mode) is :choosing(_) | :finding(_, _) | :reviewing(_, _) {
     @yard.layout.groups.map(group => (group.number, group.head))
       == (old @yard).layout.groups.map(group => (group.number, group.head))
   }
@@ -212,9 +226,14 @@ pub fn App.confirm(edit self) {
       @change((edit layout) => layout.cut(Line(start, cursor)))
       @mode = :browsing
     }
-    :choosing(mover) => {
-      @mode = :reviewing(Frozen.of(Directions(@yard, Plan(@yard, mover, cursor))), 0)
-      @step_through_plan(0)
+    :choosing(mover) => @plan_move(mover)
+    :finding(typed, mover) => {
+      // Whether or not the pen is found, the search is over.
+      @cancel()
+      if typed.is_empty() { return }
+      found = @yard.layout.pen_called(typed) else fail NoSuchPen { name: typed }
+      @cursor = @yard.layout.pens[found].spot
+      if mover is some(group) { @plan_move(group) }
     }
     :reviewing(directions, _) => @carry_out(directions.plan)
     :counting(typed) => {
@@ -260,6 +279,11 @@ fn App.name_pen(edit self, name: Name, limit: Head?) {
   }
 
   @mode = :browsing
+}
+
+fn App.plan_move(edit self, mover: Size) {
+  @mode = :reviewing(Frozen.of(Directions(@yard, Plan(@yard, mover, @cursor))), 0)
+  @step_through_plan(0)
 }
 
 fn App.carry_out(edit self, plan: Plan) {

@@ -11,6 +11,7 @@ pub fn help(mode: Mode) -> List<(Str, Str)> {
     :browsing => [
       ("←↑↓→", "cursor (Shift: faster)"),
       ("Tab", "next group"),
+      ("/", "find pen"),
       ("m", "move group"),
       ("f", "fence"),
       ("x", "cut"),
@@ -25,7 +26,13 @@ pub fn help(mode: Mode) -> List<(Str, Str)> {
     ]
     :fencing(_) => [("←↑↓→", "stretch"), ("Enter", "build to here"), ("Esc", "stop")]
     :cutting(_) => [("←↑↓→", "follow the fence"), ("Enter", "cut"), ("Esc", "cancel")]
-    :choosing(_) => [("←↑↓→", "destination"), ("Enter", "plan the move"), ("Esc", "cancel")]
+    :choosing(_) => [
+      ("←↑↓→", "destination"),
+      ("/", "find pen"),
+      ("Enter", "plan the move"),
+      ("Esc", "cancel"),
+    ]
+    :finding(_, _) => [("A-Z 0-9 -", "name"), ("Enter", "go there"), ("Esc", "back")]
     :reviewing(_, _) => [("↑↓", "walk through it"), ("Enter", "make the move"), ("Esc", "back")]
     :counting(_) => [("0-9", "head count"), ("Enter", "put them here"), ("Esc", "cancel")]
     :naming(_) => [("A-Z 0-9 -", "name"), ("Enter", "on to the limit"), ("Esc", "cancel")]
@@ -57,6 +64,7 @@ fn run_command(edit app: App, key: Key, is_shifted: Bool) {
     (:browsing, :char('s')) => app.swing_gate()
     (:browsing, :char('c')) => app.start_count()
     (:browsing, :char('n')) => app.start_naming()
+    (:browsing | :choosing(_), :char('/')) => app.start_finding()
     (:browsing, :tab) => app.go_to_next_group()
     (:browsing, :char('d') | :delete) => app.remove()
     (:browsing, :char('u')) => app.undo()

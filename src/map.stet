@@ -159,7 +159,8 @@ fn draw_draft(edit sheet: Sheet, app: App) {
     :browsing => if app.yard.layout.gate_at(app.cursor) is some(gate) {
       draw_latch_posts(edit sheet, app.yard.latch_posts[gate])
     }
-    :counting(_) | :naming(_) | :limiting(_, _) | :choosing(_) | :reviewing(_, _) => {}
+    :counting(_) | :naming(_) | :limiting(_, _) => {}
+    :choosing(_) | :finding(_, _) | :reviewing(_, _) => {}
     :fencing(start) => sheet.draw_line(Line(start, app.cursor), new_fence_stroke)
     :cutting(start) => sheet.draw_line(Line(start, app.cursor), cut_stroke)
     :hanging(_, _) => if app.draft_gate() is some(gate) {

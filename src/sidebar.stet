@@ -25,6 +25,12 @@ pub fn show(app: App) {
     :choosing(mover) => panel(move_title(app.yard, mover), () => {
       ui.text("Put the cursor in the pen or the stretch of alley where they should end up.")
     })
+    :finding(typed, mover) => {
+      panel(if mover is some(group) { move_title(app.yard, group) } else { "Find a pen" }, () => {
+        ui.text("What's the pen called?")
+        ui.label("{typed}_", style: heading)
+      })
+    }
     :reviewing(directions, selected) => panel(move_title(app.yard, directions.plan.mover), () => {
       show_directions(app.yard, directions, selected)
     })

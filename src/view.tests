@@ -525,6 +525,48 @@ test "two pens can be joined once one has lost its name" {
   expect named_words("{go_to(44, 12)}n{clear}\r{cut}").contains("A: 42 head in pen 12 B:")
 }
 
+test "/ and a name put the cursor on its spot" {
+  expect named_after("/bULLS\r").contains("at 28,60 ft")
+  expect named_after("/s hq\x7f\x7fe\r").contains("at 68,48 ft")
+  expect named_after("c55\rn\r\x7f5\r/12\r").contains("at 24,16 ft")
+}
+
+test "a name that no pen has, a blank one or Esc leaves the cursor where it was" {
+  expect named_after("/Nope\r").contains("No pen is named Nope.")
+  expect named_after("/Sic\r").contains("No pen is named Sic.")
+  expect named_after("/{each("Nope\r", "\r", "SE{escape}")}l") == named_after("l")
+  expect named_after("m/{each("Nope\r", "\r", "SE{escape}")}l") == named_after("ml")
+}
+
+test "/ plans the move when a destination is being chosen" {
+  typed = "/12\rm/se\r"
+  expect named_words(typed).starts_with("Watch 1 side alley.")
+  expect named_words(typed).ends_with(plan_to_se)
+  expect named_after("{typed}\r").contains("Moved group A, all 42 head, to pen SE.")
+}
+
+test "a destination is refused however it was chosen, and another can then be tried" {
+  var app = App(Yard(sketches.named_sample()))
+  expect type_keys(edit app, "{go_to(20, 60)}mLLL\r").contains("Pen SE holds only 42 head.")
+  expect app.cursor == feet(80, 60)
+  expect type_keys(edit app, "/12\r").contains("Group A is there.")
+  expect type_keys(edit app, "/Nope\r").contains("No pen is named Nope.")
+  expect type_keys(edit app, "/se\r").contains("Pen SE holds only 42 head.")
+  expect app.mode is :choosing(1) and app.yard.layout == sketches.named_sample()
+}
+
+test "two pens that share a gate are named together, and so is their limit" {
+  named = "{go_to(64, 8)}nX\r12\rjjjjnY\r8\r"
+  (layout, move) = (sketches.shared_gate(), "\tm/X\r")
+  expect manager.read_sidebar(screen_in(layout, "{named}{move}")).ends_with(
+    "Gate 1 (pen X/Y): latch east at 52,16 Once they're all in pen X/Y: "
+      + "Gate 1 (pen X/Y): latch north at 40,4"
+  )
+  expect screen_in(layout, "{named}n\r\x7f7\r{move}").contains("Pen X/Y holds only 19 head.")
+  expect screen_in(layout, "{named}n\r\x7f\r{move}\r").contains("all 20 head, to pen X/Y.")
+  expect screen_in(layout, "{named}n\x7f\r{move}").contains("Pen X holds only 12 head.")
+}
+
 const commands = [
   "h",
   "j",
@@ -546,6 +588,8 @@ const commands = [
   "d",
   "u",
   "c7\r",
+  "/",
+  "/x\r",
   "n",
   "nX\r7\r",
   "\x7f",
