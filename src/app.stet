@@ -42,6 +42,7 @@ pub table Mistake  | message: Str {
   not_a_limit      | "A limit is 1 to 999,999 head, or blank for none."
   no_groups        | "There are no cattle yet."
   no_group_here    | "Put the cursor among some cattle first. Tab finds them."
+  no_room          | "No empty pen has room for them."
 }
 
 pub Mistake is Shown {
@@ -100,6 +101,22 @@ pub fn App.cancel(edit self) {
 pub fn App.start_move(edit self) {
   mover = @yard.group_at(@cursor) else fail Mistake.no_group_here
   @mode = :choosing(mover)
+}
+
+pub fn App.go_to_next_empty_pen(edit self, mover: Size) {
+  pens = @yard.layout.pens
+  head = @yard.layout.groups[mover].head
+  occupants = @yard.occupants()
+  first = if @yard.pen_at(@cursor) is some(here) { here + 1 } else { 0 }
+  for step in 0..pens.size {
+    at = (first + step) % pens.size
+    if occupants[@yard.pen_areas[at]] is none and pens[at].has_room_for(head) {
+      @cursor = pens[at].spot
+      return
+    }
+  }
+
+  fail Mistake.no_room
 }
 
 pub fn App.start_finding(edit self) {

@@ -28,6 +28,7 @@ pub fn help(mode: Mode) -> List<(Str, Str)> {
     :cutting(_) => [("←↑↓→", "follow the fence"), ("Enter", "cut"), ("Esc", "cancel")]
     :choosing(_) => [
       ("←↑↓→", "destination"),
+      ("Tab", "next empty pen"),
       ("/", "find pen"),
       ("Enter", "plan the move"),
       ("Esc", "cancel"),
@@ -68,6 +69,7 @@ fn run_command(edit app: App, key: Key, is_shifted: Bool) {
     (:browsing, :tab) => app.go_to_next_group()
     (:browsing, :char('d') | :delete) => app.remove()
     (:browsing, :char('u')) => app.undo()
+    (:choosing(mover), :tab) => app.go_to_next_empty_pen(mover)
     (:hanging(_, _), :tab) => app.choose_next_post()
     (:counting(_), :char(char)) if char.to_digit(10) is some(digit) => app.type_digit(digit)
     (:counting(_), :backspace) => app.erase_digit()

@@ -22,6 +22,10 @@ pub fn with_char(typed: Str, char: Char) -> Text {
 
 pub fn Pen.is_called(self, name: Str) -> Bool { @name.equals_no_case_ascii(name) }
 
+pub fn Pen.has_room_for(self, head: Head) -> Bool {
+  if @limit is some(limit) { head <= limit } else { true }
+}
+
 // What a space or a gate with these pens is called, such as "X/Y".
 pub fn title(pens: [Pen]) -> Text? {
   if pens.is_empty() { none } else { pens.map(pen => pen.name).join("/") }

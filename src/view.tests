@@ -567,6 +567,47 @@ test "two pens that share a gate are named together, and so is their limit" {
   expect screen_in(layout, "{named}n\x7f\r{move}").contains("Pen X holds only 12 head.")
 }
 
+// Where the cursor is after each of three Tabs, which follow these keys.
+fn tab_stops(typed: Str) -> Text {
+  var app = App(Yard(sketches.named_sample())), stops = List<Text>()
+  _ = type_keys(edit app, typed)
+  for _ in 0..3 {
+    _ = type_keys(edit app, "\t")
+    stops.push("{app.cursor}")
+  }
+
+  stops.join(" ")
+}
+
+const widen_sick = "/sick\rn\r{clear}35\r"
+const move_c = "/sick\rLllm"
+
+test "Tab goes round the empty pens that have room, oldest first" {
+  expect tab_stops(move_c) == "68,48 68,48 68,48"
+  expect not named_after("{move_c}\t\t").contains("No empty pen")
+  expect tab_stops("{widen_sick}{move_c}") == "44,12 68,48 44,12"
+  expect tab_stops("/sick\rn\r{clear}34\r{move_c}") == "68,48 68,48 68,48"
+
+  // A pen with no limit has room for any group.
+  expect tab_stops("/sick\rn\r{clear}\r/bulls\rm") == "44,12 44,12 44,12"
+}
+
+test "Tab starts after the cursor's pen, unless the cursor is on a line" {
+  expect tab_stops("{widen_sick}{move_c}Hh") == "68,48 44,12 68,48"
+  expect tab_stops("{widen_sick}{move_c}HH") == "44,12 68,48 44,12"
+}
+
+test "Tab passes over a pen that a group can walk to through an open gate" {
+  // Sick's gate and C's both stand open.
+  expect tab_stops("{widen_sick}jjjllssLllsskkkm") == "68,48 68,48 68,48"
+}
+
+test "Tab says so if no empty pen has room" {
+  screen = named_after("/bulls\rm\t")
+  expect screen.contains("No empty pen has room for them.") and screen.contains("at 28,60 ft")
+  expect sample_after("m\t").contains("No empty pen has room for them.")
+}
+
 const commands = [
   "h",
   "j",
