@@ -5,13 +5,15 @@ import ./directions { Directions }
 import ./gate { Gate, latched_lines }
 import ./geometry { Line, Point }
 import ./group { Group }
+import ./pen { Pen }
 import ./sheet { Sheet, Stroke }
-import ./yard { Yard }
+import ./yard { Yard, latch_lines }
 
 const group_colors: [Color; 4] = [:green, :magenta, :numbered(12), :numbered(173)]
 
 pub const side_alley_style = Style { color: :red }
 
+const pen_name_style = Style { bold: true, underline: true }
 const fence_stroke = Stroke { across: '─', down: '│' }
 const new_fence_stroke = Stroke { ..fence_stroke, style: Style { color: :cyan, bold: true } }
 const gate_stroke = Stroke { across: '═', down: '║', style: Style { color: :yellow } }
@@ -39,8 +41,9 @@ pub fn draw(edit frame: Frame, app: App) {
   for post in yard.fencing.posts { sheet.put(post, "o", Style {}) }
   for gate in gates { draw_hinge(edit sheet, gate) }
   for group in yard.layout.groups { draw_head_count(edit sheet, group) }
-  if app.mode is :reviewing(directions, _) { shade_beside_hidden(edit sheet, yard, directions) }
   draw_draft(edit sheet, app)
+  draw_pen_names(edit sheet, app)
+  if app.mode is :reviewing(directions, _) { shade_beside_hidden(edit sheet, yard, directions) }
 
   frame.put_frame(0, 0, sheet.frame)
   frame.cursor = sheet.cell(app.cursor)
@@ -121,6 +124,47 @@ fn draw_head_count(edit sheet: Sheet, group: Group) {
 }
 
 fn label_style(group: Group) -> Style { Style { ..group_style(group), reverse: true } }
+
+fn draw_pen_names(edit sheet: Sheet, app: App) {
+  yard = app.yard
+  if yard.layout.pens.is_empty() { return }
+
+  // This sheet is never shown. It has what a name keeps off, besides the marks of the one that is.
+  var reserved = Sheet { ..sheet, marks: Map() }
+  for line in latch_lines(yard.layout.gates, yard.latch_posts) {
+    reserved.draw_line(line, gate_stroke)
+  }
+
+  if app.mode is :reviewing(directions, _) {
+    for patch in directions.plan.route.patches {
+      reserved.put(yard.ground.grid.corner_of(patch), "→", Style {})
+    }
+  }
+
+  points_by_area = sheet.visible_points().group_by(point => yard.ground.area_at(point))
+  for at, pen in yard.layout.pens {
+    points = points_by_area.get(yard.pen_areas[at]) else continue
+    (column, row) = place_for_name(sheet, reserved, pen, points) else continue
+    sheet.write(column, row, pen.name, pen_name_style)
+  }
+}
+
+// The nearest cell to the pen's spot where its name can start. A name that covers one of the pen's
+// `points`, and no line, is all in the pen.
+fn place_for_name(sheet: Sheet, reserved: Sheet, pen: Pen, points: [Point]) -> (Int, Int)? {
+  var starts = points.map(point => sheet.cell(point))
+  if pen.name.size > 1 { starts += starts.map(((column, row)) => (column - 1, row)) }
+  starts.retain(((column, row)) => {
+    end = column + pen.name.size
+    sheet.is_clear(column, end, row)
+      and reserved.is_clear(column, end, row)
+      and not sheet.touches_word(column, end, row)
+  })
+
+  // A row is as tall as two columns are wide.
+  spot = sheet.cell(pen.spot)
+  starts.min_by(((column, row)) => (column - spot.0).pow(2) + (2 * (row - spot.1)).pow(2))
+}
 
 // Each group's space is dotted in its color.
 fn draw_ground(edit sheet: Sheet, yard: Yard) {

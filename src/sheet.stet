@@ -68,11 +68,22 @@ pub fn Sheet.write(edit self, column: Int, row: Int, text: Str, style: Style) {
 // Writes the text only if all of it would show, cover no mark and not join two numbers into one.
 pub fn Sheet.write_if_room(edit self, column: Int, row: Int, text: Str, style: Style) -> Bool {
   end = column + text.char_count()
-  is_clear = every at in column..end { @shows(at, row) and not @marks.has((at, row)) }
   runs_on = text.bytes.last() is some('0'..='9') and @marks.get((end, row)) is some('0'..='9')
-  if not is_clear or runs_on { return false }
+  if not @is_clear(column, end, row) or runs_on { return false }
   @write(column, row, text, style)
   true
+}
+
+// Whether these columns of the row are all on the screen, and have no mark.
+pub fn Sheet.is_clear(self, start: Int, end: Int, row: Int) -> Bool {
+  every column in start..end { @shows(column, row) and not @marks.has((column, row)) }
+}
+
+// Whether a word in these columns would read as a part of one that's already there.
+pub fn Sheet.touches_word(self, start: Int, end: Int, row: Int) -> Bool {
+  [start - 1, end].any(column => {
+    @marks.get((column, row)) is some('0'..='9' | 'A'..='Z' | 'a'..='z' | '-')
+  })
 }
 
 pub fn Sheet.is_covered(self, point: Point) -> Bool { @marks.has(@cell(point)) }
