@@ -1,4 +1,5 @@
-// Fills the whole field with 858 pens, and moves a group from one corner to another.
+// Fills the whole field with 858 pens, and moves a group from one corner to another, first with no
+// names and then with one for every pen.
 import io
 import ./driver
 
@@ -12,9 +13,9 @@ const rows = 26
 fn point(x: Int, y: Int) -> Text { "\{\"x\":{x},\"y\":{y}}" }
 fn fence(from: Str, to: Str) -> Text { "\{\"from\":{from},\"to\":{to}}" }
 
-fn feedlot() -> Text {
+fn feedlot(has_names: Bool) -> Text {
   (east, south) = (columns * pen_width + 3, rows * row_depth)
-  var posts = List<Text>(), gates = List<Text>(), groups = List<Text>()
+  var posts = List<Text>(), gates = List<Text>(), groups = List<Text>(), pens = List<Text>()
   var fences: List<Text> = [
     fence(point(0, 0), point(0, south)),
     fence(point(0, south), point(east, south)),
@@ -37,18 +38,25 @@ fn feedlot() -> Text {
 
       number = gates.size + 1
       gates.push("\{\"number\":{number},\"hinge\":{hinge},\"length\":12,\"post\":{post}}")
+      pens.push("\{\"name\":\"P{number}\",\"spot\":{point(x + 2, top + 2)},\"limit\":100}")
       if (row, column) != (rows - 1, 0) {
         groups.push("\{\"number\":{number},\"head\":100,\"spot\":{point(x + 2, top + 2)}}")
       }
     }
   }
 
-  lists = [("fences", fences), ("extra_posts", posts), ("gates", gates), ("groups", groups)]
+  var lists: List<(Str, List<Text>)> = [
+    ("fences", fences),
+    ("extra_posts", posts),
+    ("gates", gates),
+    ("groups", groups),
+  ]
+  if has_names { lists.push(("pens", pens)) }
   "\{{lists.map(((name, items)) => "\"{name}\":[{items.join(",")}]").join(",")}}"
 }
 
 fn main() {
-  io.save("yard.json", feedlot())
+  io.save("yard.json", feedlot(has_names: false))
   to_last_row = "m{"J".repeat((rows - 1) * row_depth / 5)}\r"
   driver.run([
     ("", "85700 head in 857 groups"),
@@ -57,4 +65,15 @@ fn main() {
     ("\r", "Moved group A"),
     ("", "85700 head in 857 groups"),
   ])
+
+  io.save("yard.json", feedlot(has_names: true))
+  driver.run([
+    ("", "A: 100 head in pen P1"),
+    ("/p858\rc101\rm\t", "No empty pen has room for them."),
+    ("/p826\r", "Pen P826 holds only 100 head."),
+    ("\x1b/p1\rm\t\r", "Gate 1 (pen P1): latch south"),
+    ("\r", "Moved group A, all 100 head, to pen P826."),
+    ("n\x7f\x7f\x7f\x7fSick\r\r", "A: 100 head in pen Sick"),
+  ])
+  driver.run([("", "A: 100 head in pen Sick")])
 }

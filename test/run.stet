@@ -1,4 +1,5 @@
 // Draws a yard from nothing in the built program, moves a group, and finds it there the next time.
+// A pen's name and limit are kept too.
 import ./driver
 
 fn main() {
@@ -11,5 +12,6 @@ fn main() {
     ("mL\r", "Gate 1: swing open"),
     ("\r", "Moved group A, all 25 head."),
   ])
-  driver.run([("", "A: 25 head at 36,12")])
+  driver.run([("", "A: 25 head at 36,12"), ("lljnquiet\r24\r", "quiet")])
+  driver.run([("", "quiet"), ("\tm/quiet\r", "Pen quiet holds only 24 head.")])
 }
