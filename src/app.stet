@@ -22,12 +22,12 @@ pub type Mode =
   // A head count is being typed, for the space at the cursor.
   | counting(head: Head?)
   // A name is being typed for the pen at the cursor, and then its limit.
-  | naming(typed: Text)
+  | naming(typed: Name?)
   | limiting(name: Name, limit: Head?)
   // The cursor is picking a destination for the group that has this index.
   | choosing(mover: Size)
   // A name is being typed to look for, perhaps as the destination of this group.
-  | finding(typed: Text, mover: Size?)
+  | finding(typed: Name?, mover: Size?)
   | reviewing(directions: Frozen<Directions>, selected: Size)
 
 // Whether a letter is just a letter, and not a command.
@@ -49,7 +49,7 @@ pub Mistake is Shown {
   fn text(self) -> Text { @message }
 }
 
-pub data NoSuchPen { name: Text }
+pub data NoSuchPen { name: Name }
 
 pub NoSuchPen is Shown {
   fn text(self) -> Text { "No pen is named {@name}." }
@@ -120,7 +120,7 @@ pub fn App.go_to_next_empty_pen(edit self, mover: Size) {
 }
 
 pub fn App.start_finding(edit self) {
-  @mode = :finding("", if @mode is :choosing(mover) { mover } else { none })
+  @mode = :finding(none, if @mode is :choosing(mover) { mover } else { none })
 }
 
 // Goes so many items down the plan, and puts the cursor on that one.
@@ -184,7 +184,7 @@ pub fn App.erase_digit(edit self) {
 
 pub fn App.start_naming(edit self) {
   plan.check_in_pen(@yard, @cursor)
-  @mode = :naming(if @yard.pen_at(@cursor) is some(at) { @yard.layout.pens[at].name } else { "" })
+  @mode = :naming(if @yard.pen_at(@cursor) is some(at) { @yard.layout.pens[at].name } else { none })
 }
 
 pub fn App.type_char(edit self, char: Char) {
@@ -200,7 +200,7 @@ pub fn App.type_char(edit self, char: Char) {
 
 pub fn App.erase_char(edit self) {
   match edit @mode {
-    :naming(typed) | :finding(typed, _) => _ = typed.pop()
+    :naming(typed) | :finding(typed, _) => typed = pen.without_last_char(typed)
     :limiting(_, limit) => if limit is some(head) { limit = Head.of(head / 10) }
     else => {}
   }
@@ -247,8 +247,8 @@ pub fn App.confirm(edit self) {
     :finding(typed, mover) => {
       // Whether or not the pen is found, the search is over.
       @cancel()
-      if typed.is_empty() { return }
-      found = @yard.layout.pen_called(typed) else fail NoSuchPen { name: typed }
+      name = typed else return
+      found = @yard.layout.pen_called(name) else fail NoSuchPen { name }
       @cursor = @yard.layout.pens[found].spot
       if mover is some(group) { @plan_move(group) }
     }
@@ -262,7 +262,8 @@ pub fn App.confirm(edit self) {
 
       @mode = :browsing
     }
-    :naming(typed) => if typed.is_empty() { @remove_name() } else { @ask_for_limit(typed) }
+    :naming(some(name)) => @ask_for_limit(name)
+    :naming(none) => @remove_name()
     :limiting(name, limit) => @name_pen(name, limit)
     :hanging(_, _) => {
       gate = @draft_gate() else fail Mistake.no_post_in_reach

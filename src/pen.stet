@@ -9,15 +9,17 @@ pub type Name = Text where is_name(it), "a name is 1 to 12 letters, digits or hy
 // The pen is the area that `spot` is in.
 pub data Pen { name: Name, spot: Point, limit: Head? = none }
 
-pub fn is_name(text: Str) -> Bool {
+fn is_name(text: Str) -> Bool {
   1 <= text.size <= max_name_length
     and text.bytes.all(byte => byte.is_letter() or byte.is_digit() or byte == '-')
 }
 
 // The name so far, once one more character has been typed. One that it can't take is ignored.
-pub fn with_char(typed: Str, char: Char) -> Text {
-  longer = "{typed}{char}"
-  if is_name(longer) { longer } else { typed }
+pub fn with_char(typed: Name?, char: Char) -> Name? { Name.of("{typed else ""}{char}") else typed }
+
+pub fn without_last_char(typed: Name?) -> Name? {
+  name = try typed
+  Name.of(name.first_bytes(name.size - 1))
 }
 
 pub fn Pen.is_called(self, name: Str) -> Bool { @name.equals_no_case_ascii(name) }

@@ -7,7 +7,7 @@ import ./gate { Gate }
 import ./geometry { Line, Point }
 import ./group { Group, Head }
 import ./map
-import ./pen { Pen, exceeded_limit }
+import ./pen { Name, Pen, exceeded_limit }
 import ./yard { Yard }
 
 const width = 32
@@ -28,7 +28,7 @@ pub fn show(app: App) {
     :finding(typed, mover) => {
       panel(if mover is some(group) { move_title(app.yard, group) } else { "Find a pen" }, () => {
         ui.text("What's the pen called?")
-        ui.label("{typed}_", style: heading)
+        show_name(typed)
       })
     }
     :reviewing(directions, selected) => panel(move_title(app.yard, directions.plan.mover), () => {
@@ -40,7 +40,7 @@ pub fn show(app: App) {
     })
     :naming(typed) => panel("Pen name", () => {
       ui.text("What's this pen called? Leave it blank for no name and no limit.")
-      ui.label("{typed}_", style: heading)
+      show_name(typed)
     })
     :limiting(name, limit) => panel("Pen {name}", () => {
       ui.text("How many head does it hold? Leave it blank for no limit.")
@@ -60,6 +60,8 @@ pub fn show(app: App) {
 fn panel(title: Str, children: fn()) {
   ui.panel(title, width: :fixed(width), height: :fill, children)
 }
+
+fn show_name(typed: Name?) { ui.label("{typed else ""}_", style: heading) }
 
 fn show_number(typed: Head?) {
   ui.label(if typed is some(head) { "{head}_" } else { "_" }, style: heading)
