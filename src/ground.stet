@@ -100,6 +100,9 @@ pub fn Ground.steps_through(self, gateways: [Passage]) -> List<(Int, Int)> {
 
 // For each area, whether it's in the same space as this one.
 pub fn Ground.space_around(self, area: Size, gates: [Gate]) -> List<Bool> {
+  claim result.size == @area_count()
+    and every other, is_in in result { is_in == spaces.can_walk(@passages, gates, area, other) }
+
   space_of = @spaces(gates)
   space_of.map(space => space == space_of[area])
 }

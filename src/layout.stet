@@ -76,6 +76,8 @@ pub fn Layout.gate_at(self, point: Point) -> Size? {
 
 // Removes the topmost thing at this point, if there is one.
 pub fn Layout.remove_at(edit self, point: Point) {
+  claim @pens == old @pens
+
   if @groups.find_where(group => group.spot == point) is some(group) {
     _ = @groups.remove(group)
   } else if @gate_at(point) is some(gate) {

@@ -55,6 +55,11 @@ pub type Plan {
 
 // All that's promised of a plan, while the yard is as it was when that was made.
 pub spec fn Plan.is_sound_for(self, yard: Yard) -> Bool {
+  @is_workable_in(yard) and @is_within_limit(yard)
+}
+
+// All of that which has nothing to do with names.
+pub spec fn Plan.is_workable_in(self, yard: Yard) -> Bool {
   are_positions(yard, yard.layout.gates, @during)
     and are_positions(yard, @during, @after)
     and keeps_apart(yard, @during, @after)
@@ -63,6 +68,21 @@ pub spec fn Plan.is_sound_for(self, yard: Yard) -> Bool {
     and opens_way(yard, @during, yard.homes[@mover], @goal)
     and @route.is_wide_enough(yard.ground.grid)
     and not spaces.can_walk(yard.ground.passages, @after, @goal, outside)
+}
+
+// The named pens that the group can walk to afterward have room for it between them, unless there
+// are none or one has no limit.
+pub spec fn Plan.is_within_limit(self, yard: Yard) -> Bool {
+  pens = @pens_in_reach(yard)
+  pens.size == 0
+    or pens.any(pen => pen.limit is none)
+    or yard.layout.groups[@mover].head <= pens.sum(pen => Int(pen.limit else 0))
+}
+
+pub spec fn Plan.pens_in_reach(self, yard: Yard) -> List<Pen> {
+  range_list(0, yard.pen_areas.size)
+    .filter(at => spaces.can_walk(yard.ground.passages, @after, @goal, yard.pen_areas[at]))
+    .map(at => yard.layout.pens[at])
 }
 
 // Each gate has only swung from where it was, to a post of its own, and is clear of the others.
@@ -116,12 +136,17 @@ pub fn Plan.new(yard: Yard, mover: Size, destination: Point) -> Plan {
   if plan.find_flaw(yard) is some(flaw) { panic("a plan has a flaw: {flaw}") }
 
   // Names come into it only now, so they sway no route or gate, and hide no other refusal.
-  pens = plan.target_pens(yard)
-  if exceeded_limit(pens, yard.layout.groups[mover].head) is some(limit) {
+  plan.check_limit(yard)
+  plan
+}
+
+fn Plan.check_limit(self, yard: Yard) {
+  claim succeeds == @is_within_limit(yard)
+
+  pens = @target_pens(yard)
+  if exceeded_limit(pens, yard.layout.groups[@mover].head) is some(limit) {
     fail Refusal.over_limit(pen.title(pens) else panic("a space with a limit has a name"), limit)
   }
-
-  plan
 }
 
 // For each area, whether it's in the group's space before the move.
@@ -134,8 +159,22 @@ pub fn Plan.target(self, yard: Yard) -> List<Bool> { yard.ground.space_around(@g
 
 // The named pens in that space, oldest first.
 pub fn Plan.target_pens(self, yard: Yard) -> List<Pen> {
+  claim result == @pens_in_reach(yard)
+
   target = @target(yard)
-  yard.pens_where(area => target[area])
+  pens = yard.pens_where(area => target[area])
+  prove every area in yard.pen_areas {
+    area < target.size
+      and target[area] == spaces.can_walk(yard.ground.passages, @after, @goal, area)
+  }
+
+  spec all = range_list(0, yard.pen_areas.size)
+  proof filter_same(
+    all,
+    at => target[yard.pen_areas[at]],
+    at => spaces.can_walk(yard.ground.passages, @after, @goal, yard.pen_areas[at]),
+  )
+  pens
 }
 
 // Returns the yard as it is after the move.
@@ -245,7 +284,7 @@ type Flaw =
   | not_shut_in
 
 fn Plan.find_flaw(self, yard: Yard) -> Flaw? {
-  claim if result is none { @is_sound_for(yard) }
+  claim if result is none { @is_workable_in(yard) }
 
   if not can_be_set(yard, yard.layout.gates, @during) { return :impossible_position }
   if not can_be_set(yard, @during, @after) { return :impossible_position }

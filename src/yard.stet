@@ -58,7 +58,10 @@ pub type Yard {
   claim identical(@ground, Ground(@fencing, @layout.gates, @latch_posts))
   claim @homes.size == @layout.groups.size
     and every at, group in @layout.groups { @homes[at] == @ground.area_at(group.spot) }
+  claim @pen_areas.size == @layout.pens.size
+    and every at, pen in @layout.pens { @pen_areas[at] == @ground.area_at(pen.spot) }
   claim can_stand(@layout.gates, @latch_posts)
+  claim are_one_to_one(@layout.pens, @pen_areas)
   // No animal can walk to another group, or out of the yard.
   claim spaces.are_apart(@ground.passages, @layout.gates, @homes)
   claim every home in @homes {
@@ -69,6 +72,15 @@ pub type Yard {
 pub spec fn can_stand(gates: [Gate], latch_posts: [List<Point>]) -> Bool {
   gates.size == latch_posts.size and every at, gate in gates {
     latch_posts[at].has(gate.post) and every other in 0..at { not gate.collides(gates[other]) }
+  }
+}
+
+// A name means exactly one pen, whatever its capitals, and no pen has two. The outside is no pen.
+pub spec fn are_one_to_one(pens: [Pen], areas: [Size]) -> Bool {
+  pens.size == areas.size and every at in 0..pens.size {
+    areas[at] != outside and every later in at + 1..pens.size {
+      areas[later] != areas[at] and not pens[at].name.equals_no_case_ascii(pens[later].name)
+    }
   }
 }
 
@@ -133,14 +145,26 @@ fn check_groups(layout: Layout, ground: Ground, homes: [Size]) {
 // Fails with the problem of the oldest name that has one.
 fn check_pens(layout: Layout, latch_posts: [List<Point>], areas: [Size]) {
   require areas.size == layout.pens.size
+  claim if succeeds { are_one_to_one(layout.pens, areas) }
 
   pens = layout.pens
   bounds = layout.fences + latch_lines(layout.gates, latch_posts)
   is_on_fence = pens.map(pen => bounds.any(line => line.has(pen.spot)))
   for at, pen in pens {
+    invariant every done in 0..at {
+      not is_on_fence[done] and areas[done] != outside and every later in done + 1..pens.size {
+        not pens[done].is_called(pens[later].name)
+          and (areas[later] != areas[done] or is_on_fence[later])
+      }
+    }
+
     if is_on_fence[at] { fail Problem.pen_name_on_fence(pen.name) }
     if areas[at] == outside { fail Problem.pen_not_fenced_in(pen.name) }
     for later in at + 1..pens.size {
+      invariant every done in at + 1..later {
+        not pen.is_called(pens[done].name) and (areas[done] != areas[at] or is_on_fence[done])
+      }
+
       if pen.is_called(pens[later].name) { fail Problem.pen_name_taken(pen.name) }
 
       // A name that's on a line isn't in the pen beside it, and is refused in its turn.
@@ -183,10 +207,20 @@ pub fn Yard.pen_at(self, point: Point) -> Size? {
 
 // The named pens whose areas are wanted, oldest first.
 pub fn Yard.pens_where(self, is_wanted: fn(Size) -> Bool) -> List<Pen> {
-  List
-    .filled_by(@pen_areas.size, at => Size(at))
+  claim result == range_list(0, @pen_areas.size)
     .filter(at => is_wanted(@pen_areas[at]))
     .map(at => @layout.pens[at])
+
+  var pens = List<Pen>()
+  for at, area in @pen_areas {
+    invariant pens == range_list(0, at)
+      .filter(done => is_wanted(@pen_areas[done]))
+      .map(done => @layout.pens[done])
+
+    if is_wanted(area) { pens.push(@layout.pens[at]) }
+  }
+
+  pens
 }
 
 // Returns the yard with one gate in the next position that it may take: each of its posts in turn,
