@@ -163,14 +163,16 @@ pub fn Plan.target_pens(self, yard: Yard) -> List<Pen> {
 
   target = @target(yard)
   pens = yard.pens_where(area => target[area])
+
+  // A pen is in the target just when the group can walk to it.
   prove every area in yard.pen_areas {
     area < target.size
       and target[area] == spaces.can_walk(yard.ground.passages, @after, @goal, area)
   }
 
-  spec all = range_list(0, yard.pen_areas.size)
+  // So either test picks the same pens.
   proof filter_same(
-    all,
+    range_list(0, yard.pen_areas.size),
     at => target[yard.pen_areas[at]],
     at => spaces.can_walk(yard.ground.passages, @after, @goal, yard.pen_areas[at]),
   )

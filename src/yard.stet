@@ -161,10 +161,6 @@ fn check_pens(layout: Layout, latch_posts: [List<Point>], areas: [Size]) {
     if is_on_fence[at] { fail Problem.pen_name_on_fence(pen.name) }
     if areas[at] == outside { fail Problem.pen_not_fenced_in(pen.name) }
     for later in at + 1..pens.size {
-      invariant every done in at + 1..later {
-        not pen.is_called(pens[done].name) and (areas[done] != areas[at] or is_on_fence[done])
-      }
-
       if pen.is_called(pens[later].name) { fail Problem.pen_name_taken(pen.name) }
 
       // A name that's on a line isn't in the pen beside it, and is refused in its turn.
@@ -256,6 +252,7 @@ pub fn Yard.swung(self, at: Size) -> Yard {
       spaces.are_apart(@ground.passages, gates, @homes)
     }
   } by {
+    // With the gate open, an animal can get to wherever it could in any other position.
     spaces.latching_adds_no_walk(@ground.passages, swinging, gates)
   }
 
