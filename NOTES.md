@@ -78,21 +78,20 @@
 - After a move, the gates stay where the plan left them.
 - If something else changes the file, it isn't overwritten. A yard that can't be saved says so on
   the screen, and is printed at exit.
-- A pen is the ground around a spot, bounded by fences and by every line where a gate can latch,
-  however the gates stand. A spot on one of those is in no pen.
-- A name is 1 to 12 letters, digits or hyphens. Capitals are kept, but never tell names apart.
-- A pen keeps its spot and its age when it's renamed. `d` never removes a name.
-- A space is called by all the names in it, oldest first, and its limit is the sum of theirs. If it
-  has no name, or one without a limit, it has no limit.
-- A limit only stops a move, and never a count, another limit, an edit or a swing by hand.
+- A spot on a fence, or on a line where a gate can latch, is in no pen and can't be named.
+- A name's capitals are kept, but never tell names apart. A pen keeps its spot and its age when it's
+  renamed.
+- A space's names come oldest first. Unnamed ground adds nothing to its limit, and a space with no
+  name has no limit.
+- A limit only stops a move, so one may be set below the count that's in the pen.
 - If an edit divides a pen, the name stays with the part that has its spot. An edit or a file is
   refused if a name would be on a line, outside the fences or in one pen with another. Every other
   refusal comes first, and then the one about the oldest name.
 - While a name or a limit is typed, only Enter, Esc and Backspace are commands. A name that's taken
   stays there to be corrected. A limit can't start with 0, or have a seventh digit.
 - `/` works when I'm choosing a destination, or in the middle of nothing. A blank name just ends it.
-- Tab offers the named pens that no group can walk to, by each one's own limit. The move may still
-  be refused, as when it has no way there.
+- For a destination, Tab offers the named pens that no group can walk to and whose own limits take
+  the group, oldest first from after the cursor's pen. The move there may still be refused.
 - A gate's lines in a plan name the pens beside any gap that it can latch across, oldest first. A
   pen that only touches the gap at a corner isn't beside it.
 - The map shows a name whole or not at all, as near its spot as it fits in the part of its pen

@@ -37,8 +37,19 @@ corner of a field that's 4,000 ft square, and the cursor moves 4 ft at a time.
 | `g` | Hang a gate here. The arrows set its length, and Tab picks the post that it starts at |
 | `s` | Swing the gate at the cursor |
 | `c` | Put cattle in this space, or correct their count |
-| Tab, `m` | Go to the next group, and move the group that's here |
+| `n` | Name this pen, and set its head limit. A blank name removes both |
+| `/` | Go to a pen by its name. If you're choosing a destination, plan the move there |
+| Tab, `m` | Go to the next group, and move the group that's here. Tab then goes to the next empty named pen with room |
 | `d`, `u`, `q` | Delete what's at the cursor, undo, and quit |
+
+A pen is the ground around a spot, bounded by fences and by every line where a gate can latch. Its
+name is 1 to 12 letters (A to Z), digits or hyphens, and shows on the map, in the list of groups and
+on its gates' lines in a plan. With pens named 12 and 40, `/12`, Enter, `m`, `/40` and Enter plan a
+move from one to the other.
+
+A move that would end over the limit is refused. A space with several names is called by them all,
+as in "pen X/Y", and has the sum of their limits, or none if one of them has none. A count, an edit
+or a swing by hand may put a group over its limit, and the list then says so.
 
 Each dead end has its own line, even when two are the ends of one straight alley, and a plain pen or
 bay takes one line on each side of the route. Where the drawing doesn't settle whether two separate
@@ -59,8 +70,9 @@ every gap counts as open, however narrow.
   that has to swing. Shutting in comes last, and every side alley that was found is listed.
 - The plan that you review and carry out passed the checks below, on the yard as it is now.
 - A move keeps every group and its head count, and only the chosen group's spot changes. The gates
-  end where the plan left them, and the fences and posts don't change.
+  end where the plan left them, and the fences, posts, names and limits don't change.
 - Swinging a gate by hand changes nothing but that gate's position.
+- Deleting what's at the cursor removes no name or limit.
 - A save only replaces a file that was just seen to hold what this program read or tried to write,
   however often it's retried.
 
@@ -69,18 +81,20 @@ The proofs say nothing of a command that panics. That command is dropped, and th
 ## What's checked at run time
 Nothing is offered or done until it passes these checks, and each is proved to let no bad case by.
 - **Every edit, move and opened file:** no animal can walk to another group or out of the yard. Each
-  gate is at one of its own posts, and no two latched gates cross or share a gap.
+  gate is at one of its own posts, and no two latched gates cross or share a gap. No two pens have
+  the same name, whatever its capitals, no pen has two, and no name is outside the fences.
 - **Every plan:** no two groups can meet, and no waiting group can leave the yard, wherever the gates
   that it swings may be. The destination can be reached from all of the group's space, and is fenced
   in afterward. For the drive and after it, each gate is the same gate, at one of its own posts or
   open, and clear of the others. The route goes through none of the gaps that were found to be under
-  2 ft. Finding those is only tested.
+  2 ft. Finding those is only tested. The space that the group is shut in isn't over its limit, and
+  that check is also proved to refuse no plan that's within it.
 - **Every swing by hand:** no two groups can meet, wherever that gate is on its way.
 
 Those proofs start from each gate's list of posts, the passages between areas of ground, which area
-each group is in, and short tests of whether two lines cross, whether a gate shuts a passage and
-whether two gates are the same one. Those tests, and working the rest out from the drawing, are only
-tested.
+each group and each name is in, and short tests of whether two lines cross, whether a gate shuts a
+passage and whether two gates are the same one. Those tests, and working the rest out from the
+drawing, are only tested.
 
 ## What's only tested
 - That the passages match the drawing, against a second method that looks for closed rings of fence.
@@ -105,8 +119,13 @@ tested.
   new spaces, and that a plain pen's takes one line on each side of the route.
 - A plan's words and warnings. On random yards, a manager who reads only the screen has to end up
   with the gates that were checked, and is never told to latch one where another still is.
+- That names and limits change no route, gate setting or other refusal, against the same random
+  yards without names.
+- Which pens a gate or a space is named for, and that a name on the map is whole, in its own pen and
+  covers only ground, against the method that looks for rings.
+- That no name is on a fence or a gate, and what `n`, `/` and Tab do.
 - The rest of the screen, and saving through crashes and disk faults.
 
-With 858 pens filling the field, an edit or an ordinary plan takes under half a second, and one that
-has to look for a safer route under a second. With 11,000, an edit takes up to 4 seconds and a plan
-up to 20.
+With 858 pens filling the field, named or not, an edit or an ordinary plan takes under half a second,
+and one that has to look for a safer route under a second. With 11,000, an edit takes up to 4
+seconds, or 7 if they're all named, and a plan up to 20.
