@@ -1,7 +1,8 @@
 # Notes
 
 ## Open questions
-- Should a pen's name take letters such as ñ? For now a letter is A to Z, and ñ is ignored.
+- Where should the plan go if the yard itself is kept as `north.txt`? The plan would take the yard's
+  own name, so for now rule 6 wins and no plan is written.
 
 ## Rules that must always hold
 1. A gate latches only where its length really reaches.
@@ -23,6 +24,8 @@
 12. No move shuts a group in a space that's over its limit.
 13. A name means exactly one pen, and no pen has two.
 14. Names and limits never change a route or a gate's setting.
+15. The written plan says all that the screen's list does, in the same order.
+16. Writing a plan moves no cattle and swings no gate.
 
 ## Other rules
 - A gate latches only to a post, and only if it can swing there without hitting a fence or a post.
@@ -96,3 +99,7 @@
   pen that only touches the gap at a corner isn't beside it.
 - The map shows a name whole or not at all, as near its spot as it fits in the part of its pen
   that's on the screen. It hides no group, fence, gate or route.
+- A plan is never written over the yard's own file, or over a file that holds any other yard, even
+  through a link. Whatever else has the plan's name is replaced, whole or not at all.
+- A dot that starts the yard's file name isn't an ending, so the plan for `.north` is `.north.txt`.
+- A written plan's first line has all the names of each space, as in "pen X/Y", but no "(over 50)".
