@@ -100,6 +100,38 @@ fn gate_places(yard: Yard, plan: Plan, roaming: Roaming) -> Map<Size, (Size, Siz
   places
 }
 
+pub fn move_title(yard: Yard, mover: Size) -> Text {
+  group = yard.layout.groups[mover]
+  "Move {group.name()}, {group.head} head"
+}
+
+// The worst that the drive leaves open.
+pub type Risk = way_out | side_alleys(count: Size)
+
+pub Risk is Shown {
+  fn text(self) -> Text {
+    match self {
+      :way_out => "THEY COULD LEAVE THE YARD"
+      :side_alleys(0) => "No side alley is left open."
+      :side_alleys(count) => "Watch {count.with_noun("side alley", "side alleys")}."
+    }
+  }
+}
+
+pub fn Directions.risk(self) -> Risk {
+  if @side_alleys.any(alley => alley.leads_outside) { return :way_out }
+  :side_alleys(@side_alleys.size)
+}
+
+// The first item for the drive has a heading, and so does the first for shutting the group in.
+pub fn Directions.heading_above(self, yard: Yard, at: Size) -> Text? {
+  is_shutting = @items[at] is :shut(_)
+  if at > 0 and is_shutting == (@items[at - 1] is :shut(_)) { return none }
+  if not is_shutting { return "Hold them back, and set:" }
+  title = pen.title(@plan.target_pens(yard)) else return "Once they're all in:"
+  "Once they're all in pen {title}:"
+}
+
 // The words for one of `items`.
 pub fn Directions.describe(self, yard: Yard, item: Item) -> Text {
   match item {

@@ -2,7 +2,7 @@
 import extra/term_ui as ui
 import extra/tui { Style }
 import ./app { App }
-import ./directions { Directions, Item }
+import ./directions { Directions, Item, Risk, move_title }
 import ./gate { Gate }
 import ./geometry { Line, Point }
 import ./group { Group, Head }
@@ -114,49 +114,26 @@ fn show_latch_posts(gate: Gate, posts: [Point]) {
   }
 }
 
-fn move_title(yard: Yard, mover: Size) -> Text {
-  group = yard.layout.groups[mover]
-  "Move {group.name()}, {group.head} head"
-}
-
 fn show_directions(yard: Yard, directions: Directions, selected: Size) {
-  show_risk(directions)
+  // This stays in sight, however far down the list the side alleys are.
+  risk = directions.risk()
+  ui.label("{risk}", style: risk_style(risk))
+  ui.separator()
 
   // The keys keep the selection, so the list's own idea of it isn't needed.
   items = directions.items
   _ = ui.list("directions", items.size, selected, at => {
-    is_shutting = items[at] is :shut(_)
-    if at == 0 or is_shutting != (items[at - 1] is :shut(_)) {
-      ui.text(
-        if is_shutting { shutting_heading(yard, directions) } else { "Hold them back, and set:" },
-        style: heading,
-      )
-    }
-
+    if directions.heading_above(yard, at) is some(words) { ui.text(words, style: heading) }
     ui.text(directions.describe(yard, items[at]), style: item_style(yard, directions, items[at]))
   })
 }
 
-fn shutting_heading(yard: Yard, directions: Directions) -> Text {
-  title = pen.title(directions.plan.target_pens(yard)) else return "Once they're all in:"
-  "Once they're all in pen {title}:"
-}
-
-// This stays in sight, however far down the list the side alleys are.
-fn show_risk(directions: Directions) {
-  alleys = directions.side_alleys
-  if alleys.any(alley => alley.leads_outside) {
-    ui.label("THEY COULD LEAVE THE YARD", style: Style { ..map.side_alley_style, bold: true })
-  } else if alleys.is_empty() {
-    ui.label("No side alley is left open.", style: Style { color: :green })
-  } else {
-    ui.label(
-      "Watch {alleys.size.with_noun("side alley", "side alleys")}.",
-      style: map.side_alley_style,
-    )
+fn risk_style(risk: Risk) -> Style {
+  match risk {
+    :way_out => Style { ..map.side_alley_style, bold: true }
+    :side_alleys(0) => Style { color: :green }
+    :side_alleys(_) => map.side_alley_style
   }
-
-  ui.separator()
 }
 
 fn item_style(yard: Yard, directions: Directions, item: Item) -> Style {
