@@ -96,6 +96,36 @@ pub fn named_sample() -> Layout {
   }
 }
 
+// The written plans for moving two of that yard's groups to pen SE.
+pub const plan_for_a = """
+  Move A, 42 head, from pen 12 to pen SE
+  Watch 1 side alley.
+  Hold them back, and set:
+  Gate 1 (pen 12): latch south at 12,36
+  Gate 4 (pen Bulls): keep east
+  36 ft side alley at 44,40
+  Gate 6 (pen Bulls): keep south
+  Gate 2 (pen Sick): keep west
+  Gate 3: keep west
+  Gate 5 (pen SE): latch north at 80,24
+  Once they're all in pen SE:
+  Gate 5 (pen SE): latch west at 68,36
+
+  """
+
+pub const plan_for_c = """
+  Move C, 35 head, from 72,12 to pen SE
+  Watch 1 side alley.
+  Hold them back, and set:
+  Gate 3: latch south at 80,36
+  20 ft side alley at 60,28
+  Gate 2 (pen Sick): latch south at 52,36
+  Gate 5 (pen SE): swing open
+  Once they're all in pen SE:
+  Gate 5 (pen SE): latch west at 68,36
+
+  """
+
 // One gate shuts either group A's pen or the one at 64,24. The pen at 64,8 lies between them.
 pub fn shared_gate() -> Layout {
   var layout = Layout {}

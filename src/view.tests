@@ -2,6 +2,7 @@
 import random
 import ./gate { Gate, latched_lines }
 import ./geometry { Line, Point }
+import ./handout
 import ./helpers { line }
 import ./layout { Layout }
 import ./manager
@@ -606,6 +607,46 @@ test "Tab says so if no empty pen has room" {
   screen = named_after("/bulls\rm\t")
   expect screen.contains("No empty pen has room for them.") and screen.contains("at 28,60 ft")
   expect sample_after("m\t").contains("No empty pen has room for them.")
+}
+
+// The screen wraps its lines, and rules off the warning.
+fn letters(words: Str) -> Text { words.replace("─", "").replace("\n", "").replace(" ", "") }
+
+test "a written plan says what the screen does, in the same order" {
+  set_time_limit(120s)
+  var plans = List<Text>()
+  for seed in 0..500 {
+    var rng = random.new(u64(seed))
+    (plain, destination) = match seed % 4 {
+      0 => (random_yards.maze(edit rng, 4), Point(10, 10))
+      1 => (random_yards.tangle(edit rng), random_yards.any_point(edit rng))
+      2 => random_yards.leaky(edit rng)
+      else => (random_yards.yard(edit rng, 12), random_yards.spot(edit rng))
+    }
+
+    if plain.homes.is_empty() { continue }
+    var app = App(if seed % 3 == 0 { random_yards.with_names(plain, edit rng) } else { plain })
+    listed = manager.read_sidebar(type_keys(edit app, "", (60, 20)))
+    for key in keys_to_plan(app, destination).chars {
+      keys.press(edit app, if key == '\r' { :enter } else { :char(key) }, false)
+    }
+
+    :reviewing(directions, _) = copy app.mode else continue
+    written = handout.text(app.yard, directions)
+    (summary, some(rest)) = written.cut('\n') else panic("it has only one line")
+    expect letters(rest) == letters(manager.read_sidebar(type_keys(edit app, "", (60, 120))))
+    expect written.ends_with("\n") and not written.contains("\n\n")
+
+    [_, name, head, "head,", "from", ..] = summary.words().list() else panic("it's no summary")
+    from = summary.cut_text(" from ").1?.cut_text(" to ").0 else panic("it has no old space")
+    place = if from.starts_with("pen ") { "in {from}" } else { "at {from}" }
+    expect letters(listed).contains(letters("{name.replace(",", ":")} {head} head {place}"))
+    plans.push(written)
+  }
+
+  for phrase in ["from pen", "to pen", "/", "first unlatch", "WAY OUT", "Watch", "No side"] {
+    expect plans.any(written => written.contains(phrase))
+  }
 }
 
 const commands = [

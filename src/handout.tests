@@ -1,0 +1,63 @@
+import ./layout { Layout }
+import ./sample
+import ./sketches { feet }
+
+fn written(layout: Layout, mover: Size, destination: Point) -> Text {
+  yard = Yard(layout)
+  text(yard, Directions(yard, Plan(yard, mover, destination)))
+}
+
+test "a written plan has the move, the warning, and then the headings and lines" {
+  expect written(sketches.named_sample(), 0, feet(68, 48)) == sketches.plan_for_a
+  expect written(sketches.named_sample(), 2, feet(68, 48)) == sketches.plan_for_c
+}
+
+test "a way out of the yard is written in capitals" {
+  var layout = sketches.two_alleys()
+  layout.add_group(feet(44, 36), 20)
+  expect written(layout, 0, feet(76, 8)) == """
+    Move A, 20 head, from 12,8 to 76,8
+    THEY COULD LEAVE THE YARD
+    Hold them back, and set:
+    Gate 1: swing open
+    Gate 3: keep north
+    Gate 5: keep west
+    WAY OUT OF THE YARD at 48,0
+    Gate 2: swing open
+    Gate 4: keep north
+    Once they're all in:
+    Gate 2: latch south at 64,16
+
+    """
+}
+
+test "a space with no name goes by the group's letter, or by the spot that was chosen" {
+  expect written(sample.layout(), 0, feet(72, 56))
+    .starts_with("Move A, 42 head, from 16,12 to 72,56\n")
+}
+
+test "the old space is called by all of its names, and nothing is said of its limit" {
+  // A's gate and Sick's stand open.
+  var layout = sketches.named_sample()
+  for at in [0, 1] { layout.gates[at] = layout.gates[at].opened() }
+  for at in [0, 1] { layout.pens[at].limit = 1 }
+  expect written(layout, 0, feet(68, 48))
+    .starts_with("Move A, 42 head, from pen 12/Sick to pen SE\n")
+}
+
+test "so is the new space, and a long line isn't wrapped" {
+  var layout = sketches.shared_gate()
+  layout.pens = [
+    Pen { name: "North-corner", spot: feet(64, 8) },
+    Pen { name: "East-feeders", spot: feet(64, 24) },
+  ]
+  expect written(layout, 0, feet(64, 8)) == """
+    Move A, 20 head, from 12,12 to pen North-corner/East-feeders
+    No side alley is left open.
+    Hold them back, and set:
+    Gate 1 (pen North-corner/East-feeders): latch east at 52,16
+    Once they're all in pen North-corner/East-feeders:
+    Gate 1 (pen North-corner/East-feeders): latch north at 40,4
+
+    """
+}
