@@ -1,0 +1,40 @@
+// The text file beside the yard's, which has the last plan that was written down.
+import file_changes
+import io
+import json
+import system { Setting }
+import ./layout { Layout }
+
+pub type PlanFile { pub readonly path: Path, yard_path: Path }
+
+// A saved yard has the plan's name, or a link with that name leads to one.
+pub data YardInTheWay { name: Text }
+
+pub YardInTheWay is Shown {
+  fn text(self) -> Text { "it would replace the yard that's kept in {@name}." }
+}
+
+pub fn beside(yard_file: Setting) -> PlanFile {
+  renamed = yard_file.with_extension("txt") else fail io.error("{yard_file}", :invalid)
+  PlanFile { path: "{renamed}", yard_path: "{yard_file}" }
+}
+
+// Without its folder.
+pub fn PlanFile.name(self) -> Text { "{@path.name() else panic("it ends in .txt")}" }
+
+pub fn PlanFile.write(self, plan: Str) {
+  current = file_changes.snapshot(@path)
+  if @is_the_yards() or holds_a_yard(current.bytes) { fail YardInTheWay { name: @name() } }
+  current.replace_if_unchanged(@path, plan)
+}
+
+// The yard's file may be missing, as it is until the first save, and then only its name can tell.
+fn PlanFile.is_the_yards(self) -> Bool {
+  @path.display() == @yard_path.display() or io.is_same_file(@path, @yard_path)
+}
+
+// A yard from a later version of this program counts too, though it couldn't be opened.
+fn holds_a_yard(contents: List<u8>?) -> Bool {
+  _ = json.decode<Layout>(contents else return false) catch _ { return false }
+  true
+}

@@ -1,0 +1,81 @@
+import file_details
+import sim
+import system { FakeDisk }
+import tasks
+import ./sample
+import ./yard_file
+
+with Fs, Disk, FileInfo, FileControl = FakeDisk.new()
+
+fn save_yard(path: Path) {
+  var (file, _) = yard_file.open(path)
+  file.save(sample.layout())
+}
+
+test "the plan takes the yard's name, with its last ending changed or one added" {
+  expect beside("north.json").path.display() == "north.txt"
+  expect beside("north").path.display() == "north.txt"
+  expect beside(".north").path.display() == ".north.txt"
+  expect beside("lots/east.2027.json").path.display() == "lots/east.2027.txt"
+  expect beside("lots.old/north").path.display() == "lots.old/north.txt"
+  expect beside("/lots/east.2027.json").name() == "east.2027.txt"
+  expect beside("lots/..") fails io.Error { reason: :invalid, .. }
+}
+
+test "a plan replaces all that was there, unless that's a yard" {
+  io.save("north.txt", each("", "a much longer plan\n", "42", "[]", "null", "\{ hay }"))
+  beside("north.json").write("plan\n")
+  expect io.read_text("north.txt") == "plan\n"
+}
+
+test "a yard that's kept as a .txt file isn't replaced by its own plan, or by another's" {
+  save_yard("north.txt")
+  file = if each(true, false) { beside("north.txt") } else { beside("north.json") }
+  expect file.write("plan\n") fails YardInTheWay { name: "north.txt" }
+  expect yard_file.open("north.txt").1.layout == sample.layout()
+}
+
+test "nor is a yard that a later version saved" {
+  io.save("north.txt", `{"fences":[],"troughs":[]}`)
+  expect beside("north.json").write("plan\n") fails YardInTheWay { .. }
+}
+
+test "nor does a plan take the place of a yard that has yet to be saved" {
+  expect beside("./north.txt").write("plan\n") fails YardInTheWay { .. }
+  expect not io.exists("north.txt")
+}
+
+test "nor does it follow a link to a yard" {
+  save_yard("south.json")
+  file_details.make_symlink("south.json", "north.txt")
+  expect beside("north.json").write("plan\n") fails YardInTheWay { .. }
+  expect yard_file.open("south.json").1.layout == sample.layout()
+}
+
+test "the yard's own file is left alone, whatever someone else has put in it" {
+  io.save("north.json", "half edited")
+  file_details.make_symlink("north.json", "north.txt")
+  expect beside("north.json").write("plan\n") fails YardInTheWay { .. }
+  expect io.read_text("north.json") == "half edited"
+}
+
+test "after crashes, disk faults and a power cut, the file has the old plan or the new" {
+  beside("north.json").write("the old plan\n")
+  simulate(() => sim.with_crashes(() => {
+    beside("north.json").write("new\n") catch _ {}
+  }))
+
+  Disk.restart(Sim.below(9))
+  expect io.read_text("north.txt") is "the old plan\n" | "new\n"
+}
+
+test "of two plans that are written at once, the file has one whole that wasn't refused" {
+  plans: List<Text> = ["the first plan\n", "another\n"]
+  written = tasks.map(plans, plan => {
+    beside("north.json").write(plan) catch _ { return "" }
+    copy plan
+  })
+
+  kept = io.read_text("north.txt")
+  expect plans.has(kept) and written.has(kept)
+}
