@@ -2,4 +2,6 @@ stet 55 sha384:26ddffcae810c9e652173bd82c143449b901fbec22662ef3d37be99e9c436ea6b
 
 // All that this program may access. If its code needs more, stet check says what to add.
 limits src/main.stet
-  may edit args
+  // The plan is written beside the yard's file, wherever that is, and a limit can't name a folder
+  // by a file that's in it. The claims in src/main.stet say what's written.
+  may edit anything

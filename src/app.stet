@@ -4,6 +4,7 @@ import ./directions { Directions }
 import ./gate { Gate, Length }
 import ./geometry { Line, Point }
 import ./group { Head }
+import ./handout
 import ./layout { Layout }
 import ./pen { Name, Pen }
 import ./plan { Plan }
@@ -133,6 +134,12 @@ pub fn App.step_through_plan(edit self, count: Int) {
   }
 
   @mode = :reviewing(directions, next)
+}
+
+// `write` puts the plan's text somewhere, and returns a notice of how that went.
+pub fn App.write_plan(edit self, write: fn(Str) -> Text) {
+  :reviewing(directions, _) = @mode else return
+  @notice = write(handout.text(@yard, directions))
 }
 
 pub fn App.start_fence(edit self) { @mode = :fencing(@cursor) }

@@ -34,7 +34,12 @@ pub fn help(mode: Mode) -> List<(Str, Str)> {
       ("Esc", "cancel"),
     ]
     :finding(_, _) => [("A-Z 0-9 -", "name"), ("Enter", "go there"), ("Esc", "back")]
-    :reviewing(_, _) => [("↑↓", "walk through it"), ("Enter", "make the move"), ("Esc", "back")]
+    :reviewing(_, _) => [
+      ("↑↓", "walk through it"),
+      ("w", "write it down"),
+      ("Enter", "make the move"),
+      ("Esc", "back"),
+    ]
     :counting(_) => [("0-9", "head count"), ("Enter", "put them here"), ("Esc", "cancel")]
     :naming(_) => [("A-Z 0-9 -", "name"), ("Enter", "on to the limit"), ("Esc", "cancel")]
     :limiting(_, _) => [("0-9", "head limit"), ("Enter", "name the pen"), ("Esc", "cancel")]
@@ -42,12 +47,13 @@ pub fn help(mode: Mode) -> List<(Str, Str)> {
   }
 }
 
-pub fn press(edit app: App, key: Key, is_shifted: Bool) {
+// `write` is for `App.write_plan`.
+pub fn press(edit app: App, key: Key, is_shifted: Bool, write: fn(Str) -> Text) {
   app.notice.clear()
-  run_command(edit app, key, is_shifted) catch refusal { app.notice = "{refusal}" }
+  run_command(edit app, key, is_shifted, write) catch refusal { app.notice = "{refusal}" }
 }
 
-fn run_command(edit app: App, key: Key, is_shifted: Bool) {
+fn run_command(edit app: App, key: Key, is_shifted: Bool, write: fn(Str) -> Text) {
   if app.mode.is_typing() { return type_key(edit app, key) }
   if direction(key) is some((east, south)) {
     steps = if is_shifted or key is :char('A'..='Z') { stride } else { 1 }
@@ -70,6 +76,7 @@ fn run_command(edit app: App, key: Key, is_shifted: Bool) {
     (:browsing, :char('d') | :delete) => app.remove()
     (:browsing, :char('u')) => app.undo()
     (:choosing(mover), :tab) => app.go_to_next_empty_pen(mover)
+    (:reviewing(_, _), :char('w')) => app.write_plan(write)
     (:hanging(_, _), :tab) => app.choose_next_post()
     (:counting(_), :char(char)) if char.to_digit(10) is some(digit) => app.type_digit(digit)
     (:counting(_), :backspace) => app.erase_digit()

@@ -5,10 +5,11 @@ import cli
 import io
 import json
 import screen_io { ScreenIo }
-import system
+import system { Setting }
 import terminal
 import extra/term_ui as ui
 import ./app { App }
+import ./plan_file { PlanFile }
 import ./sample
 import ./view
 import ./yard { Yard }
@@ -21,8 +22,8 @@ data Options {
 
 Options is cli.Cli { file as "FILE" }
 
-// There's only one way for a file to be changed.
-claim never uses files except [files.read, YardFile.save]
+// There's only one way for the yard's file to be changed, and one for the plan's.
+claim never uses files except [files.read, YardFile.save, PlanFile.write]
 
 // How long the program has to finish after a signal such as SIGTERM.
 const time_to_stop = 5s
@@ -53,16 +54,28 @@ fn State.save(edit self) {
   (@saved_revision, @save_problem) = (@app.revision, none)
 }
 
+// Returns the notice to show.
+fn write_plan(yard_name: Setting?, text: Str) -> Text {
+  named = yard_name else return "The practice yard has no file to write beside."
+  {
+    file = plan_file.beside(named)
+    file.write(text)
+    "Wrote the plan to {file.name()}."
+  } catch e {
+    "Can't write the plan: {e}"
+  }
+}
+
 fn State.save_status(self) -> view.SaveStatus {
   if @save_problem is some(problem) { return :failing(problem) }
   if @file is none { :practice } else if @needs_saving() { :saving } else { :saved }
 }
 
 // Takes over the terminal, runs the view until it ends, and then puts the terminal back.
-fn run_on_screen(edit state: State) -> ui.Ending {
+fn run_on_screen(edit state: State, yard_name: Setting?) -> ui.Ending {
   (ending, received) = terminal.full_screen(time_to_stop, screen => with ScreenIo = screen.io() {
     ui.run(edit state, screen_options, (edit draft, edit provider) => with ui.View = edit provider {
-      view.show(edit draft.app, draft.save_status())
+      view.show(edit draft.app, draft.save_status(), text => write_plan(yard_name, text))
       if draft.needs_saving() and ui.every("save", save_interval) { draft.save() }
     })
   })
@@ -79,7 +92,9 @@ fn report(message: Str) -> u8 {
 fn main() -> u8 {
   options = cli.read<Options>("cattle-gates") catch e { return cli.report(e) }
   var state = load(options) catch e { return report("can't open the yard: {e}") }
-  ending = run_on_screen(edit state) catch e { return report("can't use the terminal: {e}") }
+  ending = run_on_screen(edit state, options.file?.setting()) catch e {
+    return report("can't use the terminal: {e}")
+  }
 
   if state.needs_saving() { state.save() }
   if state.save_problem is some(problem) {

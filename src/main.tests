@@ -2,6 +2,7 @@
 import sockets { FakeSignals }
 import system { FakeDisk, FakeEnv, FakeLog, FakeStdin, FakeStdout }
 import unix { FakeTerminal }
+import extra/tui
 import ./sketches
 
 with Env = FakeEnv { vars: Map(), arguments: ["yard.json"] },
@@ -104,4 +105,117 @@ fn expect_refused(text: Str, reason: Str) {
   Fs.files["yard.json"] = copy text.bytes
   expect main() == 1 and Fs.files["yard.json"] == text.bytes
   expect Log.lines.any(line => line.contains(reason))
+}
+
+const north_plan = "/12\rm/se\r"
+const down = "\x1b[B"
+const escape = "\x1b"
+
+fn keep_north_yard(path: Str = "north.json") {
+  Fs.files[path] = json.encode(sketches.named_sample()).into_bytes()
+}
+
+// Runs the program, types the keys and quits. Returns the last screen.
+fn session(arguments: List<Text>, typed: Str) -> Text {
+  run_as_written()
+  Env.arguments = arguments
+  Stdin.after(1s, typed)
+  Stdin.after(2s, "q")
+  expect main() == 0
+
+  // The screen is gone once the terminal has been put back.
+  shown = Stdout.out.utf8_lossy().split_text("\x1b[?1049l").list()
+  var pane = tui.Pane.new(80, Terminal.rows, 0)
+  _ = pane.push(shown[shown.size - 2].bytes)
+  pane.frame(0).text()
+}
+
+test "w writes the plan beside the yard's file" {
+  (yard, plan, name) = each(
+    ("north.json", "north.txt", "north.txt"),
+    ("lots/east.2027.json", "lots/east.2027.txt", "east.2027.txt"),
+    ("lots.old/north", "lots.old/north.txt", "north.txt"),
+  )
+  keep_north_yard(yard)
+  before = copy Fs.files[yard]
+  screen = session([yard], "{north_plan}w")
+  expect screen.contains("Wrote the plan to {name}.")
+    and screen.contains("w\u{a0}write\u{a0}it\u{a0}down")
+  expect Fs.files[plan] == sketches.plan_for_a.bytes
+  expect Fs.files.size == 2 and Fs.files[yard] == before
+}
+
+test "the whole plan is written however far I've scrolled, and I stay on the same line" {
+  keep_north_yard()
+  Terminal.rows = 16
+  screen = session(["north.json"], "{north_plan}{down.repeat(3)}w")
+  expect io.read_text("north.txt") == sketches.plan_for_a
+
+  // Gate 6 is hinged there.
+  expect screen.contains("at 40,52 ft") and screen.contains("Gate 6 (pen Bulls)")
+  expect not screen.contains("Once they're all in")
+}
+
+test "writing a plan changes nothing in the yard, and leaves nothing to undo" {
+  keep_north_yard()
+  screen = session(["north.json"], "{north_plan}w{escape}{escape}u")
+  expect screen.contains("A: 42 head in pen 12") and screen.contains("nothing to undo")
+}
+
+test "the next plan replaces the last, and making or undoing the move leaves it as it is" {
+  keep_north_yard()
+  _ = session(["north.json"], "{north_plan}w")
+  (then, expected) = each(
+    ("", "Wrote the plan to north.txt."),
+    ("\r", "Moved group C, all 35 head, to pen SE."),
+    ("\ru", "C: 35 head at 72,12"),
+  )
+  expect session(["north.json"], "\t\t\tm/se\rw{then}").contains(expected)
+  expect io.read_text("north.txt") == sketches.plan_for_c
+}
+
+test "a plan that can't be written says why, and the move can still be made" {
+  keep_north_yard()
+  Fs.files["north.txt/kept"] = [1]
+  (then, expected) = each(
+    ("", `Can't write the plan: "north.txt": it's a folder`),
+    ("\r", "Moved group A, all 42 head, to pen SE."),
+  )
+  expect session(["north.json"], "{north_plan}w{then}").contains(expected)
+  expect io.list_names("north.txt") == ["kept"] and Fs.files["north.txt/kept"] == [1]
+}
+
+test "a full disk leaves the last plan" {
+  keep_north_yard()
+  io.save("north.txt", "the last plan\n")
+  Fs.free_bytes = 0
+  expect session(["north.json"], "{north_plan}w").contains("Can't write the plan: ")
+  expect io.read_text("north.txt") == "the last plan\n"
+}
+
+test "a yard that's kept as north.txt outlasts w, and is still saved" {
+  keep_north_yard("north.txt")
+  expect session(["north.txt"], "{north_plan}w")
+    .contains("Can't write the plan: it would replace the yard that's kept in north.txt.")
+  expect session(["north.txt"], "{north_plan}w\r").contains("Moved group A")
+  expect "{yard_file.open("north.txt").1.layout.groups[0].spot}" == "68,48"
+}
+
+test "the practice yard writes nothing" {
+  expect session([], "mLLLJJ\rw").contains("The practice yard has no file to write beside.")
+  expect session([], "mLLLJJ\rw\r").contains("Moved group A, all 42 head.")
+  expect Fs.files.is_empty()
+}
+
+test "w writes nothing unless a plan is being reviewed" {
+  keep_north_yard()
+  typed = each("", "/12\rm", "{north_plan}{escape}", "{north_plan}\r", "f", "x", "g", "c")
+  screen = session(["north.json"], "{typed}w")
+  expect not io.exists("north.txt") and not screen.contains("write")
+}
+
+test "w is just a letter in a name" {
+  keep_north_yard()
+  expect session(["north.json"], "LLLlllnwest\r\r").contains("C: 35 head in pen west")
+  expect not io.exists("north.txt")
 }

@@ -1,5 +1,6 @@
 import random
 import ./keys
+import ./helpers { no_writing }
 import ./layout { Layout }
 import ./random_yards
 import ./rings
@@ -9,7 +10,7 @@ import ./sketches { feet }
 fn picture(yard: Yard, typed: Str = "", corner: Point = Point(0, 0)) -> Text {
   var app = App(yard), frame = Frame.new((48, 20))
   for key in typed.chars {
-    keys.press(edit app, if key == '\r' { :enter } else { :char(key) }, false)
+    keys.press(edit app, if key == '\r' { :enter } else { :char(key) }, false, no_writing)
   }
 
   app.corner = corner

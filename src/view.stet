@@ -10,7 +10,8 @@ import ./sidebar
 
 pub type SaveStatus = practice | saving | saved | failing(why: Text)
 
-pub fn show(edit app: App, status: SaveStatus) {
+// `write` is for `App.write_plan`.
+pub fn show(edit app: App, status: SaveStatus, write: fn(Str) -> Text) {
   ui.row(gap: 2, padding: (1, 0), style: Style { reverse: true }, () => {
     ui.label("Cattle Alley Gates", style: Style { bold: true })
     ui.label(status_title(status), width: :fill)
@@ -40,7 +41,7 @@ pub fn show(edit app: App, status: SaveStatus) {
     is_quit = key is :char('q') and not app.mode.is_typing()
     is_for_widgets = mods is not (:plain | :shift) or is_quit or key is :page_up | :page_down
     if is_for_widgets { return false }
-    keys.press(edit app, key, mods is :shift)
+    keys.press(edit app, key, mods is :shift, write)
     true
   })
 }

@@ -3,7 +3,7 @@ import random
 import ./gate { Gate, latched_lines }
 import ./geometry { Line, Point }
 import ./handout
-import ./helpers { line }
+import ./helpers { line, no_writing }
 import ./layout { Layout }
 import ./manager
 import ./pen { Pen }
@@ -20,7 +20,9 @@ fn type_keys(edit app: App, typed: Str, size: (Int, Int) = (80, 24)) -> Text {
   var session = ui.Session.new(size)
   session.send_keys(typed, uses_alt: false)
   session
-    .render((edit provider) => with ui.View = edit provider { show(edit app, :practice) })
+    .render((edit provider) => with ui.View = edit provider {
+      show(edit app, :practice, no_writing)
+    })
     .text()
 }
 
@@ -212,7 +214,7 @@ test "a gate that's already open and out of the way is left open" {
 fn follow_on_screen(yard: Yard, destination: Point) -> Text? {
   var app = App(yard)
   for key in keys_to_plan(app, destination).chars {
-    keys.press(edit app, if key == '\r' { :enter } else { :char(key) }, false)
+    keys.press(edit app, if key == '\r' { :enter } else { :char(key) }, false, no_writing)
   }
 
   :reviewing(directions, _) = copy app.mode else return none
@@ -223,7 +225,7 @@ fn follow_on_screen(yard: Yard, destination: Point) -> Text? {
   during = manager.follow(yard.layout.gates, for_drive)
   after = manager.follow(during, for_shutting else "")
   expect during == directions.plan.during and after == directions.plan.after
-  keys.press(edit app, :enter, false)
+  keys.press(edit app, :enter, false, no_writing)
   expect app.yard.layout.gates == after and app.yard.group_at(destination) == 0
 
   walls = yard.layout.fences + latched_lines(during)
@@ -628,7 +630,7 @@ test "a written plan says what the screen does, in the same order" {
     var app = App(if seed % 3 == 0 { random_yards.with_names(plain, edit rng) } else { plain })
     listed = manager.read_sidebar(type_keys(edit app, "", (60, 20)))
     for key in keys_to_plan(app, destination).chars {
-      keys.press(edit app, if key == '\r' { :enter } else { :char(key) }, false)
+      keys.press(edit app, if key == '\r' { :enter } else { :char(key) }, false, no_writing)
     }
 
     :reviewing(directions, _) = copy app.mode else continue
@@ -677,6 +679,7 @@ const commands = [
   "\x7f",
   "\tm",
   plan_move,
+  "w",
   escape,
 ]
 

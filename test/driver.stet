@@ -13,8 +13,8 @@ fn wait_for(terminal: net.Conn, edit screen: tui.Pane, text: Str) {
   }
 }
 
-// Opens yard.json. For each step, types its keys and waits to see its text. Then quits.
-pub fn run(steps: [(Str, Str)]) {
+// Opens the file. For each step, types its keys and waits to see its text. Then quits.
+pub fn run(steps: [(Str, Str)], file: Str = "yard.json") {
   program = settings.program("PROGRAM") else panic("PROGRAM isn't set")
   options = exec.Start {
     input: :terminal,
@@ -24,7 +24,8 @@ pub fn run(steps: [(Str, Str)]) {
     input_permit: exec.any_input(),
   }
 
-  :started(child) = exec.start("{program} yard.json", options) else panic("it didn't start")
+  :started(child) =
+    exec.start("{program} {exec.any_argument(file)}", options) else panic("it didn't start")
   terminal = Exec.stream(child, :input) else panic("it has no terminal")
   var screen = tui.Pane.new(80, 24, 0)
   for (keys, text) in steps {

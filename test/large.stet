@@ -72,8 +72,15 @@ fn main() {
     ("/p858\rc101\rm\t", "No empty pen has room for them."),
     ("/p826\r", "Pen P826 holds only 100 head."),
     ("\x1b/p1\rm\t\r", "Gate 1 (pen P1): latch south"),
+    ("w", "Wrote the plan to yard.txt."),
     ("\r", "Moved group A, all 100 head, to pen P826."),
     ("n\x7f\x7f\x7f\x7fSick\r\r", "A: 100 head in pen Sick"),
   ])
   driver.run([("", "A: 100 head in pen Sick")])
+
+  plan = io.read_text("yard.txt").lines()
+  is_whole = plan.first() == "Move A, 100 head, from pen P1 to pen P826"
+    and plan.count(line => line.contains("ft side alley")) == 25
+    and plan[plan.size - 1].starts_with("Gate 826 (pen P826): latch")
+  if not is_whole { panic("the written plan is {plan}") }
 }

@@ -1,0 +1,30 @@
+// Has the built program write a plan beside a yard that's outside its working folder. Only a real
+// run is held to the limits in package.stet.
+import io
+import ./driver
+
+const expected = """
+  Move A, 25 head, from 16,12 to 36,12
+  No side alley is left open.
+  Hold them back, and set:
+  Gate 1: swing open
+  Once they're all in:
+  Gate 1: latch south at 28,24
+
+  """
+
+fn main() {
+  io.with_temp_folder(folder => {
+    driver.run(
+      [
+        ("", "Fence a pen"),
+        ("fLL\rJ\rHH\rK\r\rLfJ\r\rkxkkk\rg\rhhhc25\r", "A: 25 head at 16,12"),
+        ("mL\rw", "Wrote the plan to east.2027.txt."),
+      ],
+      "{folder}/east.2027.json",
+    )
+
+    plan = io.read_text("{folder}/east.2027.txt")
+    if plan != expected { panic("the written plan is {plan}") }
+  })
+}
