@@ -138,6 +138,9 @@ pub fn App.step_through_plan(edit self, count: Int) {
 
 // `write` puts the plan's text somewhere, and returns a notice of how that went.
 pub fn App.write_plan(edit self, write: fn(Str) -> Text) {
+  // No cattle move and no gate swings. The plan, my place in it and what can be undone all stay.
+  claim identical(self, App { ..old self, notice: @notice })
+
   :reviewing(directions, _) = @mode else return
   @notice = write(handout.text(@yard, directions))
 }

@@ -6,13 +6,49 @@ import ./plan { Plan }
 import ./yard { Yard }
 
 pub fn text(yard: Yard, directions: Directions) -> Text {
+  lines_of(yard, directions).join("\n") + "\n"
+}
+
+// Which line has this item. Before it come the move, the warning, the earlier items and the
+// headings.
+spec fn line_of(yard: Yard, directions: Directions, item: Size) -> Int {
+  2 + item + headings_among(yard, directions, item + 1)
+}
+
+spec fn headings_among(yard: Yard, directions: Directions, count: Int) -> Int {
+  range_list(0, count).count(at => directions.heading_above(yard, at) is not none)
+}
+
+fn lines_of(yard: Yard, directions: Directions) -> List<Text> {
+  // It has the warning, each item and each heading, in the list's order, and nothing more.
+  claim result.size
+    == 2 + directions.items.size + headings_among(yard, directions, directions.items.size)
+  claim result[1] == "{directions.risk()}"
+  claim every at, item in directions.items {
+    result[line_of(yard, directions, at)] == directions.describe(yard, item)
+      and if directions.heading_above(yard, at) is some(heading) {
+        result[line_of(yard, directions, at) - 1] == heading
+      }
+  }
+
   var lines: List<Text> = [summary(yard, directions.plan), "{directions.risk()}"]
   for at, item in directions.items {
+    invariant lines.size == 2 + at + headings_among(yard, directions, at)
+    invariant lines[1] == "{directions.risk()}"
+    invariant every done in 0..at {
+      2 <= line_of(yard, directions, done) < lines.size
+        and lines[line_of(yard, directions, done)]
+          == directions.describe(yard, directions.items[done])
+        and if directions.heading_above(yard, done) is some(heading) {
+          lines[line_of(yard, directions, done) - 1] == heading
+        }
+    }
+
     if directions.heading_above(yard, at) is some(heading) { lines.push(heading) }
     lines.push(directions.describe(yard, item))
   }
 
-  lines.join("\n") + "\n"
+  lines
 }
 
 fn summary(yard: Yard, plan: Plan) -> Text {

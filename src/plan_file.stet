@@ -23,6 +23,19 @@ pub fn beside(yard_file: Setting) -> PlanFile {
 pub fn PlanFile.name(self) -> Text { "{@path.name() else panic("it ends in .txt")}" }
 
 pub fn PlanFile.write(self, plan: Str) {
+  // It only puts the plan in the plan's file, and only in place of what was seen to be no yard.
+  claim before file_changes.Snapshot.replace_if_unchanged(replaced, path, data) {
+    identical(path, @path) and data == plan.bytes and not holds_a_yard(replaced.bytes)
+  }
+
+  // Whatever the yard's own file holds, that's never the one.
+  claim before file_changes.Snapshot.replace_if_unchanged(_, path, _) {
+    path.display() != @yard_path.display() and last io.is_same_file returned false
+  }
+
+  claim if succeeds { file_changes.Snapshot.replace_if_unchanged returned _ }
+  claim never uses files except [files.read, file_changes.Snapshot.replace_if_unchanged]
+
   current = file_changes.snapshot(@path)
   if @is_the_yards() or holds_a_yard(current.bytes) { fail YardInTheWay { name: @name() } }
   current.replace_if_unchanged(@path, plan)
