@@ -13,12 +13,14 @@ fn wait_for(terminal: net.Conn, edit screen: tui.Pane, text: Str) {
   }
 }
 
-// Opens the file. For each step, types its keys and waits to see its text. Then quits.
-pub fn run(steps: [(Str, Str)], file: Str = "yard.json") {
+// Opens the file, working in `folder`. For each step, types its keys and waits to see its text.
+// Then quits.
+pub fn run(steps: [(Str, Str)], file: Str = "yard.json", folder: Path = ".") {
   program = settings.program("PROGRAM") else panic("PROGRAM isn't set")
   options = exec.Start {
     input: :terminal,
     output: :terminal,
+    folder,
     rows: 24,
     columns: 80,
     input_permit: exec.any_input(),

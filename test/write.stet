@@ -14,17 +14,18 @@ const expected = """
   """
 
 fn main() {
-  io.with_temp_folder(folder => {
-    driver.run(
-      [
-        ("", "Fence a pen"),
-        ("fLL\rJ\rHH\rK\r\rLfJ\r\rkxkkk\rg\rhhhc25\r", "A: 25 head at 16,12"),
-        ("mL\rw", "Wrote the plan to east.2027.txt."),
-      ],
-      "{folder}/east.2027.json",
-    )
+  io.make_folders("office")
+  io.make_folders("lots")
+  driver.run(
+    [
+      ("", "Fence a pen"),
+      ("fLL\rJ\rHH\rK\r\rLfJ\r\rkxkkk\rg\rhhhc25\r", "A: 25 head at 16,12"),
+      ("mL\rw", "Wrote the plan to east.2027.txt."),
+    ],
+    file: "../lots/east.2027.json",
+    folder: "office",
+  )
 
-    plan = io.read_text("{folder}/east.2027.txt")
-    if plan != expected { panic("the written plan is {plan}") }
-  })
+  plan = io.read_text("lots/east.2027.txt")
+  if plan != expected { panic("the written plan is {plan}") }
 }
