@@ -100,6 +100,6 @@
 - The map shows a name whole or not at all, as near its spot as it fits in the part of its pen
   that's on the screen. It hides no group, fence, gate or route.
 - A plan is never written over the yard's own file, or over a file that holds any other yard, even
-  through a link. Whatever else has the plan's name is replaced, whole or not at all.
+  through a link. Any other ordinary file with the plan's name is replaced, whole or not at all.
 - A dot that starts the yard's file name isn't an ending, so the plan for `.north` is `.north.txt`.
 - A written plan's first line has all the names of each space, as in "pen X/Y", but no "(over 50)".

@@ -36,6 +36,11 @@ pub fn PlanFile.write(self, plan: Str) {
   claim if succeeds { file_changes.Snapshot.replace_if_unchanged returned _ }
   claim never uses files except [files.read, file_changes.Snapshot.replace_if_unchanged]
 
+  // Reading a pipe or a device might never end, and the screen would freeze.
+  if io.stat(@path) is some(found) and found.kind is not (:file | :folder) {
+    fail io.error(@path, :not_file)
+  }
+
   current = file_changes.snapshot(@path)
   if @is_the_yards() or holds_a_yard(current.bytes) { fail YardInTheWay { name: @name() } }
   current.replace_if_unchanged(@path, plan)

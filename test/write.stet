@@ -1,5 +1,6 @@
 // Has the built program write a plan beside a yard that's outside its working folder. Only a real
-// run is held to the limits in package.stet.
+// run is held to the limits in package.stet, or can hang on a named pipe.
+import file_details
 import io
 import ./driver
 
@@ -28,4 +29,8 @@ fn main() {
 
   plan = io.read_text("lots/east.2027.txt")
   if plan != expected { panic("the written plan is {plan}") }
+
+  io.copy_file("lots/east.2027.json", "yard.json")
+  file_details.make_pipe("yard.txt", 0o600)
+  driver.run([("", "A: 25 head"), ("\tmL\rw", "Can't write the plan: "), ("\r", "Moved group A")])
 }
