@@ -40,6 +40,7 @@ corner of a field that's 4,000 ft square, and the cursor moves 4 ft at a time.
 | `n` | Name this pen, and set its head limit. A blank name removes both |
 | `/` | Go to a pen by its name. If you're choosing a destination, plan the move there |
 | Tab, `m` | Go to the next group, and move the group that's here. Tab then goes to the next empty named pen with room |
+| `w` | Write down the plan that you're reviewing, as a text file beside the yard's |
 | `d`, `u`, `q` | Delete what's at the cursor, undo, and quit |
 
 A pen is the ground around a spot, bounded by fences and by every line where a gate can latch. Its
@@ -50,6 +51,10 @@ move from one to the other.
 A move that would end over the limit is refused. A space with several names is called by them all,
 as in "pen X/Y", and has the sum of their limits, or none if one of them has none. A count, an edit
 or a swing by hand may put a group over its limit, and the list then says so.
+
+The written plan for `north.json` is `north.txt`, and it replaces the last one. It starts with a line
+such as "Move A, 42 head, from pen 12 to pen SE", and then has the screen's warning, headings and
+lines. It's never written over a saved yard, so don't keep the yard itself as `north.txt`.
 
 Each dead end has its own line, even when two are the ends of one straight alley, and a plain pen or
 bay takes one line on each side of the route. Where the drawing doesn't settle whether two separate
@@ -75,6 +80,13 @@ every gap counts as open, however narrow.
 - Deleting what's at the cursor removes no name or limit.
 - A save only replaces a file that was just seen to hold what this program read or tried to write,
   however often it's retried.
+- Writing a plan changes nothing in the program but the notice: no cattle, no gate, not your place
+  in the plan and nothing to undo.
+- The lines that are gathered for a written plan have the warning, and every heading and line of the
+  plan in order. That the file then matches the screen is only tested, as is its first line.
+- Files are only changed by a save, or by writing a plan. A plan only goes to the plan's file, and
+  only once that was seen not to be the yard's own or to hold a yard. Working out the file's name,
+  and telling a yard from other text, are only tested.
 
 The proofs say nothing of a command that panics. That command is dropped, and the yard is kept.
 
@@ -124,8 +136,9 @@ drawing, are only tested.
 - Which pens a gate or a space is named for, and that a name on the map is whole, in its own pen and
   covers only ground, against the method that looks for rings.
 - That no name is on a fence or a gate, and what `n`, `/` and Tab do.
-- The rest of the screen, and saving through crashes and disk faults.
+- That a written plan says what the screen does, word for word, on random yards.
+- The rest of the screen, and saving a yard or a plan through crashes and disk faults.
 
 With 858 pens filling the field, named or not, an edit or an ordinary plan takes under half a second,
 and one that has to look for a safer route under a second. With 11,000, an edit takes up to 4
-seconds, or 7 if they're all named, and a plan up to 20.
+seconds, or 7 if they're all named, and a plan up to 20. Writing it down takes about a second.
