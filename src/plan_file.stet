@@ -30,7 +30,8 @@ pub fn PlanFile.write(self, plan: Str) {
 
   // Whatever the yard's own file holds, that's never the one.
   claim before file_changes.Snapshot.replace_if_unchanged(_, path, _) {
-    path.display() != @yard_path.display() and last io.is_same_file returned false
+    path.display() != @yard_path.display()
+      and last io.is_same_file(@path, @yard_path) returned false
   }
 
   claim if succeeds { file_changes.Snapshot.replace_if_unchanged returned _ }
