@@ -82,31 +82,46 @@ every gap counts as open, however narrow.
   however often it's retried.
 - Writing a plan changes nothing in the program but the notice: no cattle, no gate, not your place
   in the plan and nothing to undo.
-- The lines that are gathered for a written plan have the warning, and every heading and line of the
-  plan in order. That the file then matches the screen is only tested, as is its first line.
-- Files are only changed by a save, or by writing a plan. A plan only goes to the plan's file, and
-  only once that was seen not to be the yard's own or to hold a yard. Working out the file's name,
-  and telling a yard from other text, are only tested.
+- Writing a plan down skips none of its lines, and keeps them in order. That the file ends up matching
+  the screen is only tested, as is its first line.
+- Files are only changed by a save, or by writing a plan.
+- A plan never replaces the yard's own file, or one that reads as a yard. A damaged copy of a yard
+  may not read as one. Choosing the plan's file, and telling a yard from other text, are only tested.
+
+A plan's words aren't proved. What each line, heading and warning says is only tested, on the screen
+and in the file.
 
 The proofs say nothing of a command that panics. That command is dropped, and the yard is kept.
 
 ## What's checked at run time
 Nothing is offered or done until it passes these checks, and each is proved to let no bad case by.
-- **Every edit, move and opened file:** no animal can walk to another group or out of the yard. Each
-  gate is at one of its own posts, and no two latched gates cross or share a gap. No two pens have
-  the same name, whatever its capitals, no pen has two, and no name is outside the fences.
-- **Every plan:** no two groups can meet, and no waiting group can leave the yard, wherever the gates
-  that it swings may be. The destination can be reached from all of the group's space, and is fenced
-  in afterward. For the drive and after it, each gate is the same gate, at one of its own posts or
-  open, and clear of the others. The route goes through none of the gaps that were found to be under
-  2 ft. Finding those is only tested. The space that the group is shut in isn't over its limit, and
-  that check is also proved to refuse no plan that's within it.
-- **Every swing by hand:** no two groups can meet, wherever that gate is on its way.
+- **The yard, as it's opened and after every edit or move:**
+  - No animal can walk to another group or out of the yard.
+  - Each gate is at one of its own posts, and no two latched gates cross or share a gap.
+  - No two pens have the same name, whatever its capitals. No pen has two, and no name is outside
+    the fences.
+- **Every plan:**
+  - No two groups can meet, and no waiting group can leave the yard, even while its gates swing.
+  - The moving group ends up fenced in. It may be able to leave the yard on the way, and the warning
+    of that is only tested.
+  - No fence or latched gate cuts any of the group off from the destination. A gap of any width
+    counts as a way here, so animals behind a narrow one may be left behind.
+  - The route itself goes through none of the gaps that were found to be under 2 ft. Finding those is
+    only tested, and a gap beside a latched gate isn't measured.
+  - For the drive and after it, each gate is open or at one of its own posts, and no two latched
+    gates cross or share a gap.
+  - The group isn't shut in a space that's over its limit. This check is also proved to refuse no
+    plan that's within the limit.
+- **Every swing by hand:** no two groups can meet while that gate is unlatched. A group may be able
+  to leave the yard during the swing.
 
-Those proofs start from each gate's list of posts, the passages between areas of ground, which area
-each group and each name is in, and short tests of whether two lines cross, whether a gate shuts a
-passage and whether two gates are the same one. Those tests, and working the rest out from the
-drawing, are only tested.
+None of these checks asks whether a gate has room to swing past the other latched gates. Plans are
+only tested to keep clear of gates that hold another group, and a swing by hand may go through any.
+
+The checks' proofs start from each gate's list of posts, the passages between areas of ground, which
+area each group and each name is in, and short tests of whether two lines cross, whether a gate
+shuts a passage and whether two gates are the same one. Those tests, and working the rest out from
+the drawing, are only tested.
 
 ## What's only tested
 - That the passages match the drawing, against a second method that looks for closed rings of fence.
