@@ -75,3 +75,61 @@ Each of these was seen. README.md or NOTES.md names or allows the first five.
   yard, `c7` and Enter at 60,12 take C from 35 head to 7. On a fence with no group there, it's refused.
 - **A new plan file can only be read by its owner** (mode 600), which may stop a shared folder or
   another account from printing it.
+
+## 2027-01-08, at 00e4df1
+The code is as the review above found it, so this one looked elsewhere. Places are in feet.
+
+### What was tried
+- What refusals say, the map's labels, and the gates' state between one line of a plan and the next.
+- 35,000 plans on random yards, up to ten in a row with each carried out, and 450 moves in a row in
+  the built program on three 36-pen lots. None panicked, or failed once it was offered.
+- Alleys with a dead end one way and a way out the other, at five angles. Both always got a line.
+- 60 runs of random edits and undos, each saved and opened again. Each kept its total head count.
+- 858 pens with 818 groups in them, where each command took under a second. A round tub, small
+  screens, an empty file, a folder, unknown JSON fields and the yard that's printed at exit.
+
+### Bugs, worst first
+**1. A refusal says to move a group that needn't be moved, and doesn't name the one that must.**
+- Input: one fence runs round the block from 4,4 to 160,160, and another through 40,16; 40,148;
+  80,148; 80,16. Three more run from 28,16, 92,16 and 124,16 straight south to the outer fence. At
+  28, 40, 80, 92 and 124 ft east, hang a 12 ft gate from 16 ft south to a post on the north fence. Put
+  A at 12,12, B at 56,40 and C at 104,40. Plan A's move to 140,12.
+- Right: "Group C is in the way." An empty alley goes round B's pen, and every way goes through C's.
+  With C gone, the move is offered and B stays where it is.
+- Seen: "Group B is in the way. Move them first." With B gone, the move is still refused, and only
+  then is C named. A manager who does as he's told drives B out of its pen for nothing.
+
+**2. A latched gate shows the wrong number if an open one was last latched in the same gap.** Two
+gates that face each other across a north-south alley can stand like this.
+- Input: in a new yard, type `llphhg`, Enter, `sllg`, Enter and `shhs`. Gate 1 is then latched from
+  8,8 to 16,8, and gate 2, which is hinged at 16,8, is open.
+- Right: the latched gate shows 1, since a plan's lines go by these numbers.
+- Seen: it's drawn as `●═2═◆`, and there's no 1 on the map. In a 12 ft gap, two-digit numbers run
+  together, so gates 11 and 12 show as `●═112═●`. So does a plan's map: it showed 410 where the list
+  said "Gate 41 (pen 9): leave open" and "Gate 10 (pen 10): keep west".
+
+**3. A group's letter and count vanish from the map beside a slanted fence.**
+- Input: in the practice yard, type `llfljjj`, Enter and Esc. The fence passes 16 inches from A's spot.
+- Right: the map still shows A, with its count or `…`. NOTES.md has the manager go by that letter to
+  delete a group, and to tell which side of a new fence it's on.
+- Seen: no A, 42 or `…` is on the map. Only the dots of its space are left, and the list still has it.
+
+### For the owner to decide
+Each of these was seen, and the spec or NOTES.md allows it.
+- **Shutting a group in can open a way out of the yard, with no warning.** One fence runs through
+  16,28; 4,28; 4,4; 28,4; 28,28; 120,28; 120,40; 88,40; 88,64; 4,64; 4,40. Others run from 16,40 to
+  64,40 and from 76,40 to 88,40, and there's a post at 76,28. Gates 1 to 3 are hinged and latched at
+  28,28 and 16,28; 4,40 and 4,28; 76,40 and 64,40. Move a group from 16,12 to 44,52. The plan says
+  "Watch 2 side alleys.", and ends by latching gate 2 and then gate 3. Between those lines, the cattle
+  can walk out by gate 3's gap and off the yard by the one that gate 2 has left. The other order has no
+  such moment, but isn't walking order. 656 of the 35,000 random plans had one, and no warning.
+- **"To pen SE" may mean that pen and any unnamed ground that it's left open to.** In the ticket's north
+  yard, press `s` twice at 80,36, put 5 head at 84,28 and move A to SE. The pen's gate holds those five,
+  so A is left with the run of the alley too. The notice, the list and the written plan, which has no
+  map, all just say "pen SE". So they do if gate 5 is open and free, but was last latched where gate 3
+  now holds the five. A then has the unnamed northeast pen as well.
+- **Typing another pen's name while reviewing makes the move that's on the screen.** In the north yard,
+  plan A's move to SE, and then type `/sick` and Enter. The `/` is ignored in silence, and Enter moves A
+  to SE. `u` takes it back.
+- **`s` says nothing when a swing opens the yard for a moment.** It swung a gate from a gap in the outer
+  fence to across the alley, with a group standing beside it.
