@@ -31,6 +31,41 @@ test "a way out of the yard is written in capitals" {
     """
 }
 
+test "the gates are shut out of walking order where that would let the group out of the yard" {
+  expect written(sketches.pen_with_two_gaps(), 0, feet(44, 52)) == """
+    Move A, 20 head, from 16,12 to 44,52
+    Watch 2 side alleys.
+    Hold them back, and set:
+    Gate 1: swing open
+    40 ft side alley at 32,32
+    Gate 2: keep north
+    44 ft side alley at 64,36
+    Gate 3: latch north at 76,28
+    Once they're all in:
+    Gate 3: latch west at 64,40
+    Gate 2: latch east at 16,40
+
+    """
+}
+
+test "if no order is safe, the way out comes right after the line that opens it" {
+  expect written(sketches.alley_with_open_ends(), 0, feet(44, 52)) == """
+    Move A, 20 head, from 16,12 to 44,52
+    THEY COULD LEAVE THE YARD
+    Hold them back, and set:
+    Gate 1: swing open
+    40 ft side alley at 32,32
+    Gate 2: keep north
+    44 ft side alley at 64,36
+    Gate 3: keep north
+    Once they're all in:
+    Gate 2: latch east at 16,40
+    WAY OUT OF THE YARD at 4,32
+    Gate 3: latch west at 64,40
+
+    """
+}
+
 test "a space with no name goes by the group's letter, or by the spot that was chosen" {
   expect written(sample.layout(), 0, feet(72, 56))
     .starts_with("Move A, 42 head, from 16,12 to 72,56\n")

@@ -136,3 +136,32 @@ pub fn shared_gate() -> Layout {
   layout.add_group(feet(12, 12), 20)
   layout
 }
+
+// Gate 2 shuts either the pen at 44,52 or a gap in the outer fence. The pen's other gap is gate
+// 3's, which is wanted across the alley for the drive.
+pub fn pen_with_two_gaps() -> Layout {
+  var layout = Layout {}
+  run_fence(edit layout, [(16, 28), (4, 28), (4, 4), (28, 4), (28, 28), (120, 28), (120, 40)])
+  run_fence(edit layout, [(120, 40), (88, 40), (88, 64), (4, 64), (4, 40)])
+  run_fence(edit layout, [(16, 40), (64, 40)])
+  run_fence(edit layout, [(76, 40), (88, 40)])
+  layout.add_post(feet(76, 28))
+  hang_gate(edit layout, (28, 28), (16, 28))
+  hang_gate(edit layout, (4, 40), (4, 28))
+  hang_gate(edit layout, (76, 40), (64, 40))
+  layout.add_group(feet(16, 12), 20)
+  layout
+}
+
+// The same, but gate 3 has a gap in the outer fence to shut too.
+pub fn alley_with_open_ends() -> Layout {
+  var layout = Layout {}
+  run_fence(edit layout, [(16, 28), (4, 28), (4, 4), (28, 4), (28, 28), (76, 28)])
+  run_fence(edit layout, [(76, 40), (76, 64), (4, 64), (4, 40)])
+  run_fence(edit layout, [(16, 40), (64, 40)])
+  hang_gate(edit layout, (28, 28), (16, 28))
+  hang_gate(edit layout, (4, 40), (4, 28))
+  hang_gate(edit layout, (76, 40), (76, 28))
+  layout.add_group(feet(16, 12), 20)
+  layout
+}

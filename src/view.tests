@@ -306,6 +306,22 @@ test "the way out is warned of where a group waits in the other alley" {
   }
 }
 
+test "a way out that opens as the group is shut in is warned of, and the move can still be made" {
+  layout = sketches.alley_with_open_ends()
+  planned = keys_to_plan(App(Yard(layout)), feet(44, 52))
+  words = manager.read_sidebar(screen_in(layout, planned))
+  expect words.starts_with("THEY COULD LEAVE THE YARD")
+    and words.ends_with(
+      "Gate 3: keep north Once they're all in: Gate 2: latch east at 16,40 "
+        + "WAY OUT OF THE YARD at 4,32 Gate 3: latch west at 64,40"
+    )
+  expect screen_in(layout, "{planned}\r").contains("Moved group A, all 20 head.")
+
+  // On that line, the cursor is in the gap, and the map has gate 2 shut and gate 3 still to go.
+  screen = screen_in(layout, "{planned}Jj")
+  expect screen.contains("at 4,32 ft") and screen.contains("●═2═══o") and not screen.contains("3═●")
+}
+
 test "an empty pen that the route crosses is a side alley" {
   words = offered_words(sketches.alley_with_bay(24, 104, 84), feet(116, 8))
   expect words.starts_with("Watch 1 side alley.") and words.contains(" 72 ft side alley")
