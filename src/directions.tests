@@ -1,5 +1,6 @@
 import random
 import ./alleys { bearings }
+import ./gate { latched_lines }
 import ./geometry { Line, Point }
 import ./layout { Layout }
 import ./pacing { Drive, Square, square_at }
@@ -162,4 +163,111 @@ test "a manager who follows a plan through a maze never has to turn back" {
   var items = 0
   for seed in 0..400 { items += check_order(pacing.drive(seed) else continue) }
   expect items > 2000
+}
+
+// A move, and a spot in each part of the new space that the animals can walk to during the drive.
+data Penning { yard: read Yard, plan: read Plan, spots: List<rings.Spot> }
+
+fn Penning.new(yard: Yard, plan: Plan) -> Penning {
+  during = yard.layout.fences + latched_lines(plan.during)
+  after = yard.layout.fences + latched_lines(plan.after)
+  goal = rings.nudged(plan.destination)
+  swung = latched_lines(plan.during.filter(gate => not plan.after.has(gate)))
+  var spots = swung.flat_map(line => rings.spots_beside(line, during + after))
+  spots.retain(spot => [during, after].all(walls => not rings.are_spots_divided(walls, goal, spot)))
+  Penning { yard, plan, spots: spots + [goal] }
+}
+
+// The latched gates, once these have been shut and any that were in their way unlatched.
+fn Penning.latched(self, shut: [Size]) -> List<Line> {
+  var gates = copy @plan.during
+  for at in shut {
+    for edit other in gates {
+      if other.collides(@plan.after[at]) { other = other.opened() }
+    }
+
+    gates[at] = @plan.after[at]
+  }
+
+  latched_lines(gates)
+}
+
+fn Penning.is_tight(self, shut: [Size]) -> Bool {
+  walls = @yard.layout.fences + @latched(shut)
+  @spots.all(spot => rings.are_spots_divided(walls, spot, rings.nudged(Point(90, 90))))
+}
+
+fn Penning.is_safe(self, order: [Size]) -> Bool {
+  every count in 0..=order.size { @is_tight(order[..count]) }
+}
+
+// Tries every order of the gates that are left.
+fn Penning.has_safe_order(self, shut: [Size], left: [Size]) -> Bool {
+  @is_tight(shut)
+    and (left.is_empty() or left.any(next => {
+      @has_safe_order(shut + [next], left.filter(gate => gate != next))
+    }))
+}
+
+// A way out has to follow each line that lets them out, and be in a gap that the line opened.
+fn Penning.check_ways_out(self, directions: Directions) {
+  var shut = List<Size>()
+  for at, item in directions.items {
+    if item is :shut(gate) {
+      was_tight = @is_tight(shut)
+      shut.push(gate)
+      if not was_tight or @is_tight(shut) { continue }
+      expect directions.describe(@yard, directions.items[at + 1]).starts_with("WAY OUT OF THE YARD")
+    } else if not shut.is_empty() {
+      left = @latched(shut[..shut.size - 1]).filter(gap => not @latched(shut).has(gap))
+      expect not @is_tight(shut) and left.any(gap => gap.dots().any(((x, y)) => {
+        directions.describe(@yard, item) == "WAY OUT OF THE YARD at {Point(x, y)}"
+      }))
+    }
+  }
+}
+
+type Shutting = drive_leaks | in_walking_order | reordered | warned
+
+fn check_shutting(yard: Yard, plan: Plan) -> Shutting {
+  (directions, penning) = (Directions(yard, plan), Penning(yard, plan))
+  order = directions.items.filter_map(item => if item is :shut(gate) { gate } else { none })
+  expect (directions.risk() is :way_out) == not penning.is_safe(order)
+  if not penning.is_tight([]) { return :drive_leaks }
+
+  penning.check_ways_out(directions)
+  places = gate_places(yard, plan, Roaming(yard, plan))
+  walking = order.sorted_by(gate => (places.get(gate) else (0, 0), gate))
+  if penning.is_safe(walking) {
+    expect order == walking
+    :in_walking_order
+  } else if penning.has_safe_order([], walking) {
+    expect penning.is_safe(order)
+    :reordered
+  } else {
+    expect order == walking
+    :warned
+  }
+}
+
+test "no line lets them out of the yard if some order wouldn't, and none does without a warning" {
+  set_time_limit(120s)
+  var seen = Map<Shutting, Int>()
+  for seed in 0..1500 {
+    var rng = random.new(u64(seed))
+    yard = match seed % 4 {
+      0 => random_yards.tangle(edit rng)
+      1 => random_yards.leaky(edit rng).0
+      2 => random_yards.yard(edit rng, 14)
+      else => random_yards.gappy(edit rng)
+    }
+
+    if yard.homes.is_empty() { continue }
+    for _ in 0..4 {
+      plan = Plan(yard, 0, random_yards.spot(edit rng, cells: 4)) catch _ { continue }
+      seen.increment(check_shutting(yard, plan))
+    }
+  }
+
+  expect Shutting.all.all(outcome => (seen.get(outcome) else 0) > 10)
 }

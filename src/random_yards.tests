@@ -164,6 +164,22 @@ pub fn leaky(edit rng: random.Rng) -> (Yard, Point) {
   (Yard(layout), destination)
 }
 
+// Four cells by four, with group A in one corner. Nearly every side is a gap, so a gate has several
+// to choose from, and it takes several gates to shut a pen.
+pub fn gappy(edit rng: random.Rng) -> Yard {
+  var (layout, gaps) = fenced_cells(edit rng, 4)
+  layout.fences.retain(fence => fence.to.x == 0 or fence.to.y == 0 or rng.below(3) > 0)
+  for gap in gaps {
+    if max(gap.to.x, gap.to.y) == cell_width or rng.below(3) > 0 {
+      hang(edit layout, edit rng, gap)
+    }
+  }
+
+  layout.gates = layout.gates.map(gate => gate.latched_to(gate.post))
+  try_to(edit layout, (edit draft) => draft.add_group(Point(1, 1), 10))
+  Yard(layout)
+}
+
 pub fn any_point(edit rng: random.Rng) -> Point { Point(rng.below(9), rng.below(9)) }
 
 // A box whose fences and gates run between any points at all, and whose groups stand anywhere.
