@@ -26,6 +26,8 @@
 14. Names and limits never change a route or a gate's setting.
 15. The written plan says all that the screen's list does, in the same order.
 16. Writing a plan moves no cattle and swings no gate.
+17. A plan without the warning leaves no way out of the yard, during the drive or between the lines
+    that shut them in.
 
 ## Other rules
 - A gate latches only to a post, and only if it can swing there without hitting a fence or a post.
@@ -78,6 +80,11 @@
 - In walking order, a gate comes where the route first goes through one of its gaps, or else comes
   nearest to one, and a side alley comes at its mouth. A gate that the group can't get to is first.
 - If a gate is wanted where a later one is still latched, the plan says to unlatch that one first.
+- As they're shut in, the animals may be in any part of the new space that was open to them during
+  the drive. One line is one moment, along with any gate that it says to unlatch first.
+- If no order shuts them in safely, each gap that becomes another way out has a line, placed at its
+  middle. On that line, the map shows the gates as they stand just then.
+- A plan whose drive has a way out shuts them in in walking order, and lists no more ways out.
 - After a move, the gates stay where the plan left them.
 - If something else changes the file, it isn't overwritten. A yard that can't be saved says so on
   the screen, and is printed at exit.

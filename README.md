@@ -52,6 +52,10 @@ A move that would end over the limit is refused. A space with several names is c
 as in "pen X/Y", and has the sum of their limits, or none if one of them has none. A count, an edit
 or a swing by hand may put a group over its limit, and the list then says so.
 
+The gates that shut a group in come in walking order too, unless that would leave the animals a way
+out of the yard between two lines. They then come in an order that doesn't. If none is found, the plan
+is headed THEY COULD LEAVE THE YARD, and the way out is listed right after the line that opens it.
+
 The written plan for `north.json` is `north.txt`, and it replaces the last one. It starts with a line
 such as "Move A, 42 head, from pen 12 to pen SE", and then has the screen's warning, headings and
 lines. It's never written over a saved yard, so don't keep the yard itself as `north.txt`.
@@ -73,6 +77,10 @@ every gap counts as open, however narrow.
 - A gate is never latched to a post that's farther off than its length, or over a foot nearer.
 - A plan lists no gate twice for the drive, or twice for shutting the group in, and leaves out none
   that has to swing. Shutting in comes last, and every side alley that was found is listed.
+- A plan without the warning leaves no way out of the yard, once the gates are set for the drive or
+  after any line that shuts the group in. The moment of a swing doesn't count, and nor does an animal
+  that has wandered back out of its new space. This starts from the same passages as the checks below.
+  That the gates stand as the lines' words say, and that no warning is needless, are only tested.
 - The plan that you review and carry out passed the checks below, on the yard as it is now.
 - A move keeps every group and its head count, and only the chosen group's spot changes. The gates
   end where the plan left them, and the fences, posts, names and limits don't change.
@@ -102,8 +110,8 @@ Nothing is offered or done until it passes these checks, and each is proved to l
     the fences.
 - **Every plan:**
   - No two groups can meet, and no waiting group can leave the yard, even while its gates swing.
-  - The moving group ends up fenced in. It may be able to leave the yard on the way, and the warning
-    of that is only tested.
+  - The moving group ends up fenced in. It may be able to leave the yard on the way, and the plan
+    then has the warning.
   - No fence or latched gate cuts any of the group off from the destination. A gap of any width
     counts as a way here, so animals behind a narrow one may be left behind.
   - The route itself goes through none of the gaps that were found to be under 2 ft. Finding those is
@@ -134,6 +142,8 @@ the drawing, are only tested.
 - That a plan leaves no way out of the yard if some other plan would leave none, against every
   setting of small yards. On a very hard yard the search gives up after 100 million steps, which is
   a second or two. The cheapest route is then offered, with its warning.
+- That the group is shut in in walking order if that's safe, and otherwise in a safe order if there
+  is one, against every order on small yards. So is where each way out is listed.
 - That the gates leave the least ground open, against every setting of small yards. Where very many
   gates compete, the search stops early and may leave more. The plan still shows what's open.
 - Finding side alleys, their lengths, the route on the map and walking order, against random mazes

@@ -1,22 +1,34 @@
 // A plan as the manager reads it: what to do and what to watch for, in walking order.
 import ./gate { Gate }
+import ./geometry { Point }
 import ./pen
 import ./plan { Plan }
 import ./roaming { Roaming, SideAlley }
+import ./shutting
 import ./yard { Yard }
 
-// Each holds an index, of a gate or of a side alley.
+// A gate or a side alley is given by its index.
 pub type Item =
   // Before the drive, put this gate where `Plan.during` has it.
   | set(gate: Size)
   | watch(side_alley: Size)
   // Once the group is in, put this gate where `Plan.after` has it.
   | shut(gate: Size)
+  // The gate that was just shut has left a way out of the yard here.
+  | way_out(place: Point)
+
+fn Item.is_for_shutting(self) -> Bool { self is :shut(_) | :way_out(_) }
+
+// The gates that these items shut, in order.
+pub fn shut_by(items: [Item]) -> List<Size> {
+  items.filter_map(item => if item is :shut(gate) { gate } else { none })
+}
 
 pub type Directions {
   pub readonly plan: Plan,
   pub readonly side_alleys: List<SideAlley>,
   pub readonly items: List<Item>,
+  could_leave: Bool,
 }
 
 pub fn Directions.new(yard: Yard, plan: Plan) -> Directions {
@@ -37,7 +49,17 @@ pub fn Directions.new(yard: Yard, plan: Plan) -> Directions {
 
   // Nothing is shut behind the group until all that's for the drive has been listed.
   claim every later, item in result.items {
-    item is :shut(_) or every earlier in 0..later { result.items[earlier] is not :shut(_) }
+    item.is_for_shutting()
+      or every earlier in 0..later { not result.items[earlier].is_for_shutting() }
+  }
+
+  // Without the warning, there's no way out of the yard during the drive, or after any line that
+  // shuts the group in.
+  claim if result.risk() is not :way_out {
+    shut = shut_by(result.items)
+    shutting.keeps_in(yard, plan, plan.during) and every count in 1..=shut.size {
+      shutting.keeps_in(yard, plan, shutting.gates_after(plan, shut[..count]))
+    }
   }
 
   // Every side alley that was found is listed.
@@ -60,23 +82,53 @@ pub fn Directions.new(yard: Yard, plan: Plan) -> Directions {
             }
     }
 
-    invariant every other in 0..yard.layout.gates.size {
-      items.count(item => item == :shut(other))
-        == if other < gate and plan.after[other] != plan.during[other] { 1 } else { 0 }
-    }
-
     if places.has(gate) or plan.during[gate] != before { items.push(:set(gate)) }
-    if plan.after[gate] != plan.during[gate] { items.push(:shut(gate)) }
   }
 
   // A gate that the group can't get near only swings to make room for another, so it goes first.
   items.sort_by(item => match item {
-    :set(gate) => (false, places.get(gate) else (0, 0))
-    :watch(alley) => (false, (side_alleys[alley].turn, 1))
-    :shut(gate) => (true, places.get(gate) else (0, 0))
+    :set(gate) => places.get(gate) else (0, 0)
+    :watch(alley) => (side_alleys[alley].turn, 1)
+    :shut(_) | :way_out(_) => panic("those come later")
   })
 
-  Directions { plan, side_alleys, items }
+  items.append(shutting_items(yard, plan, places))
+  could_leave = not shutting.is_safe(yard, plan, shut_by(items))
+  Directions { plan, side_alleys, items, could_leave }
+}
+
+fn shutting_items(yard: Yard, plan: Plan, places: Map<Size, (Size, Size)>) -> List<Item> {
+  require plan.during.size == plan.after.size
+  claim result.all(item => item.is_for_shutting())
+  claim every gate in 0..plan.after.size {
+    result.count(item => item == :shut(gate))
+      == if plan.after[gate] == plan.during[gate] { 0 } else { 1 }
+  }
+
+  var walking = List<Size>()
+  for gate, after in plan.after {
+    invariant every other in 0..plan.after.size {
+      walking.count(listed => listed == other)
+        == if other < gate and plan.after[other] != plan.during[other] { 1 } else { 0 }
+    }
+
+    if after != plan.during[gate] { walking.push(gate) }
+  }
+
+  walking.sort_by(gate => places.get(gate) else (0, 0))
+  steps = shutting.steps(yard, plan, walking)
+  var items = List<Item>()
+  for at, step in steps {
+    invariant every gate in 0..plan.after.size {
+      items.count(item => item == :shut(gate))
+        == steps.map(done => done.gate)[..at].count(other => other == gate)
+    }
+
+    items.push(:shut(step.gate))
+    items.append(step.ways_out.map(place => Item.way_out(place)))
+  }
+
+  items
 }
 
 // For each gate that the group can get to, the step of the route at which it's passed, and how far
@@ -105,7 +157,7 @@ pub fn move_title(yard: Yard, mover: Size) -> Text {
   "Move {group.name()}, {group.head} head"
 }
 
-// The worst that the drive leaves open.
+// The worst that a plan leaves open.
 pub type Risk = way_out | side_alleys(count: Size)
 
 pub Risk is Shown {
@@ -119,14 +171,13 @@ pub Risk is Shown {
 }
 
 pub fn Directions.risk(self) -> Risk {
-  if @side_alleys.any(alley => alley.leads_outside) { return :way_out }
-  :side_alleys(@side_alleys.size)
+  if @could_leave { :way_out } else { :side_alleys(@side_alleys.size) }
 }
 
 // The first item for the drive has a heading, and so does the first for shutting the group in.
 pub fn Directions.heading_above(self, yard: Yard, at: Size) -> Text? {
-  is_shutting = @items[at] is :shut(_)
-  if at > 0 and is_shutting == (@items[at - 1] is :shut(_)) { return none }
+  is_shutting = @items[at].is_for_shutting()
+  if at > 0 and is_shutting == @items[at - 1].is_for_shutting() { return none }
   if not is_shutting { return "Hold them back, and set:" }
   title = pen.title(@plan.target_pens(yard)) else return "Once they're all in:"
   "Once they're all in pen {title}:"
@@ -146,13 +197,16 @@ pub fn Directions.describe(self, yard: Yard, item: Item) -> Text {
     :watch(at) => {
       alley = @side_alleys[at]
       if alley.leads_outside {
-        "WAY OUT OF THE YARD at {alley.mouth}"
+        way_out_at(alley.mouth)
       } else {
         "{alley.feet} ft side alley at {alley.mouth}"
       }
     }
+    :way_out(place) => way_out_at(place)
   }
 }
+
+fn way_out_at(place: Point) -> Text { "WAY OUT OF THE YARD at {place}" }
 
 // In walking order, a gate may be wanted in a gap that one farther down the list has yet to leave.
 fn Directions.making_room(self, yard: Yard, item: Item, wanted: Gate) -> Text {

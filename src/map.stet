@@ -1,12 +1,13 @@
 // Draws the yard from above.
 import extra/tui { Color, Frame, Style }
 import ./app { App }
-import ./directions { Directions }
+import ./directions { Directions, shut_by }
 import ./gate { Gate, latched_lines }
 import ./geometry { Line, Point }
 import ./group { Group }
 import ./pen { Pen }
 import ./sheet { Sheet, Stroke }
+import ./shutting
 import ./yard { Yard, latch_lines }
 
 const group_colors: [Color; 4] = [:green, :magenta, :numbered(12), :numbered(173)]
@@ -52,10 +53,10 @@ pub fn draw(edit frame: Frame, app: App) {
 // With a plan, the gates are shown as they'll be at the item that's selected.
 fn shown_gates(app: App) -> List<Gate> {
   :reviewing(directions, selected) = app.mode else return app.yard.layout.gates
-  if directions.items[selected] is :shut(_) {
-    directions.plan.after
-  } else {
-    directions.plan.during
+  match directions.items[selected] {
+    :set(_) | :watch(_) => directions.plan.during
+    :shut(_) => directions.plan.after
+    :way_out(_) => shutting.gates_after(directions.plan, shut_by(directions.items[..selected]))
   }
 }
 

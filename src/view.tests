@@ -230,12 +230,21 @@ fn follow_on_screen(yard: Yard, destination: Point) -> Text? {
 
   walls = yard.layout.fences + latched_lines(during)
   can_escape = not rings.are_divided(walls, destination, Point(90, 90))
-  expect warning.contains("THEY COULD LEAVE THE YARD") == can_escape
+  can_escape_later = for_shutting?.contains("WAY OUT OF THE YARD") == true
+  expect warning.contains("THEY COULD LEAVE THE YARD") == (can_escape or can_escape_later)
   expect for_drive.contains("WAY OUT OF THE YARD") == can_escape
 
   alleys = directions.side_alleys
-  expect warning.contains("No side alley is left open.") == alleys.is_empty()
-  expect can_escape or alleys.is_empty() or warning.contains("Watch {alleys.size} side alley")
+  if not can_escape and not can_escape_later {
+    expect warning.contains(
+      if alleys.is_empty() {
+        "No side alley is left open."
+      } else {
+        "Watch {alleys.size} side alley"
+      }
+    )
+  }
+
   expect for_drive.count("side alley") + for_drive.count("WAY OUT") == alleys.size
   for alley in alleys {
     kind = if alley.leads_outside { "YARD" } else { "{alley.feet} ft side alley" }
