@@ -193,6 +193,33 @@ test "a full disk leaves the last plan" {
   expect io.read_text("north.txt") == "the last plan\n"
 }
 
+test "w leaves my notes and a damaged yard as they were, and the move can still be made" {
+  keep_north_yard()
+  yard = copy Fs.files["north.json"]
+  kept = each(copy "Move the hay on Friday".bytes, copy yard[..yard.size - 8])
+  Fs.files["north.txt"] = kept
+  (then, expected) = each(
+    ("", "Can't write the plan: north.txt isn't a plan."),
+    ("\r", "Moved group A, all 42 head, to pen SE."),
+  )
+  expect session(["north.json"], "{north_plan}w{then}").contains(expected)
+  expect Fs.files["north.txt"] == kept
+}
+
+test "w replaces an empty file, or another group's plan" {
+  keep_north_yard()
+  io.save("north.txt", each("", sketches.plan_for_c))
+  expect session(["north.json"], "{north_plan}w").contains("Wrote the plan to north.txt.")
+  expect io.read_text("north.txt") == sketches.plan_for_a
+}
+
+test "a whole copy of the yard is refused as a yard" {
+  for path in ["north.json", "north.txt"] { keep_north_yard(path) }
+  expect session(["north.json"], "{north_plan}w")
+    .contains("Can't write the plan: it would replace the yard that's kept in north.txt.")
+  expect Fs.files["north.txt"] == Fs.files["north.json"]
+}
+
 test "a yard that's kept as north.txt outlasts w, and is still saved" {
   keep_north_yard("north.txt")
   expect session(["north.txt"], "{north_plan}w")
