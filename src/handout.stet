@@ -1,6 +1,7 @@
 // A plan as plain text, to carry out to the gates. Its words are the screen's.
 import ./directions { Directions, move_title }
 import ./geometry { Point }
+import ./group { Head }
 import ./pen { Pen }
 import ./plan { Plan }
 import ./yard { Yard }
@@ -56,6 +57,17 @@ fn summary(yard: Yard, plan: Plan) -> Text {
   from = place(yard.pens_where(area => origin[area]), yard.layout.groups[plan.mover].spot)
   to = place(plan.target_pens(yard), plan.destination)
   "{move_title(yard, plan.mover)}, from {from} to {to}"
+}
+
+// Whether this starts as a `summary` does, with a group and its count: "Move A, 42 head, from".
+pub fn starts_as_plan(contents: [u8]) -> Bool {
+  move = contents.strip_prefix("Move ") else return false
+  (name, some(counted)) = move.cut_bytes(", ") else return false
+  (digits, some(rest)) = counted.cut_bytes(" head, from") else return false
+  head = digits.to_int() else return false
+  is_name = not name.is_empty() and name.all(letter => letter is 'A'..='Z')
+  is_count = digits.first() is some('1'..='9') and Head.of(head) is not none
+  is_name and is_count and rest.first() is none | some(' ' | '\r' | '\n')
 }
 
 // What a space with these pens is called. If it has no name, it goes by a spot in it.

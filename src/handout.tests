@@ -1,3 +1,4 @@
+import ./group { Group }
 import ./layout { Layout }
 import ./sample
 import ./sketches { feet }
@@ -95,4 +96,29 @@ test "so is the new space, and a long line isn't wrapped" {
     Gate 1 (pen North-corner/East-feeders): latch north at 40,4
 
     """
+}
+
+test "any group's plan is known for one" (number: u32, head: Head) {
+  var layout = sample.layout()
+  layout.groups[0] = Group { ..layout.groups[0], number: 4 + Int(number), head }
+  expect starts_as_plan(written(layout, 0, feet(68, 48)))
+}
+
+test "a plan's start is the whole of its first words, from the first byte on" {
+  start = "Move A, 7 head, from"
+  expect starts_as_plan(start + each("", " pen 12", "\n", "\r\n"))
+  for at in 0..start.size {
+    expect not starts_as_plan(start[..at])
+    expect not starts_as_plan(start[..at] + start[at + 1..] + " pen 12")
+  }
+
+  for at in 0..=start.size {
+    for stray in ["a", "-", "+", ","] {
+      expect not starts_as_plan(start[..at] + stray + start[at..] + " pen 12")
+    }
+  }
+
+  expect not starts_as_plan(each("\n", " ", "Notes\n") + start)
+  expect not starts_as_plan("Move {each("the hay", "A\nB", "12")}, 7 head, from pen 12")
+  expect not starts_as_plan("Move A, {each("0", "07", "many", "7\n", "1000000")} head, from pen 12")
 }

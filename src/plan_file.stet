@@ -3,6 +3,7 @@ import file_changes
 import io
 import json
 import system { Setting }
+import ./handout
 import ./layout { Layout }
 
 pub type PlanFile { pub readonly path: Path, yard_path: Path }
@@ -26,6 +27,11 @@ pub fn PlanFile.write(self, plan: Str) {
   // It only puts the plan in the plan's file, and only in place of what was seen to be no yard.
   claim before file_changes.Snapshot.replace_if_unchanged(replaced, path, data) {
     identical(path, @path) and data == plan.bytes and not holds_a_yard(replaced.bytes)
+  }
+
+  // Nothing is ever destroyed but an earlier plan.
+  claim before file_changes.Snapshot.replace_if_unchanged(replaced, _, _) {
+    if replaced.bytes is some(lost) { lost.is_empty() or handout.starts_as_plan(lost) }
   }
 
   // Whatever the yard's own file holds, that's never the one.

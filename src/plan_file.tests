@@ -3,6 +3,7 @@ import sim
 import system { FakeDisk }
 import tasks
 import ./sample
+import ./sketches { plan_for_a, plan_for_c }
 import ./yard_file
 
 with Fs, Disk, FileInfo, FileControl = FakeDisk.new()
@@ -26,6 +27,43 @@ test "a plan replaces all that was there, unless that's a yard" {
   io.save("north.txt", each("", "a much longer plan\n", "42", "[]", "null", "\{ hay }"))
   beside("north.json").write("plan\n")
   expect io.read_text("north.txt") == "plan\n"
+}
+
+// Tries to write a plan over these contents, which may be behind a link. Returns what they then
+// are.
+fn written_over(contents: [u8], is_linked: Bool) -> List<u8> {
+  if is_linked { file_details.make_symlink("kept", "north.txt") }
+  path: Path = if is_linked { "kept" } else { "north.txt" }
+  io.save(path, contents)
+  beside("north.json").write(plan_for_a) catch _ {}
+  expect io.read("north.txt") == io.read(path)
+  io.read(path)
+}
+
+test "a file with anything above a plan, or with no plan, is left as it was" (
+  above: List<u8>,
+  has_plan: Bool,
+  is_linked: Bool,
+) {
+  // What may follow this word is tried in handout.tests.
+  if above.starts_with("Move ") { return }
+  contents = concat([above, if has_plan { plan_for_c } else { "" }])
+  expected = if above.is_empty() { copy plan_for_a.bytes } else { copy contents }
+  expect written_over(contents, is_linked) == expected
+}
+
+test "whatever has been added below a plan's first line is replaced with it" (
+  below: List<u8>,
+  is_linked: Bool,
+) {
+  expect written_over(concat([plan_for_c.cut('\n').0, "\n", below]), is_linked) == plan_for_a.bytes
+}
+
+test "a yard that's cut short anywhere is left as it was" {
+  yard = json.encode(sample.layout())
+  for size in 1..yard.size {
+    expect written_over(yard[..size], false) == yard.bytes[..size]
+  }
 }
 
 test "a yard that's kept as a .txt file isn't replaced by its own plan, or by another's" {
