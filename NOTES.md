@@ -1,9 +1,5 @@
 # Notes
 
-## Open questions
-- Where should the plan go if the yard itself is kept as `north.txt`? The plan would take the yard's
-  own name, so for now rule 6 wins and no plan is written.
-
 ## Rules that must always hold
 1. A gate latches only where its length really reaches.
 2. A gate is never needed in two positions at once.
@@ -28,6 +24,7 @@
 16. Writing a plan moves no cattle and swings no gate.
 17. A plan without the warning leaves no way out of the yard, during the drive or between the lines
     that shut them in.
+18. Writing a plan never destroys anything but an earlier plan.
 
 ## Other rules
 - A gate latches only to a post, and only if it can swing there without hitting a fence or a post.
@@ -107,6 +104,8 @@
 - The map shows a name whole or not at all, as near its spot as it fits in the part of its pen
   that's on the screen. It hides no group, fence, gate or route.
 - A plan is never written over the yard's own file, or over a file that holds any other yard, even
-  through a link. Any other ordinary file with the plan's name is replaced, whole or not at all.
+  through a link. Those refusals come before "isn't a plan". A plan is written whole or not at all.
+- A plan's start has a group's capital letters, a count that a group could have and the whole word
+  "from". A file with so much as a blank line or a space before that isn't a plan.
 - A dot that starts the yard's file name isn't an ending, so the plan for `.north` is `.north.txt`.
 - A written plan's first line has all the names of each space, as in "pen X/Y", but no "(over 50)".

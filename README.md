@@ -58,7 +58,9 @@ is headed THEY COULD LEAVE THE YARD, and the way out is listed right after the l
 
 The written plan for `north.json` is `north.txt`, and it replaces the last one. It starts with a line
 such as "Move A, 42 head, from pen 12 to pen SE", and then has the screen's warning, headings and
-lines. It's never written over a saved yard, so don't keep the yard itself as `north.txt`.
+lines. It only replaces a file that's empty or whose first line starts that way, so **notes that you
+add below a plan's first line are replaced with it.** Any other file is left as it was, even through a
+link. A yard that's itself kept as `north.txt` gets no plan.
 
 Each dead end has its own line, even when two are the ends of one straight alley, and a plain pen or
 bay takes one line on each side of the route. Where the drawing doesn't settle whether two separate
@@ -93,8 +95,9 @@ every gap counts as open, however narrow.
 - Writing a plan down skips none of its lines, and keeps them in order. That the file ends up matching
   the screen is only tested, as is its first line.
 - Files are only changed by a save, or by writing a plan.
-- A plan never replaces the yard's own file, or one that reads as a yard. A damaged copy of a yard
-  may not read as one. Choosing the plan's file, and telling a yard from other text, are only tested.
+- A plan only replaces a file that was just seen to be empty or to start as a plan does, and never
+  the yard's own. Choosing the plan's file, and telling a plan's start from other text, are only
+  tested.
 
 A plan's words aren't proved. What each line, heading and warning says is only tested, on the screen
 and in the file.

@@ -187,10 +187,10 @@ test "a plan that can't be written says why, and the move can still be made" {
 
 test "a full disk leaves the last plan" {
   keep_north_yard()
-  io.save("north.txt", "the last plan\n")
+  io.save("north.txt", sketches.plan_for_c)
   Fs.free_bytes = 0
   expect session(["north.json"], "{north_plan}w").contains("Can't write the plan: ")
-  expect io.read_text("north.txt") == "the last plan\n"
+  expect io.read_text("north.txt") == sketches.plan_for_c
 }
 
 test "w leaves my notes and a damaged yard as they were, and the move can still be made" {

@@ -15,6 +15,13 @@ pub YardInTheWay is Shown {
   fn text(self) -> Text { "it would replace the yard that's kept in {@name}." }
 }
 
+// The file with the plan's name holds something else that someone may want.
+pub data NotAPlan { name: Text }
+
+pub NotAPlan is Shown {
+  fn text(self) -> Text { "{@name} isn't a plan." }
+}
+
 pub fn beside(yard_file: Setting) -> PlanFile {
   renamed = yard_file.with_extension("txt") else fail io.error("{yard_file}", :invalid)
   PlanFile { path: "{renamed}", yard_path: "{yard_file}" }
@@ -50,6 +57,12 @@ pub fn PlanFile.write(self, plan: Str) {
 
   current = file_changes.snapshot(@path)
   if @is_the_yards() or holds_a_yard(current.bytes) { fail YardInTheWay { name: @name() } }
+  if current.bytes is some(contents)
+      and not contents.is_empty()
+      and not handout.starts_as_plan(contents) {
+    fail NotAPlan { name: @name() }
+  }
+
   current.replace_if_unchanged(@path, plan)
 }
 

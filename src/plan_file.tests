@@ -23,10 +23,15 @@ test "the plan takes the yard's name, with its last ending changed or one added"
   expect beside("lots/..") fails io.Error { reason: :invalid, .. }
 }
 
-test "a plan replaces all that was there, unless that's a yard" {
-  io.save("north.txt", each("", "a much longer plan\n", "42", "[]", "null", "\{ hay }"))
-  beside("north.json").write("plan\n")
-  expect io.read_text("north.txt") == "plan\n"
+test "a plan replaces all of an earlier one" {
+  io.save("north.txt", each("", plan_for_a))
+  beside("north.json").write(plan_for_c)
+  expect io.read_text("north.txt") == plan_for_c
+}
+
+test "other text isn't taken for a plan, or for a yard" {
+  io.save("north.txt", each("\n", "a much longer plan\n", "42", "[]", "null", "\{ hay }"))
+  expect beside("north.json").write(plan_for_c) fails NotAPlan { name: "north.txt" }
 }
 
 // Tries to write a plan over these contents, which may be behind a link. Returns what they then
@@ -98,17 +103,18 @@ test "the yard's own file is left alone, whatever someone else has put in it" {
 }
 
 test "after crashes, disk faults and a power cut, the file has the old plan or the new" {
-  beside("north.json").write("the old plan\n")
+  beside("north.json").write(plan_for_a)
   simulate(() => sim.with_crashes(() => {
-    beside("north.json").write("new\n") catch _ {}
+    beside("north.json").write(plan_for_c) catch _ {}
   }))
 
   Disk.restart(Sim.below(9))
-  expect io.read_text("north.txt") is "the old plan\n" | "new\n"
+  kept = io.read_text("north.txt")
+  expect kept == plan_for_a or kept == plan_for_c
 }
 
 test "of two plans that are written at once, the file has one whole that wasn't refused" {
-  plans: List<Text> = ["the first plan\n", "another\n"]
+  plans: List<Text> = [plan_for_a, plan_for_c]
   written = tasks.map(plans, plan => {
     beside("north.json").write(plan) catch _ { return "" }
     copy plan
