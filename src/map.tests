@@ -59,6 +59,28 @@ test "a name is shown in the part of its pen that's on the screen" {
   expect not picture(yard, corner: feet(400, 0)).contains("Pasture")
 }
 
+test "a latched gate shows its own number, though an open one was last latched in its gap" {
+  expect picture(Yard(Layout {}), "llphhg\rsllg\rshhs").contains("●═1═◆")
+}
+
+// Two gates face each other across the 12 ft gap from 32,24 to 44,24, and one of them is open.
+fn facing_gates(west: Size, east: Size, open: Size) -> Yard {
+  (one, other) = (feet(32, 24), feet(44, 24))
+  var layout = Layout { gates: [Gate(west, one, 12, other), Gate(east, other, 12, one)] }
+  sketches.run_fence(edit layout, [(32, 24), (32, 4), (44, 4), (44, 24)])
+  layout.gates = layout.gates.map(gate => if gate.number == open { gate.opened() } else { gate })
+  Yard(layout)
+}
+
+test "where there's room for only one of two numbers, it's the latched gate's" {
+  expect picture(facing_gates(11, 12, open: 12)).contains("●═11══●")
+  expect picture(facing_gates(11, 12, open: 11)).contains("●══12═●")
+}
+
+test "where there's room for both, each is beside its own hinge" {
+  expect picture(facing_gates(1, 2, open: each(1, 2))).contains("●═1═2═●")
+}
+
 // Checks a map against the same one without names. Returns how many names it shows.
 fn check_names(yard: Yard, named: Str, plain: Str) -> Int {
   walls = yard.layout.fences + latch_lines(yard.layout.gates, yard.latch_posts)
