@@ -8,12 +8,21 @@ import ./sketches { feet }
 
 // The map of the field from `corner` on, after these keys.
 fn picture(yard: Yard, typed: Str = "", corner: Point = Point(0, 0)) -> Text {
-  var app = App(yard), frame = Frame.new((48, 20))
+  picture_of(app_after(yard, typed, corner))
+}
+
+fn app_after(yard: Yard, typed: Str, corner: Point) -> App {
+  var app = App(yard)
   for key in typed.chars {
     keys.press(edit app, if key == '\r' { :enter } else { :char(key) }, false, no_writing)
   }
 
   app.corner = corner
+  app
+}
+
+fn picture_of(app: App) -> Text {
+  var frame = Frame.new((48, 20))
   draw(edit frame, app)
   frame.text()
 }
@@ -140,4 +149,136 @@ test "each name on the map is whole, is in its own pen and covers nothing but gr
   }
 
   expect shown > 1000 and plans > 20
+}
+
+// Each run of digits on a map, with its row and the columns that it takes.
+data Figure { text: Text, row: Int, start: Int, end: Int }
+
+fn figures_in(shown: Str) -> List<Figure> {
+  var figures = List<Figure>()
+  for row, line in shown.lines() {
+    for column, char in line.char_list() {
+      if not char.is_digit() { continue }
+      if figures.last() is not some(last) or (last.row, last.end) != (row, column) {
+        figures.push(Figure { text: "", row, start: column, end: column })
+      }
+
+      edit figure = figures[figures.size - 1]
+      figure.text.push_char(char)
+      figure.end += 1
+    }
+  }
+
+  figures
+}
+
+// The point of a gate that's next to its hinge, or the hinge if it has none between its ends.
+fn next_to_hinge(gate: Gate) -> Point {
+  [_, (x, y), _, ..] = gate.line().dots() else return gate.hinge
+  Point(x, y)
+}
+
+// A gate's number starts at that point, and runs away from the hinge.
+fn figure_for(gate: Gate, corner: Point) -> Figure {
+  (text, point) = ("{gate.number}", next_to_hinge(gate))
+  start = 2 * (point.x - corner.x) - if point.x < gate.hinge.x { text.size - 1 } else { 0 }
+  Figure { row: point.y - corner.y, start, end: start + text.size, text }
+}
+
+// Checks the numbers on a map of these gates. Returns how many were left out for another's sake.
+fn check_numbers(app: App, shown: Str, has_draft: Bool) -> Int {
+  (gates, figures, corner) = (shown_gates(app), figures_in(shown), app.corner)
+  numbered = gates.filter(gate => figures.has(figure_for(gate, corner)))
+
+  // Every figure is a whole number or a whole count, in its own place.
+  for figure in figures {
+    expect numbered.any(gate => figure == figure_for(gate, corner))
+      or app.yard.layout.groups.any(group => {
+        (figure.start, figure.row) == (2 * (group.spot.x - corner.x) + 2, group.spot.y - corner.y)
+          and figure.text == "{group.head}"
+      })
+  }
+
+  var crowded_out = 0
+  for gate in gates {
+    (own, point) = (figure_for(gate, corner), next_to_hinge(gate))
+
+    // An open gate's number would pass for that of a latched one, unless they share a gap and show
+    // a number each.
+    would_mislead = gate.is_open and gates.any(other => {
+      dots = other.line().dots()
+      not other.is_open
+        and dots[1..dots.size - 1].has((point.x, point.y))
+        and not (numbered.has(other) and other.line().overlaps(gate.line()))
+    })
+
+    is_crowded = numbered.any(other => {
+      theirs = figure_for(other, corner)
+      (other.is_open, other.number) < (gate.is_open, gate.number)
+        and theirs.row == own.row
+        and max(theirs.start, own.start) <= min(theirs.end, own.end)
+    })
+
+    has_room = own.start >= 0 and own.end <= 48 and 0 <= own.row < 20 and not is_crowded
+    if numbered.has(gate) {
+      expect has_room and not would_mislead
+    } else {
+      expect not has_room or would_mislead or has_draft
+      if is_crowded { crowded_out += 1 }
+    }
+  }
+
+  crowded_out
+}
+
+// Gives the gates numbers of up to four digits, in no order, and has an open gate face some.
+fn with_crowded_gates(yard: Yard, edit rng: random.Rng) -> Yard {
+  var layout = copy yard.layout
+  for gate in yard.layout.gates {
+    if rng.below(3) > 0 { continue }
+    var faced = copy layout
+    faced.gates.push(Gate(layout.next_gate_number(), gate.post, gate.length, gate.hinge).opened())
+    layout = Yard(faced).layout catch _ { continue }
+  }
+
+  var numbers = [1, 11, 101, 1001].flat_map(first => List.filled_by(9, at => first + at))
+  rng.shuffle(edit numbers)
+  for at, edit gate in layout.gates {
+    numbered = Gate(numbers[at], gate.hinge, gate.length, gate.post)
+    gate = if gate.is_open { numbered.opened() } else { numbered }
+  }
+
+  for edit group in layout.groups { group.head = [7, 42, 120][rng.below(3)] }
+  Yard(layout)
+}
+
+test "a number on the map is whole and its gate's own, and is only left out for lack of room" {
+  set_time_limit(120s)
+  var crowded_out = 0, plans = 0
+  for seed in 0..400 {
+    var rng = random.new(u64(seed))
+    plain = if seed % 2 == 0 {
+      random_yards.tangle(edit rng)
+    } else {
+      random_yards.yard(edit rng, 12)
+    }
+
+    yard = with_crowded_gates(plain, edit rng)
+    for command in ["", "m", "f", "x", "g"] {
+      way = "{"l".repeat(rng.below(7))}{"j".repeat(rng.below(7))}"
+      typed = match command {
+        "m" => "m{way}\r{"j".repeat(rng.below(9))}"
+        "g" => "{way}g"
+        else => "{command}{way}"
+      }
+
+      // The map's edge may run through the yard.
+      app = app_after(yard, typed, Point(rng.below(3) * rng.below(4), rng.below(2)))
+      is_on_gate = app.mode is :browsing and yard.layout.gate_at(app.cursor) is not none
+      crowded_out += check_numbers(app, picture_of(app), is_on_gate or command is "f" | "x" | "g")
+      if app.mode is :reviewing(_, _) { plans += 1 }
+    }
+  }
+
+  expect crowded_out > 1000 and plans > 20
 }
