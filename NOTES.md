@@ -25,6 +25,7 @@
 17. A plan without the warning leaves no way out of the yard, during the drive or between the lines
     that shut them in.
 18. Writing a plan never destroys anything but an earlier plan.
+19. A number on a gate is that gate's own, and whole.
 
 ## Other rules
 - A gate latches only to a post, and only if it can swing there without hitting a fence or a post.
@@ -43,6 +44,9 @@
   is refused. If one divides a group's space, the group is on the side that has its letter.
 - To delete a group, put the cursor on its letter. A group has 1 to 999,999 head.
 - The map shows a head count only where all of it fits, or else `…`. The sidebar has them all.
+- A gate's number is left out if the map's edge, a `◆` or something that's being drawn would cut it.
+- An open gate's number is only shown on a latched gate if the two share a gap, and the latched one
+  shows its own.
 - A plan never latches a gate across the moving group's space before the drive.
 - The route is the cheapest inside the yard. Unlatching a gate counts as about 110 ft, and a foot
   right beside a fence as two and a half, so a 12 ft alley may be taken over a shorter 8 ft one.

@@ -28,6 +28,9 @@ gates come in walking order, and Enter again makes the move.
 can latch to, `+` the destination and `░` a side alley. Places are in feet east and south of the
 corner of a field that's 4,000 ft square, and the cursor moves 4 ft at a time.
 
+A gate's number is next to its hinge, and is shown whole or left out. Where there isn't room for two
+without their running together, a latched gate's comes before an open one's, and then the lower.
+
 | Key | What it does |
 |-|-|
 | arrows, `hjkl` | Move the cursor, five times as far with Shift |
@@ -163,6 +166,7 @@ the drawing, are only tested.
   yards without names.
 - Which pens a gate or a space is named for, and that a name on the map is whole, in its own pen and
   covers only ground, against the method that looks for rings.
+- That each number on the map is whole and its own gate's, and which are left out, on random yards.
 - That no name is on a fence or a gate, and what `n`, `/` and Tab do.
 - That a written plan says what the screen does, word for word, on random yards.
 - The rest of the screen, and saving a yard or a plan through crashes and disk faults.

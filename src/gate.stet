@@ -44,6 +44,12 @@ pub fn Gate.latch(self) -> Point? {
 pub fn Gate.line(self) -> Line { Line(@hinge, @post) }
 pub fn Gate.opened(self) -> Gate { Gate { ..self, is_open: true } }
 
+// Whether the map has the gate at this point, between its hinge and its post.
+pub fn Gate.is_drawn_at(self, point: Point) -> Bool {
+  is_between = @line().is_near(Line(point, point)) and point != @hinge and point != @post
+  is_between and @line().dots().has((point.x, point.y))
+}
+
 pub fn Gate.latched_to(self, post: Point) -> Gate {
   require reaches(@hinge, @length, post)
 

@@ -69,9 +69,8 @@ fn lowest_unused(numbers: [Size]) -> Size {
 
 // Finds the gate that's drawn at this point, or else one that's hinged there.
 pub fn Layout.gate_at(self, point: Point) -> Size? {
-  @gates.find_last_where(gate => {
-    point != gate.hinge and point != gate.post and gate.line().dots().has((point.x, point.y))
-  }) else @gates.find_last_where(gate => gate.hinge == point)
+  @gates.find_last_where(gate => gate.is_drawn_at(point))
+    else @gates.find_last_where(gate => gate.hinge == point)
 }
 
 // Removes the topmost thing at this point, if there is one.

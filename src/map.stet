@@ -40,9 +40,12 @@ pub fn draw(edit frame: Frame, app: App) {
   for fence in yard.layout.fences { sheet.draw_line(fence, fence_stroke) }
   for line in latched_lines(gates) { sheet.draw_line(line, gate_stroke) }
   for post in yard.fencing.posts { sheet.put(post, "o", Style {}) }
-  for gate in gates { draw_hinge(edit sheet, gate) }
-  for group in yard.layout.groups { draw_head_count(edit sheet, group) }
+  for gate in gates { sheet.put(gate.hinge, "●", gate_stroke.style) }
   draw_draft(edit sheet, app)
+
+  // Nothing may be drawn over a number or a name, since a part of one would read as another.
+  draw_gate_numbers(edit sheet, app, gates)
+  for group in yard.layout.groups { draw_head_count(edit sheet, group) }
   draw_pen_names(edit sheet, app)
   if app.mode is :reviewing(directions, _) { shade_beside_hidden(edit sheet, yard, directions) }
 
@@ -183,15 +186,42 @@ pub fn group_style(group: Group) -> Style {
   Style { color: group_colors[(group.number - 1) % group_colors.size] }
 }
 
-// The gate's number goes on the gate, next to its hinge, or on the hinge of a very short one.
-fn draw_hinge(edit sheet: Sheet, gate: Gate) {
-  sheet.put(gate.hinge, "●", gate_stroke.style)
+// Where two numbers would touch, a latched gate's is shown, or else the lower.
+fn draw_gate_numbers(edit sheet: Sheet, app: App, gates: [Gate]) {
+  // This sheet is never shown. It has what a number keeps off, since one may cover anything else.
+  var reserved = Sheet { ..sheet, marks: Map() }, numbered = Set<Size>()
+  draw_draft(edit reserved, app)
+
+  for gate in gates.sorted_by(gate => (gate.is_open, gate.number)) {
+    (number, spot) = ("{gate.number}", number_spot(gate))
+    (column, row) = sheet.cell(spot)
+    start = if spot.x < gate.hinge.x { column + 1 - number.size } else { column }
+    end = start + number.size
+    if not reserved.is_clear(start, end, row) or reserved.touches_word(start, end, row) { continue }
+    if gate.is_open and would_mislead(gate, gates, numbered) { continue }
+
+    reserved.write(start, row, number, Style {})
+    sheet.write(start, row, number, Style { ..gate_stroke.style, bold: true })
+    numbered.add(gate.number)
+  }
+}
+
+// A gate's number goes on the gate, next to its hinge, or on the hinge of a very short one.
+fn number_spot(gate: Gate) -> Point {
   dots = gate.line().dots()
   (x, y) = dots[if dots.size > 2 { 1 } else { 0 }]
-  number = "{gate.number}"
-  (column, row) = sheet.cell(Point(x, y))
-  start = if x < gate.hinge.x { column + 1 - number.size } else { column }
-  sheet.write(start, row, number, Style { ..gate_stroke.style, bold: true })
+  Point(x, y)
+}
+
+// Whether an open gate's number would pass for that of a latched one that's drawn over it. It
+// doesn't if the two share a gap, and the latched one shows its own.
+fn would_mislead(open: Gate, gates: [Gate], numbered: Set<Size>) -> Bool {
+  spot = number_spot(open)
+  gates.any(gate => {
+    not gate.is_open
+      and gate.is_drawn_at(spot)
+      and not (gate.line().overlaps(open.line()) and numbered.has(gate.number))
+  })
 }
 
 fn draw_latch_posts(edit sheet: Sheet, posts: [Point]) {
