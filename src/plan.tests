@@ -393,6 +393,19 @@ fn answer(layout: Layout, mover: Size, destination: Point) -> Text {
   "offered"
 }
 
+test "the group that's named is one that every way goes through, and not one with an alley round it" {
+  var layout = Layout {}
+  sketches.fence_box(edit layout, (4, 4), (160, 160))
+  sketches.run_fence(edit layout, [(40, 16), (40, 148), (80, 148), (80, 16)])
+  for east in [28, 92, 124] { sketches.run_fence(edit layout, [(east, 16), (east, 160)]) }
+  for east in [28, 40, 80, 92, 124] { sketches.hang_gate(edit layout, (east, 16), (east, 4)) }
+  for spot in [feet(12, 12), feet(56, 40), feet(104, 40)] { layout.add_group(spot, 20) }
+  expect answer(layout, 0, feet(140, 12)) == "Group C is in the way. Move them first."
+
+  sketches.run_fence(edit layout, [(40, 148), (40, 160)])
+  expect answer(layout, 0, feet(140, 12)) == "Group B is in the way. Move them first."
+}
+
 test "a move is refused if it would end over the limit, and offered right up to it" {
   var layout = sketches.named_sample()
   expect answer(layout, 0, feet(80, 60)) == "offered"
