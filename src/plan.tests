@@ -406,6 +406,124 @@ test "the group that's named is one that every way goes through, and not one wit
   expect answer(layout, 0, feet(140, 12)) == "Group B is in the way. Move them first."
 }
 
+// Whether the first group has a way once these others are gone, and if so whether it's wide enough.
+fn way_without(yard: Yard, gone: [Group], destination: Point) -> Bool? {
+  emptied =
+    Yard(Layout { ..yard.layout, groups: yard.layout.groups.filter(group => not gone.has(group)) })
+
+  is_held = Leeway(emptied, 0).is_held
+  way = try route.find(emptied, is_held, yard.layout.groups[0].spot, destination)
+  way.first_pinch(yard.ground.grid) is none
+}
+
+// Tries taking out every set of groups. Returns the smallest sets that open a way, and that way is
+// wide enough if any is.
+fn fewest_to_move(yard: Yard, destination: Point) -> List<List<Group>> {
+  others = yard.layout.groups[1..]
+  best = way_without(yard, others, destination) else return []
+  var sets: List<List<Group>> = [[]]
+  for group in others { sets += sets.map(set => set + [group]) }
+  for size in 0..=others.size {
+    enough = sets.filter(set => set.size == size and way_without(yard, set, destination) == best)
+    if not enough.is_empty() { return enough }
+  }
+
+  panic("taking them all out is enough")
+}
+
+test "the group that's named is the nearest of the fewest that have to be moved" {
+  set_time_limit(120s)
+  var refused = 0, several = 0
+  for seed in 0..1500 {
+    var rng = random.new(u64(seed))
+    yard = if seed % 4 == 0 {
+      random_yards.tangle(edit rng)
+    } else {
+      random_yards.crowded(edit rng)
+    }
+
+    if yard.homes.is_empty() { continue }
+    destination = random_yards.spot(edit rng, cells: 4)
+    _ = Plan(yard, 0, destination) catch refusal {
+      if refusal is not (:no_way | :blocked_by(_)) { continue }
+      fewest = fewest_to_move(yard, destination)
+      :blocked_by(named) = refusal else {
+        expect fewest.is_empty()
+        continue
+      }
+
+      // With the rest still there, the first group can get to where the named one was.
+      expect fewest.any(set => set.has(named))
+      expect way_without(yard, [named], named.spot) is not none
+      refused += 1
+      if fewest[0].size > 1 { several += 1 }
+      continue
+    }
+  }
+
+  expect refused > 100 and several > 10
+}
+
+// Two alleys lead from group A to the pen at 76,8, and the north one is the shorter from there.
+fn two_held_alleys() -> Layout {
+  var layout = Layout {}
+  sketches.fence_box(edit layout, (4, 4), (84, 40))
+  sketches.fence_box(edit layout, (24, 16), (64, 28))
+  for east in [24, 64] {
+    sketches.hang_gate(edit layout, (east, 4), (east, 16))
+    sketches.hang_gate(edit layout, (east, 40), (east, 28))
+  }
+
+  for spot in [feet(12, 8), feet(28, 12), feet(28, 36)] { layout.add_group(spot, 20) }
+  layout
+}
+
+test "of two ways with as many groups, the cheaper one counts" {
+  var layout = two_held_alleys()
+  expect answer(layout, 0, feet(76, 8)).starts_with("Group B is in the way.")
+  layout.groups[0].spot = feet(12, 36)
+  expect answer(layout, 0, feet(76, 36)).starts_with("Group C is in the way.")
+}
+
+test "a group isn't named for a way that's too narrow, if there's a wider one" {
+  var layout = two_held_alleys()
+  sketches.run_fence(edit layout, [(32, 4), (60, 12)])
+  sketches.run_fence(edit layout, [(56, 12), (56, 16)])
+  sketches.hang_gate(edit layout, (44, 40), (44, 28))
+  layout.add_group(feet(52, 36), 20)
+  expect answer(layout, 0, feet(76, 8)).starts_with("Group C is in the way.")
+}
+
+test "a group counts once, though the cheapest way goes out of its space and back in" {
+  // B has the run of a long loop round an empty pen, which has a gate at each end. The way through
+  // C is dearer than the one through that pen, and cheaper than the loop.
+  var layout = Layout {}
+  sketches.fence_box(edit layout, (4, 4), (124, 800))
+  for east in [24, 104] {
+    sketches.run_fence(edit layout, [(east, 16), (east, 200)])
+    sketches.run_fence(edit layout, [(east, 212), (east, 800)])
+    sketches.hang_gate(edit layout, (east, 4), (east, 16))
+    sketches.hang_gate(edit layout, (east, 200), (east, 212))
+  }
+
+  sketches.run_fence(edit layout, [(24, 196), (104, 196)])
+  sketches.run_fence(edit layout, [(44, 196), (44, 200)])
+  sketches.run_fence(edit layout, [(84, 196), (84, 200)])
+  sketches.run_fence(edit layout, [(44, 212), (44, 780), (84, 780), (84, 212)])
+  for east in [44, 84] { sketches.hang_gate(edit layout, (east, 200), (east, 212)) }
+  for spot in [feet(12, 204), feet(32, 300), feet(64, 100)] { layout.add_group(spot, 20) }
+  expect answer(layout, 0, feet(112, 204)).starts_with("Group B is in the way.")
+}
+
+test "a group is named though its space is only a sliver where the way crosses it" {
+  // Two gates fan out from one post, and B is between them.
+  var layout = Layout {}
+  sketches.fence_box(edit layout, (4, 4), (104, 84))
+  for east in [60, 72] { sketches.hang_gate(edit layout, (48, 4), (east, 84)) }
+  for spot in [feet(12, 8), feet(64, 80)] { layout.add_group(spot, 20) }
+  expect answer(layout, 0, feet(96, 8)).starts_with("Group B is in the way.")
+}
+
 test "a move is refused if it would end over the limit, and offered right up to it" {
   var layout = sketches.named_sample()
   expect answer(layout, 0, feet(80, 60)) == "offered"

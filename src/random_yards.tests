@@ -237,6 +237,28 @@ pub fn thicket(edit rng: random.Rng) -> Yard {
   Yard(layout)
 }
 
+// Four cells by four, where most gaps have a latched gate and up to eight groups fill the spaces. A
+// few slanted fences make narrow gaps.
+pub fn crowded(edit rng: random.Rng) -> Yard {
+  var (layout, gaps) = fenced_cells(edit rng, 4)
+  for gap in gaps {
+    if rng.below(8) > 0 { hang(edit layout, edit rng, gap) }
+  }
+
+  layout.gates = layout.gates.map(gate => gate.latched_to(gate.post))
+  for _ in 0..rng.below(6) {
+    slant = Line(spot(edit rng, cells: 4), spot(edit rng, cells: 4))
+    try_to(edit layout, (edit draft) => draft.add_fence(slant))
+  }
+
+  for _ in 0..12 {
+    place = spot(edit rng, cells: 4)
+    if layout.groups.size < 8 { try_to(edit layout, (edit draft) => draft.add_group(place, 10)) }
+  }
+
+  Yard(layout)
+}
+
 // Names most of a small yard's pens, with limits that are often close to the first group's count.
 pub fn with_names(unnamed: Yard, edit rng: random.Rng) -> Yard {
   var layout = copy unnamed.layout
