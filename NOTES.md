@@ -57,6 +57,9 @@
 - A route runs from the group's letter to the chosen spot. A narrow gap is only named if nothing
   else stops the move. Ground behind one may still be a side alley.
 - If one way is too narrow and a wider one has a group in it, the refusal names the gap.
+- If every way has a group in it, the refusal names the first on the way with the fewest, and the
+  cheapest of those. A way that's too narrow only counts if they all are. A way that leaves a group's
+  space and comes back counts it once, unless the ground between is better reached some other way.
 - A gap beside a latched gate isn't measured.
 - The destination is the smallest space that the gates can close around the chosen spot. A larger
   one isn't looked for if that's over its limit, and every other refusal comes before that one.

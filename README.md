@@ -145,6 +145,8 @@ the drawing, are only tested.
   method that nails a rail across each.
 - That a move is offered when there's a way, that the plan passes its checks, and that it leaves the
   other groups' ground as it was.
+- That a group that's said to be in the way is one of the fewest that have to be moved, against
+  taking every set of groups out of small yards.
 - That a plan leaves no way out of the yard if some other plan would leave none, against every
   setting of small yards. On a very hard yard the search gives up after 100 million steps, which is
   a second or two. The cheapest route is then offered, with its warning.

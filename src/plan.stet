@@ -264,8 +264,7 @@ fn gates_for_drive(
 }
 
 fn why_no_route(yard: Yard, mover: Size, destination: Point) -> Refusal {
-  none_held = List.filled(yard.layout.gates.size, false)
-  way = route.find(yard, none_held, yard.layout.groups[mover].spot, destination) else return :no_way
+  way = route.through_fewest_groups(yard, mover, destination) else return :no_way
   occupants = yard.occupants()
   for patch in way.patches {
     if occupants[yard.ground.areas[patch]] is some(other) and other != mover {

@@ -253,7 +253,9 @@ pub fn crowded(edit rng: random.Rng) -> Yard {
 
   for _ in 0..12 {
     place = spot(edit rng, cells: 4)
-    if layout.groups.size < 8 { try_to(edit layout, (edit draft) => draft.add_group(place, 10)) }
+    if layout.groups.size < 8 {
+      try_to(edit layout, (edit draft) => draft.add_group(place, 10))
+    }
   }
 
   Yard(layout)
