@@ -386,6 +386,18 @@ test "both ends of a 24 ft alley are listed" {
       + "96 ft side alley at 24,140 Gate 2: swing open"
 }
 
+test "two corners with a fence between them each have a line with a place in that corner" {
+  var layout = Layout {}
+  sketches.run_fence(edit layout, [(36, 48), (24, 60), (12, 48), (60, 0), (120, 60), (60, 120)])
+  sketches.run_fence(edit layout, [(60, 120), (24, 84), (48, 60), (36, 48)])
+  sketches.run_fence(edit layout, [(72, 36), (48, 60), (72, 84)])
+  sketches.hang_gate(edit layout, (36, 48), (24, 36))
+  sketches.hang_gate(edit layout, (72, 84), (84, 96))
+  words = drive_words(layout, feet(24, 48), feet(48, 84))
+  expect words.starts_with("Watch 3 side alleys.") and words.contains("40 ft side alley at 104,60")
+  for place in ["48,56", "52,60"] { expect words.count("28 ft side alley at {place}") == 1 }
+}
+
 test "far ground is shaded, even a strip so thin that its fence is drawn over it" {
   var layout = Layout {}
   back: List<(Int, Int)> = each([(44, 8), (84, 8)], [(44, 20), (84, 8)], [(44, 8), (84, 20)])
