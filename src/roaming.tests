@@ -464,3 +464,69 @@ test "the side alleys of a maze are those that pacing it out finds" {
 
   expect nooks > 200
 }
+
+// Checks that each line has a place of its own, in its own ground. Ground that's too thin to have a
+// point in it has one just outside. Returns how many lines there were of each kind.
+fn check_places(yard: Yard, plan: Plan) -> (Int, Int) {
+  ground = yard.ground
+  grid = ground.grid
+  alleys = Roaming(yard, plan).side_alleys
+  places = alleys.map(alley => alley.mouth)
+  expect Set.of(places).size == places.size
+
+  slanted = (yard.layout.fences + latched_lines(plan.during)).filter(wall => wall.is_slanted())
+  has_point = List.filled_by(grid.patch_count(), patch => {
+    corner = grid.corner_of(patch)
+    grid.patch_at(corner) == patch and not slanted.any(wall => wall.has(corner))
+  })
+
+  open = ground.gateways.filter(gateway => gateway.is_open(plan.during))
+  network = ground.network(ground.steps_through(open))
+  var thin = 0
+  for alley in alleys {
+    place = grid.patch_at(alley.mouth)
+    expect has_point[place]
+    if alley.patches.has(place) { continue }
+    expect not alley.patches.any(patch => has_point[patch])
+
+    // From across a fence, the rider would have to go round, and would pass a better place.
+    walk = network.graph.shortest_path(place, patch => alley.patches.has(patch))
+      else panic("he can't get there")
+    expect walk[1..].all(patch => {
+      not has_point[patch]
+        or places.has(grid.corner_of(patch))
+        or alleys.any(other => other.patches.has(patch))
+    })
+
+    thin += 1
+  }
+
+  (alleys.size - thin, thin)
+}
+
+test "each line's place is in its own ground, and never across a fence from it" {
+  set_time_limit(120s)
+  var inside = 0, beside = 0
+  for seed in 0..3000 {
+    var rng = random.new(u64(seed))
+    (yard, destination) = match seed % 4 {
+      0 => (random_yards.thicket(edit rng), Point(9, 4))
+      1 => (random_yards.tangle(edit rng), random_yards.any_point(edit rng))
+      2 => (random_yards.yard(edit rng, 12), random_yards.spot(edit rng))
+      else => {
+        (length, width) = (4 + rng.below(12), 4 + rng.below(12))
+        (entry, exit) = (rng.below(width - 1), rng.below(width - 1))
+        bearing = bearings[rng.below(bearings.size)]
+        (layout, pen) = CrossedPen { bearing, length, width, entry, exit }.layout()
+        (Yard(layout), pen)
+      }
+    }
+
+    if yard.homes.is_empty() { continue }
+    plan = Plan(yard, 0, destination) catch _ { continue }
+    counts = check_places(yard, plan)
+    (inside, beside) = (inside + counts.0, beside + counts.1)
+  }
+
+  expect inside > 1000 and beside > 100
+}
