@@ -73,6 +73,9 @@
 - A line's length, place and turn all describe the same ground. The place is where the shading
   starts on the way to its farthest part. Ground between an alley's two ends is shaded with the
   longer end, unless it goes farther from the route than both and so has its own line.
+- A place is a point of the 4 ft grid in the line's own ground, and is never on a slanted fence. One
+  on any other fence means the ground just east and south of it. Ground that's too thin to have a
+  point in it is given the nearest that an animal could walk to, and that isn't another line's.
 - Side alleys that open off one turn of the route may come in either order.
 - Nearer ground that the group can reach is a side alley too, unless it's within the route's full
   width. There, a nook that's shallower than it's wide may not be listed, nor one that's less than

@@ -160,6 +160,8 @@ the drawing, are only tested.
   itself.
 - That each dead end has its own line, length and place, in walking order, on straight alleys up to
   52 ft wide at nine angles, with and without side alleys off them.
+- That each side alley's line has a place of its own, which is in its ground or, for a sliver, just
+  outside it and not across a fence, on random yards with slanted fences.
 - That all ground over 24 ft from the route is listed as a side alley, outside the group's old and
   new spaces, and that a plain pen's takes one line on each side of the route.
 - A plan's words and warnings. On random yards, a manager who reads only the screen has to end up

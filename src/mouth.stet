@@ -39,6 +39,46 @@ fn Terrain.walk_out_from_back(self, lead: [Stray], leads: [Size?]) -> (Set<Size>
   }
 }
 
+// The place for a line: the point in its own ground that's nearest to the middle of its mouth. That
+// ground may be too thin to have one, and is then given the first outside it that's no other
+// line's.
+fn Terrain.place_for(
+  self,
+  lead: [Stray],
+  mouth: [Stray],
+  leads: [Size?],
+  unusable: Set<Point>,
+) -> Point {
+  middle = mouth[mouth.size / 2].patch
+  spot = @ground.grid.corner_of(middle)
+  for strays in [mouth, lead] {
+    points = strays.filter_map(stray => @point_in(stray.patch, unusable))
+    if points.min_by(point => Line(spot, point).feet_squared()) is some(nearest) { return nearest }
+  }
+
+  beside = graph.first_reachable(
+    [middle] + mouth.map(stray => stray.patch),
+    patch => leads[patch] is none and @point_in(patch, unusable) is not none,
+    patch => @next_to(patch),
+  )
+
+  // There may be more slivers than there are points to go round.
+  @ground.grid.corner_of(beside else middle)
+}
+
+// The corner of a square that a slanted fence cuts may be on the other side of it.
+fn Terrain.point_in(self, patch: Size, unusable: Set<Point>) -> Point? {
+  corner = @ground.grid.corner_of(patch)
+  if @ground.grid.patch_at(corner) == patch and not unusable.has(corner) { corner } else { none }
+}
+
+// The points that are right on a slanted fence or gate, and so on neither side of it.
+fn Terrain.points_on_slants(self) -> Set<Point> {
+  Set.of(@wayside.walls.filter(wall => wall.is_slanted()).flat_map(wall => {
+    wall.dots().map(((x, y)) => Point(x, y)).filter(point => wall.has(point))
+  }))
+}
+
 // The patches that are a step nearer to the route than this one, which is at this distance.
 fn Terrain.ways_back(self, patch: Size, distance: Size) -> List<Size> {
   @next_to(patch).filter(next => @detours[next]?.distance == distance - 1)

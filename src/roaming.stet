@@ -226,15 +226,18 @@ fn leads_outside(ground: Ground, pocket: [Stray]) -> Bool {
 
 fn Terrain.as_side_alleys(self, listings: [Listing]) -> List<SideAlley> {
   leads = @leads(listings)
+  var unusable = @points_on_slants()
   listings.map(listing => {
     Listing { lead, rest } = listing
     is_way_out = leads_outside(@ground, lead)
     mouth = if is_way_out { nearest_in(lead) } else { @mouth_of(lead, leads) }
     first = mouth.min_by(stray => stray.detour.step) else panic("a mouth has a patch")
+    place = @place_for(lead, mouth, leads, unusable)
+    unusable.add(place)
     SideAlley {
       step: first.detour.step,
       turn: @turn_for(first),
-      mouth: @ground.grid.corner_of(mouth[mouth.size / 2].patch),
+      mouth: place,
       feet: length_of(lead) * feet_per_step,
       leads_outside: is_way_out,
       patches: lead.map(stray => stray.patch) + rest.map(stray => stray.patch),
