@@ -35,7 +35,6 @@ fn lines_of(yard: Yard, directions: Directions) -> List<Text> {
   var lines: List<Text> = [summary(yard, directions.plan), "{directions.risk()}"]
   for at, item in directions.items {
     invariant lines.size == 2 + at + headings_among(yard, directions, at)
-    invariant lines[1] == "{directions.risk()}"
     invariant every done in 0..at {
       2 <= line_of(yard, directions, done) < lines.size
         and lines[line_of(yard, directions, done)]

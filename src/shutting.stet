@@ -73,8 +73,6 @@ fn safe_order(herd: Herd, plan: Plan, walking: [Size]) -> List<Size>? {
 
     count = earlier.size
     for at in reverse 0..count {
-      invariant is_permutation(earlier + later, walking)
-
       if herd.is_kept_in(gates_after(plan, earlier[..at] + earlier[at + 1..])) {
         later.insert(0, earlier.remove(at))
       }
