@@ -1,5 +1,9 @@
 # Notes
 
+## Open questions
+- Is a way with a gap under 2 ft a way, when a refusal looks for the one with the fewest groups? For
+  now it only counts if every way has such a gap, since its groups would be moved for nothing.
+
 ## Rules that must always hold
 1. A gate latches only where its length really reaches.
 2. A gate is never needed in two positions at once.
@@ -58,8 +62,8 @@
   else stops the move. Ground behind one may still be a side alley.
 - If one way is too narrow and a wider one has a group in it, the refusal names the gap.
 - If every way has a group in it, the refusal names the first on the way with the fewest, and the
-  cheapest of those. A way that's too narrow only counts if they all are. A way that leaves a group's
-  space and comes back counts it once, unless the ground between is better reached some other way.
+  cheapest of those. A way that leaves a group's space and comes back counts it once, unless the
+  ground between is better reached some other way.
 - A gap beside a latched gate isn't measured.
 - The destination is the smallest space that the gates can close around the chosen spot. A larger
   one isn't looked for if that's over its limit, and every other refusal comes before that one.
@@ -89,8 +93,8 @@
 - If a gate is wanted where a later one is still latched, the plan says to unlatch that one first.
 - As they're shut in, the animals may be in any part of the new space that was open to them during
   the drive. One line is one moment, along with any gate that it says to unlatch first.
-- If no order shuts them in safely, each gap that becomes another way out has a line, placed at its
-  middle. On that line, the map shows the gates as they stand just then.
+- If no safe order is found, each gap that becomes another way out has a line, placed at its middle.
+  On that line, the map shows the gates as they stand just then.
 - A plan whose drive has a way out shuts them in in walking order, and lists no more ways out.
 - After a move, the gates stay where the plan left them.
 - If something else changes the file, it isn't overwritten. A yard that can't be saved says so on

@@ -56,14 +56,15 @@ as in "pen X/Y", and has the sum of their limits, or none if one of them has non
 or a swing by hand may put a group over its limit, and the list then says so.
 
 The gates that shut a group in come in walking order too, unless that would leave the animals a way
-out of the yard between two lines. They then come in an order that doesn't. If none is found, the plan
-is headed THEY COULD LEAVE THE YARD, and the way out is listed right after the line that opens it.
+out of the yard between two lines. They then come in an order that doesn't. If none is found, the
+plan is headed THEY COULD LEAVE THE YARD, and the way out is listed right after the line that opens
+it.
 
 The written plan for `north.json` is `north.txt`, and it replaces the last one. It starts with a line
 such as "Move A, 42 head, from pen 12 to pen SE", and then has the screen's warning, headings and
 lines. It only replaces a file that's empty or whose first line starts that way, so **notes that you
-add below a plan's first line are replaced with it.** Any other file is left as it was, even through a
-link. A yard that's itself kept as `north.txt` gets no plan.
+add below a plan's first line are replaced with it.** Any other file is left as it was, even through
+a link. A yard that's itself kept as `north.txt` gets no plan.
 
 Each dead end has its own line, even when two are the ends of one straight alley, and a plain pen or
 bay takes one line on each side of the route. Where the drawing doesn't settle whether two separate
@@ -84,8 +85,9 @@ every gap counts as open, however narrow.
   that has to swing. Shutting in comes last, and every side alley that was found is listed.
 - A plan without the warning leaves no way out of the yard, once the gates are set for the drive or
   after any line that shuts the group in. The moment of a swing doesn't count, and nor does an animal
-  that has wandered back out of its new space. This starts from the same passages as the checks below.
-  That the gates stand as the lines' words say, and that no warning is needless, are only tested.
+  that has wandered back out of its new space. Each plan is checked for this, from the same passages
+  as the checks below, and gets the warning if it fails. Working out how the gates stand after each
+  line is only tested, and so is that no warning is needless.
 - The plan that you review and carry out passed the checks below, on the yard as it is now.
 - A move keeps every group and its head count, and only the chosen group's spot changes. The gates
   end where the plan left them, and the fences, posts, names and limits don't change.

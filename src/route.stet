@@ -87,6 +87,8 @@ fn path_among(
   may_take: fn(Size) -> Bool,
 ) -> ShortestPath? {
   var search = graph.Search.new(groups.size), last_met: List<Size?> = List.filled(groups.size, none)
+
+  // allow(slow-guard): the list that's checked has one step.
   search.start([graph.Step { to: ends.0, cost: 0 }])
   while search.next() is some((patch, _)) {
     if patch == ends.1 { return search.paths.path(patch) }
