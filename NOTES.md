@@ -1,9 +1,5 @@
 # Notes
 
-## Open questions
-- Is a way with a gap under 2 ft a way, when a refusal looks for the one with the fewest groups? For
-  now it only counts if every way has such a gap, since its groups would be moved for nothing.
-
 ## Rules that must always hold
 1. A gate latches only where its length really reaches.
 2. A gate is never needed in two positions at once.
@@ -63,7 +59,8 @@
 - If one way is too narrow and a wider one has a group in it, the refusal names the gap.
 - If every way has a group in it, the refusal names the first on the way with the fewest, and the
   cheapest of those. A way that leaves a group's space and comes back counts it once, unless the
-  ground between is better reached some other way.
+  ground between is better reached some other way. A way with a gap under 2 ft counts only if every
+  way has one.
 - A gap beside a latched gate isn't measured.
 - The destination is the smallest space that the gates can close around the chosen spot. A larger
   one isn't looked for if that's over its limit, and every other refusal comes before that one.
