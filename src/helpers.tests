@@ -12,6 +12,3 @@ pub fn NearLine.line(self) -> Line { Line(@from.point(), @to.point()) }
 pub fn line(x1: Coordinate, y1: Coordinate, x2: Coordinate, y2: Coordinate) -> Line {
   Line(Point(x1, y1), Point(x2, y2))
 }
-
-// Stands in for the plan's file.
-pub fn no_writing(_plan: Str) -> Text { "Not written." }

@@ -3,6 +3,7 @@ import sockets { FakeSignals }
 import system { FakeDisk, FakeEnv, FakeLog, FakeStdin, FakeStdout }
 import unix { FakeTerminal }
 import extra/tui
+import ./screens { escape, plan_move }
 import ./sketches
 
 with Env = FakeEnv { vars: Map(), arguments: ["yard.json"] },
@@ -45,7 +46,7 @@ fn stored() -> Yard { yard_file.open("yard.json").1 }
 test "a move is saved, even if a signal comes straight after it" {
   run_as_written()
   Fs.files["yard.json"] = json.encode(sample.layout()).into_bytes()
-  Stdin.after(1s, "mLLLJJ\r\r")
+  Stdin.after(1s, "{plan_move}\r")
   Signals.after(1100ms, :term)
   _ = main()
   expect "{stored().layout.groups[0].spot}" == "68,48"
@@ -109,7 +110,6 @@ fn expect_refused(text: Str, reason: Str) {
 
 const north_plan = "/12\rm/se\r"
 const down = "\x1b[B"
-const escape = "\x1b"
 
 fn keep_north_yard(path: Str = "north.json") {
   Fs.files[path] = json.encode(sketches.named_sample()).into_bytes()
@@ -229,8 +229,8 @@ test "a yard that's kept as north.txt outlasts w, and is still saved" {
 }
 
 test "the practice yard writes nothing" {
-  expect session([], "mLLLJJ\rw").contains("The practice yard has no file to write beside.")
-  expect session([], "mLLLJJ\rw\r").contains("Moved group A, all 42 head.")
+  expect session([], "{plan_move}w").contains("The practice yard has no file to write beside.")
+  expect session([], "{plan_move}w\r").contains("Moved group A, all 42 head.")
   expect Fs.files.is_empty()
 }
 

@@ -1,9 +1,8 @@
 import random
-import ./keys
-import ./helpers { no_writing }
 import ./layout { Layout }
 import ./random_yards
 import ./rings
+import ./screens { press_keys }
 import ./sketches { feet }
 
 // The map of the field from `corner` on, after these keys.
@@ -13,10 +12,7 @@ fn picture(yard: Yard, typed: Str = "", corner: Point = Point(0, 0)) -> Text {
 
 fn app_after(yard: Yard, typed: Str, corner: Point) -> App {
   var app = App(yard)
-  for key in typed.chars {
-    keys.press(edit app, if key == '\r' { :enter } else { :char(key) }, false, no_writing)
-  }
-
+  press_keys(edit app, typed)
   app.corner = corner
   app
 }

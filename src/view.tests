@@ -1,115 +1,94 @@
-// A Session runs the view with no terminal. The cursor starts two steps from the field's corner.
 import random
 import ./gate { Gate, latched_lines }
 import ./geometry { Line, Point }
 import ./handout
-import ./helpers { line, no_writing }
+import ./helpers { line }
 import ./layout { Layout }
 import ./manager
 import ./pen { Pen }
 import ./random_yards
 import ./rings
-import ./sample
+import ./screens {
+  blank_yard, clear, escape, go_to, keys_to_plan, named_yard, plan_move, practice_yard, press_keys,
+  screen_after, sidebar_after, type_keys,
+}
 import ./sketches { feet }
 import ./yard { Yard }
 
-const escape = "\x1b"
-
-// Types the keys, and returns the text on the screen.
-fn type_keys(edit app: App, typed: Str, size: (Int, Int) = (80, 24)) -> Text {
-  var session = ui.Session.new(size)
-  session.send_keys(typed, uses_alt: false)
-  session
-    .render((edit provider) => with ui.View = edit provider {
-      show(edit app, :practice, no_writing)
-    })
-    .text()
-}
-
-fn empty_app() -> App { App(Yard(Layout {})) }
-
-fn screen_after(typed: Str) -> Text {
-  var app = empty_app()
-  type_keys(edit app, typed)
-}
-
 test "a fence shows its length as it's stretched, and gets a post at each end" {
-  expect screen_after("flll").contains("12 ft from 8,8 to 20,8")
-  expect screen_after("flll\rll\r{escape}").contains("o─────o───o")
-  expect not screen_after("flll{escape}").contains("o─")
+  expect screen_after(blank_yard, "flll").contains("12 ft from 8,8 to 20,8")
+  expect screen_after(blank_yard, "flll\rll\r{escape}").contains("o─────o───o")
+  expect not screen_after(blank_yard, "flll{escape}").contains("o─")
 }
 
-test "a slanted fence is drawn in dots" { expect screen_after("flljj\r\r").contains("⠑") }
+test "a slanted fence is drawn in dots" {
+  expect screen_after(blank_yard, "flljj\r\r").contains("⠑")
+}
 
 test "a cut leaves a gap between two posts" {
-  expect screen_after("fL\r\rhxhh\r").contains("o───o   o─o")
+  expect screen_after(blank_yard, "fL\r\rhxhh\r").contains("o───o   o─o")
 }
 
 test "a gap that's cut right up to another fence has a post there for its gate" {
   // The second fence meets the middle of the first, and its first 12 ft are cut away.
-  expect screen_after("fLL\r\rHfJ\r\rKxjjj\rg").contains("north, at 28,8")
+  expect screen_after(blank_yard, "fLL\r\rHfJ\r\rKxjjj\rg").contains("north, at 28,8")
 }
 
 test "delete takes a post before the fence under it, and undo brings each back" {
-  expect screen_after("fllll\r\rhhp").contains("o───o───o")
-  expect screen_after("fllll\r\rhhpd").contains("o───────o")
-  expect not screen_after("fllll\r\rhhpdd").contains("o─")
-  expect screen_after("fllll\r\rhhpdduu").contains("o───o───o")
-  expect screen_after("u").contains("nothing to undo")
+  expect screen_after(blank_yard, "fllll\r\rhhp").contains("o───o───o")
+  expect screen_after(blank_yard, "fllll\r\rhhpd").contains("o───────o")
+  expect not screen_after(blank_yard, "fllll\r\rhhpdd").contains("o─")
+  expect screen_after(blank_yard, "fllll\r\rhhpdduu").contains("o───o───o")
+  expect screen_after(blank_yard, "u").contains("nothing to undo")
 }
 
 test "the cursor stops at the edge of the field, and the map follows it" {
-  expect screen_after("HK").contains("at 0,0 ft")
-  expect screen_after("{"LJ".repeat(20)}fll\r\r").contains("o───o")
+  expect screen_after(blank_yard, "HK").contains("at 0,0 ft")
+  expect screen_after(blank_yard, "{"LJ".repeat(20)}fll\r\r").contains("o───o")
 }
 
 test "a screen of any size can be drawn" (columns: u8, rows: u8) {
-  var app = App(Yard(sample.layout()))
-  _ = type_keys(edit app, each("fLj\r", plan_move), (Int(columns), Int(rows)))
+  _ = screen_after(practice_yard, each("fLj\r", plan_move), (Int(columns), Int(rows)))
 }
 
 // Sets posts 12 ft east and south of the cursor.
 const two_posts = "lllphhhjjjpkkk"
 
 test "hanging a gate shows the posts that its length reaches" {
-  screen = screen_after("{two_posts}g")
+  screen = screen_after(blank_yard, "{two_posts}g")
   expect screen.contains("12 ft long") and screen.contains("east, at 20,8")
   expect screen.contains("south, at 8,20")
-  expect screen_after("{two_posts}gh\r").contains("No post is in reach")
-  expect screen_after("{two_posts}g\r").contains("●═1═══◆")
-  expect screen_after("{two_posts}g\t\r").contains("latched south")
+  expect screen_after(blank_yard, "{two_posts}gh\r").contains("No post is in reach")
+  expect screen_after(blank_yard, "{two_posts}g\r").contains("●═1═══◆")
+  expect screen_after(blank_yard, "{two_posts}g\t\r").contains("latched south")
 }
 
 test "a gate swings to each of its posts in turn, and then stands open" {
-  expect screen_after("{two_posts}g\rs").contains("latched south")
-  expect screen_after("{two_posts}g\rss").contains("standing open")
-  expect screen_after("{two_posts}g\rsss").contains("latched east")
+  expect screen_after(blank_yard, "{two_posts}g\rs").contains("latched south")
+  expect screen_after(blank_yard, "{two_posts}g\rss").contains("standing open")
+  expect screen_after(blank_yard, "{two_posts}g\rsss").contains("latched east")
 }
 
 test "a gate's post can't be taken away or fenced off" {
-  expect screen_after("{two_posts}g\r{each("llld", "llkfjj\r")}")
+  expect screen_after(blank_yard, "{two_posts}g\r{each("llld", "llkfjj\r")}")
     .contains("Gate 1 would be cut off")
 }
 
 test "two gates can't be latched across each other" {
-  expect screen_after("{two_posts}g\rllkpjjgll\r").contains("Gate 2 would run into gate 1")
-}
-
-fn sample_after(typed: Str) -> Text {
-  var app = App(Yard(sample.layout()))
-  type_keys(edit app, typed)
+  expect screen_after(blank_yard, "{two_posts}g\rllkpjjgll\r")
+    .contains("Gate 2 would run into gate 1")
 }
 
 test "a typed head count makes a group, or corrects the one that's there" {
-  expect sample_after("").contains("137 head in 3 groups")
-  expect sample_after("LLc0129\x7f\r").contains("D: 12 head at 48,8")
-  expect sample_after("c41\r").contains("136 head in 3 groups")
-  expect sample_after("c0\r").contains("Type how many")
-  expect screen_after("c5\r").contains("Group A wouldn't be fenced in.")
+  expect screen_after(practice_yard, "").contains("137 head in 3 groups")
+  expect screen_after(practice_yard, "LLc0129\x7f\r").contains("D: 12 head at 48,8")
+  expect screen_after(practice_yard, "c41\r").contains("136 head in 3 groups")
+  expect screen_after(practice_yard, "c0\r").contains("Type how many")
+  expect screen_after(blank_yard, "c5\r").contains("Group A wouldn't be fenced in.")
 }
 
 test "a fence doesn't cut a head count short on the map" {
-  screen = sample_after("LLljc1200\r")
+  screen = screen_after(practice_yard, "LLljc1200\r")
   expect screen.contains("D: 1200 head at 52,12") and not screen.contains("D 12│")
 }
 
@@ -143,80 +122,58 @@ test "a head count that's on the map is the group's whole count" {
 }
 
 test "Tab goes round the groups" {
-  expect sample_after("\t\td").contains("77 head in 2 groups")
-  expect sample_after("\t\t\t\t").contains("at 16,12 ft")
-  expect screen_after("\t").contains("no cattle yet")
+  expect screen_after(practice_yard, "\t\td").contains("77 head in 2 groups")
+  expect screen_after(practice_yard, "\t\t\t\t").contains("at 16,12 ft")
+  expect screen_after(blank_yard, "\t").contains("no cattle yet")
 }
 
-// Plans to move group A to the southeast pen.
-const plan_move = "mLLLJJ\r"
-
 test "a plan shows the gates, the way and the side alley, and changes nothing yet" {
-  var app = App(Yard(sample.layout()))
+  var app = App(Yard(practice_yard))
   screen = type_keys(edit app, plan_move)
   expect screen.contains("Gate 1: latch south") and screen.contains("Once they're all in:")
   expect screen.contains("→ → →")
     and screen.contains("░░")
     and screen.contains("Watch 1 side alley.")
-  expect app.yard.layout == sample.layout()
+  expect app.yard.layout == practice_yard
 }
 
 test "the cursor follows the plan's items, and Esc goes back to the destination" {
-  expect sample_after("{plan_move}j").contains("at 12,36 ft")
-  expect sample_after("{plan_move}JJJ").contains("at 80,36 ft")
-  expect sample_after("{plan_move}{escape}").contains("at 68,48 ft")
+  expect screen_after(practice_yard, "{plan_move}j").contains("at 12,36 ft")
+  expect screen_after(practice_yard, "{plan_move}JJJ").contains("at 80,36 ft")
+  expect screen_after(practice_yard, "{plan_move}{escape}").contains("at 68,48 ft")
 }
 
 test "a move keeps the head counts, and can be undone" {
-  screen = sample_after("{plan_move}\r")
+  screen = screen_after(practice_yard, "{plan_move}\r")
   expect screen.contains("A: 42 head at 68,48") and screen.contains("137 head in 3 groups")
-  expect sample_after("{plan_move}\ru").contains("A: 42 head at 16,12")
+  expect screen_after(practice_yard, "{plan_move}\ru").contains("A: 42 head at 16,12")
 }
 
 test "a move that isn't offered says why" {
-  expect sample_after("mJJ\r").contains("Group B is there.")
-  expect sample_after("Jm").contains("among some cattle")
-}
-
-// The keys that plan a move of the first group.
-fn keys_to_plan(app: App, destination: Point) -> Text {
-  spot = app.yard.layout.groups[0].spot
-  "{cursor_keys(Line(app.cursor, spot))}m{cursor_keys(Line(spot, destination))}\r"
-}
-
-fn cursor_keys(way: Line) -> Text {
-  (if way.east() < 0 { "h" } else { "l" }).repeat(way.east().abs())
-    + (if way.south() < 0 { "k" } else { "j" }).repeat(way.south().abs())
-}
-
-fn plan_words(layout: Layout) -> Text {
-  var app = App(Yard(layout))
-  manager.read_sidebar(type_keys(edit app, plan_move))
+  expect screen_after(practice_yard, "mJJ\r").contains("Group B is there.")
+  expect screen_after(practice_yard, "Jm").contains("among some cattle")
 }
 
 test "a way out of the yard is warned of in capitals, at the top and where it's passed" {
-  var layout = sample.layout()
+  var layout = copy practice_yard
   layout.cut(line(10, 17, 12, 17))
   layout.gates.push(Gate(7, Point(11, 17), 4, Point(12, 17)))
-  words = plan_words(layout)
+  words = sidebar_after(layout, plan_move)
   expect words.starts_with("THEY COULD LEAVE THE YARD") and not words.contains("side alley")
   expect words.contains("Gate 4: keep east WAY OUT OF THE YARD at 44,40 Gate")
 }
 
 test "a gate that's already open and out of the way is left open" {
-  var layout = sample.layout()
+  var layout = copy practice_yard
   layout.groups[0].spot = Point(11, 3)
   for at in [0, 1] { layout.gates[at] = layout.gates[at].opened() }
-  expect plan_words(layout).contains("Gate 2: leave open")
+  expect sidebar_after(layout, plan_move).contains("Gate 2: leave open")
 }
 
 // Plans a move by the keys, and has the manager make it. Returns what he read, if it was offered.
 fn follow_on_screen(yard: Yard, destination: Point) -> Text? {
   var app = App(yard)
-  for key in keys_to_plan(app, destination).chars {
-    keys.press(edit app, if key == '\r' { :enter } else { :char(key) }, false, no_writing)
-  }
-
+  press_keys(edit app, keys_to_plan(app.yard.layout, destination))
   :reviewing(directions, _) = copy app.mode else return none
   words = manager.read_sidebar(type_keys(edit app, "", (60, 70)))
   (warning, some(orders)) = words.cut_text("Hold them back, and set:") else panic("no heading")
@@ -225,7 +182,7 @@ fn follow_on_screen(yard: Yard, destination: Point) -> Text? {
   during = manager.follow(yard.layout.gates, for_drive)
   after = manager.follow(during, for_shutting else "")
   expect during == directions.plan.during and after == directions.plan.after
-  keys.press(edit app, :enter, false, no_writing)
+  press_keys(edit app, "\r")
   expect app.yard.layout.gates == after and app.yard.group_at(destination) == 0
 
   walls = yard.layout.fences + latched_lines(during)
@@ -317,17 +274,17 @@ test "the way out is warned of where a group waits in the other alley" {
 
 test "a way out that opens as the group is shut in is warned of, and the move can still be made" {
   layout = sketches.alley_with_open_ends()
-  planned = keys_to_plan(App(Yard(layout)), feet(44, 52))
-  words = manager.read_sidebar(screen_in(layout, planned))
+  planned = keys_to_plan(layout, feet(44, 52))
+  words = sidebar_after(layout, planned)
   expect words.starts_with("THEY COULD LEAVE THE YARD")
     and words.ends_with(
       "Gate 3: keep north Once they're all in: Gate 2: latch east at 16,40 "
         + "WAY OUT OF THE YARD at 4,32 Gate 3: latch west at 64,40"
     )
-  expect screen_in(layout, "{planned}\r").contains("Moved group A, all 20 head.")
+  expect screen_after(layout, "{planned}\r").contains("Moved group A, all 20 head.")
 
   // On that line, the cursor is in the gap, and the map has gate 2 shut and gate 3 still to go.
-  screen = screen_in(layout, "{planned}Jj")
+  screen = screen_after(layout, "{planned}Jj")
   expect screen.contains("at 4,32 ft") and screen.contains("●═2═══o") and not screen.contains("3═●")
 }
 
@@ -406,17 +363,13 @@ test "far ground is shaded, even a strip so thin that its fence is drawn over it
   for east in [24, 104] { sketches.hang_gate(edit layout, (east, 32), (east, 44)) }
   layout.add_group(feet(12, 36), 20)
 
-  screen = screen_for_move(layout, feet(116, 36))
+  screen = screen_after(layout, keys_to_plan(layout, feet(116, 36)), (100, 24))
   expect screen.contains("28 ft side alley") and screen.contains("░")
 }
 
-fn screen_for_move(layout: Layout, destination: Point) -> Text {
-  var app = App(Yard(layout))
-  type_keys(edit app, keys_to_plan(app, destination), (100, 24))
-}
-
 test "a move through a gap of 14 inches is refused, and one of nearly 4 ft is offered" {
-  expect screen_for_move(sketches.funnel(40), feet(96, 24))
+  layout = sketches.funnel(40)
+  expect screen_after(layout, keys_to_plan(layout, feet(96, 24)))
     .contains("The gap at 40,20 is too narrow for cattle.")
   expect offered_words(sketches.funnel(36), feet(96, 24)).contains("Gate 2: swing open")
 }
@@ -424,41 +377,32 @@ test "a move through a gap of 14 inches is refused, and one of nearly 4 ft is of
 test "a group's space reaches through a gap that's too narrow for a route" {
   var layout = sketches.funnel(40)
   layout.add_group(feet(72, 24), 20)
-  expect screen_for_move(layout, feet(28, 16)).contains("Group B is there.")
+  expect screen_after(layout, keys_to_plan(layout, feet(28, 16))).contains("Group B is there.")
 
   layout.add_group(feet(28, 16), 20)
   expect Yard(layout) fails :groups_meet(_, _)
 }
 
-fn screen_in(layout: Layout, typed: Str) -> Text {
-  var app = App(Yard(layout))
-  type_keys(edit app, typed)
-}
-
-fn named_after(typed: Str) -> Text { screen_in(sketches.named_sample(), typed) }
-
-// The sidebar's words, however they wrap.
-fn named_words(typed: Str) -> Text { manager.read_sidebar(named_after(typed)) }
-
 test "a group is listed by its pen's name, if that has one" {
-  expect named_words("")
+  expect sidebar_after(named_yard, "")
     == "137 head in 3 groups A: 42 head in pen 12 B: 60 head in pen Bulls C: 35 head at 72,12"
 }
 
 test "a count may be over the limit, and the list says so" {
-  expect named_words("c55\r").contains("A: 55 head in pen 12 (over 50)")
-  expect not named_words("c50\r").contains("over")
-  expect named_words("LLc11\r").contains("D: 11 head in pen Sick (over 10)")
+  expect sidebar_after(named_yard, "c55\r").contains("A: 55 head in pen 12 (over 50)")
+  expect not sidebar_after(named_yard, "c50\r").contains("over")
+  expect sidebar_after(named_yard, "LLc11\r").contains("D: 11 head in pen Sick (over 10)")
 }
 
 test "a gate swung by hand gives a space all the names in it, and the sum of their limits" {
   // This opens A's pen to the alley, and then Sick to that.
-  expect named_words("c61\rJkllssLllss").contains("A: 61 head in pen 12/Sick (over 60) B:")
+  expect sidebar_after(named_yard, "c61\rJkllssLllss")
+    .contains("A: 61 head in pen 12/Sick (over 60) B:")
 }
 
 test "an edit may put a group over a limit" {
   // The cut joins C's pen, which has no name, to Sick.
-  expect named_words("LLlllxjj\r").contains("C: 35 head in pen Sick (over 10)")
+  expect sidebar_after(named_yard, "LLlllxjj\r").contains("C: 35 head in pen Sick (over 10)")
 }
 
 const plan_to_se = "Hold them back, and set: Gate 1 (pen 12): latch south at 12,36 "
@@ -467,10 +411,11 @@ const plan_to_se = "Hold them back, and set: Gate 1 (pen 12): latch south at 12,
   + "Once they're all in pen SE: Gate 5 (pen SE): latch west at 68,36"
 
 test "a plan names each gate's pens, and the pen where the group ends up" {
-  words = named_words(plan_move)
+  words = sidebar_after(named_yard, plan_move)
   expect words.starts_with("Watch 1 side alley.") and words.ends_with(plan_to_se)
-  expect named_after("{plan_move}\r").contains("Moved group A, all 42 head, to pen SE.")
-  expect sample_after("{plan_move}\r").contains("Moved group A, all 42 head.")
+  expect screen_after(named_yard, "{plan_move}\r")
+    .contains("Moved group A, all 42 head, to pen SE.")
+  expect screen_after(practice_yard, "{plan_move}\r").contains("Moved group A, all 42 head.")
 }
 
 test "long names wrap, and none is cut short" {
@@ -480,136 +425,137 @@ test "long names wrap, and none is cut short" {
     Pen { name: "East-feeders", spot: feet(64, 24) },
   ]
   both = "pen North-corner/East-feeders"
-  planned = keys_to_plan(App(Yard(layout)), feet(64, 8))
-  expect manager.read_sidebar(screen_in(layout, planned))
+  planned = keys_to_plan(layout, feet(64, 8))
+  expect sidebar_after(layout, planned)
     .ends_with("Once they're all in {both}: Gate 1 ({both}): latch north at 40,4")
-  expect screen_in(layout, "{planned}\r").contains("Moved group A, all 20 head, to {both}.")
-  expect manager.read_sidebar(screen_in(layout, "{planned}\r")).ends_with("A: 20 head in {both}")
+  expect screen_after(layout, "{planned}\r").contains("Moved group A, all 20 head, to {both}.")
+  expect sidebar_after(layout, "{planned}\r").ends_with("A: 20 head in {both}")
 }
 
-// Presses Backspace often enough to clear any name or limit.
-const clear = "\x7f".repeat(12)
-
-// The keys that take the cursor from where it starts to this place, in feet.
-fn go_to(east: Int, south: Int) -> Text { cursor_keys(Line(feet(8, 8), feet(east, south))) }
-
 fn pens_after(typed: Str) -> List<Pen> {
-  var app = App(Yard(sketches.named_sample()))
+  var app = App(Yard(named_yard))
   _ = type_keys(edit app, typed)
   app.yard.layout.pens
 }
 
 test "n names the pen at the cursor, and then asks for its limit" {
-  var app = App(Yard(sample.layout()))
+  var app = App(Yard(practice_yard))
   _ = type_keys(edit app, "{go_to(24, 16)}n12\r50\rkLnSick\r10\rLlJjjjjnSE\r42\rHHjjjnBulls\r\r")
-  expect app.yard.layout == sketches.named_sample() and app.mode is :browsing
+  expect app.yard.layout == named_yard and app.mode is :browsing
 }
 
 test "a name that's taken is refused, whatever its capitals, and can be corrected" {
-  expect named_after("{go_to(80, 8)}nsick\r").contains("Pen Sick already has that name.")
-  expect named_words("{go_to(80, 8)}nsick\r2\r\r").contains("C: 35 head in pen sick2")
+  expect screen_after(named_yard, "{go_to(80, 8)}nsick\r")
+    .contains("Pen Sick already has that name.")
+  expect sidebar_after(named_yard, "{go_to(80, 8)}nsick\r2\r\r").contains("C: 35 head in pen sick2")
 
   // That holds for a younger pen's name too, but not for the pen's own.
-  expect named_after("n{clear}se\r").contains("Pen SE already has that name.")
+  expect screen_after(named_yard, "n{clear}se\r").contains("Pen SE already has that name.")
   expect pens_after("{go_to(44, 12)}n{clear}SICK\r\r")[1].name == "SICK"
 }
 
 test "letters are just letters in a name, and one undo takes the name away" {
   typed = "{go_to(80, 8)}nq hjkl-1\r\r"
-  expect named_words(typed).contains("C: 35 head in pen qhjkl-1")
-  expect named_after(typed).contains("at 80,8 ft")
-  expect pens_after("{typed}u") == sketches.named_sample().pens
+  expect sidebar_after(named_yard, typed).contains("C: 35 head in pen qhjkl-1")
+  expect screen_after(named_yard, typed).contains("at 80,8 ft")
+  expect pens_after("{typed}u") == named_yard.pens
 }
 
 test "what a name or a limit can't take is ignored" {
   left = "\x1b[D"
   pens = pens_after("{go_to(80, 8)}nA/é_.\t{left}bcdefghijklmn\r0q h{left}1,234,567\r")
   expect pens[4] == Pen { name: "Abcdefghijkl", spot: feet(80, 8), limit: 123_456 }
-  expect named_after("n\r{clear}0").contains("A limit is 1 to 999,999 head, or blank for none.")
+  expect screen_after(named_yard, "n\r{clear}0")
+    .contains("A limit is 1 to 999,999 head, or blank for none.")
 }
 
 test "a spot outside the fences or on a line can't be named" {
-  expect named_after("{go_to(96, 12)}n").contains("That's outside the fences.")
-  expect named_after("{each(go_to(32, 12), go_to(52, 28), go_to(4, 12))}n")
+  expect screen_after(named_yard, "{go_to(96, 12)}n").contains("That's outside the fences.")
+  expect screen_after(named_yard, "{each(go_to(32, 12), go_to(52, 28), go_to(4, 12))}n")
     .contains("Pick a spot that's clear of the fences, and of where a gate can latch.")
 }
 
 test "a named pen starts filled in, and keeps its spot and its age" {
-  expect named_words("n").ends_with(" 12_") and named_words("n\r").ends_with(" 50_")
-  expect named_words("c55\rn\r\x7f5\r").contains("A: 55 head in pen 12 B:")
+  expect sidebar_after(named_yard, "n").ends_with(" 12_")
+    and sidebar_after(named_yard, "n\r").ends_with(" 50_")
+  expect sidebar_after(named_yard, "c55\rn\r\x7f5\r").contains("A: 55 head in pen 12 B:")
 
-  var pens = sketches.named_sample().pens
+  var pens = copy named_yard.pens
   pens[0] = Pen { name: "West", spot: feet(24, 16) }
   expect pens_after("n{clear}West\r{clear}\r") == pens
 }
 
 test "a limit may be set below the count" {
-  expect named_words("n\r{clear}7\r").contains("A: 42 head in pen 12 (over 7)")
+  expect sidebar_after(named_yard, "n\r{clear}7\r").contains("A: 42 head in pen 12 (over 7)")
 }
 
 test "Esc, a blank name for an unnamed pen and the same answers again all change nothing" {
   typed = each("nX{escape}", "nX\r9{escape}", "n{clear}{escape}", "n\r\r", "{go_to(80, 8)}n\r")
-  expect named_after("{typed}u").contains("nothing to undo")
+  expect screen_after(named_yard, "{typed}u").contains("nothing to undo")
 }
 
 test "a blank name removes the name and the limit, and d never does" {
-  pens = sketches.named_sample().pens
+  pens = named_yard.pens
   expect pens_after("n{clear}\r") == pens[1..] and pens_after("n{clear}\ru") == pens
   expect pens_after("{go_to(24, 16)}dd") == pens
 }
 
 test "two pens can be joined once one has lost its name" {
   cut = "hhhkxjjj\r"
-  expect named_after("{go_to(44, 12)}{cut}").contains("Pens 12 and Sick would be one pen.")
-  expect named_after("{go_to(44, 12)}n{clear}\r{cut}").contains("│ · · A 42· · · · ·")
-  expect named_words("{go_to(44, 12)}n{clear}\r{cut}").contains("A: 42 head in pen 12 B:")
+  expect screen_after(named_yard, "{go_to(44, 12)}{cut}")
+    .contains("Pens 12 and Sick would be one pen.")
+  expect screen_after(named_yard, "{go_to(44, 12)}n{clear}\r{cut}").contains("│ · · A 42· · · · ·")
+  expect sidebar_after(named_yard, "{go_to(44, 12)}n{clear}\r{cut}")
+    .contains("A: 42 head in pen 12 B:")
 }
 
 test "/ and a name put the cursor on its spot" {
-  expect named_after("/bULLS\r").contains("at 28,60 ft")
-  expect named_after("/s hq\x7f\x7fe\r").contains("at 68,48 ft")
-  expect named_after("c55\rn\r\x7f5\r/12\r").contains("at 24,16 ft")
+  expect screen_after(named_yard, "/bULLS\r").contains("at 28,60 ft")
+  expect screen_after(named_yard, "/s hq\x7f\x7fe\r").contains("at 68,48 ft")
+  expect screen_after(named_yard, "c55\rn\r\x7f5\r/12\r").contains("at 24,16 ft")
 }
 
 test "a name that no pen has, a blank one or Esc leaves the cursor where it was" {
-  expect named_after("/Nope\r").contains("No pen is named Nope.")
-  expect named_after("/Sic\r").contains("No pen is named Sic.")
-  expect named_after("/{each("Nope\r", "\r", "SE{escape}")}l") == named_after("l")
-  expect named_after("m/{each("Nope\r", "\r", "SE{escape}")}l") == named_after("ml")
+  expect screen_after(named_yard, "/Nope\r").contains("No pen is named Nope.")
+  expect screen_after(named_yard, "/Sic\r").contains("No pen is named Sic.")
+  expect screen_after(named_yard, "/{each("Nope\r", "\r", "SE{escape}")}l")
+    == screen_after(named_yard, "l")
+  expect screen_after(named_yard, "m/{each("Nope\r", "\r", "SE{escape}")}l")
+    == screen_after(named_yard, "ml")
 }
 
 test "/ plans the move when a destination is being chosen" {
   typed = "/12\rm/se\r"
-  expect named_words(typed).starts_with("Watch 1 side alley.")
-  expect named_words(typed).ends_with(plan_to_se)
-  expect named_after("{typed}\r").contains("Moved group A, all 42 head, to pen SE.")
+  expect sidebar_after(named_yard, typed).starts_with("Watch 1 side alley.")
+  expect sidebar_after(named_yard, typed).ends_with(plan_to_se)
+  expect screen_after(named_yard, "{typed}\r").contains("Moved group A, all 42 head, to pen SE.")
 }
 
 test "a destination is refused however it was chosen, and another can then be tried" {
-  var app = App(Yard(sketches.named_sample()))
+  var app = App(Yard(named_yard))
   expect type_keys(edit app, "{go_to(20, 60)}mLLL\r").contains("Pen SE holds only 42 head.")
   expect app.cursor == feet(80, 60)
   expect type_keys(edit app, "/12\r").contains("Group A is there.")
   expect type_keys(edit app, "/Nope\r").contains("No pen is named Nope.")
   expect type_keys(edit app, "/se\r").contains("Pen SE holds only 42 head.")
-  expect app.mode is :choosing(1) and app.yard.layout == sketches.named_sample()
+  expect app.mode is :choosing(1) and app.yard.layout == named_yard
 }
 
 test "two pens that share a gate are named together, and so is their limit" {
   named = "{go_to(64, 8)}nX\r12\rjjjjnY\r8\r"
   (layout, move) = (sketches.shared_gate(), "\tm/X\r")
-  expect manager.read_sidebar(screen_in(layout, "{named}{move}")).ends_with(
+  expect sidebar_after(layout, "{named}{move}").ends_with(
     "Gate 1 (pen X/Y): latch east at 52,16 Once they're all in pen X/Y: "
       + "Gate 1 (pen X/Y): latch north at 40,4"
   )
-  expect screen_in(layout, "{named}n\r\x7f7\r{move}").contains("Pen X/Y holds only 19 head.")
-  expect screen_in(layout, "{named}n\r\x7f\r{move}\r").contains("all 20 head, to pen X/Y.")
-  expect screen_in(layout, "{named}n\x7f\r{move}").contains("Pen X holds only 12 head.")
+  expect screen_after(layout, "{named}n\r\x7f7\r{move}").contains("Pen X/Y holds only 19 head.")
+  expect screen_after(layout, "{named}n\r\x7f\r{move}\r").contains("all 20 head, to pen X/Y.")
+  expect screen_after(layout, "{named}n\x7f\r{move}").contains("Pen X holds only 12 head.")
 }
 
 // Where the cursor is after each of three Tabs, which follow these keys.
 fn tab_stops(typed: Str) -> Text {
-  var app = App(Yard(sketches.named_sample())), stops = List<Text>()
+  var app = App(Yard(named_yard)), stops = List<Text>()
   _ = type_keys(edit app, typed)
   for _ in 0..3 {
     _ = type_keys(edit app, "\t")
@@ -624,7 +570,7 @@ const move_c = "/sick\rLllm"
 
 test "Tab goes round the empty pens that have room, oldest first" {
   expect tab_stops(move_c) == "68,48 68,48 68,48"
-  expect not named_after("{move_c}\t\t").contains("No empty pen")
+  expect not screen_after(named_yard, "{move_c}\t\t").contains("No empty pen")
   expect tab_stops("{widen_sick}{move_c}") == "44,12 68,48 44,12"
   expect tab_stops("/sick\rn\r{clear}34\r{move_c}") == "68,48 68,48 68,48"
 
@@ -643,9 +589,9 @@ test "Tab passes over a pen that a group can walk to through an open gate" {
 }
 
 test "Tab says so if no empty pen has room" {
-  screen = named_after("/bulls\rm\t")
+  screen = screen_after(named_yard, "/bulls\rm\t")
   expect screen.contains("No empty pen has room for them.") and screen.contains("at 28,60 ft")
-  expect sample_after("m\t").contains("No empty pen has room for them.")
+  expect screen_after(practice_yard, "m\t").contains("No empty pen has room for them.")
 }
 
 // The screen wraps its lines, and rules off the warning.
@@ -666,10 +612,7 @@ test "a written plan says what the screen does, in the same order" {
     if plain.homes.is_empty() { continue }
     var app = App(if seed % 3 == 0 { random_yards.with_names(plain, edit rng) } else { plain })
     listed = manager.read_sidebar(type_keys(edit app, "", (60, 20)))
-    for key in keys_to_plan(app, destination).chars {
-      keys.press(edit app, if key == '\r' { :enter } else { :char(key) }, false, no_writing)
-    }
-
+    press_keys(edit app, keys_to_plan(app.yard.layout, destination))
     :reviewing(directions, _) = copy app.mode else continue
     written = handout.text(app.yard, directions)
     (summary, some(rest)) = written.cut('\n') else panic("it has only one line")
@@ -721,8 +664,8 @@ const commands = [
 ]
 
 test "no keys cause a panic, and undo gets back from wherever they lead" (choices: List<u8>) {
-  var app = App(Yard(sample.layout()))
+  var app = App(Yard(practice_yard))
   typed = choices.first_items(30).map(choice => commands[choice % commands.size]).join("")
   _ = type_keys(edit app, "{typed}{escape}{escape}{"u".repeat(30)}", (50, 8))
-  expect app.yard.layout == sample.layout()
+  expect app.yard.layout == practice_yard
 }
