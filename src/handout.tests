@@ -1,6 +1,11 @@
+import random
+import ./app { App }
 import ./group { Group }
 import ./layout { Layout }
+import ./manager
+import ./random_yards
 import ./sample
+import ./screens { keys_to_plan, press_keys, type_keys }
 import ./sketches { feet }
 
 fn written(layout: Layout, mover: Size, destination: Point) -> Text {
@@ -121,4 +126,41 @@ test "a plan's start is the whole of its first words, from the first byte on" {
   expect not starts_as_plan(each("\n", " ", "Notes\n") + start)
   expect not starts_as_plan("Move {each("the hay", "A\nB", "12")}, 7 head, from pen 12")
   expect not starts_as_plan("Move A, {each("0", "07", "many", "7\n", "1000000")} head, from pen 12")
+}
+
+// The screen wraps its lines, and rules off the warning.
+fn letters(words: Str) -> Text { words.replace("─", "").replace("\n", "").replace(" ", "") }
+
+test "a written plan says what the screen does, in the same order" {
+  set_time_limit(120s)
+  var plans = List<Text>()
+  for seed in 0..500 {
+    var rng = random.new(u64(seed))
+    (plain, destination) = match seed % 4 {
+      0 => (random_yards.maze(edit rng, 4), Point(10, 10))
+      1 => (random_yards.tangle(edit rng), random_yards.any_point(edit rng))
+      2 => random_yards.leaky(edit rng)
+      else => (random_yards.yard(edit rng, 12), random_yards.spot(edit rng))
+    }
+
+    if plain.homes.is_empty() { continue }
+    var app = App(if seed % 3 == 0 { random_yards.with_names(plain, edit rng) } else { plain })
+    listed = manager.read_sidebar(type_keys(edit app, "", (60, 20)))
+    press_keys(edit app, keys_to_plan(app.yard.layout, destination))
+    :reviewing(directions, _) = copy app.mode else continue
+    on_paper = text(app.yard, directions)
+    (summary, some(rest)) = on_paper.cut('\n') else panic("it has only one line")
+    expect letters(rest) == letters(manager.read_sidebar(type_keys(edit app, "", (60, 120))))
+    expect on_paper.ends_with("\n") and not on_paper.contains("\n\n")
+
+    [_, name, head, "head,", "from", ..] = summary.words().list() else panic("it's no summary")
+    from = summary.cut_text(" from ").1?.cut_text(" to ").0 else panic("it has no old space")
+    place = if from.starts_with("pen ") { "in {from}" } else { "at {from}" }
+    expect letters(listed).contains(letters("{name.replace(",", ":")} {head} head {place}"))
+    plans.push(on_paper)
+  }
+
+  for phrase in ["from pen", "to pen", "/", "first unlatch", "WAY OUT", "Watch", "No side"] {
+    expect plans.any(on_paper => on_paper.contains(phrase))
+  }
 }

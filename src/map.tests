@@ -2,7 +2,7 @@ import random
 import ./layout { Layout }
 import ./random_yards
 import ./rings
-import ./screens { press_keys }
+import ./screens { practice_yard, press_keys, screen_after, type_keys }
 import ./sketches { feet }
 
 // The map of the field from `corner` on, after these keys.
@@ -62,6 +62,40 @@ test "a name is shown in the part of its pen that's on the screen" {
   yard = Yard(lone_pen((400, 400), Pen { name: "Pasture", spot: feet(200, 200) }))
   expect picture(yard, corner: each(feet(0, 0), feet(360, 360), feet(112, 180))).contains("Pasture")
   expect not picture(yard, corner: feet(400, 0)).contains("Pasture")
+}
+
+test "a fence doesn't cut a head count short on the map" {
+  screen = screen_after(practice_yard, "LLljc1200\r")
+  expect screen.contains("D: 1200 head at 52,12") and not screen.contains("D 12│")
+}
+
+test "a head count that's on the map is the group's whole count" {
+  var whole = 0
+  for seed in 0..200 {
+    var rng = random.new(u64(seed))
+    yard = if seed % 2 == 0 {
+      random_yards.tangle(edit rng)
+    } else {
+      random_yards.yard(edit rng, 8)
+    }
+
+    var layout = copy yard.layout
+    for edit group in layout.groups { group.head = [7, 42, 120, 999_999][rng.below(4)] }
+
+    // In the narrower windows, the map's edge runs through the yard.
+    var app = App(Yard(layout))
+    rows = type_keys(edit app, "", (44 + rng.below(16), 16)).lines()
+    for group in layout.groups {
+      row = rows[1 + group.spot.y - app.corner.y].char_list()
+      after_name = row[min(2 * (group.spot.x - app.corner.x) + 1, row.size)..]
+      if after_name is not [' ', '0'..='9', ..] { continue }
+      digits = after_name[1..].split_where(char => not char.is_digit()).first() else panic("digits")
+      expect digits == "{group.head}".char_list()
+      whole += 1
+    }
+  }
+
+  expect whole > 50
 }
 
 test "a latched gate shows its own number, though an open one was last latched in its gap" {
