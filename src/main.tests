@@ -3,8 +3,10 @@ import sockets { FakeSignals }
 import system { FakeDisk, FakeEnv, FakeLog, FakeStdin, FakeStdout }
 import unix { FakeTerminal }
 import extra/tui
+import ./group { Head }
+import ./pen { Pen }
 import ./screens { escape, plan_move }
-import ./sketches
+import ./sketches { feet }
 
 with Env = FakeEnv { vars: Map(), arguments: ["yard.json"] },
   Fs, Disk, FileInfo, FileControl = FakeDisk.new(),
@@ -143,6 +145,32 @@ test "w writes the plan beside the yard's file" {
     and screen.contains("w\u{a0}write\u{a0}it\u{a0}down")
   expect Fs.files[plan] == sketches.plan_for_a.bytes
   expect Fs.files.size == 2 and Fs.files[yard] == before
+}
+
+// Keeps a yard whose pen South can't be shut without a way out of the yard opening.
+fn keep_yard_with_no_safe_order(head: Head) {
+  var layout = sketches.alley_with_open_ends()
+  layout.groups[0].head = head
+  layout.pens = [Pen { name: "South", spot: feet(44, 52), limit: 20 }]
+  Fs.files["north.json"] = json.encode(layout).into_bytes()
+}
+
+test "a named pen with no safe order has its way out written among its gates' lines" {
+  keep_yard_with_no_safe_order(head: 20)
+  _ = session(["north.json"], "\tm/south\rw")
+  lines = io.read_text("north.txt").lines()
+  expect lines[..2] == ["Move A, 20 head, from 16,12 to pen South", "THEY COULD LEAVE THE YARD"]
+  expect lines.last_items(4) == [
+    "Once they're all in pen South:",
+    "Gate 2 (pen South): latch east at 16,40",
+    "WAY OUT OF THE YARD at 4,32",
+    "Gate 3 (pen South): latch west at 64,40",
+  ]
+}
+
+test "that pen's limit still refuses a move" {
+  keep_yard_with_no_safe_order(head: 21)
+  expect session(["north.json"], "\tm/south\r").contains("Pen South holds only 20 head.")
 }
 
 test "the whole plan is written however far I've scrolled, and I stay on the same line" {

@@ -69,6 +69,11 @@ test "a fence doesn't cut a head count short on the map" {
   expect screen.contains("D: 1200 head at 52,12") and not screen.contains("D 12│")
 }
 
+test "a head count is shown if it just fits, and otherwise … is" {
+  expect screen_after(practice_yard, "LLljc1200\r").contains("D…")
+  expect screen_after(practice_yard, "LLljc1200\rc12\r").contains("D 12│")
+}
+
 test "a head count that's on the map is the group's whole count" {
   var whole = 0
   for seed in 0..200 {

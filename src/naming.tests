@@ -1,5 +1,6 @@
 // Naming pens and setting their limits, and going to a pen by its name.
 import ./app { App }
+import ./manager
 import ./pen { Pen }
 import ./screens {
   clear, escape, go_to, keys_to_plan, named_yard, plan_move, practice_yard, screen_after,
@@ -92,6 +93,15 @@ test "what a name or a limit can't take is ignored" {
   expect pens[4] == Pen { name: "Abcdefghijkl", spot: feet(80, 8), limit: 123_456 }
   expect screen_after(named_yard, "n\r{clear}0")
     .contains("A limit is 1 to 999,999 head, or blank for none.")
+}
+
+test "a limit's seventh digit is refused aloud, and Space and the cursor's letters do nothing" {
+  var app = App(Yard(practice_yard))
+  expect type_keys(edit app, "nX\r1234567")
+    .contains("A limit is 1 to 999,999 head, or blank for none.")
+  expect type_keys(edit app, " LL").contains("123456_") and app.cursor == feet(8, 8)
+  expect manager.read_sidebar(type_keys(edit app, "\rc999999\r"))
+    .contains("A: 999999 head in pen X (over 123456)")
 }
 
 test "a spot outside the fences or on a line can't be named" {

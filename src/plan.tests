@@ -494,6 +494,17 @@ test "a group isn't named for a way that's too narrow, if there's a wider one" {
   expect answer(layout, 0, feet(76, 8)).starts_with("Group C is in the way.")
 }
 
+test "the gap is named if one way is too narrow, and a wider one has a group in it" {
+  var layout = two_held_alleys()
+  sketches.run_fence(edit layout, [(32, 4), (60, 12)])
+  sketches.run_fence(edit layout, [(56, 12), (56, 16)])
+  layout.remove_at(feet(28, 12))
+  expect answer(layout, 0, feet(76, 8)) == "The gap at 56,12 is too narrow for cattle."
+
+  layout.remove_at(feet(28, 36))
+  expect positions(Plan(Yard(layout), 0, feet(76, 8)).during) == "south open south open"
+}
+
 test "a group counts once, though the cheapest way goes out of its space and back in" {
   // B has the run of a long loop round an empty pen, which has a gate at each end. The way through
   // C is dearer than the one through that pen, and cheaper than the loop.

@@ -1,5 +1,7 @@
 // Drawing a yard and putting cattle in it. Plans are in reviewing.tests, and names in naming.tests.
-import ./screens { blank_yard, escape, plan_move, practice_yard, screen_after, type_keys }
+import ./screens {
+  blank_yard, escape, plan_move, practice_yard, screen_after, sidebar_after, type_keys,
+}
 import ./yard { Yard }
 
 test "a fence shows its length as it's stretched, and gets a post at each end" {
@@ -72,6 +74,30 @@ test "a typed head count makes a group, or corrects the one that's there" {
   expect screen_after(practice_yard, "c41\r").contains("136 head in 3 groups")
   expect screen_after(practice_yard, "c0\r").contains("Type how many")
   expect screen_after(blank_yard, "c5\r").contains("Group A wouldn't be fenced in.")
+}
+
+test "a count drops a leading 0 or a seventh digit in silence" {
+  screen = screen_after(practice_yard, "c0041 ")
+  expect screen.contains("A: 41 head at 16,12")
+  expect screen_after(practice_yard, "c0") == screen_after(practice_yard, "c")
+  expect screen == screen_after(practice_yard, "c41\r")
+  expect screen_after(practice_yard, "c1234567") == screen_after(practice_yard, "c123456")
+  expect screen_after(practice_yard, "c1234567\r").contains("A: 123456 head at 16,12")
+}
+
+test "the cursor can be moved while a count is typed" {
+  screen = screen_after(practice_yard, "c5LL\r")
+  expect screen.contains("D: 5 head at 48,8") and screen.contains("A: 42 head at 16,12")
+}
+
+test "a letter or a number that's been freed is used again" {
+  recounted = "\t\tdc9\r"
+  expect sidebar_after(practice_yard, recounted)
+    .ends_with("A: 42 head at 16,12 C: 35 head at 72,12 B: 9 head at 20,52")
+
+  // From 20,52, these keys go to 48,24 and then 52,24.
+  expect sidebar_after(practice_yard, "{recounted}LllKkkdlg\r")
+    .starts_with("Gate 2, 12 ft It's latched west.")
 }
 
 test "Tab goes round the groups" {
