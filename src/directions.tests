@@ -35,13 +35,7 @@ test "a gate is named for the pens beside its gaps, and for no others" {
   set_time_limit(120s)
   var shared = 0
   for seed in 0..60 {
-    var rng = random.new(u64(seed))
-    plain = if seed % 3 == 0 {
-      random_yards.yard(edit rng, 8)
-    } else {
-      random_yards.tangle(edit rng)
-    }
-
+    var (plain, rng) = random_yards.pick(seed, [:block(8), :tangle, :tangle])
     yard = random_yards.with_names(plain, edit rng)
     gaps = List.filled_by(yard.layout.gates.size, at => {
       yard.latch_posts[at].map(post => Line(yard.layout.gates[at].hinge, post))
@@ -255,14 +249,7 @@ test "no line lets them out of the yard if some order wouldn't, and none does wi
   set_time_limit(120s)
   var seen = Map<Shutting, Int>()
   for seed in 0..1500 {
-    var rng = random.new(u64(seed))
-    yard = match seed % 4 {
-      0 => random_yards.tangle(edit rng)
-      1 => random_yards.leaky(edit rng).0
-      2 => random_yards.yard(edit rng, 14)
-      else => random_yards.gappy(edit rng)
-    }
-
+    var (yard, rng) = random_yards.pick(seed, [:tangle, :leaky, :block(14), :gappy])
     if yard.homes.is_empty() { continue }
     for _ in 0..4 {
       plan = Plan(yard, 0, random_yards.spot(edit rng, cells: 4)) catch _ { continue }

@@ -1,4 +1,3 @@
-import random
 import ./app { App }
 import ./group { Group }
 import ./layout { Layout }
@@ -135,15 +134,8 @@ test "a written plan says what the screen does, in the same order" {
   set_time_limit(120s)
   var plans = List<Text>()
   for seed in 0..500 {
-    var rng = random.new(u64(seed))
-    (plain, destination) = match seed % 4 {
-      0 => (random_yards.maze(edit rng, 4), Point(10, 10))
-      1 => (random_yards.tangle(edit rng), random_yards.any_point(edit rng))
-      2 => random_yards.leaky(edit rng)
-      else => (random_yards.yard(edit rng, 12), random_yards.spot(edit rng))
-    }
-
-    if plain.homes.is_empty() { continue }
+    kinds: List<random_yards.Kind> = [:maze(4), :tangle, :leaky, :block(12)]
+    var (plain, destination, rng) = random_yards.pick_move(seed, kinds) else continue
     var app = App(if seed % 3 == 0 { random_yards.with_names(plain, edit rng) } else { plain })
     listed = manager.read_sidebar(type_keys(edit app, "", (60, 20)))
     press_keys(edit app, keys_to_plan(app.yard.layout, destination))

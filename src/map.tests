@@ -77,13 +77,7 @@ test "a head count is shown if it just fits, and otherwise … is" {
 test "a head count that's on the map is the group's whole count" {
   var whole = 0
   for seed in 0..200 {
-    var rng = random.new(u64(seed))
-    yard = if seed % 2 == 0 {
-      random_yards.tangle(edit rng)
-    } else {
-      random_yards.yard(edit rng, 8)
-    }
-
+    var (yard, rng) = random_yards.pick(seed, [:tangle, :block(8)])
     var layout = copy yard.layout
     for edit group in layout.groups { group.head = [7, 42, 120, 999_999][rng.below(4)] }
 
@@ -163,13 +157,7 @@ test "each name on the map is whole, is in its own pen and covers nothing but gr
   set_time_limit(120s)
   var shown = 0, plans = 0
   for seed in 0..300 {
-    var rng = random.new(u64(seed))
-    plain = if seed % 2 == 0 {
-      random_yards.tangle(edit rng)
-    } else {
-      random_yards.yard(edit rng, 8)
-    }
-
+    var (plain, rng) = random_yards.pick(seed, [:tangle, :block(8)])
     var layout = copy random_yards.with_names(plain, edit rng).layout
     for at, edit pen in layout.pens {
       pen = Pen { name: "{Char(u8(at) + 'a')}{"7".repeat(rng.below(4))}", spot: pen.spot }
@@ -291,13 +279,7 @@ test "a number on the map is whole and its gate's own, and is only left out for 
   set_time_limit(120s)
   var crowded_out = 0, plans = 0
   for seed in 0..400 {
-    var rng = random.new(u64(seed))
-    plain = if seed % 2 == 0 {
-      random_yards.tangle(edit rng)
-    } else {
-      random_yards.yard(edit rng, 12)
-    }
-
+    var (plain, rng) = random_yards.pick(seed, [:tangle, :block(12)])
     yard = with_crowded_gates(plain, edit rng)
     for command in ["", "m", "f", "x", "g"] {
       way = "{"l".repeat(rng.below(7))}{"j".repeat(rng.below(7))}"

@@ -143,7 +143,7 @@ test "a move that can't be kept inside the yard comes with a warning" {
 
 fn check_random_moves(seed: u64) {
   var rng = random.new(seed)
-  yard = random_yards.yard(edit rng, 10)
+  yard = random_yards.block(edit rng, 10)
   check_moves(yard, edit rng, (edit source) => random_yards.spot(edit source))
 }
 
@@ -201,7 +201,7 @@ fn areas_of(yard: Yard, group: Size, gates: [Gate]) -> List<Bool> {
 
 test "a way is only refused if no setting of the gates gives one" (seed: u64) {
   var rng = random.new(seed)
-  yard = random_yards.yard(edit rng, 6)
+  yard = random_yards.block(edit rng, 6)
   if yard.homes.is_empty() { return }
   destination = random_yards.spot(edit rng)
   _ = Plan(yard, 0, destination) catch refusal {
@@ -262,13 +262,7 @@ test "every swing in a plan can be made while the other groups stay shut in" {
   set_time_limit(120s)
   var swing_count = 0
   for seed in 0..2000 {
-    var rng = random.new(u64(seed))
-    yard = if seed % 3 == 0 {
-      random_yards.tangle(edit rng)
-    } else {
-      random_yards.yard(edit rng, 14)
-    }
-
+    var (yard, rng) = random_yards.pick(seed, [:tangle, :block(14), :block(14)])
     if yard.homes.size < 2 { continue }
     fencing = immovable(yard, 0)
     for _ in 0..6 {
@@ -317,8 +311,7 @@ test "a plan only leaves a way out of the yard if every setting that the rules a
   set_time_limit(120s)
   var warned = 0
   for seed in 0..1000 {
-    var rng = random.new(u64(seed))
-    (yard, destination) = random_yards.leaky(edit rng)
+    (yard, destination, _) = random_yards.pick_move(seed, [:leaky]) else continue
     plan = Plan(yard, 0, destination) catch _ { continue }
     if are_divided(walls(yard, plan.during), destination, Point(50, 50)) { continue }
     expect not has_tight_drive(yard, destination)
@@ -332,8 +325,7 @@ test "no route passes between a post and a fence under 2 ft apart, and any other
   set_time_limit(120s)
   var offered = 0, too_narrow = 0
   for seed in 0..3000 {
-    var rng = random.new(u64(seed))
-    yard = random_yards.thicket(edit rng)
+    var (yard, rng) = random_yards.pick(seed, [:thicket])
     (start, destination) = (yard.layout.groups[0].spot, Point(9, 1 + rng.below(7)))
     (fences, rails) = (yard.layout.fences, squeezes.rails(yard.layout))
     plan = Plan(yard, 0, destination) catch refusal {
@@ -435,13 +427,7 @@ test "the group that's named is the nearest of the fewest that have to be moved"
   set_time_limit(120s)
   var refused = 0, several = 0
   for seed in 0..1500 {
-    var rng = random.new(u64(seed))
-    yard = if seed % 4 == 0 {
-      random_yards.tangle(edit rng)
-    } else {
-      random_yards.crowded(edit rng)
-    }
-
+    var (yard, rng) = random_yards.pick(seed, [:tangle, :crowded, :crowded, :crowded])
     if yard.homes.is_empty() { continue }
     destination = random_yards.spot(edit rng, cells: 4)
     _ = Plan(yard, 0, destination) catch refusal {
@@ -586,13 +572,7 @@ test "names change nothing about a move, except to refuse one that would end ove
   set_time_limit(120s)
   var offered = 0, refused = 0, shared = 0
   for seed in 0..1500 {
-    var rng = random.new(u64(seed))
-    plain = if seed % 2 == 0 {
-      random_yards.tangle(edit rng)
-    } else {
-      random_yards.yard(edit rng, 10)
-    }
-
+    var (plain, rng) = random_yards.pick(seed, [:tangle, :block(10)])
     if plain.homes.is_empty() { continue }
     named = random_yards.with_names(plain, edit rng)
     for destination in named.layout.pens.map(pen => pen.spot) + [random_yards.any_point(edit rng)] {

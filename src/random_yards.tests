@@ -1,13 +1,61 @@
 // Small, crowded yards for tests, and every way to set their gates.
 import random
+import ./alleys { CrossedPen, bearings }
 import ./gate { Gate, Length }
 import ./geometry { Line, Point }
 import ./layout { Layout }
 import ./pen { Pen }
 import ./yard { Yard }
 
-// A yard is a block of square cells, whose sides are fences, gateways or nothing.
+// Most yards are a block of square cells, whose sides are fences, gateways or nothing.
 const cell_width = 3
+
+// Each kind is drawn by the function of that name, below.
+pub type Kind =
+  | block(gate_count: Size)
+  | maze(cells: Size)
+  | closed_maze(widths: List<Int>)
+  | leaky
+  | gappy
+  | tangle
+  | thicket
+  | crowded
+  | crossed_pen
+
+// Draws the yard for a seed. Seeds take the kinds in turn, so one that's listed twice comes twice
+// as often. Also returns the generator, for the test's own choices.
+pub fn pick(seed: Int, kinds: [Kind]) -> (Yard, random.Rng) {
+  var rng = random.new(u64(seed))
+  (yard, _) = draw(kinds[seed % kinds.size], edit rng)
+  (yard, rng)
+}
+
+// The same, with a destination for the first group. Returns none if the yard has no group.
+pub fn pick_move(seed: Int, kinds: [Kind]) -> (Yard, Point, random.Rng)? {
+  var rng = random.new(u64(seed))
+  kind = kinds[seed % kinds.size]
+  (yard, far_pen) = draw(kind, edit rng)
+  if yard.homes.is_empty() { return none }
+  destination = far_pen else if kind is :tangle { any_point(edit rng) } else { spot(edit rng) }
+  (yard, destination, rng)
+}
+
+// Returns a spot in the yard's empty pen too, if it's drawn with one.
+fn draw(kind: Kind, edit rng: random.Rng) -> (Yard, Point?) {
+  match kind {
+    :block(gate_count) => (block(edit rng, gate_count), none)
+    :maze(cells) => (maze(edit rng, cells), in_last_cell(cells * cell_width))
+    :closed_maze(widths) => (closed_maze(edit rng, widths), in_last_cell(widths.sum()))
+    :leaky => leaky(edit rng)
+    :gappy => (gappy(edit rng), none)
+    :tangle => (tangle(edit rng), none)
+    :thicket => (thicket(edit rng), Point(9, 4))
+    :crowded => (crowded(edit rng), none)
+    :crossed_pen => crossed_pen(edit rng)
+  }
+}
+
+fn in_last_cell(yard_width: Int) -> Point { Point(yard_width - 2, yard_width - 2) }
 
 pub fn spot(edit rng: random.Rng, cells: Size = 3) -> Point {
   Point(
@@ -56,7 +104,7 @@ fn fenced_cells(edit rng: random.Rng, cells: Size) -> (Layout, List<Line>) {
 }
 
 // One group in the first cell, an empty pen in the last, and alleys with few gates between them.
-pub fn maze(edit rng: random.Rng, cells: Size) -> Yard {
+fn maze(edit rng: random.Rng, cells: Size) -> Yard {
   var (layout, gaps) = fenced_cells(edit rng, cells)
   far = cells * cell_width
   for gap in gaps {
@@ -103,7 +151,8 @@ pub fn closed_maze(edit rng: random.Rng, widths: [Int]) -> Yard {
   Yard(layout)
 }
 
-pub fn yard(edit rng: random.Rng, gate_count: Size) -> Yard {
+// Three cells by three, with up to three groups.
+pub fn block(edit rng: random.Rng, gate_count: Size) -> Yard {
   var (layout, gaps) = fenced_cells(edit rng, 3)
 
   // Stray posts and slanted gates make positions that cross each other.
@@ -124,7 +173,7 @@ pub fn yard(edit rng: random.Rng, gate_count: Size) -> Yard {
 
 // Four cells by four, with group A in one corner and an empty pen in another. An outer fence may
 // have two gaps and just one gate between them. Returns a spot in the empty pen too.
-pub fn leaky(edit rng: random.Rng) -> (Yard, Point) {
+fn leaky(edit rng: random.Rng) -> (Yard, Point) {
   var layout = Layout {}
   corners = [Point(0, 0), Point(12, 0), Point(12, 12), Point(0, 12)]
   for at, corner in corners {
@@ -166,7 +215,7 @@ pub fn leaky(edit rng: random.Rng) -> (Yard, Point) {
 
 // Four cells by four, with group A in one corner. Nearly every side is a gap, so a gate has several
 // to choose from, and it takes several gates to shut a pen.
-pub fn gappy(edit rng: random.Rng) -> Yard {
+fn gappy(edit rng: random.Rng) -> Yard {
   var (layout, gaps) = fenced_cells(edit rng, 4)
   layout.fences.retain(fence => fence.to.x == 0 or fence.to.y == 0 or rng.below(3) > 0)
   for gap in gaps {
@@ -218,7 +267,7 @@ pub fn tangle(edit rng: random.Rng) -> Yard {
 
 // Group A's pen is at the west end and an empty one at the east. Between them, fences run at any
 // angle, most of them from the north or the south side.
-pub fn thicket(edit rng: random.Rng) -> Yard {
+fn thicket(edit rng: random.Rng) -> Yard {
   corners = [Point(0, 0), Point(10, 0), Point(10, 8), Point(0, 8)]
   var layout = Layout { fences: List.filled_by(4, at => Line(corners[at], corners[(at + 1) % 4])) }
   for x in [2, 8] {
@@ -239,7 +288,7 @@ pub fn thicket(edit rng: random.Rng) -> Yard {
 
 // Four cells by four, where most gaps have a latched gate and up to eight groups fill the spaces. A
 // few slanted fences make narrow gaps.
-pub fn crowded(edit rng: random.Rng) -> Yard {
+fn crowded(edit rng: random.Rng) -> Yard {
   var (layout, gaps) = fenced_cells(edit rng, 4)
   for gap in gaps {
     if rng.below(8) > 0 { hang(edit layout, edit rng, gap) }
@@ -259,6 +308,15 @@ pub fn crowded(edit rng: random.Rng) -> Yard {
   }
 
   Yard(layout)
+}
+
+// An empty pen at any bearing, which group A has to cross.
+fn crossed_pen(edit rng: random.Rng) -> (Yard, Point) {
+  (length, width) = (4 + rng.below(12), 4 + rng.below(12))
+  (entry, exit) = (rng.below(width - 1), rng.below(width - 1))
+  bearing = bearings[rng.below(bearings.size)]
+  (layout, pen) = CrossedPen { bearing, length, width, entry, exit }.layout()
+  (Yard(layout), pen)
 }
 
 // Names most of a small yard's pens, with limits that are often close to the first group's count.

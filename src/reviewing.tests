@@ -103,15 +103,9 @@ test "a manager who does just what the screen says ends up with the gates that w
   set_time_limit(120s)
   var plans = List<Text>()
   for seed in 0..1000 {
-    var rng = random.new(u64(seed))
-    (yard, destination) = match seed % 8 {
-      0 => (random_yards.maze(edit rng, 4), Point(10, 10))
-      1 => (random_yards.closed_maze(edit rng, [3, 4, 5, 4]), Point(14, 14))
-      2 => (random_yards.tangle(edit rng), random_yards.any_point(edit rng))
-      else => (random_yards.yard(edit rng, 8 + seed % 6), random_yards.spot(edit rng))
-    }
-
-    if yard.homes.is_empty() { continue }
+    var kinds: List<random_yards.Kind> = [:maze(4), :closed_maze([3, 4, 5, 4]), :tangle]
+    kinds.grow_by(5, :block(8 + seed % 6))
+    (yard, destination, _) = random_yards.pick_move(seed, kinds) else continue
     plans.push(follow_on_screen(yard, destination) else continue)
   }
 
@@ -125,7 +119,7 @@ test "a manager who does just what the screen says ends up with the gates that w
 
 test "a gate that's in the way of shutting the group in is unlatched first" {
   var rng = random.new(469)
-  yard = random_yards.yard(edit rng, 12)
+  yard = random_yards.block(edit rng, 12)
   words = follow_on_screen(yard, random_yards.spot(edit rng)) else panic("this move is offered")
   expect words.cut_text("Once they're all in:").1 is some(rest) and rest.contains("first unlatch")
 }

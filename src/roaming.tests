@@ -298,14 +298,9 @@ test "a listed side alley can be reached, and all ground far off the way is list
   set_time_limit(120s)
   var plans = 0, side_alley_count = 0, escapes = 0
   for seed in 0..1500 {
-    var rng = random.new(u64(seed))
-    (yard, destination) = if seed % 5 == 0 {
-      (random_yards.maze(edit rng, 5), Point(13, 13))
-    } else {
-      (random_yards.yard(edit rng, 8 + seed % 6), random_yards.spot(edit rng))
-    }
-
-    if yard.homes.is_empty() { continue }
+    var kinds: List<random_yards.Kind> = [:maze(5)]
+    kinds.grow_by(4, :block(8 + seed % 6))
+    var (yard, destination, rng) = random_yards.pick_move(seed, kinds) else continue
     plan = Plan(yard, 0, destination) catch _ { continue }
     roaming = Roaming(yard, plan)
     compare_with_rings(yard, plan, roaming, edit rng)
@@ -508,21 +503,8 @@ test "each line's place is in its own ground, and never across a fence from it" 
   set_time_limit(120s)
   var inside = 0, beside = 0
   for seed in 0..3000 {
-    var rng = random.new(u64(seed))
-    (yard, destination) = match seed % 4 {
-      0 => (random_yards.thicket(edit rng), Point(9, 4))
-      1 => (random_yards.tangle(edit rng), random_yards.any_point(edit rng))
-      2 => (random_yards.yard(edit rng, 12), random_yards.spot(edit rng))
-      else => {
-        (length, width) = (4 + rng.below(12), 4 + rng.below(12))
-        (entry, exit) = (rng.below(width - 1), rng.below(width - 1))
-        bearing = bearings[rng.below(bearings.size)]
-        (layout, pen) = CrossedPen { bearing, length, width, entry, exit }.layout()
-        (Yard(layout), pen)
-      }
-    }
-
-    if yard.homes.is_empty() { continue }
+    kinds: List<random_yards.Kind> = [:thicket, :tangle, :block(12), :crossed_pen]
+    (yard, destination, _) = random_yards.pick_move(seed, kinds) else continue
     plan = Plan(yard, 0, destination) catch _ { continue }
     counts = check_places(yard, plan)
     (inside, beside) = (inside + counts.0, beside + counts.1)

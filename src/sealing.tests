@@ -39,7 +39,7 @@ test "a gate that's wanted in two places shuts out the larger piece of ground" {
 
 test "no other way to set the gates shuts in less ground" (seed: u64) {
   var rng = random.new(seed)
-  yard = random_yards.yard(edit rng, 5)
+  yard = random_yards.block(edit rng, 5)
   core = Set.of(List.filled_by(2, _ => yard.ground.area_at(random_yards.spot(edit rng))))
   least = random_yards.all_settings(yard)
     .filter_map(gates => enclosed_size(yard.ground, gates, core))
@@ -50,7 +50,7 @@ test "no other way to set the gates shuts in less ground" (seed: u64) {
 
 test "a search that runs out of patience still sets the gates soundly" (seed: u64, patience: u8) {
   var rng = random.new(seed)
-  yard = random_yards.yard(edit rng, 9)
+  yard = random_yards.block(edit rng, 9)
   core = Set.of([yard.ground.area_at(random_yards.spot(edit rng))])
   gates = seal(yard.ground, yard.layout.gates, every_latch(yard), core, patience)
   _ = Yard(Layout { ..yard.layout, gates, groups: [] })
@@ -58,7 +58,7 @@ test "a search that runs out of patience still sets the gates soundly" (seed: u6
 
 test "favored positions keep the outside out, even with no patience" (seed: u64) {
   var rng = random.new(seed)
-  yard = random_yards.yard(edit rng, 12)
+  yard = random_yards.block(edit rng, 12)
   (ground, gates, allowed) = (yard.ground, yard.layout.gates, every_latch(yard))
   core = Set.of([ground.area_at(random_yards.spot(edit rng))])
   sealed = seal(ground, gates, allowed, core)

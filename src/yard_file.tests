@@ -12,7 +12,7 @@ fn stored() -> Layout { open("yard.json").1.layout }
 
 test "a yard reads back as it was saved" {
   var rng = random.new(u64(each(0..20)))
-  layout = random_yards.yard(edit rng, 8).layout
+  layout = random_yards.block(edit rng, 8).layout
   var (file, _) = open("yard.json")
   file.save(layout)
   expect stored() == layout
