@@ -134,65 +134,77 @@ fn walls(yard: Yard, gates: [Gate]) -> List<Line> {
 test "an offered move frees its own way, and leaves every other group's ground as it was" (
   seed: u64,
 ) {
-  check_random_moves(seed)
-}
-
-test "a move that can't be kept inside the yard comes with a warning" {
-  check_random_moves(132402226)
-}
-
-fn check_random_moves(seed: u64) {
   var rng = random.new(seed)
   yard = random_yards.block(edit rng, 10)
-  check_moves(yard, edit rng, (edit source) => random_yards.spot(edit source))
+  check_random_moves(yard, edit rng, (edit source) => random_yards.spot(edit source))
 }
 
 test "a move among fences and gates at any angle frees its way, and disturbs no other group" (
   seed: u64,
 ) {
-  check_tangled_moves(seed)
-}
-
-fn check_tangled_moves(seed: u64) {
   var rng = random.new(seed)
   yard = random_yards.tangle(edit rng)
-  check_moves(yard, edit rng, random_yards.any_point)
+  check_random_moves(yard, edit rng, random_yards.any_point)
 }
 
-fn check_moves(take yard: Yard, edit rng: random.Rng, pick: fn(edit random.Rng) -> Point) {
+test "so does a move in a yard that's only held shut by its gates" {
+  var yard = Yard(sketches.square_with_open_side())
+  probes = List.filled_by(81, at => Point(at % 9, at / 9))
+  for destination in [feet(8, 16), feet(28, 8)] {
+    yard = check_move(yard, Plan(yard, 0, destination), probes)
+  }
+
+  expect Plan(yard, 0, feet(16, 20)) fails :on_fence
+  expect Plan(yard, 0, feet(8, 8)) fails :cannot_shut_in
+}
+
+test "a move that can't be kept inside the yard comes with a warning" {
+  var layout = sketches.two_alleys()
+  layout.add_group(feet(44, 36), 20)
+  yard = Yard(layout)
+  plan = Plan(yard, 0, feet(76, 8))
+  expect Roaming(yard, plan).side_alleys.any(alley => alley.leads_outside)
+  _ = check_move(yard, plan, [feet(44, 8), feet(28, 36)])
+}
+
+fn check_random_moves(take yard: Yard, edit rng: random.Rng, pick: fn(edit random.Rng) -> Point) {
   for _ in 0..4 {
-    groups = yard.layout.groups
-    if groups.is_empty() { return }
-    (mover, destination) = (rng.below(groups.size), pick(edit rng))
+    if yard.homes.is_empty() { return }
+    (mover, destination) = (rng.below(yard.homes.size), pick(edit rng))
     plan = Plan(yard, mover, destination) catch _ { continue }
+    yard = check_move(yard, plan, List.filled_by(4, _ => pick(edit rng)))
+  }
+}
 
-    // A Yard is also refused if two gates collide, or one is at a post that it can't latch to.
-    drive = Layout { ..yard.layout, gates: plan.during }
-    if Roaming(yard, plan).side_alleys.any(alley => alley.leads_outside) {
-      expect Yard(drive) fails :not_fenced_in(_)
-    } else {
-      _ = Yard(drive)
-    }
+// Checks who can get to these probes and to each group's spot. Returns the yard after the move.
+fn check_move(yard: Yard, plan: Plan, probes: [Point]) -> Yard {
+  // A Yard is also refused if two gates collide, or one is at a post that it can't latch to.
+  drive = Layout { ..yard.layout, gates: plan.during }
+  if Roaming(yard, plan).side_alleys.any(alley => alley.leads_outside) {
+    expect Yard(drive) fails :not_fenced_in(_)
+  } else {
+    _ = Yard(drive)
+  }
 
-    (before, during, after) =
-      (walls(yard, yard.layout.gates), walls(yard, plan.during), walls(yard, plan.after))
-    expect are_divided(after, destination, Point(50, 50))
-    for probe in groups.map(group => group.spot) + List.filled_by(4, _ => pick(edit rng)) {
-      for at, group in groups {
-        was_divided = are_divided(before, group.spot, probe)
-        if at == mover {
-          expect was_divided or not are_divided(during, probe, destination)
-        } else {
-          expect are_divided(during, group.spot, probe) == was_divided
-          expect are_divided(after, group.spot, probe) == was_divided
-        }
+  groups = yard.layout.groups
+  (before, during, after) =
+    (walls(yard, yard.layout.gates), walls(yard, plan.during), walls(yard, plan.after))
+  expect are_divided(after, plan.destination, Point(50, 50))
+  for probe in groups.map(group => group.spot) + probes {
+    for at, group in groups {
+      was_divided = are_divided(before, group.spot, probe)
+      if at == plan.mover {
+        expect was_divided or not are_divided(during, probe, plan.destination)
+      } else {
+        expect are_divided(during, group.spot, probe) == was_divided
+        expect are_divided(after, group.spot, probe) == was_divided
       }
     }
-
-    moved = plan.carried_out(yard)
-    expect moved.latch_posts == yard.latch_posts
-    yard = moved
   }
+
+  moved = plan.carried_out(yard)
+  expect moved.latch_posts == yard.latch_posts
+  moved
 }
 
 fn areas_of(yard: Yard, group: Size, gates: [Gate]) -> List<Bool> {

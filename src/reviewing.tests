@@ -1,5 +1,4 @@
 // What the screen says of a plan, and whether a manager could follow that.
-import random
 import ./app { App }
 import ./gate { Gate, latched_lines }
 import ./geometry { Line, Point }
@@ -117,22 +116,18 @@ test "a manager who does just what the screen says ends up with the gates that w
   }
 }
 
+fn offered_words(layout: Layout, destination: Point) -> Text {
+  follow_on_screen(Yard(layout), destination) else panic("the move isn't offered")
+}
+
 test "a gate that's in the way of shutting the group in is unlatched first" {
-  var rng = random.new(469)
-  yard = random_yards.block(edit rng, 12)
-  words = follow_on_screen(yard, random_yards.spot(edit rng)) else panic("this move is offered")
-  expect words.cut_text("Once they're all in:").1 is some(rest) and rest.contains("first unlatch")
+  words = offered_words(sketches.gates_that_change_places(), feet(28, 16))
+  expect words.contains("Once they're all in: Gate 1: latch north at 24,12 (first unlatch gate 3)")
 }
 
 test "a gate that's in the way of two others is named for both" {
-  var rng = random.new(2107)
-  yard = random_yards.tangle(edit rng)
-  words = follow_on_screen(yard, random_yards.any_point(edit rng)) else panic("it's offered")
+  words = offered_words(sketches.gate_across_two_others(), feet(20, 12))
   expect words.count("(first unlatch gate 3)") == 2
-}
-
-fn offered_words(layout: Layout, destination: Point) -> Text {
-  follow_on_screen(Yard(layout), destination) else panic("the move isn't offered")
 }
 
 test "a longer alley is taken where the short one has a way out of the yard" {

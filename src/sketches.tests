@@ -20,10 +20,11 @@ pub fn fence_box(edit layout: Layout, from: (Int, Int), to: (Int, Int)) {
   run_fence(edit layout, [from, (to.0, from.1), to, (from.0, to.1), from])
 }
 
-pub fn hang_gate(edit layout: Layout, hinge: (Int, Int), post: (Int, Int)) {
+pub fn hang_gate(edit layout: Layout, hinge: (Int, Int), post: (Int, Int), is_open: Bool = false) {
   gap = Line(feet(hinge.0, hinge.1), feet(post.0, post.1))
   layout.add_post(gap.to)
-  layout.gates.push(Gate(layout.next_gate_number(), gap.from, gap.feet(), gap.to))
+  gate = Gate(layout.next_gate_number(), gap.from, gap.feet(), gap.to)
+  layout.gates.push(if is_open { gate.opened() } else { gate })
 }
 
 // Two alleys lead from group A to the pen at 76,8. The north one has two gaps in its outer fence,
@@ -163,5 +164,65 @@ pub fn alley_with_open_ends() -> Layout {
   hang_gate(edit layout, (4, 40), (4, 28))
   hang_gate(edit layout, (76, 40), (76, 28))
   layout.add_group(feet(16, 12), 20)
+  layout
+}
+
+// Group A has the run of the east side. To shut it in at 28,16, gate 1 is wanted in the gap that
+// gate 3 has yet to leave.
+pub fn gates_that_change_places() -> Layout {
+  var layout = Layout { extra_posts: [feet(20, 8), feet(16, 28), feet(20, 16)] }
+  run_fence(edit layout, [(0, 0), (12, 0), (24, 0), (36, 0), (36, 12), (36, 24), (36, 36)])
+  run_fence(edit layout, [(0, 0), (0, 12), (0, 24), (0, 36), (12, 36), (24, 36), (36, 36)])
+  run_fence(edit layout, [(12, 0), (12, 12), (0, 12)])
+  run_fence(edit layout, [(24, 0), (24, 12)])
+  run_fence(edit layout, [(12, 24), (24, 24)])
+  hang_gate(edit layout, (24, 24), (24, 36))
+  hang_gate(edit layout, (0, 24), (12, 24))
+  hang_gate(edit layout, (24, 12), (24, 24))
+  hang_gate(edit layout, (12, 36), (12, 24))
+  hang_gate(edit layout, (36, 24), (24, 24), is_open: true)
+  hang_gate(edit layout, (12, 24), (12, 12))
+  hang_gate(edit layout, (36, 12), (24, 12), is_open: true)
+  hang_gate(edit layout, (12, 12), (24, 12))
+  for spot in [feet(32, 16), feet(20, 4), feet(4, 32)] { layout.add_group(spot, 20) }
+  layout
+}
+
+// Gate 3 slants across a small box. To shut group A in at 20,12, gates 1 and 5 are both wanted
+// across it.
+pub fn gate_across_two_others() -> Layout {
+  var layout = Layout {}
+  run_fence(edit layout, [(0, 0), (32, 0), (32, 8), (32, 16), (32, 32), (12, 32), (0, 32), (0, 0)])
+  run_fence(edit layout, [(32, 0), (28, 12)])
+  run_fence(edit layout, [(0, 16), (4, 20)])
+  run_fence(edit layout, [(16, 32), (32, 24)])
+  hang_gate(edit layout, (32, 12), (28, 12), is_open: true)
+  hang_gate(edit layout, (4, 20), (16, 32), is_open: true)
+  hang_gate(edit layout, (32, 8), (12, 32))
+  hang_gate(edit layout, (28, 12), (0, 32))
+  hang_gate(edit layout, (32, 12), (4, 20), is_open: true)
+  hang_gate(edit layout, (16, 32), (32, 12))
+  layout.add_group(feet(20, 4), 10)
+  layout
+}
+
+// Group A is in the southeast corner of a 36 ft square. The west side and the northwest corner have
+// gates but no fence.
+pub fn square_with_open_side() -> Layout {
+  var layout = Layout { extra_posts: [feet(16, 20)] }
+  run_fence(edit layout, [(12, 0), (24, 0), (36, 0), (36, 12), (36, 24), (36, 36)])
+  run_fence(edit layout, [(36, 36), (24, 36), (12, 36), (0, 36)])
+  run_fence(edit layout, [(12, 24), (24, 24)])
+  run_fence(edit layout, [(4, 32), (20, 20)])
+  hang_gate(edit layout, (0, 0), (0, 12))
+  hang_gate(edit layout, (12, 12), (12, 24))
+  hang_gate(edit layout, (36, 12), (24, 12))
+  hang_gate(edit layout, (0, 24), (0, 12))
+  hang_gate(edit layout, (0, 36), (0, 24), is_open: true)
+  hang_gate(edit layout, (24, 12), (12, 12))
+  hang_gate(edit layout, (24, 24), (24, 36))
+  hang_gate(edit layout, (24, 12), (24, 24))
+  hang_gate(edit layout, (24, 24), (36, 24), is_open: true)
+  layout.add_group(feet(32, 28), 41)
   layout
 }
