@@ -7,6 +7,7 @@ import ./pacing { Drive, Square, square_at }
 import ./random_yards
 import ./rings
 import ./sample
+import ./sketches { far_outside, feet, southeast_pen }
 
 fn directions_for(layout: Layout, group: Size, destination: Point) -> List<Text> {
   yard = Yard(layout)
@@ -19,7 +20,7 @@ fn gate_numbers(lines: [Text]) -> List<Int> {
 }
 
 test "gates and side alleys come in walking order, and then the gate that shuts the group in" {
-  expect directions_for(sample.layout(), 0, Point(17, 13)) == [
+  expect directions_for(sample.layout(), 0, southeast_pen) == [
     "Gate 1: latch south at 12,36",
     "Gate 4: keep east",
     "36 ft side alley at 44,40",
@@ -60,14 +61,14 @@ test "a gate is named for the pens beside its gaps, and for no others" {
 
 test "a gate that would bar the way at either post stands open" {
   var layout = sample.layout()
-  layout.groups[0].spot = Point(11, 3)
-  expect directions_for(layout, 0, Point(17, 13)).first() == "Gate 2: swing open"
+  layout.groups[0].spot = feet(44, 12)
+  expect directions_for(layout, 0, southeast_pen).first() == "Gate 2: swing open"
 }
 
 test "walking the other way reverses the order" {
   var layout = sample.layout()
-  layout.groups[0].spot = Point(17, 13)
-  expect gate_numbers(directions_for(layout, 0, Point(4, 3))) == [5, 3, 2, 6, 4, 1, 1]
+  layout.groups[0].spot = southeast_pen
+  expect gate_numbers(directions_for(layout, 0, feet(16, 12))) == [5, 3, 2, 6, 4, 1, 1]
 }
 
 test "pens' gates are listed as they're passed, whichever way the alley runs" (seed: u64) {
@@ -189,7 +190,7 @@ fn Penning.latched(self, shut: [Size]) -> List<Line> {
 
 fn Penning.is_tight(self, shut: [Size]) -> Bool {
   walls = @yard.layout.fences + @latched(shut)
-  @spots.all(spot => rings.are_spots_divided(walls, spot, rings.nudged(Point(90, 90))))
+  @spots.all(spot => rings.are_spots_divided(walls, spot, rings.nudged(far_outside)))
 }
 
 fn Penning.is_safe(self, order: [Size]) -> Bool {

@@ -36,11 +36,6 @@ pub fn Gate.new(number: Size, hinge: Point, length: Length, post: Point) -> Gate
   Gate { number, hinge, length, post }
 }
 
-// The post that the gate is latched to, or none if it's open.
-pub fn Gate.latch(self) -> Point? {
-  if @is_open { none } else { @post }
-}
-
 pub fn Gate.line(self) -> Line { Line(@hinge, @post) }
 pub fn Gate.opened(self) -> Gate { Gate { ..self, is_open: true } }
 

@@ -5,7 +5,7 @@ import ./manager
 import ./random_yards
 import ./sample
 import ./screens { keys_to_plan, press_keys, type_keys }
-import ./sketches { feet }
+import ./sketches { feet, southeast_pen }
 
 fn written(layout: Layout, mover: Size, destination: Point) -> Text {
   yard = Yard(layout)
@@ -13,8 +13,8 @@ fn written(layout: Layout, mover: Size, destination: Point) -> Text {
 }
 
 test "a written plan has the move, the warning, and then the headings and lines" {
-  expect written(sketches.named_sample(), 0, feet(68, 48)) == sketches.plan_for_a
-  expect written(sketches.named_sample(), 2, feet(68, 48)) == sketches.plan_for_c
+  expect written(sketches.named_sample(), 0, southeast_pen) == sketches.plan_for_a
+  expect written(sketches.named_sample(), 2, southeast_pen) == sketches.plan_for_c
 }
 
 test "a way out of the yard is written in capitals" {
@@ -81,7 +81,7 @@ test "the old space is called by all of its names, and nothing is said of its li
   var layout = sketches.named_sample()
   for at in [0, 1] { layout.gates[at] = layout.gates[at].opened() }
   for at in [0, 1] { layout.pens[at].limit = 1 }
-  expect written(layout, 0, feet(68, 48))
+  expect written(layout, 0, southeast_pen)
     .starts_with("Move A, 42 head, from pen 12/Sick to pen SE\n")
 }
 
@@ -105,7 +105,7 @@ test "so is the new space, and a long line isn't wrapped" {
 test "any group's plan is known for one" (number: u32, head: Head) {
   var layout = sample.layout()
   layout.groups[0] = Group { ..layout.groups[0], number: 4 + Int(number), head }
-  expect starts_as_plan(written(layout, 0, feet(68, 48)))
+  expect starts_as_plan(written(layout, 0, southeast_pen))
 }
 
 test "a plan's start is the whole of its first words, from the first byte on" {

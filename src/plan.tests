@@ -7,11 +7,9 @@ import ./random_yards
 import ./rings { are_divided }
 import ./roaming { Roaming }
 import ./sample
-import ./sketches { feet }
+import ./sketches { far_outside, feet, southeast_pen }
 import ./squeezes
 import ./swings
-
-const southeast_pen = Point(17, 13)
 
 fn positions(gates: [Gate]) -> Text {
   gates.map(gate => if gate.is_open { "open" } else { gate.line().compass() }).join(" ")
@@ -23,41 +21,41 @@ test "each pen's own gate blocks the alley, and then one closes behind the group
   expect positions(yard.layout.gates) == "east west west east west south"
   expect positions(plan.during) == "south west west east north south"
   expect positions(plan.after) == "south west west east west south"
-  expect plan.carried_out(yard).group_at(Point(21, 16)) == 0
+  expect plan.carried_out(yard).group_at(feet(84, 64)) == 0
 }
 
 test "a move that can't be made says why" {
   var layout = sample.layout()
-  expect Plan(Yard(layout), 0, each(Point(8, 3), Point(13, 7))) fails :on_fence
-  expect Plan(Yard(layout), 0, Point(40, 3)) fails :outside_yard
-  expect Plan(Yard(layout), 0, Point(2, 12)) fails :occupied(Group { number: 2, .. })
-  expect Plan(Yard(layout), 0, each(Point(2, 2), Point(4, 3))) fails :already_there
+  expect Plan(Yard(layout), 0, each(feet(32, 12), feet(52, 28))) fails :on_fence
+  expect Plan(Yard(layout), 0, feet(160, 12)) fails :outside_yard
+  expect Plan(Yard(layout), 0, feet(8, 48)) fails :occupied(Group { number: 2, .. })
+  expect Plan(Yard(layout), 0, each(feet(8, 8), feet(16, 12))) fails :already_there
 
-  layout.add_group(Point(8, 7), 5)
+  layout.add_group(feet(32, 28), 5)
   expect Plan(Yard(layout), 0, southeast_pen) fails :blocked_by(Group { number: 4, .. })
 
-  layout.add_fence(line(15, 6, 15, 9))
+  layout.add_fence(Line(feet(60, 24), feet(60, 36)))
   expect Plan(Yard(layout), 0, southeast_pen) fails :no_way
 }
 
 test "a pen whose one gate would have to close two gaps is no destination" {
   var layout = sample.layout()
-  layout.cut(line(22, 10, 22, 16))
-  layout.gates.push(Gate(7, Point(22, 13), 12, Point(22, 10)))
+  layout.cut(Line(feet(88, 40), feet(88, 64)))
+  layout.gates.push(Gate(7, feet(88, 52), 12, feet(88, 40)))
   expect Plan(Yard(layout), 0, southeast_pen) fails :cannot_shut_in
 }
 
 test "a group that has the run of the alley can be shut back in its pen" {
   var layout = sample.layout()
   layout.gates[0] = layout.gates[0].opened()
-  expect Plan(Yard(layout), 0, Point(4, 3)).after == sample.layout().gates
+  expect Plan(Yard(layout), 0, feet(16, 12)).after == sample.layout().gates
 }
 
 test "the last check refuses a plan that swings another group's gate" {
   yard = Yard(sample.layout())
   plan = Plan(yard, 0, southeast_pen)
   var careless = copy plan.after
-  careless[3] = careless[3].latched_to(Point(3, 6))
+  careless[3] = careless[3].latched_to(feet(12, 24))
   expect not is_safe(yard, plan.during, careless)
 }
 
@@ -71,10 +69,10 @@ fn flaw_after(layout: Layout, spoil: fn(edit Plan)) -> Flaw? {
 
 test "the last check refuses a position that isn't this gate's own" {
   wrong = each(
-    Gate(1, Point(3, 6), 12, Point(3, 3)),  // There's no post there.
-    Gate(1, Point(3, 6), 13, Point(3, 9)),
-    Gate(1, Point(6, 9), 12, Point(3, 9)),
-    Gate(9, Point(3, 6), 12, Point(3, 9)),
+    Gate(1, feet(12, 24), 12, feet(12, 12)),  // There's no post there.
+    Gate(1, feet(12, 24), 13, feet(12, 36)),
+    Gate(1, feet(24, 36), 12, feet(12, 36)),
+    Gate(9, feet(12, 24), 12, feet(12, 36)),
   )
   expect flaw_after(sample.layout(), (edit plan) => plan.during[0] = wrong) == :impossible_position
   expect flaw_after(sample.layout(), (edit plan) => plan.after[0] = wrong) == :impossible_position
@@ -83,13 +81,13 @@ test "the last check refuses a position that isn't this gate's own" {
 test "the last check refuses two gates in one gap" {
   var layout = sample.layout()
   _ = layout.groups.remove(1)
-  expect flaw_after(layout, (edit plan) => plan.during[3] = plan.during[3].latched_to(Point(3, 6)))
+  expect flaw_after(layout, (edit plan) => plan.during[3] = plan.during[3].latched_to(feet(12, 24)))
     == :impossible_position
 }
 
 test "the last check refuses a gate across the way, or one that lets another group onto it" {
   expect flaw_after(sample.layout(), (edit plan) => {
-    plan.during[1] = plan.during[1].latched_to(Point(13, 9))
+    plan.during[1] = plan.during[1].latched_to(feet(52, 36))
   }) == :way_is_barred
 
   expect flaw_after(sample.layout(), (edit plan) => plan.during[2] = plan.during[2].opened())
@@ -100,35 +98,36 @@ test "the last check refuses a gate that cuts off some of the group, though the 
   // They have the run of the alley, so some may be at its west end.
   var layout = sample.layout()
   layout.gates[0] = layout.gates[0].opened()
-  across_alley = layout.gates[0].latched_to(Point(3, 9))
+  across_alley = layout.gates[0].latched_to(feet(12, 36))
   expect flaw_after(layout, (edit plan) => {
     (plan.during[0], plan.after[0]) = (across_alley, across_alley)
   }) == :way_is_barred
 }
 
 test "the last check refuses a route that's drawn through a latched gate" {
-  through_gate = spaces.Latch { gate: 1, post: Point(10, 6) }
+  through_gate = spaces.Latch { gate: 1, post: feet(40, 24) }
   expect flaw_after(sample.layout(), (edit plan) => plan.route.barring[through_gate] = 0)
     == :way_is_barred
 }
 
 test "the last check refuses a plan that leaves the new pen open to the outside" {
   var layout = sample.layout()
-  layout.cut(line(22, 10, 22, 13))
-  layout.gates.push(Gate(7, Point(22, 13), 12, Point(22, 10)))
+  layout.cut(Line(feet(88, 40), feet(88, 52)))
+  layout.gates.push(Gate(7, feet(88, 52), 12, feet(88, 40)))
   expect flaw_after(layout, (edit plan) => plan.after[6] = plan.after[6].opened()) == :not_shut_in
 }
 
 test "the last check refuses a plan that lets a waiting group out of the yard for the drive" {
   var layout = sample.layout()
-  layout.cut(line(1, 11, 1, 14))
-  layout.gates.push(Gate(7, Point(1, 11), 12, Point(1, 14)))
+  layout.cut(Line(feet(4, 44), feet(4, 56)))
+  layout.gates.push(Gate(7, feet(4, 44), 12, feet(4, 56)))
   expect flaw_after(layout, (edit plan) => plan.during[6] = plan.during[6].opened())
     == :others_could_leave
 }
 
 fn walls(yard: Yard, gates: [Gate]) -> List<Line> {
-  yard.layout.fences + gates.filter_map(gate => Line(gate.hinge, try gate.latch()))
+  yard.layout.fences
+    + gates.filter(gate => not gate.is_open).map(gate => Line(gate.hinge, gate.post))
 }
 
 test "an offered move frees its own way, and leaves every other group's ground as it was" (
@@ -189,7 +188,7 @@ fn check_move(yard: Yard, plan: Plan, probes: [Point]) -> Yard {
   groups = yard.layout.groups
   (before, during, after) =
     (walls(yard, yard.layout.gates), walls(yard, plan.during), walls(yard, plan.after))
-  expect are_divided(after, plan.destination, Point(50, 50))
+  expect are_divided(after, plan.destination, far_outside)
   for probe in groups.map(group => group.spot) + probes {
     for at, group in groups {
       was_divided = are_divided(before, group.spot, probe)
@@ -245,10 +244,10 @@ test "a gate isn't swung through one that holds another group" {
 
   layout.add_group(Point(1, 1), 10)
   east_end = Point(10, 1)
-  expect Plan(Yard(layout), 0, east_end).after[0].latch() == Point(8, 3)
+  expect Plan(Yard(layout), 0, east_end).after[0] == layout.gates[0].latched_to(Point(8, 3))
 
   layout.add_group(Point(6, 6), 20)
-  expect Plan(Yard(layout), 0, east_end).after[0].latch() == Point(4, 3)
+  expect Plan(Yard(layout), 0, east_end).after[0] == layout.gates[0].latched_to(Point(4, 3))
 }
 
 fn holds_a_waiting_group(yard: Yard, mover: Size, gate: Size) -> Bool {
@@ -325,7 +324,7 @@ test "a plan only leaves a way out of the yard if every setting that the rules a
   for seed in 0..1000 {
     (yard, destination, _) = random_yards.pick_move(seed, [:leaky]) else continue
     plan = Plan(yard, 0, destination) catch _ { continue }
-    if are_divided(walls(yard, plan.during), destination, Point(50, 50)) { continue }
+    if are_divided(walls(yard, plan.during), destination, far_outside) { continue }
     expect not has_tight_drive(yard, destination)
     warned += 1
   }

@@ -2,7 +2,6 @@
 import ./app { App }
 import ./gate { Gate, latched_lines }
 import ./geometry { Line, Point }
-import ./helpers { line }
 import ./layout { Layout }
 import ./manager
 import ./random_yards
@@ -11,7 +10,7 @@ import ./screens {
   escape, keys_to_plan, plan_move, practice_yard, press_keys, screen_after, sidebar_after,
   type_keys,
 }
-import ./sketches { feet }
+import ./sketches { far_outside, feet }
 import ./yard { Yard }
 
 test "a plan shows the gates, the way and the side alley, and changes nothing yet" {
@@ -43,8 +42,8 @@ test "a move that isn't offered says why" {
 
 test "a way out of the yard is warned of in capitals, at the top and where it's passed" {
   var layout = copy practice_yard
-  layout.cut(line(10, 17, 12, 17))
-  layout.gates.push(Gate(7, Point(11, 17), 4, Point(12, 17)))
+  layout.cut(Line(feet(40, 68), feet(48, 68)))
+  layout.gates.push(Gate(7, feet(44, 68), 4, feet(48, 68)))
   words = sidebar_after(layout, plan_move)
   expect words.starts_with("THEY COULD LEAVE THE YARD") and not words.contains("side alley")
   expect words.contains("Gate 4: keep east WAY OUT OF THE YARD at 44,40 Gate")
@@ -52,7 +51,7 @@ test "a way out of the yard is warned of in capitals, at the top and where it's 
 
 test "a gate that's already open and out of the way is left open" {
   var layout = copy practice_yard
-  layout.groups[0].spot = Point(11, 3)
+  layout.groups[0].spot = feet(44, 12)
   for at in [0, 1] { layout.gates[at] = layout.gates[at].opened() }
   expect sidebar_after(layout, plan_move).contains("Gate 2: leave open")
 }
@@ -73,7 +72,7 @@ fn follow_on_screen(yard: Yard, destination: Point) -> Text? {
   expect app.yard.layout.gates == after and app.yard.group_at(destination) == 0
 
   walls = yard.layout.fences + latched_lines(during)
-  can_escape = not rings.are_divided(walls, destination, Point(90, 90))
+  can_escape = not rings.are_divided(walls, destination, far_outside)
   can_escape_later = for_shutting?.contains("WAY OUT OF THE YARD") == true
   expect warning.contains("THEY COULD LEAVE THE YARD") == (can_escape or can_escape_later)
   expect for_drive.contains("WAY OUT OF THE YARD") == can_escape

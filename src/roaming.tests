@@ -8,7 +8,7 @@ import ./pacing { Drive, Square, Walls, square_at }
 import ./random_yards
 import ./rings
 import ./sample
-import ./sketches { feet, run_fence }
+import ./sketches { far_outside, feet, run_fence, southeast_pen }
 
 fn side_alleys(layout: Layout, destination: Point) -> List<SideAlley> {
   yard = Yard(layout)
@@ -17,25 +17,25 @@ fn side_alleys(layout: Layout, destination: Point) -> List<SideAlley> {
 
 test "a side alley is listed as far as the first gate that's free to close it" {
   var layout = sample.layout()
-  expect side_alleys(layout, Point(17, 13)).map(alley => (alley.mouth, alley.feet))
-    == [(Point(11, 10), 36)]
+  expect side_alleys(layout, southeast_pen).map(alley => (alley.mouth, alley.feet))
+    == [(feet(44, 40), 36)]
 
   // Gate 6 was holding this group.
   _ = layout.groups.remove(1)
-  expect side_alleys(layout, Point(17, 13)).map(alley => alley.feet) == [20]
+  expect side_alleys(layout, southeast_pen).map(alley => alley.feet) == [20]
 }
 
 test "a side alley that a gate closes at its mouth isn't listed" {
   var layout = sample.layout()
-  layout.gates.push(Gate(7, Point(13, 9), 12, Point(13, 6)))
-  expect side_alleys(layout, Point(17, 13)).is_empty()
+  layout.gates.push(Gate(7, feet(52, 36), 12, feet(52, 24)))
+  expect side_alleys(layout, southeast_pen).is_empty()
 }
 
 test "a way out of the yard is pointed out" {
   var layout = sample.layout()
-  layout.cut(line(10, 17, 12, 17))
-  layout.gates.push(Gate(7, Point(11, 17), 4, Point(12, 17)))
-  expect side_alleys(layout, Point(17, 13)).map(alley => alley.leads_outside) == [true]
+  layout.cut(Line(feet(40, 68), feet(48, 68)))
+  layout.gates.push(Gate(7, feet(44, 68), 4, feet(48, 68)))
+  expect side_alleys(layout, southeast_pen).map(alley => alley.leads_outside) == [true]
 }
 
 fn ring(corners: [(Coordinate, Coordinate)]) -> List<Line> {
@@ -332,7 +332,7 @@ fn compare_with_rings(yard: Yard, plan: Plan, roaming: Roaming, edit rng: random
     }
   }
 
-  can_escape = not rings.are_divided(fences + latched_lines(plan.during), group.spot, Point(50, 50))
+  can_escape = not rings.are_divided(fences + latched_lines(plan.during), group.spot, far_outside)
   expect roaming.side_alleys.any(alley => alley.leads_outside) == can_escape
 }
 

@@ -1,19 +1,20 @@
 import ./pacing { square_at }
 import ./sample
+import ./sketches { feet }
 
 const none_held = [false; 6]
 
 test "a route keeps to the middle of the alley, and lists the positions that would bar it" {
   yard = Yard(sample.layout())
-  way = find(yard, none_held, Point(4, 3), Point(11, 3)) else panic("there's a way")
-  expect way.patches.has(yard.ground.grid.patch_at(Point(8, 7)))
+  way = find(yard, none_held, feet(16, 12), feet(44, 12)) else panic("there's a way")
+  expect way.patches.has(yard.ground.grid.patch_at(feet(32, 28)))
   expect way.barring.keys()
-    == [Latch { gate: 0, post: Point(6, 6) }, Latch { gate: 1, post: Point(10, 6) }]
+    == [Latch { gate: 0, post: feet(24, 24) }, Latch { gate: 1, post: feet(40, 24) }]
 }
 
 test "a route passes no gate that's held" {
   is_held = [false, true, false, false, false, false]
-  expect find(Yard(sample.layout()), is_held, Point(4, 3), Point(11, 3)) is none
+  expect find(Yard(sample.layout()), is_held, feet(16, 12), feet(44, 12)) is none
 }
 
 test "a route goes a square at a time from the group to the destination, through no wall" {

@@ -1,8 +1,8 @@
 import random
-import ./geometry { Point }
 import ./layout { Layout }
 import ./random_yards
 import ./sample
+import ./sketches { feet }
 import ./yard { Yard }
 
 fn every_latch(yard: Yard) -> Set<Latch> {
@@ -25,16 +25,17 @@ fn enclosed_size(ground: Ground, gates: [Gate], core: Set<Size>) -> Int? {
 
 test "gates that already shut a pen are left alone, and so are the rest" {
   yard = Yard(sample.layout())
-  core = Set.of([yard.ground.area_at(Point(11, 3))])
+  core = Set.of([yard.ground.area_at(feet(44, 12))])
   expect seal(yard.ground, yard.layout.gates, every_latch(yard), core) == yard.layout.gates
 }
 
 test "a gate that's wanted in two places shuts out the larger piece of ground" {
   // From the end of the side alley, gate 6 can shut out 75 squares of alley, or a pen of 72.
   yard = Yard(sample.layout())
-  core = Set.of([yard.ground.area_at(Point(11, 15))])
+  core = Set.of([yard.ground.area_at(feet(44, 60))])
   sealed = seal(yard.ground, yard.layout.gates, every_latch(yard), core)
-  expect sealed[5].latch() == Point(13, 13) and enclosed_size(yard.ground, sealed, core) == 12 + 72
+  expect sealed[5] == yard.layout.gates[5].latched_to(feet(52, 52))
+  expect enclosed_size(yard.ground, sealed, core) == 12 + 72
 }
 
 test "no other way to set the gates shuts in less ground" (seed: u64) {

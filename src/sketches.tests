@@ -11,6 +11,12 @@ pub fn feet(east: Int, south: Int) -> Point {
   Point(east / 4, south / 4)
 }
 
+// A spot in the practice yard.
+pub const southeast_pen = feet(68, 48)
+
+// A spot beyond the fences of every yard that's drawn here or at random.
+pub const far_outside = feet(360, 360)
+
 pub fn run_fence(edit layout: Layout, places: [(Int, Int)]) {
   points = places.map(((east, south)) => feet(east, south))
   for at in 1..points.size { layout.add_fence(Line(points[at - 1], points[at])) }
@@ -91,7 +97,7 @@ pub fn named_sample() -> Layout {
     pens: [
       Pen { name: "12", spot: feet(24, 16), limit: 50 },
       Pen { name: "Sick", spot: feet(44, 12), limit: 10 },
-      Pen { name: "SE", spot: feet(68, 48), limit: 42 },
+      Pen { name: "SE", spot: southeast_pen, limit: 42 },
       Pen { name: "Bulls", spot: feet(28, 60) },
     ],
   }

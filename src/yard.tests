@@ -14,17 +14,18 @@ fn refusal_in(take layout: Layout, change: fn(edit Layout)) -> Text {
 fn refusal_of_group_at(spot: Point) -> Text { refusal((edit layout) => layout.add_group(spot, 9)) }
 
 test "a new group needs an enclosed space of its own" {
-  expect refusal_of_group_at(Point(11, 3)) == "accepted"
-  expect refusal_of_group_at(Point(2, 2)) == "Groups A and D would meet."
-  expect refusal_of_group_at(Point(30, 3)) == "Group D wouldn't be fenced in."
-  expect refusal_of_group_at(each(Point(9, 6), Point(11, 6))).starts_with("Group D would be on")
+  expect refusal_of_group_at(feet(44, 12)) == "accepted"
+  expect refusal_of_group_at(feet(8, 8)) == "Groups A and D would meet."
+  expect refusal_of_group_at(feet(120, 12)) == "Group D wouldn't be fenced in."
+  expect refusal_of_group_at(each(feet(36, 24), feet(44, 24))).starts_with("Group D would be on")
 }
 
 test "no edit joins two groups, or lets one out" {
-  expect refusal((edit layout) => layout.cut(line(2, 1, 3, 1))) == "Group A wouldn't be fenced in."
+  expect refusal((edit layout) => layout.cut(Line(feet(8, 4), feet(12, 4))))
+    == "Group A wouldn't be fenced in."
   expect refusal((edit layout) => {
-    layout.cut(line(8, 2, 8, 3))
-    layout.cut(line(15, 2, 15, 3))
+    layout.cut(Line(feet(32, 8), feet(32, 12)))
+    layout.cut(Line(feet(60, 8), feet(60, 12)))
   }) == "Groups A and C would meet."
 }
 
@@ -55,16 +56,16 @@ test "nor if they'd only meet while it swings" {
 test "a gate swung by hand passes over a gap that another gate is in" {
   var layout = sample.layout()
   _ = layout.groups.remove(1)
-  layout.gates[3] = layout.gates[3].latched_to(Point(3, 6))
-  expect Yard(layout).latch_posts[0].has(Point(3, 9))
+  layout.gates[3] = layout.gates[3].latched_to(feet(12, 24))
+  expect Yard(layout).latch_posts[0].has(feet(12, 36))
   expect Yard(layout).swung(0).layout.gates[0] == layout.gates[0].opened()
 }
 
 test "a gate that keeps two groups apart can't be deleted" {
-  expect refusal((edit layout) => layout.remove_at(Point(4, 6))) == "accepted"
+  expect refusal((edit layout) => layout.remove_at(feet(16, 24))) == "accepted"
   expect refusal((edit layout) => {
-    layout.remove_at(Point(4, 6))
-    layout.remove_at(Point(4, 9))
+    layout.remove_at(feet(16, 24))
+    layout.remove_at(feet(16, 36))
   }) == "Groups A and B would meet."
 }
 
@@ -97,7 +98,7 @@ test "an open gate joins no pens, but deleting it may" {
 }
 
 test "a group's refusal comes before a name's" {
-  expect named_refusal((edit layout) => layout.cut(line(2, 1, 12, 1)))
+  expect named_refusal((edit layout) => layout.cut(Line(feet(8, 4), feet(48, 4))))
     == "Group A wouldn't be fenced in."
 }
 
@@ -105,12 +106,12 @@ test "the refusal is about the oldest name that has a problem" {
   var layout = Layout { ..sketches.named_sample(), groups: [] }
 
   // Two pens that are both open to the outside aren't one pen.
-  expect refusal_in(layout, (edit draft) => draft.cut(line(2, 1, 12, 1)))
+  expect refusal_in(layout, (edit draft) => draft.cut(Line(feet(8, 4), feet(48, 4))))
     == "Pen 12 wouldn't be fenced in."
 
   layout.pens.push(Pen { name: "NE", spot: feet(80, 8) })
   layout.cut(between_12_and_sick)
-  layout.cut(line(15, 2, 15, 5))
+  layout.cut(Line(feet(60, 8), feet(60, 20)))
   layout.cut(east_of_se)
   expect refusal_in(layout, (edit _) => {}) == "Pens 12 and Sick would be one pen."
   expect refusal_in(layout, (edit draft) => draft.pens.reverse())
