@@ -10,8 +10,8 @@ const ragged_feet = raggedness * feet_per_step
 // The outermost patches of some ground, and the squares of the route that it's reached from.
 data Outline { tips: List<Size>, turnings: List<Point> }
 
-// How many feet along the fence the route gets, and how many more the ground goes on.
-data End { fence: Line, mouth: Int, depth: Int }
+// An end starts as many feet along the fence as the route gets, and goes on for `depth` more.
+data End { fence: Line, start: Int, depth: Int }
 
 // Returns a listing for each end of this ground, if it may be an alley, or else one for all of it.
 fn Terrain.parted_into_ends(self, take pen: List<Stray>) -> List<Listing> {
@@ -27,7 +27,7 @@ fn Terrain.as_two_ends(self, pen: [Stray]) -> List<Listing>? {
     })
     .first()
 
-  // The arms of a fork share a mouth, so one rider can watch both.
+  // The arms of a fork share an entrance, so one rider can watch both.
   back = farthest_in(pen)
   if leads_outside(@ground, pen) or not @is_in_sight(back.patch, @route[back.detour.step]) {
     return none
@@ -36,7 +36,7 @@ fn Terrain.as_two_ends(self, pen: [Stray]) -> List<Listing>? {
   var listings = List.filled(2, Listing { lead: [] }), middle = List<Stray>()
   for stray in pen {
     spot = @ground.grid.corner_of(stray.patch)
-    match ends.find_where(end => end.fence.feet_ahead(spot) > end.mouth) {
+    match ends.find_where(end => end.fence.feet_ahead(spot) > end.start) {
       some(at) => listings[at].lead.push(stray)
       none => middle.push(stray)
     }
@@ -90,9 +90,9 @@ fn Terrain.end_along(self, fence: Line, outline: Outline) -> End? {
   grid = @ground.grid
   tip = try outline.tips.max_by(patch => fence.feet_ahead(grid.corner_of(patch)))
   back = fence.feet_ahead(grid.corner_of(tip))
-  mouth = try outline.turnings.map(spot => fence.feet_ahead(spot)).max()
+  start = try outline.turnings.map(spot => fence.feet_ahead(spot)).max()
   slack = if fence.is_slanted() { ragged_feet } else { feet_per_step }
-  if back - mouth <= slack { return none }
+  if back - start <= slack { return none }
 
   // The route may come level with a corner, though it's nearer to it somewhere else.
   level = graph.reachable([tip], patch => @next_to(patch).filter(next => {
@@ -100,7 +100,7 @@ fn Terrain.end_along(self, fence: Line, outline: Outline) -> End? {
   }))
 
   if level.any(patch => @detours[patch]?.distance == 0) { return none }
-  End { fence, mouth, depth: back - mouth }
+  End { fence, start, depth: back - start }
 }
 
 // Whether an animal could walk between these patches without leaving this ground.

@@ -130,7 +130,7 @@ pub fn App.step_through_plan(edit self, count: Int) {
   next = (selected + count).clamp(0, directions.items.size - 1)
   @cursor = match directions.items[next] {
     :set(gate) | :shut(gate) => @yard.layout.gates[gate].hinge
-    :watch(alley) => directions.side_alleys[alley].mouth
+    :watch(alley) => directions.side_alleys[alley].place
     :way_out(place) => place
   }
 

@@ -39,7 +39,7 @@ fn check_lines(layout: Layout, destination: Point, dead_ends: [Plot]) -> (Size, 
     inside = shaded.filter(patch => dead_end.touches(yard.ground.grid.corner_of(patch)))
     steps = inside.filter_map(patch => detours[patch]?.distance).max() else continue
     own = lines.find_where(
-      line => dead_end.touches(line.mouth, steps: 1) and line.feet == 4 * steps
+      line => dead_end.touches(line.place, steps: 1) and line.feet == 4 * steps
     )
     expect own is some(at) and order.all(earlier => earlier < at)
     order.push(own else continue)

@@ -197,9 +197,9 @@ pub fn Directions.describe(self, yard: Yard, item: Item) -> Text {
     :watch(at) => {
       alley = @side_alleys[at]
       if alley.leads_outside {
-        way_out_at(alley.mouth)
+        way_out_at(alley.place)
       } else {
-        "{alley.feet} ft side alley at {alley.mouth}"
+        "{alley.feet} ft side alley at {alley.place}"
       }
     }
     :way_out(place) => way_out_at(place)

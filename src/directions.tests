@@ -135,7 +135,7 @@ fn check_order(drive: Drive) -> Int {
       :watch(at) => {
         alley = directions.side_alleys[at]
         squares = alley.patches.map(patch => square_at(drive.yard.ground.grid.corner_of(patch)))
-        mouth = reached[square_at(alley.mouth)]
+        mouth = reached[square_at(alley.place)]
         nearest_steps(drive, squares.filter(square => reached[square] == mouth))
       }
     }

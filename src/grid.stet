@@ -76,6 +76,13 @@ pub fn Grid.corner_of(self, patch: Size) -> Point {
   Point(0, 0).moved(@left + square % @columns, @top + square / @columns)
 }
 
+// The point of the grid that's in this patch, if it has one. That's its square's corner, but where
+// a slanted line cuts the square, the corner may be on the other side of it.
+pub fn Grid.point_in(self, patch: Size) -> Point? {
+  corner = @corner_of(patch)
+  if @patch_at(corner) == patch { corner } else { none }
+}
+
 type Edge = top | left
 
 // A square that slanted lines cut through. A piece is known by which side of each line it's on.

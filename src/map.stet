@@ -74,9 +74,7 @@ fn draw_move(edit sheet: Sheet, yard: Yard, directions: Directions) {
 
   for alley in directions.side_alleys {
     for patch in alley.patches {
-      // The corner of a square that a slanted fence cuts may be on the other side of it.
-      corner = grid.corner_of(patch)
-      if grid.patch_at(corner) == patch { sheet.put(corner, "░░", side_alley_style) }
+      if grid.point_in(patch) is some(point) { sheet.put(point, "░░", side_alley_style) }
     }
   }
 
@@ -95,7 +93,7 @@ fn shade_beside_hidden(edit sheet: Sheet, yard: Yard, directions: Directions) {
   grid = yard.ground.grid
   for alley in directions.side_alleys {
     is_shaded = alley.patches.any(patch => {
-      grid.patch_at(grid.corner_of(patch)) == patch and not sheet.is_covered(grid.corner_of(patch))
+      grid.point_in(patch) is some(point) and not sheet.is_covered(point)
     })
 
     if is_shaded { continue }

@@ -91,7 +91,7 @@ fn follow_on_screen(yard: Yard, destination: Point) -> Text? {
   expect for_drive.count("side alley") + for_drive.count("WAY OUT") == alleys.size
   for alley in alleys {
     kind = if alley.leads_outside { "YARD" } else { "{alley.feet} ft side alley" }
-    expect for_drive.contains(" {kind} at {alley.mouth}")
+    expect for_drive.contains(" {kind} at {alley.place}")
   }
 
   words

@@ -1,5 +1,5 @@
 // Where the moving group can get to during a move, and the side alleys among that ground.
-part alley_ends, far_ground, mouth, slivers
+part alley_ends, entrance, far_ground, slivers
 
 import graph { Network, UnionFind }
 import ./gate { latched_lines }
@@ -23,7 +23,8 @@ pub data SideAlley {
   step: Size,
   // The same, but on its own side of any gate that the route goes through just there.
   turn: Size,
-  mouth: Point,
+  // Where its line sends the rider. For very thin ground, that may be just outside it.
+  place: Point,
   // How far from the route an animal could get in it.
   feet: Int,
   leads_outside: Bool,
@@ -230,14 +231,14 @@ fn Terrain.as_side_alleys(self, listings: [Listing]) -> List<SideAlley> {
   listings.map(listing => {
     Listing { lead, rest } = listing
     is_way_out = leads_outside(@ground, lead)
-    mouth = if is_way_out { nearest_in(lead) } else { @mouth_of(lead, leads) }
-    first = mouth.min_by(stray => stray.detour.step) else panic("a mouth has a patch")
-    place = @place_for(lead, mouth, leads, unusable)
+    entrance = if is_way_out { nearest_in(lead) } else { @entrance_of(lead, leads) }
+    first = entrance.min_by(stray => stray.detour.step) else panic("an entrance has a patch")
+    place = @place_for(lead, entrance, leads, unusable)
     unusable.add(place)
     SideAlley {
       step: first.detour.step,
       turn: @turn_for(first),
-      mouth: place,
+      place,
       feet: length_of(lead) * feet_per_step,
       leads_outside: is_way_out,
       patches: lead.map(stray => stray.patch) + rest.map(stray => stray.patch),

@@ -17,7 +17,7 @@ fn side_alleys(layout: Layout, destination: Point) -> List<SideAlley> {
 
 test "a side alley is listed as far as the first gate that's free to close it" {
   var layout = sample.layout()
-  expect side_alleys(layout, southeast_pen).map(alley => (alley.mouth, alley.feet))
+  expect side_alleys(layout, southeast_pen).map(alley => (alley.place, alley.feet))
     == [(feet(44, 40), 36)]
 
   // Gate 6 was holding this group.
@@ -261,7 +261,7 @@ test "a dead end's line that covers a pen too has its place at the dead end" {
   var layout = sketches.alley_with_bay(24, 104, 84)
   layout.cut(Line(feet(32, 84), feet(44, 84)))
   run_fence(edit layout, [(32, 84), (32, 124), (44, 124), (44, 84)])
-  expect side_alleys(layout, feet(116, 8)).map(alley => (alley.feet, alley.mouth))
+  expect side_alleys(layout, feet(116, 8)).map(alley => (alley.feet, alley.place))
     == [(112, feet(36, 84))]
 }
 
@@ -269,7 +269,7 @@ test "the line for a wide alley's dead end isn't placed halfway along the alley'
   var layout = sketches.alley_with_pens((52, 300), [4, 200])
   layout.add_group(feet(76, 8), 20)
   [alley] = side_alleys(layout, feet(76, 204)) else panic("there's one dead end")
-  expect alley.feet == 132 and alley.mouth.y >= feet(52, 212).y
+  expect alley.feet == 132 and alley.place.y >= feet(52, 212).y
 }
 
 test "two bays with just a fence between them take a line each" {
@@ -418,7 +418,7 @@ fn compare_with_paces(drive: Drive) -> Int {
 
     // The place is where the line's ground starts, on the way to its farthest part. That way may
     // take 32 ft longer than the shortest, to cross the mouth, and may end 8 ft short.
-    mouth = square_at(alley.mouth)
+    mouth = square_at(alley.place)
     paces = drive.walls(plan.during).steps_from([mouth])
     expect squares.has(mouth)
     expect squares.any(square => {
@@ -466,7 +466,7 @@ fn check_places(yard: Yard, plan: Plan) -> (Int, Int) {
   ground = yard.ground
   grid = ground.grid
   alleys = Roaming(yard, plan).side_alleys
-  places = alleys.map(alley => alley.mouth)
+  places = alleys.map(alley => alley.place)
   expect Set.of(places).size == places.size
 
   slanted = (yard.layout.fences + latched_lines(plan.during)).filter(wall => wall.is_slanted())
@@ -479,7 +479,7 @@ fn check_places(yard: Yard, plan: Plan) -> (Int, Int) {
   network = ground.network(ground.steps_through(open))
   var thin = 0
   for alley in alleys {
-    place = grid.patch_at(alley.mouth)
+    place = grid.patch_at(alley.place)
     expect has_point[place]
     if alley.patches.has(place) { continue }
     expect not alley.patches.any(patch => has_point[patch])

@@ -1,12 +1,20 @@
 // Finds where a side alley starts, which gives its line a place and a turn in the walking order.
+//
+// Its *entrance* is the patches by which an animal comes into it.
 part of roaming
+
+// An entrance reaches at most this far to the side of the shortest walks through it.
+const entrance_spread_feet = 16
+
+// How many steps up and down the route to look for a turn on the entrance's own side of a gate.
+const turn_search_steps = 4
 
 // Where an animal comes into this ground on its way to the farthest part. Some other part may be
 // nearer to the route, such as a sliver or the far side of a wide alley.
-fn Terrain.mouth_of(self, lead: [Stray], leads: [Size?]) -> List<Stray> {
+fn Terrain.entrance_of(self, lead: [Stray], leads: [Size?]) -> List<Stray> {
   (front, distance) = @walk_out_from_back(lead, leads)
 
-  // The shortest walks may keep to one side of the mouth, so this takes the rest of it too.
+  // The shortest walks may keep to one side of the entrance, so this takes the rest of it too.
   spots = front.map(patch => @ground.grid.corner_of(patch))
   behind = lead.filter(stray => stray.detour.distance == distance + 1 and not stray.is_fringe())
   leads_on = Set.of(behind.flat_map(stray => @next_to(stray.patch)))
@@ -16,7 +24,7 @@ fn Terrain.mouth_of(self, lead: [Stray], leads: [Size?]) -> List<Stray> {
     spot = @ground.grid.corner_of(stray.patch)
     leads_on.has(stray.patch)
       and @ways_back(stray.patch, distance).any(next => leads[next] is none)
-      and spots.any(other => Line(spot, other).feet() <= same_turning * feet_per_step)
+      and spots.any(other => Line(spot, other).feet() <= entrance_spread_feet)
   })
 }
 
@@ -39,26 +47,26 @@ fn Terrain.walk_out_from_back(self, lead: [Stray], leads: [Size?]) -> (Set<Size>
   }
 }
 
-// The place for a line: the point in its own ground that's nearest to the middle of its mouth. That
-// ground may be too thin to have one, and is then given the first outside it that's no other
+// The place for a line: the point in its own ground that's nearest to the middle of its entrance.
+// That ground may be too thin to have one, and is then given the first outside it that's no other
 // line's.
 fn Terrain.place_for(
   self,
   lead: [Stray],
-  mouth: [Stray],
+  entrance: [Stray],
   leads: [Size?],
   unusable: Set<Point>,
 ) -> Point {
-  middle = mouth[mouth.size / 2].patch
+  middle = entrance[entrance.size / 2].patch
   spot = @ground.grid.corner_of(middle)
-  for strays in [mouth, lead] {
-    points = strays.filter_map(stray => @point_in(stray.patch, unusable))
+  for strays in [entrance, lead] {
+    points = strays.filter_map(stray => @usable_point_in(stray.patch, unusable))
     if points.min_by(point => Line(spot, point).feet_squared()) is some(nearest) { return nearest }
   }
 
   beside = graph.first_reachable(
-    [middle] + mouth.map(stray => stray.patch),
-    patch => leads[patch] is none and @point_in(patch, unusable) is not none,
+    [middle] + entrance.map(stray => stray.patch),
+    patch => leads[patch] is none and @usable_point_in(patch, unusable) is not none,
     patch => @next_to(patch),
   )
 
@@ -66,10 +74,9 @@ fn Terrain.place_for(
   @ground.grid.corner_of(beside else middle)
 }
 
-// The corner of a square that a slanted fence cuts may be on the other side of it.
-fn Terrain.point_in(self, patch: Size, unusable: Set<Point>) -> Point? {
-  corner = @ground.grid.corner_of(patch)
-  if @ground.grid.patch_at(corner) == patch and not unusable.has(corner) { corner } else { none }
+fn Terrain.usable_point_in(self, patch: Size, unusable: Set<Point>) -> Point? {
+  point = try @ground.grid.point_in(patch)
+  if unusable.has(point) { none } else { point }
 }
 
 // The points that are right on a slanted fence or gate, and so on neither side of it.
@@ -84,12 +91,13 @@ fn Terrain.ways_back(self, patch: Size, distance: Size) -> List<Size> {
   @next_to(patch).filter(next => @detours[next]?.distance == distance - 1)
 }
 
-// The step of the route that's nearest to a mouth may be just across a slanted gate from it.
-// Returns the closest step that's taken on the mouth's own side, if there's one near.
-fn Terrain.turn_for(self, mouth: Stray) -> Size {
-  (nearest, area) = (mouth.detour.step, @ground.areas[mouth.patch])
+// The step of the route that's nearest to an entrance may be just across a slanted gate from it.
+// Returns the closest step that's taken on the entrance's own side, if there's one near.
+fn Terrain.turn_for(self, entrance: Stray) -> Size {
+  (nearest, area) = (entrance.detour.step, @ground.areas[entrance.patch])
   var turn: Size? = none
-  for step in max(nearest - same_turning, 0)..min(nearest + same_turning + 1, @route.size - 1) {
+  (first, last) = (nearest - turn_search_steps, nearest + turn_search_steps)
+  for step in max(first, 0)..min(last + 1, @route.size - 1) {
     is_in_area = @route[step..step + 2].all(patch => @ground.areas[patch] == area)
     if is_in_area and (turn is none or step <= nearest) { turn = step }
   }
