@@ -29,9 +29,7 @@ fn Terrain.as_two_ends(self, pen: [Stray]) -> List<Listing>? {
 
   // The arms of a fork share an entrance, so one rider can watch both.
   back = farthest_in(pen)
-  if leads_outside(@ground, pen) or not @is_in_sight(back.patch, @route[back.detour.step]) {
-    return none
-  }
+  if @leads_outside(pen) or not @is_in_sight(back.patch, @route[back.detour.step]) { return none }
 
   var listings = List.filled(2, Listing { lead: [] }), middle = List<Stray>()
   for stray in pen {

@@ -6,38 +6,26 @@ part of roaming
 
 const max_unlisted_feet = 24
 
-// The patches along a slanted fence may be out of line by this many steps.
-const raggedness = 2
-
 fn Detour.is_far(self) -> Bool { @distance * feet_per_step > max_unlisted_feet }
 
-// The ground during the drive. The group's old and new spaces have no detours.
-data Terrain {
-  ground: read Ground,
-  route: [Size],
-  wayside: read Wayside,
-  steps: [(Int, Int)],
-  network: read Network,
-  detours: [Detour?],
-}
-
-fn Terrain.next_to(self, patch: Size) -> List<Size> {
-  @network.successors(patch).map(next => Size(next))
-}
-
-// Returns listings for the pockets and for all of the far ground.
-fn Terrain.with_far_ground(self, take pockets: List<List<Stray>>) -> List<Listing> {
-  var is_unlisted = @detours.map(detour => detour?.is_far() == true)
+// For each patch, whether it's far and in none of these pockets.
+fn Terrain.far_ground_outside(self, pockets: [List<Stray>]) -> List<Bool> {
+  var is_only_far = @detours.map(detour => detour?.is_far() == true)
   for pocket in pockets {
-    for stray in pocket { is_unlisted[stray.patch] = false }
+    for stray in pocket { is_only_far[stray.patch] = false }
   }
 
-  listed_count = pockets.size
-  if is_unlisted.has(true) { pockets.append(find_pockets(@steps, @detours, is_unlisted)) }
+  is_only_far
+}
 
-  var listings = List<Listing>()
-  for pen in take @joined_by_pen(pockets, listed_count) { listings.append(@parted_into_ends(pen)) }
-  @with_ways_in_joined(listings, is_unlisted)
+fn Terrain.with_far_ground(
+  self,
+  take pockets: List<List<Stray>>,
+  is_only_far: [Bool],
+) -> List<List<Stray>> {
+  listed_count = pockets.size
+  if is_only_far.has(true) { pockets.append(@find_pockets(is_only_far)) }
+  @joined_by_pen(pockets, listed_count)
 }
 
 // The pieces that were listed for their shape come first.
@@ -51,7 +39,7 @@ fn Terrain.joined_by_pen(
 
   // A way out of the yard keeps its own line, and so do nooks that are all near the route.
   var pairs = @neighbors(pieces)
-  is_way_out = pieces.map(piece => leads_outside(@ground, piece))
+  is_way_out = pieces.map(piece => @leads_outside(piece))
   pairs.retain(((one, other), _) => {
     [one, other].any(at => backs[at].detour.is_far())
       and not is_way_out[one]
@@ -100,18 +88,18 @@ fn Terrain.joined_by_pen(
 fn Terrain.with_ways_in_joined(
   self,
   take listings: List<Listing>,
-  is_unlisted: [Bool],
+  is_only_far: [Bool],
 ) -> List<Listing> {
-  is_only_far = listings.map(listing => listing.lead.all(stray => is_unlisted[stray.patch]))
-  if not is_only_far.has(true) { return listings }
+  is_all_far = listings.map(listing => listing.lead.all(stray => is_only_far[stray.patch]))
+  if not is_all_far.has(true) { return listings }
   (leads, lengths) = (@leads(listings), listings.map(listing => length_of(listing.lead)))
-  is_way_out = listings.map(listing => leads_outside(@ground, listing.lead))
+  is_way_out = listings.map(listing => @leads_outside(listing.lead))
   for at in 0..listings.size {
-    if not is_only_far[at] { continue }
+    if not is_all_far[at] { continue }
     back = listings[at].lead.filter(stray => stray.detour.distance + raggedness >= lengths[at])
     beyond = back.flat_map(stray => @next_to(stray.patch)).filter_map(patch => leads[patch])
     alley = beyond.first_where(other => {
-      not is_only_far[other] and not is_way_out[other] and lengths[other] >= lengths[at]
+      not is_all_far[other] and not is_way_out[other] and lengths[other] >= lengths[at]
     }) else continue
 
     Listing { lead, rest } = replace(edit listings[at], Listing { lead: [] })
@@ -120,16 +108,6 @@ fn Terrain.with_ways_in_joined(
 
   listings.retain(listing => not listing.lead.is_empty())
   listings
-}
-
-// For each patch, the listing that has it in its lead.
-fn Terrain.leads(self, listings: [Listing]) -> List<Size?> {
-  var leads: List<Size?> = List.filled(@detours.size, none)
-  for at, listing in listings {
-    for stray in listing.lead { leads[stray.patch] = at }
-  }
-
-  leads
 }
 
 // Gives each patch to the nearest piece on its side of the route. Returns the pairs whose ground
@@ -162,44 +140,4 @@ fn Terrain.neighbors(self, pieces: [List<Stray>]) -> Map<(Size, Size), Bool> {
   }
 
   pairs
-}
-
-// The patches of a piece that lie farthest to the northeast, the southeast and so on.
-fn Terrain.corners(self, piece: [Stray]) -> List<Size> {
-  @extremes(piece, [(1, -1), (1, 1), (-1, 1), (-1, -1)])
-}
-
-// Those that lie farthest in each of these directions, which are given in steps east and south.
-fn Terrain.extremes(self, piece: [Stray], headings: [(Int, Int)]) -> List<Size> {
-  // Squares are numbered from west to east, and only the ends of a row of them can be farthest.
-  var row_ends = List<Size>()
-  for at, stray in piece {
-    is_between = 0 < at < piece.size - 1
-      and piece[at - 1].patch + 1 == stray.patch
-      and stray.patch + 1 == piece[at + 1].patch
-      and stray.patch + 1 < @ground.grid.square_count()
-    if not is_between { row_ends.push(stray.patch) }
-  }
-
-  headings.map(((east, south)) => {
-    row_ends.max_by(patch => {
-      Point { x, y } = @ground.grid.corner_of(patch)
-      east * x + south * y
-    }) else panic("a piece has a patch")
-  })
-}
-
-// Whether an animal could walk from one patch to the other, by squares that a straight line between
-// them might touch.
-fn Terrain.is_in_sight(self, from: Size, to: Size) -> Bool {
-  grid = @ground.grid
-  line = Line(grid.corner_of(from), grid.corner_of(to))
-  seen = graph.reachable([from], patch => {
-    @next_to(patch).filter(next => {
-      corner = grid.corner_of(next)
-      line.is_near(Line(corner, corner)) and line.side(corner).pow(2) <= 2 * line.along(line.to)
-    })
-  })
-
-  seen.has(to)
 }

@@ -21,7 +21,7 @@ fn Terrain.alleys_in(self, pocket: [Stray]) -> List<List<Stray>> {
   cores = pocket.filter(stray => not stray.is_fringe()).group_by(stray => stray.core).values()
   var alleys = List<List<Stray>>()
   for core in cores.sorted_by(core => -length_of(core)) {
-    if is_shallow(core) and not is_deep_nook(@ground, @wayside, core) { continue }
+    if is_shallow(core) and not @is_deep_nook(core) { continue }
     back = farthest_in(core).patch
     match alleys.find_where(alley => @is_in_sight(farthest_in(alley).patch, back)) {
       some(at) => alleys[at].extend(core)
