@@ -14,12 +14,12 @@ data Outline { tips: List<Size>, turnings: List<Point> }
 data End { fence: Line, start: Int, depth: Int }
 
 // Returns a listing for each end of this ground, if it may be an alley, or else one for all of it.
-fn Terrain.parted_into_ends(self, take pen: List<Stray>) -> List<Listing> {
-  @as_two_ends(pen) else [Listing { lead: pen }]
+fn Terrain.parted_into_ends(self, take pocket: Pocket) -> List<Listing> {
+  @as_two_ends(pocket) else [Listing { lead: pocket }]
 }
 
-fn Terrain.as_two_ends(self, pen: [Stray]) -> List<Listing>? {
-  outline = @outline(pen)
+fn Terrain.as_two_ends(self, pocket: Pocket) -> List<Listing>? {
+  outline = @outline(pocket)
   spots = outline.tips.map(patch => @ground.grid.corner_of(patch))
   ends = try @fences_by(spots)
     .filter_map(fence => {
@@ -28,11 +28,11 @@ fn Terrain.as_two_ends(self, pen: [Stray]) -> List<Listing>? {
     .first()
 
   // The arms of a fork share an entrance, so one rider can watch both.
-  back = farthest_in(pen)
-  if @leads_outside(pen) or not @is_in_sight(back.patch, @route[back.detour.step]) { return none }
+  back = farthest_in(pocket)
+  if @leads_outside(pocket) or not @is_in_sight_of_route(back) { return none }
 
-  var listings = List.filled(2, Listing { lead: [] }), middle = List<Stray>()
-  for stray in pen {
+  var listings = List.filled(2, Listing { lead: [] }), middle = Pocket()
+  for stray in pocket {
     spot = @ground.grid.corner_of(stray.patch)
     match ends.find_where(end => end.fence.feet_ahead(spot) > end.start) {
       some(at) => listings[at].lead.push(stray)
@@ -44,7 +44,7 @@ fn Terrain.as_two_ends(self, pen: [Stray]) -> List<Listing>? {
   length = spread(spots.map(spot => ends[0].fence.feet_ahead(spot)))
   width = spread((spots + outline.turnings).map(spot => ends[0].fence.feet_aside(spot)))
   is_alley = length > 2 * width and ends.all(end => 2 * end.depth >= width)
-  if not is_alley and @is_one_stretch(pen, listings.map(end => farthest_in(end.lead).patch)) {
+  if not is_alley and @is_one_stretch(pocket, listings.map(end => farthest_in(end.lead).patch)) {
     return none
   }
 
@@ -57,11 +57,11 @@ fn Terrain.as_two_ends(self, pen: [Stray]) -> List<Listing>? {
   listings
 }
 
-fn Terrain.outline(self, pen: [Stray]) -> Outline {
-  var steps = pen.map(stray => stray.detour.step)
+fn Terrain.outline(self, pocket: Pocket) -> Outline {
+  var steps = pocket.map(stray => stray.detour.step)
   steps.dedup()
   Outline {
-    tips: @corners(pen) + @extremes(pen, [(0, -1), (1, 0), (0, 1), (-1, 0)]),
+    tips: @corners(pocket) + @extremes(pocket, [(0, -1), (1, 0), (0, 1), (-1, 0)]),
     turnings: Set.of(steps).map(step => @wayside.route[step]),
   }
 }
@@ -102,8 +102,8 @@ fn Terrain.end_along(self, fence: Line, outline: Outline) -> End? {
 }
 
 // Whether an animal could walk between these patches without leaving this ground.
-fn Terrain.is_one_stretch(self, pen: [Stray], patches: [Size]) -> Bool {
-  inside = Set.of(pen.map(stray => stray.patch))
+fn Terrain.is_one_stretch(self, pocket: Pocket, patches: [Size]) -> Bool {
+  inside = Set.of(pocket.map(stray => stray.patch))
   reached = graph.reachable(patches[..1], patch => @next_to(patch).filter(next => inside.has(next)))
   patches.all(patch => reached.has(patch))
 }

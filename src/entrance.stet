@@ -11,7 +11,7 @@ const turn_search_steps = 4
 
 // Where an animal comes into this ground on its way to the farthest part. Some other part may be
 // nearer to the route, such as a sliver or the far side of a wide alley.
-fn Terrain.entrance_of(self, lead: [Stray], leads: [Size?]) -> List<Stray> {
+fn Terrain.entrance_of(self, lead: Pocket, leads: [Size?]) -> List<Stray> {
   (front, distance) = @walk_out_from_back(lead, leads)
 
   // The shortest walks may keep to one side of the entrance, so this takes the rest of it too.
@@ -30,7 +30,7 @@ fn Terrain.entrance_of(self, lead: [Stray], leads: [Size?]) -> List<Stray> {
 
 // Follows every shortest walk from the farthest part toward the route, until it could step off the
 // listed ground. Returns the patches at which the longest of those stop, and their distance.
-fn Terrain.walk_out_from_back(self, lead: [Stray], leads: [Size?]) -> (Set<Size>, Size) {
+fn Terrain.walk_out_from_back(self, lead: Pocket, leads: [Size?]) -> (Set<Size>, Size) {
   length = length_of(lead)
   back = nearest_in(lead.filter(stray => stray.detour.distance + raggedness >= length))
   var front = Set.of(back.map(stray => stray.patch)), distance = length_of(back)
@@ -52,7 +52,7 @@ fn Terrain.walk_out_from_back(self, lead: [Stray], leads: [Size?]) -> (Set<Size>
 // line's.
 fn Terrain.place_for(
   self,
-  lead: [Stray],
+  lead: Pocket,
   entrance: [Stray],
   leads: [Size?],
   unusable: Set<Point>,

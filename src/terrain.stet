@@ -91,3 +91,8 @@ fn Terrain.is_in_sight(self, from: Size, to: Size) -> Bool {
 
   seen.has(to)
 }
+
+// Whether it can be seen from where its detour leaves the route.
+fn Terrain.is_in_sight_of_route(self, stray: Stray) -> Bool {
+  @is_in_sight(stray.patch, @route[stray.detour.step])
+}
