@@ -6,7 +6,7 @@ import ./gate { Gate, latched_lines }
 import ./geometry { Line, Point }
 import ./group { Group }
 import ./pen { Pen }
-import ./sheet { Sheet, Stroke }
+import ./sheet { Cell, Sheet, Stroke }
 import ./shutting
 import ./yard { Yard, latch_lines }
 
@@ -24,29 +24,35 @@ const cut_stroke = Stroke { across: '×', down: '×', style: Style { color: :red
 pub fn draw(edit frame: Frame, app: App) {
   yard = app.yard
   gates = shown_gates(app)
-  var sheet = Sheet { frame: Frame.new((frame.columns, frame.rows)), corner: app.corner }
+  var sheet = Sheet(frame.columns, frame.rows, app.corner)
   draw_ground(edit sheet, yard)
   for gate in gates {
-    if gate.is_open { sheet.draw_line(gate.line(), open_gate_stroke) }
+    if gate.is_open { sheet.draw_line(:ground, gate.line(), open_gate_stroke) }
   }
 
   if app.mode is :reviewing(directions, _) { draw_move(edit sheet, yard, directions) }
+  if not yard.layout.pens.is_empty() {
+    // These keep each name inside its pen.
+    for line in latch_lines(yard.layout.gates, yard.latch_posts) {
+      sheet.reserve_line(:ways, line, gate_stroke)
+    }
+  }
 
-  // A head count may cover anything that's been drawn so far.
-  sheet.marks.clear()
-  for group in yard.layout.groups { sheet.put(group.spot, group.name(), label_style(group)) }
+  for group in yard.layout.groups {
+    sheet.put(:yard, group.spot, group.name(), label_style(group))
+  }
 
   // These come late, so that nothing hides what would stop an animal.
-  for fence in yard.layout.fences { sheet.draw_line(fence, fence_stroke) }
-  for line in latched_lines(gates) { sheet.draw_line(line, gate_stroke) }
-  for post in yard.fencing.posts { sheet.put(post, "o", Style {}) }
-  for gate in gates { sheet.put(gate.hinge, "●", gate_stroke.style) }
+  for fence in yard.layout.fences { sheet.draw_line(:yard, fence, fence_stroke) }
+  for line in latched_lines(gates) { sheet.draw_line(:yard, line, gate_stroke) }
+  for post in yard.fencing.posts { sheet.put(:yard, post, "o", Style {}) }
+  for gate in gates { sheet.put(:yard, gate.hinge, "●", gate_stroke.style) }
   draw_draft(edit sheet, app)
 
-  // Nothing may be drawn over a number or a name, since a part of one would read as another.
-  draw_gate_numbers(edit sheet, app, gates)
+  // No label covers another, so the first to be drawn has the first claim on the room.
+  draw_gate_numbers(edit sheet, gates)
   for group in yard.layout.groups { draw_head_count(edit sheet, group) }
-  draw_pen_names(edit sheet, app)
+  draw_pen_names(edit sheet, yard)
   if app.mode is :reviewing(directions, _) { shade_beside_hidden(edit sheet, yard, directions) }
 
   frame.put_frame(0, 0, sheet.frame)
@@ -69,12 +75,12 @@ fn draw_move(edit sheet: Sheet, yard: Yard, directions: Directions) {
   style = group_style(yard.layout.groups[plan.mover])
   target = plan.target(yard)
   for point in sheet.visible_points() {
-    if target[yard.ground.area_at(point)] { sheet.put(point, "+", style) }
+    if target[yard.ground.area_at(point)] { sheet.put(:ground, point, "+", style) }
   }
 
   for alley in directions.side_alleys {
     for patch in alley.patches {
-      if grid.point_in(patch) is some(point) { sheet.put(point, "░░", side_alley_style) }
+      if grid.point_in(patch) is some(point) { sheet.put(:ground, point, "░░", side_alley_style) }
     }
   }
 
@@ -82,10 +88,10 @@ fn draw_move(edit sheet: Sheet, yard: Yard, directions: Directions) {
   points.dedup()
   for at in 1..points.size {
     step = Line(points[at - 1], points[at])
-    sheet.put(step.from, arrow(step.east(), step.south()), Style { ..style, bold: true })
+    sheet.put(:ways, step.from, arrow(step.east(), step.south()), Style { ..style, bold: true })
   }
 
-  sheet.put(plan.destination, "◎", Style { ..style, bold: true })
+  sheet.put(:ways, plan.destination, "◎", Style { ..style, bold: true })
 }
 
 // A thin side alley may lie wholly under its fence. The ground next to it is shaded instead.
@@ -103,7 +109,7 @@ fn shade_beside_hidden(edit sheet: Sheet, yard: Yard, directions: Directions) {
         is_free = not sheet.is_covered(point)
           and not directions.plan.route.patches.has(grid.patch_at(point))
         if is_free and yard.ground.area_at(point) == yard.ground.areas[patch] {
-          sheet.put(point, "░", side_alley_style)
+          sheet.put(:top, point, "░", side_alley_style)
         }
       }
     }
@@ -117,51 +123,34 @@ table arrow(east: Int, south: Int) -> Str {
   _  | _ => "↑"
 }
 
-// A part of a count would read as another number, so it's all there or not at all.
 fn draw_head_count(edit sheet: Sheet, group: Group) {
   (column, row) = sheet.cell(group.spot)
+  start = (column + group.name().size, row)
   for text in [" {group.head}", "…"] {
-    if sheet.write_if_room(column + group.name().size, row, text, label_style(group)) { return }
+    if sheet.has_room(:head_count, start, text) {
+      return sheet.write_label(start, text, label_style(group))
+    }
   }
 }
 
 fn label_style(group: Group) -> Style { Style { ..group_style(group), reverse: true } }
 
-fn draw_pen_names(edit sheet: Sheet, app: App) {
-  yard = app.yard
+fn draw_pen_names(edit sheet: Sheet, yard: Yard) {
   if yard.layout.pens.is_empty() { return }
-
-  // This sheet is never shown. It has what a name keeps off, besides the marks of the one that is.
-  var reserved = Sheet { ..sheet, marks: Map() }
-  for line in latch_lines(yard.layout.gates, yard.latch_posts) {
-    reserved.draw_line(line, gate_stroke)
-  }
-
-  if app.mode is :reviewing(directions, _) {
-    for patch in directions.plan.route.patches {
-      reserved.put(yard.ground.grid.corner_of(patch), "→", Style {})
-    }
-  }
-
   points_by_area = sheet.visible_points().group_by(point => yard.ground.area_at(point))
   for at, pen in yard.layout.pens {
     points = points_by_area.get(yard.pen_areas[at]) else continue
-    (column, row) = place_for_name(sheet, reserved, pen, points) else continue
-    sheet.write(column, row, pen.name, pen_name_style)
+    start = place_for_name(sheet, pen, points) else continue
+    sheet.write_label(start, pen.name, pen_name_style)
   }
 }
 
 // The nearest cell to the pen's spot where its name can start. A name that covers one of the pen's
 // `points`, and no line, is all in the pen.
-fn place_for_name(sheet: Sheet, reserved: Sheet, pen: Pen, points: [Point]) -> (Int, Int)? {
+fn place_for_name(sheet: Sheet, pen: Pen, points: [Point]) -> Cell? {
   var starts = points.map(point => sheet.cell(point))
   if pen.name.size > 1 { starts += starts.map(((column, row)) => (column - 1, row)) }
-  starts.retain(((column, row)) => {
-    end = column + pen.name.size
-    sheet.is_clear(column, end, row)
-      and reserved.is_clear(column, end, row)
-      and not sheet.touches_word(column, end, row)
-  })
+  starts.retain(start => sheet.has_room(:pen_name, start, pen.name))
 
   // A row is as tall as two columns are wide.
   spot = sheet.cell(pen.spot)
@@ -173,9 +162,9 @@ fn draw_ground(edit sheet: Sheet, yard: Yard) {
   occupants = yard.occupants()
   for point in sheet.visible_points() {
     if occupants[yard.ground.area_at(point)] is some(group) {
-      sheet.put(point, "·", group_style(yard.layout.groups[group]))
+      sheet.put(:ground, point, "·", group_style(yard.layout.groups[group]))
     } else if point.x % 2 == 0 and point.y % 2 == 0 {
-      sheet.put(point, "·", Style { dim: true })
+      sheet.put(:ground, point, "·", Style { dim: true })
     }
   }
 }
@@ -185,21 +174,16 @@ pub fn group_style(group: Group) -> Style {
 }
 
 // Where two numbers would touch, a latched gate's is shown, or else the lower.
-fn draw_gate_numbers(edit sheet: Sheet, app: App, gates: [Gate]) {
-  // This sheet is never shown. It has what a number keeps off, since one may cover anything else.
-  var reserved = Sheet { ..sheet, marks: Map() }, numbered = Set<Size>()
-  draw_draft(edit reserved, app)
-
+fn draw_gate_numbers(edit sheet: Sheet, gates: [Gate]) {
+  var numbered = Set<Size>()
   for gate in gates.sorted_by(gate => (gate.is_open, gate.number)) {
     (number, spot) = ("{gate.number}", number_spot(gate))
     (column, row) = sheet.cell(spot)
-    start = if spot.x < gate.hinge.x { column + 1 - number.size } else { column }
-    end = start + number.size
-    if not reserved.is_clear(start, end, row) or reserved.touches_word(start, end, row) { continue }
+    start = (if spot.x < gate.hinge.x { column + 1 - number.size } else { column }, row)
+    if not sheet.has_room(:gate_number, start, number) { continue }
     if gate.is_open and would_mislead(gate, gates, numbered) { continue }
 
-    reserved.write(start, row, number, Style {})
-    sheet.write(start, row, number, Style { ..gate_stroke.style, bold: true })
+    sheet.write_label(start, number, Style { ..gate_stroke.style, bold: true })
     numbered.add(gate.number)
   }
 }
@@ -223,7 +207,9 @@ fn would_mislead(open: Gate, gates: [Gate], numbered: Set<Size>) -> Bool {
 }
 
 fn draw_latch_posts(edit sheet: Sheet, posts: [Point]) {
-  for post in posts { sheet.put(post, "◆", Style { color: :cyan, bold: true }) }
+  for post in posts {
+    sheet.put(:top, post, "◆", Style { color: :cyan, bold: true })
+  }
 }
 
 // Draws what the next command would work on.
@@ -234,10 +220,10 @@ fn draw_draft(edit sheet: Sheet, app: App) {
     }
     :counting(_) | :naming(_) | :limiting(_, _) => {}
     :choosing(_) | :finding(_, _) | :reviewing(_, _) => {}
-    :fencing(start) => sheet.draw_line(Line(start, app.cursor), new_fence_stroke)
-    :cutting(start) => sheet.draw_line(Line(start, app.cursor), cut_stroke)
+    :fencing(start) => sheet.draw_line(:top, Line(start, app.cursor), new_fence_stroke)
+    :cutting(start) => sheet.draw_line(:top, Line(start, app.cursor), cut_stroke)
     :hanging(_, _) => if app.draft_gate() is some(gate) {
-      sheet.draw_line(gate.line(), Stroke { ..gate_stroke, style: new_fence_stroke.style })
+      sheet.draw_line(:top, gate.line(), Stroke { ..gate_stroke, style: new_fence_stroke.style })
       draw_latch_posts(edit sheet, app.yard.fencing.latch_posts(gate))
     }
   }

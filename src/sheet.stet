@@ -8,6 +8,9 @@ const columns_per_step = 2
 // How many steps the cursor stays from the edge of the map, where there's room.
 const scroll_margin = 2
 
+// A column and a row.
+pub type Cell = (Int, Int)
+
 // How a line is drawn. A slanted one is made of Braille dots, `dot_spacing` apart.
 pub data Stroke { across: Char, down: Char, dot_spacing: Int = 1, style: Style = Style {} }
 
@@ -15,12 +18,42 @@ pub data Stroke { across: Char, down: Char, dot_spacing: Int = 1, style: Style =
 const braille_bits: [[u32; 2]; 4] = [[0x01, 0x08], [0x02, 0x10], [0x04, 0x20], [0x40, 0x80]]
 const blank_braille: u32 = 0x2800
 
+// What's drawn belongs to one of these layers, which are drawn in this order.
+pub type Layer =
+  | ground  // dots, shading and open gates
+  | ways    // the route, and the lines where gates can latch
+  | yard    // groups' letters, fences, latched gates and posts
+  | top     // what the next command would work on, and labels
+
+// Words that are shown whole or not at all, since a part of one would read as another. Each kind
+// may cover one layer and those below it.
+pub table Label | may_cover: Layer {
+  gate_number   | :yard
+  head_count    | :ways
+  pen_name      | :ground
+}
+
+// Whether a label would read on into the character beside it, given its own at that end.
+fn Label.runs_into(self, own: Char, beside: Char) -> Bool {
+  match self {
+    :gate_number | :pen_name => beside is '0'..='9' | 'A'..='Z' | 'a'..='z' | '-'
+    :head_count => own.is_digit() and beside.is_digit()
+  }
+}
+
+data Mark { char: Char, layer: Layer }
+
 // The part of the field that's on the screen.
-pub data Sheet {
-  frame: Frame,
+pub type Sheet {
+  pub readonly frame: Frame,
   corner: Point,
-  // What has been written, by column and row, that `write_if_room` mustn't cover.
-  marks: Map<(Int, Int), Char> = Map(),
+  // The topmost thing in each cell, for labels to find room by. Any label may cover the ground, so
+  // that's left out.
+  marks: Map<Cell, Mark> = Map(),
+}
+
+pub fn Sheet.new(columns: Size, rows: Size, corner: Point) -> Sheet {
+  Sheet { frame: Frame.new((columns, rows)), corner }
 }
 
 // Returns the corner nearest to the present one from which a map of this size shows the cursor.
@@ -38,7 +71,7 @@ fn scroll_by(offset: Int, visible: Size) -> Int {
 }
 
 // Returns the column and the row of a point, which may be off the screen.
-pub fn Sheet.cell(self, point: Point) -> (Int, Int) {
+pub fn Sheet.cell(self, point: Point) -> Cell {
   ((point.x - @corner.x) * columns_per_step, point.y - @corner.y)
 }
 
@@ -52,69 +85,89 @@ pub fn Sheet.visible_points(self) -> List<Point> {
   points
 }
 
-pub fn Sheet.put(edit self, point: Point, text: Str, style: Style) {
-  (column, row) = @cell(point)
-  @write(column, row, text, style)
+pub fn Sheet.put(edit self, layer: Layer, point: Point, text: Str, style: Style) {
+  @write(layer, @cell(point), text, style)
 }
 
 // Each character has to be one column wide.
-pub fn Sheet.write(edit self, column: Int, row: Int, text: Str, style: Style) {
+fn Sheet.write(edit self, layer: Layer, start: Cell, text: Str, style: Style) {
+  (column, row) = start
   @frame.put(column, row, text, style)
-  for at, char in text.char_list() {
-    if @shows(column + at, row) { @marks[(column + at, row)] = char }
-  }
+  if layer is :ground { return }
+  for at, char in text.char_list() { @mark((column + at, row), Mark { char, layer }) }
 }
 
-// Writes the text only if all of it would show, cover no mark and not join two numbers into one.
-pub fn Sheet.write_if_room(edit self, column: Int, row: Int, text: Str, style: Style) -> Bool {
+fn Sheet.mark(edit self, cell: Cell, mark: Mark) {
+  if @shows(cell) { @marks[cell] = mark }
+}
+
+// Whether all of a label that starts in this cell would show, and it would neither cover nor run
+// into anything in a layer that it has to keep off.
+pub fn Sheet.has_room(self, label: Label, start: Cell, text: Str) -> Bool {
+  (column, row) = start
   end = column + text.char_count()
-  runs_on = text.bytes.last() is some('0'..='9') and @marks.get((end, row)) is some('0'..='9')
-  if not @is_clear(column, end, row) or runs_on { return false }
-  @write(column, row, text, style)
-  true
-}
+  fits = every at in column..end { @shows((at, row)) and @obstacle(label, (at, row)) is none }
+  if not fits { return false }
 
-// Whether these columns of the row are all on the screen, and have no mark.
-pub fn Sheet.is_clear(self, start: Int, end: Int, row: Int) -> Bool {
-  every column in start..end { @shows(column, row) and not @marks.has((column, row)) }
-}
-
-// Whether a word in these columns would read as a part of one that's already there.
-pub fn Sheet.touches_word(self, start: Int, end: Int, row: Int) -> Bool {
-  [start - 1, end].any(column => {
-    @marks.get((column, row)) is some('0'..='9' | 'A'..='Z' | 'a'..='z' | '-')
+  chars = text.char_list()
+  not [(chars[0], column - 1), (chars[chars.size - 1], end)].any(((own, at)) => {
+    @obstacle(label, (at, row)) is some(beside) and label.runs_into(own, beside)
   })
 }
 
-pub fn Sheet.is_covered(self, point: Point) -> Bool { @marks.has(@cell(point)) }
-
-fn Sheet.shows(self, column: Int, row: Int) -> Bool {
-  0 <= column < @frame.columns and 0 <= row < @frame.rows
+// Call this once `has_room` has said so.
+pub fn Sheet.write_label(edit self, start: Cell, text: Str, style: Style) {
+  @write(:top, start, text, style)
 }
 
-pub fn Sheet.draw_line(edit self, line: Line, stroke: Stroke) {
-  if line.is_slanted() { return @draw_slanted(line, stroke) }
+// What's in this cell, if this kind of label mustn't cover it.
+fn Sheet.obstacle(self, label: Label, cell: Cell) -> Char? {
+  mark = try @marks.get(cell)
+  if Int(mark.layer) > Int(label.may_cover) { mark.char } else { none }
+}
+
+// Whether a part of the yard, or something on top of that, hides the ground at this point.
+pub fn Sheet.is_covered(self, point: Point) -> Bool {
+  @marks.get(@cell(point))?.layer is some(:yard | :top)
+}
+
+fn Sheet.shows(self, cell: Cell) -> Bool {
+  0 <= cell.0 < @frame.columns and 0 <= cell.1 < @frame.rows
+}
+
+pub fn Sheet.draw_line(edit self, layer: Layer, line: Line, stroke: Stroke) {
+  for (cell, char) in @cells_along(line, stroke) { @write(layer, cell, "{char}", stroke.style) }
+}
+
+// Has labels treat the line as drawn, though nothing is shown.
+pub fn Sheet.reserve_line(edit self, layer: Layer, line: Line, stroke: Stroke) {
+  for (cell, char) in @cells_along(line, stroke) { @mark(cell, Mark { char, layer }) }
+}
+
+// The cells that a line takes, each with its character. Some may be off the screen.
+fn Sheet.cells_along(self, line: Line, stroke: Stroke) -> List<(Cell, Char)> {
+  if line.is_slanted() { return @cells_along_slant(line, stroke) }
   (left, top) = @cell(line.first())
   (right, bottom) = @cell(line.last())
-  mark = "{if top == bottom { stroke.across } else { stroke.down }}"
+  char = if top == bottom { stroke.across } else { stroke.down }
+  var cells = List<(Cell, Char)>()
   for row in max(top, 0)..=min(bottom, @frame.rows) {
-    for column in max(left, 0)..=min(right, @frame.columns) {
-      @write(column, row, mark, stroke.style)
-    }
+    for column in max(left, 0)..=min(right, @frame.columns) { cells.push(((column, row), char)) }
   }
+
+  cells
 }
 
 // A Braille character has two dots by four, so a step of the grid is four dots each way.
-fn Sheet.draw_slanted(edit self, line: Line, stroke: Stroke) {
+fn Sheet.cells_along_slant(self, line: Line, stroke: Stroke) -> List<(Cell, Char)> {
   (left, top) = @cell(Point(0, 0))
-  var cells = Map<(Int, Int), u32>()
+  var codes = Map<Cell, u32>()
   for at, (x, y) in line.dots(4) {
     if at % stroke.dot_spacing != 0 { continue }
-    cells.get_or_insert((left + x / 2, top + y / 4), blank_braille) |= braille_bits[y % 4][x % 2]
+    codes.get_or_insert((left + x / 2, top + y / 4), blank_braille) |= braille_bits[y % 4][x % 2]
   }
 
-  for (column, row), code in cells {
-    mark = Char.of(code) else panic("every Braille pattern is a character")
-    @write(column, row, "{mark}", stroke.style)
-  }
+  codes.map(
+    (cell, code) => (cell, Char.of(code) else panic("every Braille pattern is a character"))
+  )
 }
