@@ -3,7 +3,7 @@
 import ./directions { Directions }
 import ./gate { Gate, Length }
 import ./geometry { Line, Point }
-import ./group { Head }
+import ./group { Head, with_digit, without_last_digit }
 import ./handout
 import ./layout { Layout }
 import ./pen { Name, Pen }
@@ -31,8 +31,10 @@ pub type Mode =
   | finding(typed: Name?, mover: Size?)
   | reviewing(directions: Frozen<Directions>, selected: Size)
 
-// Whether a letter is just a letter, and not a command.
-pub fn Mode.is_typing(self) -> Bool { self is :naming(_) | :limiting(_, _) | :finding(_, _) }
+// Whether every character goes to what's being typed, so that none is a command. That's so for a
+// limit, but not for a count, which takes only digits. While one of those is typed, the cursor can
+// still be moved to another space, Space confirms it and q quits.
+pub fn Mode.takes_every_char(self) -> Bool { self is :naming(_) | :limiting(_, _) | :finding(_, _) }
 
 // A command that doesn't apply.
 pub table Mistake  | message: Str {
@@ -183,16 +185,6 @@ pub fn App.swing_gate(edit self) {
 
 pub fn App.start_count(edit self) { @mode = :counting(none) }
 
-pub fn App.type_digit(edit self, digit: Int) {
-  if @mode is :counting(head) and Head.of(10 * (head else 0) + digit) is some(longer) {
-    @mode = :counting(longer)
-  }
-}
-
-pub fn App.erase_digit(edit self) {
-  if @mode is :counting(some(head)) { @mode = :counting(Head.of(head / 10)) }
-}
-
 pub fn App.start_naming(edit self) {
   plan.check_in_pen(@yard, @cursor)
   @mode = :naming(if @yard.pen_at(@cursor) is some(at) { @yard.layout.pens[at].name } else { none })
@@ -201,9 +193,14 @@ pub fn App.start_naming(edit self) {
 pub fn App.type_char(edit self, char: Char) {
   match edit @mode {
     :naming(typed) | :finding(typed, _) => typed = pen.with_char(typed, char)
+    // A digit that a count can't take is dropped in silence.
+    :counting(head) => if char.to_digit(10) is some(digit) {
+      head = with_digit(head, digit) else head
+    }
+    // A limit's is refused aloud, since a 0 that was dropped would leave the pen with no limit at
+    // all.
     :limiting(_, limit) => if char.to_digit(10) is some(digit) {
-      // A 0 that was dropped in silence would leave the pen with no limit at all.
-      limit = Head.of(10 * (limit else 0) + digit) else fail Mistake.not_a_limit
+      limit = with_digit(limit, digit) else fail Mistake.not_a_limit
     }
     else => {}
   }
@@ -212,7 +209,7 @@ pub fn App.type_char(edit self, char: Char) {
 pub fn App.erase_char(edit self) {
   match edit @mode {
     :naming(typed) | :finding(typed, _) => typed = pen.without_last_char(typed)
-    :limiting(_, limit) => if limit is some(head) { limit = Head.of(head / 10) }
+    :counting(typed) | :limiting(_, typed) => typed = without_last_digit(typed)
     else => {}
   }
 }

@@ -4,6 +4,12 @@ import ./geometry { Point }
 pub type Head = Int where 1 <= it <= 999_999
 pub type Number = Size where it >= 1
 
+// A count or a limit that's being typed, with one more digit. Returns none if it would start with
+// 0, or be too large.
+pub fn with_digit(typed: Head?, digit: Int) -> Head? { Head.of(10 * (typed else 0) + digit) }
+
+pub fn without_last_digit(typed: Head?) -> Head? { Head.of((try typed) / 10) }
+
 // The animals may be anywhere that they can walk to from `spot`.
 pub data Group { number: Number, head: Head, spot: Point }
 

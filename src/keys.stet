@@ -54,7 +54,7 @@ pub fn press(edit app: App, key: Key, is_shifted: Bool, write: fn(Str) -> Text) 
 }
 
 fn run_command(edit app: App, key: Key, is_shifted: Bool, write: fn(Str) -> Text) {
-  if app.mode.is_typing() { return type_key(edit app, key) }
+  if app.mode.takes_every_char() { return type_key(edit app, key) }
   if direction(key) is some((east, south)) {
     steps = if is_shifted or key is :char('A'..='Z') { stride } else { 1 }
     return steer(edit app, east * steps, south * steps)
@@ -78,8 +78,8 @@ fn run_command(edit app: App, key: Key, is_shifted: Bool, write: fn(Str) -> Text
     (:choosing(mover), :tab) => app.go_to_next_empty_pen(mover)
     (:reviewing(_, _), :char('w')) => app.write_plan(write)
     (:hanging(_, _), :tab) => app.choose_next_post()
-    (:counting(_), :char(char)) if char.to_digit(10) is some(digit) => app.type_digit(digit)
-    (:counting(_), :backspace) => app.erase_digit()
+    (:counting(_), :char(char)) => app.type_char(char)
+    (:counting(_), :backspace) => app.erase_char()
     else => {}
   }
 }

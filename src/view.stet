@@ -38,7 +38,7 @@ pub fn show(edit app: App, status: SaveStatus, write: fn(Str) -> Text) {
   if ui.is_pressed(:char('q')) { ui.quit() }
   ui.intercept_keys(event => {
     :key(key, mods) = event else return false
-    is_quit = key is :char('q') and not app.mode.is_typing()
+    is_quit = key is :char('q') and not app.mode.takes_every_char()
     is_for_widgets = mods is not (:plain | :shift) or is_quit or key is :page_up | :page_down
     if is_for_widgets { return false }
     keys.press(edit app, key, mods is :shift, write)
