@@ -239,46 +239,49 @@ pub fn App.confirm(edit self) {
       and @yard.layout.groups[directions.plan.mover].spot == directions.plan.destination
   }
 
-  cursor = @cursor
   mode = copy @mode
   match mode {
     :browsing => {}
-    :fencing(start) => {
-      @change((edit layout) => layout.add_fence(Line(start, cursor)))
-      @mode = if start == cursor { :browsing } else { :fencing(cursor) }
-    }
-    :cutting(start) => {
-      @change((edit layout) => layout.cut(Line(start, cursor)))
-      @mode = :browsing
-    }
-    :choosing(mover) => @plan_move(mover)
-    :finding(typed, mover) => {
-      // Whether or not the pen is found, the search is over.
-      @cancel()
-      name = typed else return
-      found = @yard.layout.pen_called(name) else fail NoSuchPen { name }
-      @cursor = @yard.layout.pens[found].spot
-      if mover is some(group) { @plan_move(group) }
-    }
-    :reviewing(directions, _) => @carry_out(directions.plan)
-    :counting(typed) => {
-      head = typed else fail Mistake.no_head_count
-      match @yard.group_at(cursor) {
-        some(group) => @change((edit layout) => layout.groups[group].head = head)
-        none => @change((edit layout) => layout.add_group(cursor, head))
-      }
-
-      @mode = :browsing
-    }
-    :naming(some(name)) => @ask_for_limit(name)
+    :fencing(start) => @build_fence(Line(start, @cursor))
+    :cutting(start) => @cut_gap(Line(start, @cursor))
+    :hanging(_, _) => @hang_gate()
+    :counting(typed) => @set_count(typed)
     :naming(none) => @remove_name()
+    :naming(some(name)) => @ask_for_limit(name)
     :limiting(name, limit) => @name_pen(name, limit)
-    :hanging(_, _) => {
-      gate = @draft_gate() else fail Mistake.no_post_in_reach
-      @change((edit layout) => layout.gates.push(gate))
-      @mode = :browsing
-    }
+    :finding(typed, mover) => @find_pen(typed, mover)
+    :choosing(mover) => @plan_move(mover)
+    :reviewing(directions, _) => @carry_out(directions.plan)
   }
+}
+
+// The next fence starts where this one ends, unless it has no length.
+fn App.build_fence(edit self, fence: Line) {
+  @change((edit layout) => layout.add_fence(fence))
+  @mode = if fence.from == fence.to { :browsing } else { :fencing(fence.to) }
+}
+
+fn App.cut_gap(edit self, gap: Line) {
+  @change((edit layout) => layout.cut(gap))
+  @mode = :browsing
+}
+
+fn App.hang_gate(edit self) {
+  gate = @draft_gate() else fail Mistake.no_post_in_reach
+  @change((edit layout) => layout.gates.push(gate))
+  @mode = :browsing
+}
+
+// Corrects the count of the group that can walk to the cursor, or else puts a new one there.
+fn App.set_count(edit self, typed: Head?) {
+  head = typed else fail Mistake.no_head_count
+  spot = @cursor
+  match @yard.group_at(spot) {
+    some(group) => @change((edit layout) => layout.groups[group].head = head)
+    none => @change((edit layout) => layout.add_group(spot, head))
+  }
+
+  @mode = :browsing
 }
 
 fn App.remove_name(edit self) {
@@ -305,6 +308,15 @@ fn App.name_pen(edit self, name: Name, limit: Head?) {
   }
 
   @mode = :browsing
+}
+
+fn App.find_pen(edit self, typed: Name?, mover: Size?) {
+  // Whether or not the pen is found, the search is over.
+  @cancel()
+  name = typed else return
+  found = @yard.layout.pen_called(name) else fail NoSuchPen { name }
+  @cursor = @yard.layout.pens[found].spot
+  if mover is some(group) { @plan_move(group) }
 }
 
 fn App.plan_move(edit self, mover: Size) {
