@@ -186,7 +186,7 @@ pub fn App.swing_gate(edit self) {
 pub fn App.start_count(edit self) { @mode = :counting(none) }
 
 pub fn App.start_naming(edit self) {
-  plan.check_in_pen(@yard, @cursor)
+  if @yard.why_not_in_pen(@cursor) is some(reason) { fail reason }
   @mode = :naming(if @yard.pen_at(@cursor) is some(at) { @yard.layout.pens[at].name } else { none })
 }
 

@@ -1,44 +1,15 @@
 // Plans a move. The manager sets the gates, drives the group, and then shuts it in.
-import ./enclosure
 import ./gate { Gate }
 import ./geometry { Point }
 import ./ground { outside }
 import ./group { Group }
 import ./layout { Layout }
-import ./leeway { Leeway }
 import ./pen { Pen, exceeded_limit }
+import ./proposal { Proposal }
+import ./refusal { Refusal }
 import ./route { Route }
-import ./sealing
 import ./spaces
 import ./yard { Yard, can_stand, check_gates }
-
-// Why no move is offered.
-pub type Refusal =
-  | on_fence
-  | outside_yard
-  | occupied(Group)
-  | already_there
-  | blocked_by(Group)
-  | no_way
-  | too_narrow(post: Point)
-  | cannot_shut_in
-  | over_limit(title: Text, limit: Int)
-
-pub Refusal is Shown {
-  fn text(self) -> Text {
-    match self {
-      :on_fence => "Pick a spot that's clear of the fences, and of where a gate can latch."
-      :outside_yard => "That's outside the fences."
-      :occupied(group) => "Group {group.name()} is there."
-      :already_there => "They're already there."
-      :blocked_by(group) => "Group {group.name()} is in the way. Move them first."
-      :no_way => "No gates lead there from inside the yard."
-      :too_narrow(post) => "The gap at {post} is too narrow for cattle."
-      :cannot_shut_in => "The gates couldn't shut them in there."
-      :over_limit(title, limit) => "Pen {title} holds only {limit} head."
-    }
-  }
-}
 
 // Each list has one position for each gate of the yard, in the yard's order.
 pub type Plan {
@@ -131,7 +102,7 @@ pub fn Plan.new(yard: Yard, mover: Size, destination: Point) -> Plan {
 
   claim if succeeds { result.is_sound_for(yard) }
 
-  (route, during, after) = propose(yard, mover, destination)
+  Proposal { route, during, after } = take Proposal(yard, mover, destination)
   plan = Plan { mover, destination, goal: yard.ground.area_at(destination), route, during, after }
   if plan.find_flaw(yard) is some(flaw) { panic("a plan has a flaw: {flaw}") }
 
@@ -205,77 +176,7 @@ pub fn Plan.carried_out(self, yard: Yard) -> Yard {
   Yard(layout)
 }
 
-fn propose(yard: Yard, mover: Size, destination: Point) -> (Route, List<Gate>, List<Gate>) {
-  ground = yard.ground
-  occupants = yard.occupants()
-  goal = ground.area_at(destination)
-  check_in_pen(yard, destination)
-  if occupants[goal] is some(other) and other != mover {
-    fail Refusal.occupied(yard.layout.groups[other])
-  }
-
-  leeway = Leeway(yard, mover)
-  start = yard.layout.groups[mover].spot
-  var way = route.find(yard, leeway.is_held, start, destination)
-    else fail why_no_route(yard, mover, destination)
-  var during = gates_for_drive(yard, mover, leeway, way)
-  if ground.space_around(goal, during)[outside]
-      and enclosure.find(yard, leeway, start, destination) is some(needed) {
-    way = route.find(yard, leeway.is_held, start, destination, needed)
-      else panic("an enclosure has a way through it")
-    during = gates_for_drive(yard, mover, leeway, way)
-
-    // With a free choice of positions, sealing leaves less ground open, but it may give up.
-    if ground.space_around(goal, during)[outside] {
-      during = gates_for_drive(yard, mover, leeway, way, needed)
-    }
-  }
-
-  after = sealing.seal(ground, during, leeway.allowed, Set.of([goal]))
-
-  new_space = ground.space_around(goal, after)
-  if new_space[outside] { fail Refusal.cannot_shut_in }
-  if new_space == occupants.map(occupant => occupant == mover) { fail Refusal.already_there }
-
-  // This comes last, since the gap is only blamed if it's all that stops the move.
-  if way.first_pinch(ground.grid) is some(post) { fail Refusal.too_narrow(post) }
-  (way, during, after)
-}
-
-pub fn check_in_pen(yard: Yard, spot: Point) {
-  if yard.is_on_a_line(spot) { fail Refusal.on_fence }
-  if yard.ground.area_at(spot) == outside { fail Refusal.outside_yard }
-}
-
-fn gates_for_drive(
-  yard: Yard,
-  mover: Size,
-  leeway: Leeway,
-  way: Route,
-  favored: Set<spaces.Latch> = Set(),
-) -> List<Gate> {
-  var walked = Set.of(way.patches.map(patch => yard.ground.areas[patch]))
-  for area, occupant in yard.occupants() {
-    if occupant == mover { walked.add(area) }
-  }
-
-  out_of_the_way = leeway.for_drive().difference(Set.of(way.barring.keys()))
-  sealing.seal(yard.ground, yard.layout.gates, out_of_the_way, walked, favored: favored)
-}
-
-fn why_no_route(yard: Yard, mover: Size, destination: Point) -> Refusal {
-  way = route.through_fewest_groups(yard, mover, destination) else return :no_way
-  occupants = yard.occupants()
-  for patch in way.patches {
-    if occupants[yard.ground.areas[patch]] is some(other) and other != mover {
-      return :blocked_by(yard.layout.groups[other])
-    }
-  }
-
-  :no_way
-}
-
-// What only a bug in `propose` could cause.
+// What only a bug in proposal.stet could cause.
 type Flaw =
   | impossible_position
   | groups_could_meet

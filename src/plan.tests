@@ -3,6 +3,7 @@ import ./gate { Fencing }
 import ./geometry { Line }
 import ./helpers { line }
 import ./layout { Layout }
+import ./leeway { Leeway }
 import ./random_yards
 import ./rings { are_divided }
 import ./roaming { Roaming }
@@ -26,8 +27,8 @@ test "each pen's own gate blocks the alley, and then one closes behind the group
 
 test "a move that can't be made says why" {
   var layout = sample.layout()
-  expect Plan(Yard(layout), 0, each(feet(32, 12), feet(52, 28))) fails :on_fence
-  expect Plan(Yard(layout), 0, feet(160, 12)) fails :outside_yard
+  expect Plan(Yard(layout), 0, each(feet(32, 12), feet(52, 28))) fails :not_in_pen(:on_fence)
+  expect Plan(Yard(layout), 0, feet(160, 12)) fails :not_in_pen(:outside_yard)
   expect Plan(Yard(layout), 0, feet(8, 48)) fails :occupied(Group { number: 2, .. })
   expect Plan(Yard(layout), 0, each(feet(8, 8), feet(16, 12))) fails :already_there
 
@@ -153,7 +154,7 @@ test "so does a move in a yard that's only held shut by its gates" {
     yard = check_move(yard, Plan(yard, 0, destination), probes)
   }
 
-  expect Plan(yard, 0, feet(16, 20)) fails :on_fence
+  expect Plan(yard, 0, feet(16, 20)) fails :not_in_pen(:on_fence)
   expect Plan(yard, 0, feet(8, 8)) fails :cannot_shut_in
 }
 

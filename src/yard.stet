@@ -40,6 +40,16 @@ pub Problem is Shown {
   }
 }
 
+// Why a spot can't be named, or be a destination.
+pub table NotInPen | message: Str {
+  on_fence         | "Pick a spot that's clear of the fences, and of where a gate can latch."
+  outside_yard     | "That's outside the fences."
+}
+
+pub NotInPen is Shown {
+  fn text(self) -> Text { @message }
+}
+
 pub type Yard {
   pub readonly layout: Layout,
   pub readonly fencing: Fencing,
@@ -182,8 +192,13 @@ pub fn latch_lines(gates: [Gate], latch_posts: [List<Point>]) -> List<Line> {
 }
 
 // Whether the point is on a fence, or on a line where a gate can latch.
-pub fn Yard.is_on_a_line(self, point: Point) -> Bool {
+fn Yard.is_on_a_line(self, point: Point) -> Bool {
   (@layout.fences + latch_lines(@layout.gates, @latch_posts)).any(line => line.has(point))
+}
+
+pub fn Yard.why_not_in_pen(self, spot: Point) -> NotInPen? {
+  if @is_on_a_line(spot) { return :on_fence }
+  if @ground.area_at(spot) == outside { :outside_yard } else { none }
 }
 
 // For each area, the index of the group that can walk there, if any.
