@@ -93,7 +93,7 @@ pub fn Directions.new(yard: Yard, plan: Plan) -> Directions {
   })
 
   items.append(shutting_items(yard, plan, places))
-  could_leave = not shutting.is_safe(yard, plan, shut_by(items))
+  could_leave = not shutting.nobody_leaves(yard, plan, shut_by(items))
   Directions { plan, side_alleys, items, could_leave }
 }
 

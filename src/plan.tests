@@ -57,7 +57,7 @@ test "the last check refuses a plan that swings another group's gate" {
   plan = Plan(yard, 0, southeast_pen)
   var careless = copy plan.after
   careless[3] = careless[3].latched_to(feet(12, 24))
-  expect not is_safe(yard, plan.during, careless)
+  expect not are_groups_apart(yard, plan.during, careless)
 }
 
 // The flaw that the last check finds in a plan for the first group, once that has been spoiled.

@@ -33,7 +33,7 @@ pub fn gates_after(plan: Plan, shut: [Size]) -> List<Gate> {
 }
 
 // Whether the group is kept in during the drive, and after each gate of `order` is shut.
-pub fn is_safe(yard: Yard, plan: Plan, order: [Size]) -> Bool {
+pub fn nobody_leaves(yard: Yard, plan: Plan, order: [Size]) -> Bool {
   claim if result {
     keeps_in(yard, plan, plan.during)
       and every count in 1..=order.size { keeps_in(yard, plan, gates_after(plan, order[..count])) }
