@@ -2,7 +2,7 @@
 import graph { Network, ShortestPath }
 import ./geometry { Point }
 import ./grid { Grid }
-import ./ground { Ground, outside }
+import ./ground { outside }
 import ./spaces { Latch, Passage }
 import ./yard { Yard }
 
@@ -32,84 +32,87 @@ pub fn find(
   goal: Point,
   needed: Set<Latch> = Set(),
 ) -> Route? {
-  ground = yard.ground
   gates = yard.layout.gates
-  gateways = gateways_inside(ground, gateway => {
+  ways = Ways(yard, gateway => {
     not gateway.closers.any(latch => is_held[latch.gate] and latch.is_set(gates))
       and not gateway.closers.any(latch => needed.has(latch))
   })
 
-  steps = ground.steps_through(gateways)
-  var costs = costs_of(yard, steps, gateways)
-  network = ground.network(steps)
-  ends = (ground.grid.patch_at(start), ground.grid.patch_at(goal))
-  way = as_route(try network.shortest_path(ends.0, ends.1, costs), gateways)
-  if way.first_pinch(ground.grid) is none { return way }
+  grid = yard.ground.grid
+  (from, to) = (grid.patch_at(start), grid.patch_at(goal))
+  ways.wide_if_possible(grid, shunned => {
+    if shunned.is_empty() { return ways.network.shortest_path(from, to, ways.costs) }
 
-  // Pinches are only priced now, so that one elsewhere can't sway a tie between two routes.
-  for at, step in steps {
-    if ground.grid.pinched_steps.has(step) { costs[at] += pinch_cost }
-  }
-
-  as_route(try network.shortest_path(ends.0, ends.1, costs), gateways)
+    // If every way has a pinch, the one with the fewest shows which gap is to blame.
+    var costs = copy ways.costs
+    for step in shunned { costs[step] += pinch_cost }
+    ways.network.shortest_path(from, to, costs)
+  })
 }
 
 // Returns the cheapest of the routes that go through the fewest other groups' spaces, whatever
 // gates those groups hold. It only goes through a pinch if every route does.
 pub fn through_fewest_groups(yard: Yard, mover: Size, goal: Point) -> Route? {
-  ground = yard.ground
-  grid = ground.grid
-
   // One step across two latched gates could skip a group that's between them.
-  gateways = gateways_inside(ground, gateway => {
-    gateway.closers.count(latch => latch.is_set(yard.layout.gates)) < 2
+  ways = Ways(yard, gateway => gateway.closers.count(latch => latch.is_set(yard.layout.gates)) < 2)
+
+  (ground, occupants) = (yard.ground, yard.occupants())
+  others = ground.areas.map(area => if occupants[area] == mover { none } else { occupants[area] })
+  ends = (ground.grid.patch_at(yard.layout.groups[mover].spot), ground.grid.patch_at(goal))
+  ways.wide_if_possible(ground.grid, shunned => ways.path_among(others, ends, shunned))
+}
+
+// The steps that a route may take inside the yard, and what each costs. The first are those through
+// the gateways, and the network's edges are numbered like them.
+data Ways { gateways: List<Passage>, steps: List<(Int, Int)>, network: Network, costs: List<u32> }
+
+fn Ways.new(yard: Yard, may_pass: fn(Passage) -> Bool) -> Ways {
+  ground = yard.ground
+  gateways = ground.gateways.filter(gateway => {
+    ground.areas[gateway.from] != outside
+      and ground.areas[gateway.to] != outside
+      and may_pass(gateway)
   })
 
   steps = ground.steps_through(gateways)
   (network, costs) = (ground.network(steps), costs_of(yard, steps, gateways))
-  occupants = yard.occupants()
-  others = ground.areas.map(area => if occupants[area] == mover { none } else { occupants[area] })
-  ends = (grid.patch_at(yard.layout.groups[mover].spot), grid.patch_at(goal))
-
-  way = as_route(try path_among(others, network, costs, ends, _ => true), gateways)
-  if way.first_pinch(grid) is none { return way }
-  wide = path_among(others, network, costs, ends, edge => not grid.pinched_steps.has(steps[edge]))
-  as_route(wide else return way, gateways)
+  Ways { gateways, steps, network, costs }
 }
 
-// The cheapest path by edges that it `may_take`, when each group on it has a cost too. `groups` has
-// the one that can walk to each patch. Going back into the last group's space costs no more.
-fn path_among(
-  groups: [Size?],
-  network: Network,
-  costs: [u32],
-  ends: (Size, Size),
-  may_take: fn(Size) -> Bool,
-) -> ShortestPath? {
+// Returns the route that `search` finds, which is given the steps to shun. Those through pinches
+// are only shunned if its first answer has one, so that one elsewhere can't sway a tie between two
+// routes. If it then finds nothing, the first answer stands.
+fn Ways.wide_if_possible(self, grid: Grid, search: fn(Set<Size>) -> ShortestPath?) -> Route? {
+  first = as_route(try search(Set()), @gateways)
+  if first.first_pinch(grid) is none { return first }
+
+  var pinched = Set<Size>()
+  for at, step in @steps {
+    if grid.pinched_steps.has(step) { pinched.add(at) }
+  }
+
+  as_route(search(pinched) else return first, @gateways)
+}
+
+// The cheapest path that takes no `shunned` step, when each group on it has a cost too. `groups`
+// has the one that can walk to each patch. Going back into the last group's space costs no more.
+fn Ways.path_among(self, groups: [Size?], ends: (Size, Size), shunned: Set<Size>) -> ShortestPath? {
   var search = graph.Search.new(groups.size), last_met: List<Size?> = List.filled(groups.size, none)
 
   // allow(slow-guard): the list that's checked has one step.
   search.start([graph.Step { to: ends.0, cost: 0 }])
   while search.next() is some((patch, _)) {
     if patch == ends.1 { return search.paths.path(patch) }
-    for at, edge in network.out_edges(patch) {
-      if not may_take(edge) { continue }
-      to = network.successors(patch)[at]
+    for at, edge in @network.out_edges(patch) {
+      if shunned.has(edge) { continue }
+      to = @network.successors(patch)[at]
       met = groups[to] else last_met[patch]
-      cost = costs[edge] + if met == last_met[patch] { 0 } else { group_cost }
+      cost = @costs[edge] + if met == last_met[patch] { 0 } else { group_cost }
       if search.relax(graph.Step { to, cost, edge }) { last_met[to] = met }
     }
   }
 
   none
-}
-
-fn gateways_inside(ground: Ground, is_wanted: fn(Passage) -> Bool) -> List<Passage> {
-  ground.gateways.filter(gateway => {
-    ground.areas[gateway.from] != outside
-      and ground.areas[gateway.to] != outside
-      and is_wanted(gateway)
-  })
 }
 
 // The first steps are those through the gateways.
