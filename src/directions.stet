@@ -5,6 +5,7 @@ import ./pen
 import ./plan { Plan }
 import ./roaming { Roaming, SideAlley }
 import ./shutting
+import ./walking_order { Stop, gate_stops, stop_for_alley, stop_for_gate }
 import ./yard { Yard }
 
 // A gate or a side alley is given by its index.
@@ -68,36 +69,35 @@ pub fn Directions.new(yard: Yard, plan: Plan) -> Directions {
 
   roaming = Roaming(yard, plan)
   side_alleys = roaming.side_alleys.sorted_by(alley => alley.step)
-  places = gate_places(yard, plan, roaming)
+  stops = gate_stops(yard, plan, roaming)
 
   var items = List.filled_by(side_alleys.size, alley => Item.watch(alley))
   for gate, before in yard.layout.gates {
     invariant every other in 0..yard.layout.gates.size {
       items.count(item => item == :set(other))
         == if other < gate
-            and (places.has(other) or plan.during[other] != yard.layout.gates[other]) {
+            and (stops.has(other) or plan.during[other] != yard.layout.gates[other]) {
               1
             } else {
               0
             }
     }
 
-    if places.has(gate) or plan.during[gate] != before { items.push(:set(gate)) }
+    if stops.has(gate) or plan.during[gate] != before { items.push(:set(gate)) }
   }
 
-  // A gate that the group can't get near only swings to make room for another, so it goes first.
   items.sort_by(item => match item {
-    :set(gate) => places.get(gate) else (0, 0)
-    :watch(alley) => (side_alleys[alley].turn, 1)
+    :set(gate) => stop_for_gate(stops, gate)
+    :watch(alley) => stop_for_alley(side_alleys[alley])
     :shut(_) | :way_out(_) => panic("those come later")
   })
 
-  items.append(shutting_items(yard, plan, places))
+  items.append(shutting_items(yard, plan, stops))
   could_leave = not shutting.nobody_leaves(yard, plan, shut_by(items))
   Directions { plan, side_alleys, items, could_leave }
 }
 
-fn shutting_items(yard: Yard, plan: Plan, places: Map<Size, (Size, Size)>) -> List<Item> {
+fn shutting_items(yard: Yard, plan: Plan, stops: Map<Size, Stop>) -> List<Item> {
   require plan.during.size == plan.after.size
   claim result.all(item => item.is_for_shutting())
   claim every gate in 0..plan.after.size {
@@ -115,7 +115,7 @@ fn shutting_items(yard: Yard, plan: Plan, places: Map<Size, (Size, Size)>) -> Li
     if after != plan.during[gate] { walking.push(gate) }
   }
 
-  walking.sort_by(gate => places.get(gate) else (0, 0))
+  walking.sort_by(gate => stop_for_gate(stops, gate))
   steps = shutting.steps(yard, plan, walking)
   var items = List<Item>()
   for at, step in steps {
@@ -129,27 +129,6 @@ fn shutting_items(yard: Yard, plan: Plan, places: Map<Size, (Size, Size)>) -> Li
   }
 
   items
-}
-
-// For each gate that the group can get to, the step of the route at which it's passed, and how far
-// off the route it is there.
-fn gate_places(yard: Yard, plan: Plan, roaming: Roaming) -> Map<Size, (Size, Size)> {
-  var places = Map<Size, (Size, Size)>()
-  for gateway in yard.ground.gateways {
-    for patch in [gateway.from, gateway.to] {
-      detour = roaming.detours[patch] else continue
-      for latch in gateway.closers {
-        edit place = places.get_or_insert(latch.gate, (detour.step, detour.distance))
-        if (detour.distance, detour.step) < (place.1, place.0) {
-          place = (detour.step, detour.distance)
-        }
-      }
-    }
-  }
-
-  // A gate that the route goes through is placed where it first does.
-  for entry in reverse plan.route.barring.entry_list() { places[entry.key.gate] = (entry.value, 0) }
-  places
 }
 
 pub fn move_title(yard: Yard, mover: Size) -> Text {

@@ -232,8 +232,8 @@ fn check_shutting(yard: Yard, plan: Plan) -> Shutting {
   if not penning.is_tight([]) { return :drive_leaks }
 
   penning.check_ways_out(directions)
-  places = gate_places(yard, plan, Roaming(yard, plan))
-  walking = order.sorted_by(gate => (places.get(gate) else (0, 0), gate))
+  stops = gate_stops(yard, plan, Roaming(yard, plan))
+  walking = order.sorted_by(gate => (stops.get(gate) else Stop { step: 0, distance: 0 }, gate))
   if penning.is_safe(walking) {
     expect order == walking
     :in_walking_order
