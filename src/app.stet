@@ -133,7 +133,7 @@ pub fn App.step_through_plan(edit self, count: Int) {
   @cursor = match directions.items[next] {
     :set(gate) | :shut(gate) => @yard.layout.gates[gate].hinge
     :watch(alley) => directions.side_alleys[alley].place
-    :way_out(place) => place
+    :way_out(place, _) => place
   }
 
   @mode = :reviewing(directions, next)

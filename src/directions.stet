@@ -8,17 +8,27 @@ import ./shutting
 import ./walking_order { Stop, gate_stops, stop_for_alley, stop_for_gate }
 import ./yard { Yard }
 
+// The manager sets the gates for the drive, and afterward shuts the group in.
+pub type Stage = drive | shutting
+
 // A gate or a side alley is given by its index.
 pub type Item =
   // Before the drive, put this gate where `Plan.during` has it.
   | set(gate: Size)
+  // A side alley that stays inside the yard.
   | watch(side_alley: Size)
   // Once the group is in, put this gate where `Plan.after` has it.
   | shut(gate: Size)
-  // The gate that was just shut has left a way out of the yard here.
-  | way_out(place: Point)
+  // A way out of the yard, which is open for the drive, or is left by the gate that was just shut.
+  | way_out(place: Point, stage: Stage)
 
-fn Item.is_for_shutting(self) -> Bool { self is :shut(_) | :way_out(_) }
+fn Item.stage(self) -> Stage {
+  match self {
+    :set(_) | :watch(_) => :drive
+    :shut(_) => :shutting
+    :way_out(_, stage) => stage
+  }
+}
 
 // The gates that these items shut, in order.
 pub fn shut_by(items: [Item]) -> List<Size> {
@@ -50,8 +60,8 @@ pub fn Directions.new(yard: Yard, plan: Plan) -> Directions {
 
   // Nothing is shut behind the group until all that's for the drive has been listed.
   claim every later, item in result.items {
-    item.is_for_shutting()
-      or every earlier in 0..later { not result.items[earlier].is_for_shutting() }
+    item.stage() is :shutting
+      or every earlier in 0..later { result.items[earlier].stage() is :drive }
   }
 
   // Without the warning, there's no way out of the yard during the drive, or after any line that
@@ -63,18 +73,72 @@ pub fn Directions.new(yard: Yard, plan: Plan) -> Directions {
     }
   }
 
-  // Every side alley that was found is listed.
+  // Every side alley that was found is listed, and one that leads outside as a way out.
   claim is_permutation(result.side_alleys, Roaming(yard, plan).side_alleys)
-  claim every alley in 0..result.side_alleys.size { result.items.has(:watch(alley)) }
+  claim every at, alley in result.side_alleys {
+    result.items.has(if alley.leads_outside { :way_out(alley.place, :drive) } else { :watch(at) })
+  }
+
+  // Each has a line of its own, even if two ways out have one place.
+  claim every place: Point {
+    result.items.count(item => item == :way_out(place, :drive))
+      == result.side_alleys.count(alley => alley.leads_outside and alley.place == place)
+  }
 
   roaming = Roaming(yard, plan)
   side_alleys = roaming.side_alleys.sorted_by(alley => alley.step)
   stops = gate_stops(yard, plan, roaming)
+  var items = drive_items(yard, plan, side_alleys, stops)
+  items.append(shutting_items(yard, plan, stops))
+  could_leave = not shutting.nobody_leaves(yard, plan, shut_by(items))
+  Directions { plan, side_alleys, items, could_leave }
+}
 
-  var items = List.filled_by(side_alleys.size, alley => Item.watch(alley))
+fn drive_items(
+  yard: Yard,
+  plan: Plan,
+  side_alleys: [SideAlley],
+  stops: Map<Size, Stop>,
+) -> List<Item> {
+  require plan.during.size == yard.layout.gates.size
+  claim result.all(item => item.stage() is :drive)
+  claim every gate in 0..yard.layout.gates.size {
+    result.count(item => item == :set(gate))
+      == if stops.has(gate) or plan.during[gate] != yard.layout.gates[gate] { 1 } else { 0 }
+  }
+
+  claim every at, alley in side_alleys {
+    result.has(if alley.leads_outside { :way_out(alley.place, :drive) } else { :watch(at) })
+  }
+
+  claim every place: Point {
+    result.count(item => item == :way_out(place, :drive))
+      == side_alleys.count(alley => alley.leads_outside and alley.place == place)
+  }
+
+  var listed = List<(Stop, Item)>()
+  for at, alley in side_alleys {
+    invariant listed.size == at and every done, (_, item) in listed {
+      item
+        == if side_alleys[done].leads_outside {
+          :way_out(side_alleys[done].place, :drive)
+        } else {
+          :watch(done)
+        }
+    }
+
+    invariant every place: Point {
+      listed.count(((_, item)) => item == :way_out(place, :drive))
+        == side_alleys[..at].count(done => done.leads_outside and done.place == place)
+    }
+
+    item: Item = if alley.leads_outside { :way_out(alley.place, :drive) } else { :watch(at) }
+    listed.push((stop_for_alley(alley), item))
+  }
+
   for gate, before in yard.layout.gates {
     invariant every other in 0..yard.layout.gates.size {
-      items.count(item => item == :set(other))
+      listed.count(((_, item)) => item == :set(other))
         == if other < gate
             and (stops.has(other) or plan.during[other] != yard.layout.gates[other]) {
               1
@@ -83,23 +147,23 @@ pub fn Directions.new(yard: Yard, plan: Plan) -> Directions {
             }
     }
 
-    if stops.has(gate) or plan.during[gate] != before { items.push(:set(gate)) }
+    invariant every place: Point {
+      listed.count(((_, item)) => item == :way_out(place, :drive))
+        == side_alleys.count(alley => alley.leads_outside and alley.place == place)
+    }
+
+    if stops.has(gate) or plan.during[gate] != before {
+      listed.push((stop_for_gate(stops, gate), :set(gate)))
+    }
   }
 
-  items.sort_by(item => match item {
-    :set(gate) => stop_for_gate(stops, gate)
-    :watch(alley) => stop_for_alley(side_alleys[alley])
-    :shut(_) | :way_out(_) => panic("those come later")
-  })
-
-  items.append(shutting_items(yard, plan, stops))
-  could_leave = not shutting.nobody_leaves(yard, plan, shut_by(items))
-  Directions { plan, side_alleys, items, could_leave }
+  listed.sort_by(((stop, _)) => stop)
+  listed.map(((_, item)) => item)
 }
 
 fn shutting_items(yard: Yard, plan: Plan, stops: Map<Size, Stop>) -> List<Item> {
   require plan.during.size == plan.after.size
-  claim result.all(item => item.is_for_shutting())
+  claim result.all(item => item.stage() is :shutting)
   claim every gate in 0..plan.after.size {
     result.count(item => item == :shut(gate))
       == if plan.after[gate] == plan.during[gate] { 0 } else { 1 }
@@ -125,7 +189,7 @@ fn shutting_items(yard: Yard, plan: Plan, stops: Map<Size, Stop>) -> List<Item> 
     }
 
     items.push(:shut(step.gate))
-    items.append(step.ways_out.map(place => Item.way_out(place)))
+    items.append(step.ways_out.map(place => Item.way_out(place, :shutting)))
   }
 
   items
@@ -155,9 +219,9 @@ pub fn Directions.risk(self) -> Risk {
 
 // The first item for the drive has a heading, and so does the first for shutting the group in.
 pub fn Directions.heading_above(self, yard: Yard, at: Size) -> Text? {
-  is_shutting = @items[at].is_for_shutting()
-  if at > 0 and is_shutting == @items[at - 1].is_for_shutting() { return none }
-  if not is_shutting { return "Hold them back, and set:" }
+  stage = @items[at].stage()
+  if at > 0 and stage == @items[at - 1].stage() { return none }
+  if stage is :drive { return "Hold them back, and set:" }
   title = pen.title(@plan.target_pens(yard)) else return "Once they're all in:"
   "Once they're all in pen {title}:"
 }
@@ -173,19 +237,10 @@ pub fn Directions.describe(self, yard: Yard, item: Item) -> Text {
       "{gate_title(yard, gate)}: {setting(@plan.during[gate], @plan.after[gate])}"
         + @making_room(yard, item, @plan.after[gate])
     }
-    :watch(at) => {
-      alley = @side_alleys[at]
-      if alley.leads_outside {
-        way_out_at(alley.place)
-      } else {
-        "{alley.feet} ft side alley at {alley.place}"
-      }
-    }
-    :way_out(place) => way_out_at(place)
+    :watch(at) => "{@side_alleys[at].feet} ft side alley at {@side_alleys[at].place}"
+    :way_out(place, _) => "WAY OUT OF THE YARD at {place}"
   }
 }
-
-fn way_out_at(place: Point) -> Text { "WAY OUT OF THE YARD at {place}" }
 
 // In walking order, a gate may be wanted in a gap that one farther down the list has yet to leave.
 fn Directions.making_room(self, yard: Yard, item: Item, wanted: Gate) -> Text {

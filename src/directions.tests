@@ -131,7 +131,7 @@ fn check_order(drive: Drive) -> Int {
     expect is_shutting == (item is :shut(_))
     steps = match item {
       :set(gate) | :shut(gate) => steps_by_gate(drive, reached, gate)
-      :way_out(_) => panic("a maze has no way out")
+      :way_out(_, _) => panic("a maze has no way out")
       :watch(at) => {
         alley = directions.side_alleys[at]
         squares = alley.patches.map(patch => square_at(drive.yard.ground.grid.corner_of(patch)))

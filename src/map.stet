@@ -63,9 +63,10 @@ pub fn draw(edit frame: Frame, app: App) {
 fn shown_gates(app: App) -> List<Gate> {
   :reviewing(directions, selected) = app.mode else return app.yard.layout.gates
   match directions.items[selected] {
-    :set(_) | :watch(_) => directions.plan.during
+    :set(_) | :watch(_) | :way_out(_, :drive) => directions.plan.during
     :shut(_) => directions.plan.after
-    :way_out(_) => shutting.gates_after(directions.plan, shut_by(directions.items[..selected]))
+    :way_out(_, :shutting) =>
+      shutting.gates_after(directions.plan, shut_by(directions.items[..selected]))
   }
 }
 

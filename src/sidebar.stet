@@ -140,6 +140,6 @@ fn item_style(yard: Yard, directions: Directions, item: Item) -> Style {
   match item {
     :set(gate) if directions.plan.during[gate] == yard.layout.gates[gate] => Style { dim: true }
     :set(_) | :shut(_) => Style { color: :yellow }
-    :watch(_) | :way_out(_) => map.side_alley_style
+    :watch(_) | :way_out(_, _) => map.side_alley_style
   }
 }
