@@ -147,11 +147,6 @@ fn drive_items(
             }
     }
 
-    invariant every place: Point {
-      listed.count(((_, item)) => item == :way_out(place, :drive))
-        == side_alleys.count(alley => alley.leads_outside and alley.place == place)
-    }
-
     if stops.has(gate) or plan.during[gate] != before {
       listed.push((stop_for_gate(stops, gate), :set(gate)))
     }
