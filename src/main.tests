@@ -173,6 +173,23 @@ test "that pen's limit still refuses a move" {
   expect session(["north.json"], "\tm/south\r").contains("Pen South holds only 20 head.")
 }
 
+test "the example in README.md runs as shown" {
+  drawn = "fLL\rJ\rHH\rK\r\r" + "LfJ\r\r" + "kxkkk\r" + "g\r" + "hhhc25\r"
+  (then, expected) =
+    each(("", "Wrote the plan to yard.txt."), ("\r", "Moved group A, all 25 head."))
+  screen = session(["yard.json"], "{drawn}mL\rw{then}")
+  expect screen.contains(expected)
+  expect io.read_text("yard.txt") == """
+    Move A, 25 head, from 16,12 to 36,12
+    No side alley is left open.
+    Hold them back, and set:
+    Gate 1: swing open
+    Once they're all in:
+    Gate 1: latch south at 28,24
+
+    """
+}
+
 test "the whole plan is written however far I've scrolled, and I stay on the same line" {
   keep_north_yard()
   Terminal.rows = 16
